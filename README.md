@@ -1,0 +1,3 @@
+# odometer
+
+A Stet package that animates a formatted number from one value to the next.
