@@ -1,0 +1,39 @@
+fn journey(distance: Distance) -> Motion {
+  var motion = Motion.at_rest(1s)
+  motion.redirect(distance, 0s)
+  motion
+}
+
+fn covered(motion: Motion, from: Duration, to: Duration) -> Int {
+  motion.remaining(from) - motion.remaining(to)
+}
+
+test "a journey eases in and out" {
+  motion = journey(3200)
+  times = [-1s, 0s, 250ms, 500ms, 750ms, 1s, 24h]
+  expect times.map(now => motion.remaining(now)) == [3200, 3200, 2700, 1600, 500, 0, 0]
+}
+
+test "going further the same way keeps the speed" {
+  now = each(200ms, 500ms, 800ms)
+  var motion = journey(3 * unit)
+  before = covered(motion, now - 1ms, now)
+  motion.redirect(motion.remaining(now) + unit, now)
+  expect (covered(motion, now, now + 1ms) - before).abs() <= before / 20
+}
+
+test "turning back starts from rest" {
+  var motion = journey(unit)
+  motion.redirect(-3200, 500ms)
+  expect motion.remaining(750ms) == -2700
+}
+
+test "a fast motion doesn't overshoot a near stop" {
+  var motion = journey(20 * unit)
+  motion.redirect(800, 500ms)
+  expect motion.remaining(1s) == 100
+}
+
+test "a motion never slips backward" (motion: Motion, a: Duration, b: Duration) {
+  expect motion.remaining(max(a, b)).abs() <= motion.remaining(min(a, b)).abs()
+}
