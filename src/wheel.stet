@@ -1,0 +1,59 @@
+// A wheel with the ten digits around its rim.
+import ./motion { Motion, Period, unit }
+
+pub const lap = 10 * unit
+
+pub type Digit = Int where 0 <= it <= 9
+
+// Rolling up brings in the next higher digit, or zero after nine.
+pub table Direction | sign: Int {
+  up                | 1
+  down              | -1
+}
+
+// How many steps it takes to get from one digit to another in this direction.
+pub fn Direction.steps(self, from: Digit, to: Digit) -> Digit {
+  claim (from + @sign * result).floor_mod(10) == to
+
+  (@sign * (to - from)).floor_mod(10)
+}
+
+// `digit` is where the wheel will stop.
+pub type Wheel { pub readonly digit: Digit, pub readonly motion: Motion }
+
+pub fn Wheel.new(digit: Digit, duration: Period) -> Wheel {
+  Wheel { digit, motion: Motion.at_rest(duration) }
+}
+
+// Where the wheel is on its lap. It shows the digit d squarely at `d * unit`.
+pub fn Wheel.position(self, now: Duration) -> Int {
+  claim 0 <= result < lap
+  claim if @is_settled(now) { result == @digit * unit }
+
+  (@digit * unit - @motion.remaining(now)).floor_mod(lap)
+}
+
+pub fn Wheel.is_settled(self, now: Duration) -> Bool {
+  claim if now - @motion.start >= @motion.duration { result }
+
+  @motion.remaining(now) == 0
+}
+
+// Sends the wheel to a digit, from wherever it is now.
+pub fn Wheel.roll_to(edit self, digit: Digit, direction: Direction, now: Duration) {
+  claim @digit == digit
+  claim @position(now) == (old self).position(now)
+  claim if digit == old @digit {
+    identical(self, old self)
+  } else {
+    direction.sign * @motion.distance >= 0
+  }
+
+  if digit == @digit { return }
+  ahead = direction.sign * @motion.remaining(now) + direction.steps(@digit, digit) * unit
+
+  // A wheel that has fallen behind owes one whole lap at most, or a busy counter would be a blur.
+  travel = ahead.floor_mod(lap) + if ahead >= lap { lap } else { 0 }
+  @motion.redirect(direction.sign * travel, now)
+  @digit = digit
+}
