@@ -1,0 +1,83 @@
+// Takes a formatted value apart, and gives each character its place.
+import unicode
+import ./number { Number }
+import ./wheel { Digit }
+
+// One character, as a person sees it. A digit is given by its script's zero and its value.
+pub type Symbol = digit(Char, Digit) | other(Text)
+
+pub fn Symbol.of(character: Str) -> Symbol {
+  if character.char_list() is [only] and unicode.digit_value(only) is some(value) {
+    :digit(shifted(only, -value), value)
+  } else {
+    :other(character)
+  }
+}
+
+pub fn Symbol.character(self) -> Text {
+  match self {
+    :digit(zero, value) => "{shifted(zero, value)}"
+    :other(character) => character
+  }
+}
+
+fn shifted(digit: Char, by: Int) -> Char {
+  Char.of(u32(Int(digit) + by)) else panic("Unicode keeps each script's ten digits in a row")
+}
+
+// A digit's place is its power of ten. A separator takes the power of the next digit to its right,
+// so the comma of 1,234.5 is at 2 and the point is at -1.
+pub type Place = prefix | digit(Int) | separator(Int) | suffix
+
+pub data Cell { place: Place, symbol: Symbol }
+pub data Reading { cells: List<Cell>, number: Number }
+
+pub fn Reading.of(value: Str, decimal_mark: Char) -> Reading {
+  symbols = unicode.graphemes(value).map(character => Symbol.of(character))
+  point = find_point(symbols, decimal_mark) else symbols.size
+  first = min(symbols.find_where(is_digit) else symbols.size, point)
+  number = Number {
+    is_negative: symbols[..first].any(is_minus),
+    digits: symbols.filter_map(symbol => if symbol is :digit(_, digit) { digit } else { none }),
+    whole_count: symbols[..point].count(is_digit),
+  }
+
+  var cells = List<Cell>(), digits_seen = 0
+  for at, symbol in symbols {
+    power = number.whole_count - 1 - digits_seen
+    place: Place = if at < first {
+      :prefix
+    } else if is_digit(symbol) {
+      :digit(power)
+    } else if digits_seen < number.digits.size {
+      :separator(power)
+    } else {
+      :suffix
+    }
+
+    cells.push(Cell { place, symbol })
+    if is_digit(symbol) { digits_seen += 1 }
+  }
+
+  Reading { cells, number }
+}
+
+// A decimal mark has a digit after it. One that follows a letter ends an abbreviation, as in Rs.50.
+fn find_point(symbols: [Symbol], decimal_mark: Char) -> Size? {
+  mark = Symbol.other("{decimal_mark}")
+  for at in reverse 0..symbols.size - 1 {
+    if symbols[at] != mark or not is_digit(symbols[at + 1]) { continue }
+    if at == 0 or not is_letter(symbols[at - 1]) { return at }
+  }
+
+  none
+}
+
+fn is_digit(symbol: Symbol) -> Bool { symbol is :digit(_, _) }
+
+fn is_letter(symbol: Symbol) -> Bool {
+  symbol is :other(character) and character.char_list().any(unicode.is_letter)
+}
+
+// Accountants write a negative number in parentheses.
+fn is_minus(symbol: Symbol) -> Bool { symbol is :other("-" | "−" | "–" | "(") }

@@ -1,0 +1,52 @@
+// Writes < for the prefix, > for the suffix, and s before a separator's power.
+fn places(value: Str, decimal_mark: Char = '.') -> Text {
+  names = Reading.of(value, decimal_mark).cells.map(cell => match cell.place {
+    :prefix => "<"
+    :digit(power) => "{power}"
+    :separator(power) => "s{power}"
+    :suffix => ">"
+  })
+
+  names.join(" ")
+}
+
+test "places are counted from the decimal mark" {
+  expect places("$1,234.56") == "< 3 s2 2 1 0 s-1 -1 -2"
+  expect places("1.234,5 €", ',') == "3 s2 2 1 0 s-1 -1 > >"
+  expect places("١٢٫٥", '٫') == "1 0 s-1 -1"
+  expect places("$.99") == "< s-1 -1 -2"
+}
+
+test "without a decimal mark, the last digit is the ones" {
+  expect places("9:59") == "2 s1 1 0"
+  expect places("12 pc.") == "1 0 > > > >"
+  expect places("Rs.50") == "< < < 1 0"
+  expect places("Rs.5.0") == "< < < 0 s-1 -1"
+}
+
+test "a value needn't have digits" {
+  expect places("") == ""
+  expect places("n/a") == "< < <"
+  expect places("🇯🇵1️⃣") == "< <"
+}
+
+test "a minus or a parenthesis before the digits makes a number negative" {
+  expect Reading.of(each("-5", "−$5", "$-5", "(5)", "-.5"), '.').number.is_negative
+  expect not Reading.of(each("5", "+5", "12.-", "3-2"), '.').number.is_negative
+}
+
+test "the cells spell the value" (value: Text, decimal_mark: Char) {
+  cells = Reading.of(value, decimal_mark).cells
+  expect cells.map(cell => cell.symbol.character()).join("") == value
+}
+
+test "every digit in Unicode has a whole wheel around it" {
+  for code in 0..=0x10ffff {
+    digit = Char.of(u32(code)) else continue
+    if not unicode.is_digit(digit) { continue }
+    :digit(zero, _) = Symbol.of("{digit}") else panic("{digit} wasn't read as a digit")
+    for value in 0..=9 {
+      expect Symbol.of(Symbol.digit(zero, value).character()) == :digit(zero, value)
+    }
+  }
+}
