@@ -1,0 +1,53 @@
+// What the caller draws, and how it's laid out.
+import ./motion { to_float, unit }
+import ./reading { Symbol }
+
+pub type Width = F64 where it.is_finite() and it >= 0.0
+
+// How wide each character is, in any unit. A frame's x and width are in the same unit.
+pub data Widths { usual: Width = 1.0, exceptions: Map<Text, Width> = Map() }
+
+pub fn Widths.of(self, character: Str) -> Width { @exceptions.get(character) else @usual }
+
+// `x` is the character's left edge, measured from the display's. `y` is in line heights below its
+// resting place, and is always between -1 and 1.
+pub data Glyph { character: Text, x: F64, y: F64, opacity: F64 }
+
+// A column has one glyph, or two while it's between characters. Its id stays the same for as long
+// as it's on show. `opacity` is for a tile or a border, and its glyphs' opacities already include
+// it.
+pub data Column { id: Int, x: F64, width: F64, opacity: F64, glyphs: List<Glyph> }
+
+// The columns go from left to right.
+pub data Frame { width: F64, columns: List<Column> }
+
+// What's in a column's window. `current` is `offset` parts below its resting place, and `next` is
+// coming in one whole step behind it.
+pub data View { current: Symbol, next: Symbol, offset: Int }
+
+// A column at one instant, before it's laid out.
+pub data Pose { id: Int, width: F64, opacity: F64, view: View }
+
+pub fn lay_out(poses: [Pose], widths: Widths) -> Frame {
+  var columns = List<Column>(), x = 0.0
+  for pose in poses {
+    View { current, next, offset } = pose.view
+    var glyphs: List<Glyph> = [pose.glyph(current, offset, x, widths)]
+    if offset != 0 {
+      glyphs.push(pose.glyph(next, offset - offset.sign() * unit, x, widths))
+    }
+
+    columns.push(Column { id: pose.id, x, width: pose.width, opacity: pose.opacity, glyphs })
+    x += pose.width
+  }
+
+  Frame { width: x, columns }
+}
+
+// A glyph is centered in its column, and fades as it moves away from its resting place.
+fn Pose.glyph(self, symbol: Symbol, offset: Int, left: F64, widths: Widths) -> Glyph {
+  character = symbol.character()
+  x = left + (@width - widths.of(character)) / 2.0
+  y = to_float(offset)
+  Glyph { character, x, y, opacity: @opacity * (1.0 - y.abs()) }
+}
