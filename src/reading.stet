@@ -29,6 +29,17 @@ fn shifted(digit: Char, by: Int) -> Char {
 // so the comma of 1,234.5 is at 2 and the point is at -1.
 pub type Place = prefix | digit(Int) | separator(Int) | suffix
 
+pub fn Place.is_left_of(self, other: Place) -> Bool { @rank() > other.rank() }
+
+fn Place.rank(self) -> (Int, Int, Int) {
+  match self {
+    :prefix => (1, 0, 0)
+    :separator(power) => (0, power, 1)
+    :digit(power) => (0, power, 0)
+    :suffix => (-1, 0, 0)
+  }
+}
+
 pub data Cell { place: Place, symbol: Symbol }
 pub data Reading { cells: List<Cell>, number: Number }
 
