@@ -1,15 +1,16 @@
 // The mechanism behind a column's window.
 import ./frame { View }
-import ./motion { Period, unit }
+import ./motion { unit }
+import ./options { Options }
 import ./reading { Symbol }
 import ./wheel { Direction, Wheel }
 
 // A wheel comes with the zero of its script. A label never changes its character.
 pub type Face = wheel(Char, Wheel) | label(Text)
 
-pub fn Face.resting_on(symbol: Symbol, duration: Period) -> Face {
+pub fn Face.resting_on(symbol: Symbol, options: Options) -> Face {
   match symbol {
-    :digit(zero, digit) => :wheel(zero, Wheel(digit, duration))
+    :digit(zero, digit) => :wheel(zero, Wheel(digit, options.duration))
     :other(character) => :label(character)
   }
 }

@@ -1,12 +1,38 @@
 // Decides which column shows each character of a new value.
+import ./options { Options }
 import ./reading { Cell }
-import ./slot { Slot }
+import ./slot { Change, Slot }
 
-pub type Pair = stays(Slot, Cell) | arrives(Cell) | leaves(Slot)
+type Pair = stays(Slot, Cell) | arrives(Cell) | leaves(Slot)
+
+// Sends the slots toward a new value. A slot that arrives gets `first_id` plus its position.
+pub fn redirect(
+  slots: [Slot],
+  cells: [Cell],
+  first_id: Int,
+  change: Change,
+  options: Options,
+) -> List<Slot> {
+  var redirected = List<Slot>()
+  pairs = pair_up(slots.filter(slot => not slot.is_gone(change.start)), cells)
+  for at, pair in pairs {
+    redirected.push(pair.outcome(first_id + at, change, options))
+  }
+
+  redirected
+}
+
+fn Pair.outcome(self, new_id: Int, change: Change, options: Options) -> Slot {
+  match self {
+    :stays(slot, cell) => slot.showing(cell.symbol, change, options)
+    :arrives(cell) => Slot.hidden(new_id, cell, options).showing(cell.symbol, change, options)
+    :leaves(slot) => slot.leaving(change)
+  }
+}
 
 // Merges the slots and the cells, and keeps the order of both. Characters that share a place, as a
 // sign and a currency do, each take the next slot there that can show them.
-pub fn pair_up(slots: [Slot], cells: [Cell]) -> List<Pair> {
+fn pair_up(slots: [Slot], cells: [Cell]) -> List<Pair> {
   var pairs = List<Pair>(), next = 0
   for cell in cells {
     stop = next + count_passed_over(slots[next..], cell)

@@ -2,7 +2,7 @@ import ./reading { Reading }
 
 // Writes each pair as its old character and its new one, with _ for one that's missing.
 fn paired(from: Str, to: Str) -> Text {
-  slots = Reading.of(from, '.').cells.map(cell => Slot.settled(0, cell, 1.0, 1s))
+  slots = Reading.of(from, '.').cells.map(cell => Slot.settled(0, cell, Options {}))
   names = pair_up(slots, Reading.of(to, '.').cells).map(pair => match pair {
     :stays(slot, cell) => "{slot.face.target().character()}{cell.symbol.character()}"
     :arrives(cell) => "_{cell.symbol.character()}"

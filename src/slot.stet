@@ -1,10 +1,13 @@
 // The state of one column, from when it arrives until it has faded away.
 import ./face { Face }
-import ./frame { Pose, Width }
-import ./motion { Period }
+import ./frame { Pose }
+import ./options { Options }
 import ./reading { Cell, Place, Symbol }
 import ./tween { Tween }
 import ./wheel { Direction }
+
+// What every column is told when a new value arrives.
+pub data Change { start: Duration, direction: Direction }
 
 pub type Slot {
   pub readonly id: Int,
@@ -14,30 +17,38 @@ pub type Slot {
   opacity: Tween,
 }
 
-pub fn Slot.settled(id: Int, cell: Cell, width: Width, duration: Period) -> Slot {
-  face = Face.resting_on(cell.symbol, duration)
-  Slot { id, place: cell.place, face, width: Tween(width, duration), opacity: Tween(1.0, duration) }
+pub fn Slot.settled(id: Int, cell: Cell, options: Options) -> Slot {
+  Slot {
+    id,
+    place: cell.place,
+    face: Face.resting_on(cell.symbol, options),
+    width: Tween(options.widths.of(cell.symbol.character()), options.duration),
+    opacity: Tween(1.0, options.duration),
+  }
 }
 
 // A slot for a cell that's about to arrive. It takes no room until it's shown.
-pub fn Slot.hidden(id: Int, cell: Cell, duration: Period) -> Slot {
-  face = Face.resting_on(Face.resting_on(cell.symbol, duration).home(), duration)
-  Slot { id, place: cell.place, face, width: Tween(0.0, duration), opacity: Tween(0.0, duration) }
+pub fn Slot.hidden(id: Int, cell: Cell, options: Options) -> Slot {
+  home = Face.resting_on(cell.symbol, options).home()
+  zero = Tween(0.0, options.duration)
+  Slot { id, place: cell.place, face: Face.resting_on(home, options), width: zero, opacity: zero }
 }
 
 pub fn Slot.fits(self, cell: Cell) -> Bool { @place == cell.place and @face.can_show(cell.symbol) }
 
 // This also calls back a slot that was leaving.
-pub fn Slot.show(edit self, symbol: Symbol, width: Width, direction: Direction, now: Duration) {
-  @face.turn_to(symbol, direction, now)
-  @width.ease_to(width, now)
-  @opacity.ease_to(1.0, now)
+pub fn Slot.showing(self, symbol: Symbol, change: Change, options: Options) -> Slot {
+  @heading_for(symbol, options.widths.of(symbol.character()), 1.0, change)
 }
 
-pub fn Slot.leave(edit self, direction: Direction, now: Duration) {
-  @face.turn_to(@face.home(), direction, now)
-  @width.ease_to(0.0, now)
-  @opacity.ease_to(0.0, now)
+pub fn Slot.leaving(self, change: Change) -> Slot { @heading_for(@face.home(), 0.0, 0.0, change) }
+
+fn Slot.heading_for(self, symbol: Symbol, width: F64, opacity: F64, change: Change) -> Slot {
+  var slot = self
+  slot.face.turn_to(symbol, change.direction, change.start)
+  slot.width.ease_to(width, change.start)
+  slot.opacity.ease_to(opacity, change.start)
+  slot
 }
 
 fn Slot.is_leaving(self) -> Bool { @opacity.target == 0.0 }

@@ -12,10 +12,10 @@ pub table Direction | sign: Int {
 }
 
 // How many steps it takes to get from one digit to another in this direction.
-pub fn Direction.steps(self, from: Digit, to: Digit) -> Digit {
-  claim (from + @sign * result).floor_mod(10) == to
+pub fn steps(from: Digit, to: Digit, direction: Direction) -> Digit {
+  claim (from + direction.sign * result).floor_mod(10) == to
 
-  (@sign * (to - from)).floor_mod(10)
+  (direction.sign * (to - from)).floor_mod(10)
 }
 
 // `digit` is where the wheel will stop.
@@ -50,7 +50,7 @@ pub fn Wheel.roll_to(edit self, digit: Digit, direction: Direction, now: Duratio
   }
 
   if digit == @digit { return }
-  ahead = direction.sign * @motion.remaining(now) + direction.steps(@digit, digit) * unit
+  ahead = direction.sign * @motion.remaining(now) + steps(@digit, digit, direction) * unit
 
   // A wheel that has fallen behind owes one whole lap at most, or a busy counter would be a blur.
   travel = ahead.floor_mod(lap) + if ahead >= lap { lap } else { 0 }
