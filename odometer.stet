@@ -15,6 +15,7 @@ import ./src/slot { Change, Slot }
 import ./src/wheel
 
 pub type Options = choices.Options
+pub type Mode = choices.Mode
 pub type Width = layout.Width
 pub type Widths = layout.Widths
 pub type Frame = layout.Frame
@@ -43,16 +44,23 @@ pub fn Display.new(value: Str, options: Options = Options {}) -> Display {
 // the digits would mislead, as from "999K" to "1.0M".
 pub fn Display.set(edit self, value: Str, now: Duration, direction: Direction? = none) {
   Reading { cells, number } = Reading.of(value, @options.decimal_mark)
-  change = Change {
-    start: max(now, @changed_at else now),
-    direction: direction else numbers.direction(@number, number),
-  }
-
+  change = @change_to(number, now, direction)
   @slots = pairing.redirect(@slots, cells, @next_id, change, @options)
   @next_id += @slots.size
   @value = value
   @number = number
   @changed_at = change.start
+}
+
+fn Display.change_to(self, number: Number, now: Duration, chosen: Direction?) -> Change {
+  direction = chosen else numbers.direction(@number, number)
+  highest_lap = if @options.mode is :full_carry {
+    numbers.highest_lap(@number, number, direction)
+  } else {
+    none
+  }
+
+  Change { start: max(now, @changed_at else now), direction, highest_lap }
 }
 
 // What to draw at this time.

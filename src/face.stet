@@ -38,11 +38,17 @@ pub fn Face.can_show(self, symbol: Symbol) -> Bool {
   }
 }
 
-pub fn Face.turn_to(edit self, symbol: Symbol, direction: Direction, now: Duration) {
+pub fn Face.turn_to(
+  edit self,
+  symbol: Symbol,
+  direction: Direction,
+  now: Duration,
+  must_lap: Bool,
+) {
   require @can_show(symbol)
 
   if edit self is :wheel(_, wheel) and symbol is :digit(_, digit) {
-    wheel.roll_to(digit, direction, now)
+    wheel.roll_to(digit, direction, now, must_lap)
   }
 }
 

@@ -1,5 +1,5 @@
 // The number that a formatted value stands for, and which way the wheels turn when it changes.
-import ./wheel { Digit, Direction }
+import ./wheel { Digit, Direction, steps }
 
 // It's kept as digits so that it can be of any length. They're in the order they're written, and
 // the first `whole_count` of them come before the decimal mark.
@@ -29,4 +29,20 @@ fn grows(from: Number, to: Number) -> Bool {
   }
 
   false
+}
+
+// The highest power whose wheel would go all the way round in a geared odometer, as all the lower
+// ones then would too. A wheel passes between nine and zero once for each step of the one above it,
+// so it needs a lap if going straight to its digit wouldn't account for those steps.
+pub fn highest_lap(from: Number, to: Number, way: Direction) -> Int? {
+  var steps_above = 0
+  lowest = min(from.lowest_power(), to.lowest_power())
+  for power in reverse lowest..max(from.whole_count, to.whole_count) {
+    own_steps = steps(from.digit(power), to.digit(power), way)
+    carries = if 0 <= from.digit(power) + way.sign * own_steps <= 9 { 0 } else { 1 }
+    if steps_above > carries { return power }
+    steps_above = own_steps
+  }
+
+  none
 }

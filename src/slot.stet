@@ -6,8 +6,13 @@ import ./reading { Cell, Place, Symbol }
 import ./tween { Tween }
 import ./wheel { Direction }
 
-// What every column is told when a new value arrives.
-pub data Change { start: Duration, direction: Direction }
+// What every column is told when a new value arrives. The wheels at the power `highest_lap` and
+// below make an extra lap.
+pub data Change { start: Duration, direction: Direction, highest_lap: Int? }
+
+fn Change.laps(self, place: Place) -> Bool {
+  place is :digit(power) and @highest_lap is some(highest) and power <= highest
+}
 
 pub type Slot {
   pub readonly id: Int,
@@ -45,7 +50,7 @@ pub fn Slot.leaving(self, change: Change) -> Slot { @heading_for(@face.home(), 0
 
 fn Slot.heading_for(self, symbol: Symbol, width: F64, opacity: F64, change: Change) -> Slot {
   var slot = self
-  slot.face.turn_to(symbol, change.direction, change.start)
+  slot.face.turn_to(symbol, change.direction, change.start, change.laps(@place))
   slot.width.ease_to(width, change.start)
   slot.opacity.ease_to(opacity, change.start)
   slot

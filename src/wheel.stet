@@ -40,20 +40,26 @@ pub fn Wheel.is_settled(self, now: Duration) -> Bool {
 }
 
 // Sends the wheel to a digit, from wherever it is now.
-pub fn Wheel.roll_to(edit self, digit: Digit, direction: Direction, now: Duration) {
+pub fn Wheel.roll_to(
+  edit self,
+  digit: Digit,
+  direction: Direction,
+  now: Duration,
+  must_lap: Bool = false,
+) {
   claim @digit == digit
   claim @position(now) == (old self).position(now)
-  claim if digit == old @digit {
+  claim if digit == old @digit and not must_lap {
     identical(self, old self)
   } else {
-    direction.sign * @motion.distance >= 0
+    direction.sign * @motion.distance >= if must_lap { lap } else { 0 }
   }
 
-  if digit == @digit { return }
+  if digit == @digit and not must_lap { return }
   ahead = direction.sign * @motion.remaining(now) + steps(@digit, digit, direction) * unit
 
   // A wheel that has fallen behind owes one whole lap at most, or a busy counter would be a blur.
-  travel = ahead.floor_mod(lap) + if ahead >= lap { lap } else { 0 }
+  travel = ahead.floor_mod(lap) + if must_lap or ahead >= lap { lap } else { 0 }
   @motion.redirect(direction.sign * travel, now)
   @digit = digit
 }
