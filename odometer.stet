@@ -5,6 +5,7 @@
 
 pub module
 
+import ./src/flap
 import ./src/frame as layout
 import ./src/motion
 import ./src/number as numbers { Number }
@@ -16,6 +17,9 @@ import ./src/wheel
 
 pub type Options = choices.Options
 pub type Mode = choices.Mode
+pub type Cycle = flap.Cycle
+pub type BadCycle = flap.BadCycle
+pub type NotInCycle = choices.NotInCycle
 pub type Width = layout.Width
 pub type Widths = layout.Widths
 pub type Frame = layout.Frame
@@ -34,16 +38,17 @@ pub type Display {
 }
 
 // A display that has already settled on a value. Start from "" to have the first one roll in.
-pub fn Display.new(value: Str, options: Options = Options {}) -> Display {
-  Reading { cells, number } = Reading.of(value, options.decimal_mark)
+pub fn Display.new(value: Str, options: Options = Options {}) -> Display fails NotInCycle {
+  Reading { cells, number } = choices.read_value(value, options)
   slots = List.filled_by(cells.size, id => Slot.settled(id, cells[id], options))
   Display { value, options, number, slots, next_id: cells.size }
 }
 
 // Starts moving toward a new value, from wherever the columns are at `now`. Give a direction when
-// the digits would mislead, as from "999K" to "1.0M".
-pub fn Display.set(edit self, value: Str, now: Duration, direction: Direction? = none) {
-  Reading { cells, number } = Reading.of(value, @options.decimal_mark)
+// the digits would mislead, as from "999K" to "1.0M". Only flap mode can refuse a value.
+pub fn Display.set(edit self, value: Str, now: Duration, direction: Direction? = none)
+    fails NotInCycle {
+  Reading { cells, number } = choices.read_value(value, @options)
   change = @change_to(number, now, direction)
   @slots = pairing.redirect(@slots, cells, @next_id, change, @options)
   @next_id += @slots.size

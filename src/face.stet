@@ -1,4 +1,5 @@
 // The mechanism behind a column's window.
+import ./flap { Flap }
 import ./frame { View }
 import ./motion { unit }
 import ./options { Options }
@@ -6,9 +7,10 @@ import ./reading { Symbol }
 import ./wheel { Direction, Wheel }
 
 // A wheel comes with the zero of its script. A label never changes its character.
-pub type Face = wheel(Char, Wheel) | label(Text)
+pub type Face = wheel(Char, Wheel) | flap(Flap) | label(Text)
 
 pub fn Face.resting_on(symbol: Symbol, options: Options) -> Face {
+  if options.mode is :flap(cycle) and cycle.has(symbol) { return :flap(Flap(cycle, symbol)) }
   match symbol {
     :digit(zero, digit) => :wheel(zero, Wheel(digit, options.duration))
     :other(character) => :label(character)
@@ -19,6 +21,7 @@ pub fn Face.resting_on(symbol: Symbol, options: Options) -> Face {
 pub fn Face.target(self) -> Symbol {
   match self {
     :wheel(zero, wheel) => :digit(zero, wheel.digit)
+    :flap(flap) => flap.target()
     :label(character) => :other(character)
   }
 }
@@ -27,6 +30,7 @@ pub fn Face.target(self) -> Symbol {
 pub fn Face.home(self) -> Symbol {
   match self {
     :wheel(zero, _) => :digit(zero, 0)
+    :flap(flap) => flap.home()
     :label(character) => :other(character)
   }
 }
@@ -34,6 +38,7 @@ pub fn Face.home(self) -> Symbol {
 pub fn Face.can_show(self, symbol: Symbol) -> Bool {
   match self {
     :wheel(zero, _) => symbol is :digit(its_zero, _) and its_zero == zero
+    :flap(flap) => flap.has(symbol)
     :label(character) => symbol is :other(its_character) and its_character == character
   }
 }
@@ -47,8 +52,12 @@ pub fn Face.turn_to(
 ) {
   require @can_show(symbol)
 
-  if edit self is :wheel(_, wheel) and symbol is :digit(_, digit) {
-    wheel.roll_to(digit, direction, now, must_lap)
+  match edit self {
+    :wheel(_, wheel) => if symbol is :digit(_, digit) {
+      wheel.roll_to(digit, direction, now, must_lap)
+    }
+    :flap(flap) => flap.flip_to(symbol, now)
+    :label(_) => {}
   }
 }
 
@@ -60,6 +69,14 @@ pub fn Face.view(self, now: Duration) -> View {
       next: Symbol = :digit(zero, (digit + 1) % 10)
       View { current: :digit(zero, digit), next, offset: -(position % unit) }
     }
+    :flap(flap) => {
+      done = flap.flips_done(now)
+      View {
+        current: flap.symbol_after(done),
+        next: flap.symbol_after(done + 1),
+        offset: flap.phase(now),
+      }
+    }
     :label(_) => View { current: @target(), next: @target(), offset: 0 }
   }
 }
@@ -67,6 +84,7 @@ pub fn Face.view(self, now: Duration) -> View {
 pub fn Face.is_settled(self, now: Duration) -> Bool {
   match self {
     :wheel(_, wheel) => wheel.is_settled(now)
+    :flap(flap) => flap.is_settled(now)
     :label(_) => true
   }
 }

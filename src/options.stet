@@ -1,14 +1,36 @@
 // What the caller chooses about a display.
+import ./flap { Cycle }
 import ./frame { Widths }
 import ./motion { Period }
+import ./reading { Reading }
 
 // In `roll`, only the digits that changed move. In `full_carry`, the ones below them go round too,
-// as if they were geared together.
-pub type Mode = roll | full_carry
+// as if they were geared together. In `flap`, every symbol of the cycle is on a split flap.
+pub type Mode = roll | full_carry | flap(Cycle)
 
 pub data Options {
   mode: Mode = :roll,
   widths: Widths = Widths {},
   duration: Period = 600ms,  // How long a column takes to roll, to arrive or to leave.
   decimal_mark: Char = '.',
+}
+
+// Such a digit could only be shown by leaving the cycle.
+pub data NotInCycle { digit: Text }
+
+NotInCycle is Shown {
+  fn text(self) -> Text { "the flap cycle has no digit '{@digit}'" }
+}
+
+pub fn read_value(value: Str, options: Options) -> Reading fails NotInCycle {
+  var reading = Reading.of(value, options.decimal_mark)
+  :flap(cycle) = options.mode else return reading
+  for cell in reading.cells {
+    if cell.symbol is :digit(_, _) and not cycle.has(cell.symbol) {
+      fail NotInCycle { digit: cell.symbol.character() }
+    }
+  }
+
+  reading.place_padding(symbol => cycle.has(symbol))
+  reading
 }

@@ -73,6 +73,16 @@ pub fn Reading.of(value: Str, decimal_mark: Char) -> Reading {
   Reading { cells, number }
 }
 
+// Gives the padding just before the number the places of leading digits. From " 9" to "10", the
+// blank then turns into the 1, as it would on a real board.
+pub fn Reading.place_padding(edit self, is_padding: fn(Symbol) -> Bool) {
+  prefix_size = @cells.count(cell => cell.place is :prefix)
+  for at in reverse 0..prefix_size {
+    if not is_padding(@cells[at].symbol) { return }
+    @cells[at].place = :digit(@number.whole_count + prefix_size - 1 - at)
+  }
+}
+
 // A decimal mark has a digit after it. One that follows a letter ends an abbreviation, as in Rs.50.
 fn find_point(symbols: [Symbol], decimal_mark: Char) -> Size? {
   mark = Symbol.other("{decimal_mark}")

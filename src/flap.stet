@@ -1,0 +1,75 @@
+// A split flap, which can only advance through its cycle, one symbol at a time.
+import unicode
+import ./motion { Fraction, Period, progress }
+import ./reading { Symbol }
+
+// The symbols on a flap, in order, and how long it takes to flip from one to the next.
+pub type Cycle { symbols: List<Symbol>, flip: Period } where symbols.size > 0
+
+// With a symbol in two places, a flap would have two different things to show after it.
+pub type BadCycle = empty | repeated(Text)
+
+BadCycle is Shown {
+  fn text(self) -> Text {
+    match self {
+      :empty => "the flap cycle has no symbols"
+      :repeated(character) => "the flap cycle has '{character}' more than once"
+    }
+  }
+}
+
+// A new column starts on the first symbol, which is usually a space.
+pub fn Cycle.new(characters: Str, flip: Period = 80ms) -> Cycle fails BadCycle {
+  var symbols = List<Symbol>()
+  for character in unicode.graphemes(characters) {
+    symbol = Symbol.of(character)
+    if symbols.has(symbol) { fail :repeated(character) }
+    symbols.push(symbol)
+  }
+
+  if symbols.is_empty() { fail :empty }
+  Cycle { symbols, flip }
+}
+
+internal fn Cycle.has(self, symbol: Symbol) -> Bool { @symbols.has(symbol) }
+
+fn Cycle.index_of(self, symbol: Symbol) -> Size {
+  @symbols.find(symbol) else panic("a flap is only given symbols that are in its cycle")
+}
+
+// It leaves the symbol at index `origin` at the time `start`, and stops after `flips` flips.
+pub type Flap { cycle: Cycle, origin: Size, flips: Size = 0, start: Duration = 0s }
+  where origin < cycle.symbols.size and flips <= cycle.symbols.size
+
+pub fn Flap.new(cycle: Cycle, symbol: Symbol) -> Flap {
+  Flap { cycle, origin: cycle.index_of(symbol) }
+}
+
+pub fn Flap.has(self, symbol: Symbol) -> Bool { @cycle.has(symbol) }
+pub fn Flap.home(self) -> Symbol { @cycle.symbols[0] }
+pub fn Flap.target(self) -> Symbol { @symbol_after(@flips) }
+pub fn Flap.symbol_after(self, flips: Int) -> Symbol { @cycle.symbols[@index_after(flips)] }
+
+fn Flap.index_after(self, flips: Int) -> Size { (@origin + flips).floor_mod(@cycle.symbols.size) }
+
+pub fn Flap.flips_done(self, now: Duration) -> Size { min(@elapsed(now) / @cycle.flip, @flips) }
+
+// How far it has got through the flip that it's making.
+pub fn Flap.phase(self, now: Duration) -> Fraction { progress(@time_in_flip(now), @cycle.flip) }
+
+pub fn Flap.is_settled(self, now: Duration) -> Bool { @flips_done(now) == @flips }
+
+fn Flap.elapsed(self, now: Duration) -> Duration { max(now - @start, 0s) }
+
+fn Flap.time_in_flip(self, now: Duration) -> Duration {
+  if @is_settled(now) { 0s } else { @elapsed(now) % @cycle.flip }
+}
+
+// A flip that has begun has to finish, even if that takes it past the new symbol.
+pub fn Flap.flip_to(edit self, symbol: Symbol, now: Duration) {
+  if symbol == @target() { return }
+  origin = @index_after(@flips_done(now))
+  begun = if @time_in_flip(now) > 0s { 1 } else { 0 }
+  flips = begun + (@cycle.index_of(symbol) - origin - begun).floor_mod(@cycle.symbols.size)
+  self = Flap { cycle: @cycle, origin, flips, start: now - @time_in_flip(now) }
+}

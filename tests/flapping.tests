@@ -1,0 +1,66 @@
+import odometer { Cycle, Display, NotInCycle, Options }
+import ./helpers { changing, sketch }
+
+fn flaps(cycle: Str = " 0123456789") -> Options { Options { mode: :flap(Cycle(cycle, flip: 1s)) } }
+
+// What's on show at each whole second, from the given one until it has settled.
+fn film(display: Display, from: Duration = 0s) -> Text {
+  var now = from, sketches = sketch(display.frame(from))
+  while not display.is_settled(now) {
+    now += 1s
+    sketches.add("|{sketch(display.frame(now))}")
+  }
+
+  sketches
+}
+
+test "a flap goes the long way round to a lower digit" {
+  expect film(changing("73", "72", flaps())) == "73|74|75|76|77|78|79|7 |70|71|72"
+}
+
+test "each flap stops when it reaches its own symbol" {
+  expect film(changing("AB ", "BAC", flaps(" ABC"))) == "AB |BCA|B B|BAC"
+}
+
+test "the next symbol falls in from above" {
+  glyphs = changing("3", "5", flaps()).frame(1250ms).columns[0].glyphs
+  expect glyphs.map(glyph => (glyph.character, glyph.y)) == [("4", 0.25), ("5", -0.75)]
+}
+
+test "an early value stops a flap sooner" {
+  var display = changing("0", "9", flaps())
+  display.set("3", 1500ms)
+  expect film(display, 2s) == "2|3"
+}
+
+test "a flap that has begun to leave a symbol has to go all the way round" {
+  var display = changing("A", "C", flaps("ABC"))
+  display.set("A", 1ms)
+  expect film(display, 1s) == "B|C|A"
+}
+
+test "a flap that's squarely on the new symbol stops there" {
+  var display = changing("A", "C", flaps("ABC"))
+  display.set("B", 1s)
+  expect film(display, 1s) == "B"
+}
+
+test "padding turns into a leading digit" {
+  expect film(changing("$  9", "$ 10", flaps())) == "$  9|$ 0 |$ 10"
+}
+
+test "a new flap starts on the first symbol, and a symbol outside the cycle is a label" {
+  expect film(changing("00", "2:00", flaps())) == "00|0:00|1:00|2:00"
+}
+
+test "a digit outside the cycle is refused, and changes nothing" {
+  expect Display("2", flaps("01")) fails NotInCycle { digit: "2" }
+  var display = changing("00", "01", flaps("01"))
+  expect display.set("12", 500ms) fails NotInCycle { digit: "2" }
+  expect display.value == "01" and film(display) == "00|01"
+}
+
+test "a cycle needs symbols, each of them once" {
+  expect Cycle("") fails :empty
+  expect Cycle("🇯🇵🇫🇷🇯🇵") fails :repeated("🇯🇵")
+}
