@@ -1,0 +1,198 @@
+// The rules, checked on what a caller would draw, over generated runs of early and late values.
+import odometer { Column, Cycle, Display, Frame, Mode, Options, Period, Widths }
+import ./helpers { rolled, sketch, wheel_position }
+
+// A roll lasts this many frames, a millisecond apart.
+const roll_frames = 20
+const cycle = " 0123456789-"
+const widths = Widths { usual: 0.6, exceptions: Map.of_pairs([("1", 0.4), (",", 0.3), ("$", 0.0)]) }
+
+type Kind = roll | full_carry | flap
+type Format = plain | dollars | padded | percent
+type Scaled = Int where -20_000 <= it <= 2_000_000
+type Decimals = Int where 0 <= it <= 2
+type Wait = Int where 0 <= it <= 25
+
+// The value `scaled / 10^decimals` arrives `wait` frames after the last one.
+data Update { scaled: Scaled, decimals: Decimals, format: Format, wait: Wait }
+
+fn Update.hundredths(self) -> Int { @scaled * 10.pow(2 - @decimals) }
+
+fn Update.value(self) -> Text {
+  scale = 10.pow(@decimals)
+  sign = if @scaled < 0 { "-" } else { "" }
+  var digits = (@scaled.abs() / scale).with_commas()
+  if @decimals > 0 { digits.add(".{(@scaled.abs() % scale).zero_pad(@decimals)}") }
+  match @format {
+    :plain => "{sign}{digits}"
+    :dollars => "{sign}${digits}"
+    :padded => "{sign}{digits}".pad_start(6)
+    :percent => "{sign}{digits} %"
+  }
+}
+
+fn options_for(kind: Kind, duration: Period = roll_frames * 1ms, flip: Period = 3ms) -> Options {
+  mode: Mode = match kind {
+    :roll => :roll
+    :full_carry => :full_carry
+    :flap => :flap(Cycle(cycle, flip))
+  }
+
+  Options { mode, widths, duration }
+}
+
+// A display just before and just after it was given a value.
+data Scene { before: Display, after: Display, now: Duration, from: Int, to: Int }
+
+fn scenes(kind: Kind, updates: [Update]) -> List<Scene> {
+  var display = Display("0", options_for(kind)), now = 0s, from = 0, played = List<Scene>()
+  for update in updates {
+    now += update.wait * 1ms
+    before = display
+    display.set(update.value(), now)
+    played.push(Scene { before, after: display, now, from, to: update.hundredths() })
+    from = update.hundredths()
+  }
+
+  played
+}
+
+// The columns that the digits will settle in, by their powers of ten.
+fn digit_columns(display: Display) -> Map<Int, Column> {
+  (whole, _) = display.value.cut('.')
+  highest = whole.bytes.count(byte => byte.is_digit()) - 1
+  digits = display.frame(1h).columns.filter(column => wheel_position(column) is not none)
+  Map.of_pairs(List.filled_by(digits.size, at => (highest - at, digits[at])))
+}
+
+fn film(display: Display, now: Duration) -> List<Frame> {
+  List.filled_by(roll_frames + 1, tick => display.frame(now + tick * 1ms))
+}
+
+fn column_in(frame: Frame, id: Int) -> Column? { frame.columns.first_where(each => each.id == id) }
+
+fn track(frames: [Frame], id: Int) -> List<F64> {
+  frames.filter_map(frame => wheel_position(try column_in(frame, id)))
+}
+
+fn expect_to_read(frame: Frame, value: Str) {
+  expect sketch(frame) == value
+  var x = 0.0
+  for column in frame.columns {
+    expect column.glyphs is [glyph] and (glyph.x, glyph.y, glyph.opacity) == (x, 0.0, 1.0)
+    x += widths.exceptions.get(column.glyphs[0].character) else widths.usual
+  }
+
+  expect frame.width == x
+}
+
+test "once settled, it reads the latest value" (kind: Kind, updates: List<Update>) {
+  for scene in scenes(kind, updates) {
+    var now = scene.now
+    while not scene.after.is_settled(now) { now += 1ms }
+    expect now - scene.now <= if kind is :flap { cycle.size * 3ms } else { roll_frames * 1ms }
+    expect_to_read(scene.after.frame(now), scene.after.value)
+    expect scene.after.frame(1h) == scene.after.frame(now)
+  }
+}
+
+test "nothing jumps when a value arrives, or afterward" (kind: Kind, updates: List<Update>) {
+  // The fastest ease is three times as fast as its average.
+  limit = 3.0 / F64(roll_frames)
+  for scene in scenes(kind, updates) {
+    frames = film(scene.after, scene.now)
+    expect frames[0] == scene.before.frame(scene.now)
+    for tick, frame in frames {
+      expect Set.of(frame.columns.map(column => column.id)).size == frame.columns.size
+      for column in frame.columns {
+        expect column.glyphs.all(glyph => glyph.y.abs() < 1.0 and 0.0 <= glyph.opacity <= 1.0)
+        for neighbor in frames[max(tick - 1, 0)..].first_items(if tick == 0 { 2 } else { 3 }) {
+          same = column_in(neighbor, column.id)
+          expect (column.opacity - (same?.opacity else 0.0)).abs() <= limit
+          expect (column.width - (same?.width else 0.0)).abs() <= limit * widths.usual
+        }
+      }
+    }
+  }
+}
+
+test "a place keeps its column" (kind: Kind, updates: List<Update>) {
+  for scene in scenes(kind, updates) {
+    before = digit_columns(scene.before)
+    for power, column in digit_columns(scene.after) {
+      if before.get(power) is some(earlier) { expect column.id == earlier.id }
+    }
+  }
+}
+
+test "an unchanged digit isn't disturbed" (is_flap: Bool, updates: List<Update>) {
+  for scene in scenes(if is_flap { :flap } else { :roll }, updates) {
+    before = digit_columns(scene.before)
+    undisturbed = film(scene.before, scene.now)
+    frames = film(scene.after, scene.now)
+    for power, column in digit_columns(scene.after) {
+      earlier = before.get(power) else continue
+      if earlier.glyphs[0].character != column.glyphs[0].character { continue }
+      expect track(frames, column.id) == track(undisturbed, column.id)
+    }
+  }
+}
+
+test "a positive number's changed digits roll its way" (carries: Bool, updates: List<Update>) {
+  for scene in scenes(if carries { :full_carry } else { :roll }, updates) {
+    if scene.from <= 0 and scene.to <= 0 { continue }
+    way = F64((scene.to - scene.from).sign())
+    before = digit_columns(scene.before)
+    frames = film(scene.after, scene.now)
+    for power, column in digit_columns(scene.after) {
+      earlier = if before.get(power) is some(shown) { shown.glyphs[0].character } else { "0" }
+      if earlier == column.glyphs[0].character { continue }
+      positions = track(frames, column.id)
+      for at in 1..positions.size {
+        // Two laps at the fastest ease come to three steps in a frame.
+        expect 0.0 <= way * rolled(positions[at - 1], positions[at]) <= 3.0
+      }
+    }
+  }
+}
+
+test "a flap only advances, and skips nothing" (updates: List<Update>) {
+  for scene in scenes(:flap, updates) {
+    frames = film(scene.after, scene.now)
+    for tick in 1..frames.size {
+      for column in frames[tick].columns {
+        earlier = column_in(frames[tick - 1], column.id) else continue
+        (from, to) = (earlier.glyphs[0], column.glyphs[0])
+        if from.character == to.character {
+          expect to.y >= from.y
+        } else {
+          expect cycle.repeat(2).contains(from.character + to.character)
+        }
+      }
+    }
+  }
+}
+
+test "any text at any time is reached without a jump" (
+  kind: Kind,
+  duration: Period,
+  flip: Period,
+  updates: List<(Text, Bool, Duration)>,
+) {
+  var display = Display("", options_for(kind, duration, flip)), latest: Duration? = none
+  for (text, has_arabic_digit, now) in updates {
+    value = if has_arabic_digit { "{text}٣" } else { text }
+    before = display
+    display.set(value, now) catch refusal {
+      expect kind is :flap and value.contains(refusal.digit) and not cycle.contains(refusal.digit)
+      continue
+    }
+
+    start = max(now, latest else now)
+    latest = start
+    expect display.frame(start) == before.frame(start)
+    if display.is_settled(start + duration) {
+      expect_to_read(display.frame(start + duration), value)
+    }
+  }
+}
