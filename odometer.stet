@@ -12,7 +12,7 @@ import ./src/number as numbers { Number }
 import ./src/options as choices
 import ./src/pairing
 import ./src/reading { Reading }
-import ./src/slot { Change, Slot }
+import ./src/slot { Change, Slot, poses }
 import ./src/wheel
 
 pub type Options = choices.Options
@@ -36,6 +36,10 @@ pub type Display {
   next_id: Int,
   changed_at: Duration? = none,
 }
+  // The columns that aren't leaving are headed for the latest value, each in its own place.
+  claim if choices.read_value(@value, @options) returns reading {
+    @slots.filter_map(slot => slot.cell()) == reading.cells and @number == reading.number
+  }
 
 // A display that has already settled on a value. Start from "" to have the first one roll in.
 pub fn Display.new(value: Str, options: Options = Options {}) -> Display fails NotInCycle {
@@ -48,6 +52,15 @@ pub fn Display.new(value: Str, options: Options = Options {}) -> Display fails N
 // the digits would mislead, as from "999K" to "1.0M". Only flap mode can refuse a value.
 pub fn Display.set(edit self, value: Str, now: Duration, direction: Direction? = none)
     fails NotInCycle {
+  claim if fails { identical(self, old self) } else { @value == value }
+  claim if @options.mode is not :flap(_) { succeeds }
+
+  // Nothing jumps.
+  spec start = max(now, old @changed_at else now)
+  claim if (old self).frame(start) returns before and @frame(start) returns after {
+    identical(after, before)
+  }
+
   Reading { cells, number } = choices.read_value(value, @options)
   change = @change_to(number, now, direction)
   @slots = pairing.redirect(@slots, cells, @next_id, change, @options)
@@ -70,7 +83,13 @@ fn Display.change_to(self, number: Number, now: Duration, chosen: Direction?) ->
 
 // What to draw at this time.
 pub fn Display.frame(self, now: Duration) -> Frame {
-  layout.lay_out(@slots.filter_map(slot => slot.pose(now)), @options.widths)
+  claim if @is_settled(now) and choices.read_value(@value, @options) returns reading {
+    result.columns.size == reading.cells.size and every at, cell in reading.cells {
+      layout.reads(result.columns[at], cell.symbol.character())
+    }
+  }
+
+  layout.lay_out(poses(@slots, now), @options.widths)
 }
 
 // Once this is true, every frame is the same until the next value, so you can stop redrawing.

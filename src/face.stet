@@ -35,10 +35,18 @@ pub fn Face.home(self) -> Symbol {
   }
 }
 
+pub fn Face.resting_at_home(self) -> Face {
+  match self {
+    :wheel(zero, wheel) => :wheel(zero, Wheel(0, wheel.motion.duration))
+    :flap(flap) => :flap(Flap(flap.cycle, flap.home()))
+    :label(_) => self
+  }
+}
+
 pub fn Face.can_show(self, symbol: Symbol) -> Bool {
   match self {
     :wheel(zero, _) => symbol is :digit(its_zero, _) and its_zero == zero
-    :flap(flap) => flap.has(symbol)
+    :flap(flap) => flap.cycle.has(symbol)
     :label(character) => symbol is :other(its_character) and its_character == character
   }
 }
@@ -50,7 +58,11 @@ pub fn Face.turn_to(
   now: Duration,
   must_lap: Bool,
 ) {
-  require @can_show(symbol)
+  proved require @can_show(symbol)
+
+  claim @target() == symbol
+  claim @view(now) == (old self).view(now)
+  claim if symbol == (old self).target() and not must_lap { identical(self, old self) }
 
   match edit self {
     :wheel(_, wheel) => if symbol is :digit(_, digit) {
@@ -62,6 +74,8 @@ pub fn Face.turn_to(
 }
 
 pub fn Face.view(self, now: Duration) -> View {
+  claim if @is_settled(now) { result.current == @target() and result.offset == 0 }
+
   match self {
     :wheel(zero, wheel) => {
       position = wheel.position(now)
@@ -69,14 +83,7 @@ pub fn Face.view(self, now: Duration) -> View {
       next: Symbol = :digit(zero, (digit + 1) % 10)
       View { current: :digit(zero, digit), next, offset: -(position % unit) }
     }
-    :flap(flap) => {
-      done = flap.flips_done(now)
-      View {
-        current: flap.symbol_after(done),
-        next: flap.symbol_after(done + 1),
-        offset: flap.phase(now),
-      }
-    }
+    :flap(flap) => flap.view(now)
     :label(_) => View { current: @target(), next: @target(), offset: 0 }
   }
 }

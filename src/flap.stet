@@ -1,5 +1,6 @@
 // A split flap, which can only advance through its cycle, one symbol at a time.
 import unicode
+import ./frame { View }
 import ./motion { Fraction, Period, progress }
 import ./reading { Symbol }
 
@@ -38,24 +39,28 @@ fn Cycle.index_of(self, symbol: Symbol) -> Size {
 }
 
 // It leaves the symbol at index `origin` at the time `start`, and stops after `flips` flips.
-pub type Flap { cycle: Cycle, origin: Size, flips: Size = 0, start: Duration = 0s }
+pub type Flap { pub readonly cycle: Cycle, origin: Size, flips: Size = 0, start: Duration = 0s }
   where origin < cycle.symbols.size and flips <= cycle.symbols.size
 
 pub fn Flap.new(cycle: Cycle, symbol: Symbol) -> Flap {
   Flap { cycle, origin: cycle.index_of(symbol) }
 }
 
-pub fn Flap.has(self, symbol: Symbol) -> Bool { @cycle.has(symbol) }
 pub fn Flap.home(self) -> Symbol { @cycle.symbols[0] }
 pub fn Flap.target(self) -> Symbol { @symbol_after(@flips) }
-pub fn Flap.symbol_after(self, flips: Int) -> Symbol { @cycle.symbols[@index_after(flips)] }
+fn Flap.symbol_after(self, flips: Int) -> Symbol { @cycle.symbols[@index_after(flips)] }
 
 fn Flap.index_after(self, flips: Int) -> Size { (@origin + flips).floor_mod(@cycle.symbols.size) }
 
-pub fn Flap.flips_done(self, now: Duration) -> Size { min(@elapsed(now) / @cycle.flip, @flips) }
+pub fn Flap.view(self, now: Duration) -> View {
+  done = @flips_done(now)
+  View { current: @symbol_after(done), next: @symbol_after(done + 1), offset: @phase(now) }
+}
+
+fn Flap.flips_done(self, now: Duration) -> Size { min(@elapsed(now) / @cycle.flip, @flips) }
 
 // How far it has got through the flip that it's making.
-pub fn Flap.phase(self, now: Duration) -> Fraction { progress(@time_in_flip(now), @cycle.flip) }
+fn Flap.phase(self, now: Duration) -> Fraction { progress(@time_in_flip(now), @cycle.flip) }
 
 pub fn Flap.is_settled(self, now: Duration) -> Bool { @flips_done(now) == @flips }
 
@@ -67,9 +72,22 @@ fn Flap.time_in_flip(self, now: Duration) -> Duration {
 
 // A flip that has begun has to finish, even if that takes it past the new symbol.
 pub fn Flap.flip_to(edit self, symbol: Symbol, now: Duration) {
+  claim @target() == symbol
+  claim @view(now) == (old self).view(now)
+  claim if symbol == (old self).target() { identical(self, old self) }
+
   if symbol == @target() { return }
   origin = @index_after(@flips_done(now))
   begun = if @time_in_flip(now) > 0s { 1 } else { 0 }
   flips = begun + (@cycle.index_of(symbol) - origin - begun).floor_mod(@cycle.symbols.size)
   self = Flap { cycle: @cycle, origin, flips, start: now - @time_in_flip(now) }
+}
+
+pub proof fn only_advances(flap: Flap, earlier: Duration, later: Duration) {
+  require earlier <= later
+
+  claim flap.flips_done(earlier) <= flap.flips_done(later)
+  claim if flap.flips_done(earlier) == flap.flips_done(later) {
+    flap.phase(earlier) <= flap.phase(later)
+  }
 }

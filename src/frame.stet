@@ -28,7 +28,24 @@ pub data View { current: Symbol, next: Symbol, offset: Int }
 // A column at one instant, before it's laid out.
 pub data Pose { id: Int, width: F64, opacity: F64, view: View }
 
+pub spec fn Pose.rests_on(self, symbol: Symbol) -> Bool {
+  @view.current == symbol and @view.offset == 0 and @opacity == 1.0
+}
+
+// Whether the column shows just this character, squarely and fully opaque.
+pub spec fn reads(column: Column, character: Str) -> Bool {
+  column.glyphs is [glyph]
+    and glyph.character == character
+    and glyph.y == 0.0
+    and glyph.opacity == 1.0
+}
+
 pub fn lay_out(poses: [Pose], widths: Widths) -> Frame {
+  claim result.columns.size == poses.size
+  claim every at, pose in poses {
+    if pose.rests_on(pose.view.current) { reads(result.columns[at], pose.view.current.character()) }
+  }
+
   var columns = List<Column>(), x = 0.0
   for pose in poses {
     View { current, next, offset } = pose.view

@@ -21,6 +21,11 @@ pub type Slot {
   width: Tween,
   opacity: Tween,
 }
+  claim is_shown_or_hidden(@width.target, @opacity.target)
+
+spec fn is_shown_or_hidden(width: F64, opacity: F64) -> Bool {
+  opacity == 1.0 or (opacity == 0.0 and width == 0.0)
+}
 
 pub fn Slot.settled(id: Int, cell: Cell, options: Options) -> Slot {
   Slot {
@@ -34,21 +39,30 @@ pub fn Slot.settled(id: Int, cell: Cell, options: Options) -> Slot {
 
 // A slot for a cell that's about to arrive. It takes no room until it's shown.
 pub fn Slot.hidden(id: Int, cell: Cell, options: Options) -> Slot {
-  home = Face.resting_on(cell.symbol, options).home()
+  face = Face.resting_on(cell.symbol, options).resting_at_home()
   zero = Tween(0.0, options.duration)
-  Slot { id, place: cell.place, face: Face.resting_on(home, options), width: zero, opacity: zero }
+  Slot { id, place: cell.place, face, width: zero, opacity: zero }
 }
 
 pub fn Slot.fits(self, cell: Cell) -> Bool { @place == cell.place and @face.can_show(cell.symbol) }
 
 // This also calls back a slot that was leaving.
 pub fn Slot.showing(self, symbol: Symbol, change: Change, options: Options) -> Slot {
+  proved require @face.can_show(symbol)
+
   @heading_for(symbol, options.widths.of(symbol.character()), 1.0, change)
 }
 
 pub fn Slot.leaving(self, change: Change) -> Slot { @heading_for(@face.home(), 0.0, 0.0, change) }
 
 fn Slot.heading_for(self, symbol: Symbol, width: F64, opacity: F64, change: Change) -> Slot {
+  proved require @face.can_show(symbol), is_shown_or_hidden(width, opacity)
+
+  claim identical(result.pose(change.start), @pose(change.start))
+  claim result.id == @id and result.place == @place and result.face.target() == symbol
+  claim result.opacity.target == opacity
+  claim if symbol == @face.target() and change.highest_lap is none { identical(result.face, @face) }
+
   var slot = self
   slot.face.turn_to(symbol, change.direction, change.start, change.laps(@place))
   slot.width.ease_to(width, change.start)
@@ -58,8 +72,21 @@ fn Slot.heading_for(self, symbol: Symbol, width: F64, opacity: F64, change: Chan
 
 fn Slot.is_leaving(self) -> Bool { @opacity.target == 0.0 }
 
+// The cell of the latest value that this slot stands for.
+pub spec fn Slot.cell(self) -> Cell? {
+  if @is_leaving() { none } else { Cell { place: @place, symbol: @face.target() } }
+}
+
 // Returns none if the slot can't be seen and takes no room.
 pub fn Slot.pose(self, now: Duration) -> Pose? {
+  claim if @is_settled(now) {
+    if @cell() is some(cell) {
+      result is some(pose) and pose.rests_on(cell.symbol)
+    } else {
+      result is none
+    }
+  }
+
   if @is_hidden(now) { return none }
   Pose { id: @id, width: @width.value(now), opacity: @opacity.value(now), view: @face.view(now) }
 }
@@ -72,4 +99,14 @@ pub fn Slot.is_gone(self, now: Duration) -> Bool { @is_leaving() and @is_hidden(
 
 pub fn Slot.is_settled(self, now: Duration) -> Bool {
   @width.is_settled(now) and @opacity.is_settled(now) and (@is_leaving() or @face.is_settled(now))
+}
+
+pub fn poses(slots: [Slot], now: Duration) -> List<Pose> {
+  spec cells = slots.filter_map(slot => slot.cell())
+
+  claim if slots.all(slot => slot.is_settled(now)) {
+    result.size == cells.size and every at, cell in cells { result[at].rests_on(cell.symbol) }
+  }
+
+  slots.filter_map(slot => slot.pose(now))
 }

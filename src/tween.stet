@@ -17,6 +17,9 @@ pub fn Tween.value(self, now: Duration) -> F64 {
 pub fn Tween.is_settled(self, now: Duration) -> Bool { @motion.remaining(now) == 0 }
 
 pub fn Tween.ease_to(edit self, target: F64, now: Duration) {
+  claim identical(@value(now), (old self).value(now))
+  claim if not target.is_nan() { @target == target }
+
   if target == @target { return }
   @from = @value(now)
   @target = target
