@@ -15,17 +15,47 @@ fn Number.lowest_power(self) -> Int { @whole_count - @digits.size }
 
 fn Number.is_positive(self) -> Bool { not @is_negative and @digits.any(digit => digit > 0) }
 
+// The whole number that's spelled by the digits at the powers `low..high`.
+spec fn Number.magnitude(self, low: Int, high: Int) -> Int {
+  decreases high - low
+  claim result >= 0
+
+  if low >= high { return 0 }
+  10 * @magnitude(low + 1, high) + (@digits.get(@whole_count - 1 - low) else 0)
+}
+
 // Below zero the wheels follow the digits, so that -5 to -6 is one step and not nine.
 pub fn direction(from: Number, to: Number) -> Direction {
+  spec low = min(from.lowest_power(), to.lowest_power())
+  spec high = max(from.whole_count, to.whole_count)
+  spec before = from.magnitude(low, high) * if from.is_negative { -1 } else { 1 }
+  spec after = to.magnitude(low, high) * if to.is_negative { -1 } else { 1 }
+
+  claim if after > 0 and after > before { result == :up }
+  claim if before > 0 and after < before { result == :down }
+
+  proof is_zero_only_if_all_digits_are(from, low, high)
+  proof is_zero_only_if_all_digits_are(to, low, high)
   is_up = if from.is_positive() == to.is_positive() { grows(from, to) } else { to.is_positive() }
   if is_up { :up } else { :down }
 }
 
 // Whether `to` is further from zero.
 fn grows(from: Number, to: Number) -> Bool {
+  spec low = min(from.lowest_power(), to.lowest_power())
+  spec high = max(from.whole_count, to.whole_count)
+
+  claim result == (from.magnitude(low, high) < to.magnitude(low, high))
+
   lowest = min(from.lowest_power(), to.lowest_power())
   for power in reverse lowest..max(from.whole_count, to.whole_count) {
-    if from.digit(power) != to.digit(power) { return from.digit(power) < to.digit(power) }
+    invariant from.magnitude(power, high) == to.magnitude(power, high)
+
+    if from.digit(power) != to.digit(power) {
+      proof higher_digits_decide(from, to, low, power, high)
+      proof higher_digits_decide(to, from, low, power, high)
+      return from.digit(power) < to.digit(power)
+    }
   }
 
   false
@@ -45,4 +75,26 @@ pub fn highest_lap(from: Number, to: Number, way: Direction) -> Int? {
   }
 
   none
+}
+
+proof fn higher_digits_decide(less: Number, more: Number, low: Int, middle: Int, high: Int) {
+  require low <= middle
+  decreases middle - low
+
+  claim if less.magnitude(middle, high) < more.magnitude(middle, high) {
+    less.magnitude(low, high) < more.magnitude(low, high)
+  }
+
+  if low < middle { higher_digits_decide(less, more, low + 1, middle, high) }
+}
+
+proof fn is_zero_only_if_all_digits_are(number: Number, low: Int, high: Int) {
+  require high >= number.whole_count
+  decreases high - low
+
+  claim (number.magnitude(low, high) == 0) == every at, digit in number.digits {
+    if at < number.whole_count - low { digit == 0 }
+  }
+
+  if low < high { is_zero_only_if_all_digits_are(number, low + 1, high) }
 }
