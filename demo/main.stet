@@ -1,0 +1,108 @@
+// Prints an animated SVG of four displays. `play` is the loop to copy, and `draw` is the part to
+// replace with your own graphics.
+import markup
+import odometer { Cycle, Display, Frame, Options, Widths }
+
+// The frames are stacked like a strip of film, and `projector` pulls them past a window. Its
+// numbers follow from these three.
+const frame_time = 20ms
+const frame_count = 350
+const frame_pitch = 200
+const projector: Html = `<style>.film { animation: play 7s steps(350) infinite } @keyframes play { to { transform: translateY(-70000px) } }</style>`
+
+const line_height = 44.0
+const baseline = 0.84  // In line heights below the top of the line.
+const right_edge = 460.0
+
+const widths = Widths {
+  usual: 26.0,
+  exceptions: Map.of_pairs([(",", 13.0), (".", 13.0), (":", 14.0)]),
+}
+
+// It ends on the value that it starts from, so that the picture can loop.
+data Scene { title: Str, options: Options, first: Str, updates: List<(Duration, Str)> }
+
+fn scenes() -> List<Scene> {
+  [
+    Scene {
+      title: "Price",
+      options: Options { widths },
+      first: "$998.50",
+      updates: [(500ms, "$999.99"), (2s, "$1,000.49"), (3500ms, "$1,240.49"), (5s, "$998.50")],
+    },
+    Scene {
+      title: "Early values",
+      options: Options { widths },
+      first: "95",
+      updates: [
+        (500ms, "99"),
+        (700ms, "104"),
+        (900ms, "131"),
+        (3s, "87"),
+        (3300ms, "112"),
+        (5s, "95"),
+      ],
+    },
+    Scene {
+      title: "Full carrying",
+      options: Options { widths, mode: :full_carry, duration: 1500ms },
+      first: "41,000",
+      updates: [(500ms, "42,000"), (3s, "42,100"), (5s, "41,000")],
+    },
+    Scene {
+      title: "Flaps",
+      options: Options { widths, mode: :flap(Cycle(" 0123456789")) },
+      first: " 9:58",
+      updates: [(500ms, " 9:59"), (2s, "10:00"), (3500ms, "10:47"), (5s, " 9:58")],
+    },
+  ]
+}
+
+fn play(scene: Scene) -> List<Html> {
+  var display = Display(scene.first, scene.options), pictures = List<Html>()
+  for tick in 0..frame_count {
+    now = tick * frame_time
+    for (due, value) in scene.updates {
+      if now - frame_time < due <= now { display.set(value, now) }
+    }
+
+    shapes = draw(display.frame(now))
+    pictures.push("<g transform='translate(0 {tick * frame_pitch})'>{shapes}</g>")
+  }
+
+  pictures
+}
+
+// Aligning the right edge keeps the ones in place while new digits come in on the left.
+fn draw(frame: Frame) -> List<Html> {
+  var shapes = List<Html>()
+  for column in frame.columns {
+    for glyph in column.glyphs {
+      x = (right_edge - frame.width + glyph.x).to_fixed(1)
+      y = ((baseline + glyph.y) * line_height).to_fixed(1)
+      opacity = glyph.opacity.to_fixed(2)
+      shapes.push("<text x='{x}' y='{y}' opacity='{opacity}'>{glyph.character}</text>")
+    }
+  }
+
+  shapes
+}
+
+fn main() {
+  var rows = List<Html>()
+  for row, scene in scenes() {
+    // The inner svg clips the glyphs to one line.
+    rows.push("""
+      <svg y='{22 + 72 * row}' height='{line_height}'>
+      <text x='20' y='28' font-size='16' fill='#9aa5b1'>{scene.title}</text>
+      <g class='film'>{play(scene)}</g></svg>
+      """)
+  }
+
+  picture: Html = """
+    <svg xmlns='http://www.w3.org/2000/svg' width='480' height='304' font-family='sans-serif' font-size='42' fill='#ffd479'>
+    {projector}<rect width='480' height='304' fill='#16191f'/>{rows}</svg>
+    """
+
+  Console.print(picture.text())
+}
