@@ -116,6 +116,14 @@ test "nothing jumps when a value arrives, or afterward" (kind: Kind, updates: Li
   }
 }
 
+test "repeating the latest value changes nothing" (kind: Kind, updates: List<Update>) {
+  for scene in scenes(kind, updates) {
+    var display = copy scene.after
+    display.set(scene.after.value, scene.now + 2ms)
+    expect display.frame(scene.now + 10ms) == scene.after.frame(scene.now + 10ms)
+  }
+}
+
 test "a place keeps its column" (kind: Kind, updates: List<Update>) {
   for scene in scenes(kind, updates) {
     before = digit_columns(scene.before)
