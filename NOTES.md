@@ -20,3 +20,21 @@
 5. A rising positive number rolls upward, even from nine to zero.
 6. A flap only ever advances through its cycle, and skips nothing.
 7. A value that's refused leaves the display as it was.
+
+## Other rules that a user would notice
+- A digit that isn't written counts as zero, so a new column rolls from 0 and a leaving one rolls to 0.
+  A flap uses its cycle's first symbol instead. A leaving column can be called back.
+- The decimal mark is the last one that has a digit right after it and no letter right before it, so
+  `Rs.50` is fifty. With none, the last digit is the ones.
+- A number is negative if `-`, `−`, `–` or `(` comes before its first digit.
+- Signs, currencies and units keep their columns while they keep their order. A digit in another
+  script gets a new column.
+- A still column slides sideways when a column to its left changes width.
+- A redirected wheel takes a whole duration again. Going the same way, it carries on past its old stop,
+  and keeps its speed unless it would overshoot. Turning back, it starts from rest. It always has less
+  than two laps to go.
+- A value that's dated before the last one takes effect at the last one's time.
+- Flaps fall downward, whichever way the number goes, and have no full carrying. A flip that has begun
+  always finishes.
+- In flap mode, symbols of the cycle just before the number hold the places of leading digits, so from
+  ` 9` to `10` the blank flips to 1. Values with no digits are matched from the right.
