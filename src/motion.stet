@@ -101,8 +101,6 @@ proof fn share_only_falls(earlier: Fraction, later: Fraction, launch: Launch) {
   more = unit - earlier
   less = unit - later
   easing_is_monotonic(less, more)
-  prove (top_speed - launch) * ease_in_out(less) <= (top_speed - launch) * ease_in_out(more)
-  prove launch * ease_out(less) <= launch * ease_out(more)
 }
 
 proof fn easing_is_monotonic(a: Fraction, b: Fraction) {

@@ -34,8 +34,6 @@ pub fn direction(from: Number, to: Number) -> Direction {
   claim if after > 0 and after > before { result == :up }
   claim if before > 0 and after < before { result == :down }
 
-  proof is_zero_only_if_all_digits_are(from, low, high)
-  proof is_zero_only_if_all_digits_are(to, low, high)
   is_up = if from.is_positive() == to.is_positive() { grows(from, to) } else { to.is_positive() }
   if is_up { :up } else { :down }
 }
@@ -86,15 +84,4 @@ proof fn higher_digits_decide(less: Number, more: Number, low: Int, middle: Int,
   }
 
   if low < middle { higher_digits_decide(less, more, low + 1, middle, high) }
-}
-
-proof fn is_zero_only_if_all_digits_are(number: Number, low: Int, high: Int) {
-  require high >= number.whole_count
-  decreases high - low
-
-  claim (number.magnitude(low, high) == 0) == every at, digit in number.digits {
-    if at < number.whole_count - low { digit == 0 }
-  }
-
-  if low < high { is_zero_only_if_all_digits_are(number, low + 1, high) }
 }
