@@ -1,4 +1,4 @@
-import odometer { Display, Options, Widths }
+import odometer { Direction, Display, Options, Widths }
 import ./helpers { changing, sketch }
 
 test "a new display is settled, and laid out by the caller's widths" {
@@ -57,6 +57,25 @@ test "the caller can choose the direction" {
   var display = Display("23:59")
   display.set("00:00", 0s, direction: :up)
   expect sketch(display.frame(50ms)) == "[23][34]:[56][90]"
+}
+
+test "a chosen direction wins over the digits, either way" {
+  (from, to, direction, early) = each(
+    ("00:00", "23:59", Direction.down, "[90][90]:[90][90]"),
+    ("1.0M", "999K", Direction.down, "[90][90][01].0KM"),
+    ("999K", "1.0M", Direction.up, "[90][90][90].0MK"),
+  )
+
+  var display = Display(from)
+  display.set(to, 0s, direction)
+  expect sketch(display.frame(50ms)) == early
+}
+
+test "a chosen direction is only for that value" {
+  var display = Display("1", Options { duration: 1s })
+  display.set("3", 0s, direction: :down)
+  display.set("5", 1s)
+  expect sketch(display.frame(1500ms)) == "4"
 }
 
 test "digits roll in their own script, around the caller's decimal mark" {

@@ -1,5 +1,5 @@
 // The rules, checked on what a caller would draw, over generated runs of early and late values.
-import odometer { Column, Cycle, Display, Frame, Mode, Options, Period, Widths }
+import odometer { Column, Cycle, Direction, Display, Frame, Mode, Options, Period, Widths }
 import ./helpers { rolled, sketch, wheel_position }
 
 // A roll lasts this many frames, a millisecond apart.
@@ -13,8 +13,9 @@ type Scaled = Int where -20_000 <= it <= 2_000_000
 type Decimals = Int where 0 <= it <= 2
 type Wait = Int where 0 <= it <= 25
 
-// The value `scaled / 10^decimals` arrives `wait` frames after the last one.
-data Update { scaled: Scaled, decimals: Decimals, format: Format, wait: Wait }
+// The value `scaled / 10^decimals` arrives `wait` frames after the last one, perhaps with a
+// direction.
+data Update { scaled: Scaled, decimals: Decimals, format: Format, wait: Wait, chosen: Direction? }
 
 fn Update.hundredths(self) -> Int { @scaled * 10.pow(2 - @decimals) }
 
@@ -42,16 +43,33 @@ fn options_for(kind: Kind, duration: Period = roll_frames * 1ms, flip: Period = 
 }
 
 // A display just before and just after it was given a value.
-data Scene { before: Display, after: Display, now: Duration, from: Int, to: Int }
+data Scene {
+  before: Display,
+  after: Display,
+  now: Duration,
+  from: Int,
+  to: Int,
+  chosen: Direction?,
+}
+
+// 1 if the wheels have to roll up, and -1 if down.
+fn Scene.way(self) -> Int {
+  if @chosen is some(chosen) {
+    return if chosen is :up { 1 } else { -1 }
+  }
+
+  if @from > 0 or @to > 0 { (@to - @from).sign() } else { (@from - @to).sign() }
+}
 
 fn scenes(kind: Kind, updates: [Update]) -> List<Scene> {
   var display = Display("0", options_for(kind)), now = 0s, from = 0, played = List<Scene>()
   for update in updates {
     now += update.wait * 1ms
     before = display
-    display.set(update.value(), now)
-    played.push(Scene { before, after: display, now, from, to: update.hundredths() })
-    from = update.hundredths()
+    display.set(update.value(), now, update.chosen)
+    to = update.hundredths()
+    played.push(Scene { before, after: display, now, from, to, chosen: update.chosen })
+    from = to
   }
 
   played
@@ -119,7 +137,7 @@ test "nothing jumps when a value arrives, or afterward" (kind: Kind, updates: Li
 test "repeating the latest value changes nothing" (kind: Kind, updates: List<Update>) {
   for scene in scenes(kind, updates) {
     var display = copy scene.after
-    display.set(scene.after.value, scene.now + 2ms)
+    display.set(scene.after.value, scene.now + 2ms, scene.chosen)
     expect display.frame(scene.now + 10ms) == scene.after.frame(scene.now + 10ms)
   }
 }
@@ -146,10 +164,12 @@ test "an unchanged digit isn't disturbed" (is_flap: Bool, updates: List<Update>)
   }
 }
 
-test "a positive number's changed digits roll its way" (carries: Bool, updates: List<Update>) {
+test "changed digits roll the chosen way, or else the number's" (
+  carries: Bool,
+  updates: List<Update>,
+) {
   for scene in scenes(if carries { :full_carry } else { :roll }, updates) {
-    if scene.from <= 0 and scene.to <= 0 { continue }
-    way = F64((scene.to - scene.from).sign())
+    way = F64(scene.way())
     before = digit_columns(scene.before)
     frames = film(scene.after, scene.now)
     for power, column in digit_columns(scene.after) {
