@@ -33,6 +33,8 @@
 - A redirected wheel takes a whole duration again. Going the same way, it carries on past its old stop,
   and keeps its speed unless it would overshoot. Turning back, it starts from rest. It always has less
   than two laps to go.
+- If the wheels are sent against the digits, full carrying wraps round at the highest digit that
+  changes, and leaves the ones above it still.
 - A value that's dated before the last one takes effect at the last one's time.
 - Flaps fall downward, whichever way the number goes, and have no full carrying. A flip that has begun
   always finishes.

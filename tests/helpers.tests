@@ -1,5 +1,8 @@
 import odometer { Column, Display, Frame, Options }
 
+// In a film, a roll lasts this many frames, a millisecond apart.
+pub const roll_frames = 20
+
 // Writes a column that's between two characters as both, in brackets.
 pub fn sketch(frame: Frame) -> Text { frame.columns.map(sketch_column).join("") }
 
@@ -22,3 +25,51 @@ pub fn wheel_position(column: Column) -> F64? {
 
 // How far a wheel has rolled upward, given that it's less than half a lap either way.
 pub fn rolled(from: F64, to: F64) -> F64 { to - from - 10.0 * ((to - from) / 10.0).round() }
+
+// The columns that the digits will settle in, by their powers of ten.
+pub fn digit_columns(display: Display) -> Map<Int, Column> {
+  (whole, _) = display.value.cut('.')
+  highest = whole.bytes.count(byte => byte.is_digit()) - 1
+  digits = display.frame(1h).columns.filter(column => wheel_position(column) is not none)
+  Map.of_pairs(List.filled_by(digits.size, at => (highest - at, digits[at])))
+}
+
+pub fn film(display: Display, now: Duration) -> List<Frame> {
+  List.filled_by(roll_frames + 1, tick => display.frame(now + tick * 1ms))
+}
+
+pub fn column_in(frame: Frame, id: Int) -> Column? {
+  frame.columns.first_where(each => each.id == id)
+}
+
+pub fn track(frames: [Frame], id: Int) -> List<F64> {
+  frames.filter_map(frame => wheel_position(try column_in(frame, id)))
+}
+
+// How far a wheel is seen to roll upward. One that isn't on show counts as a zero.
+pub fn steps_taken(frames: [Frame], id: Int) -> F64 {
+  var positions = List<F64>(), total = 0.0
+  for frame in frames {
+    positions.push(
+      if column_in(frame, id) is some(column) {
+        wheel_position(column) else panic("not a wheel")
+      } else {
+        0.0
+      }
+    )
+  }
+
+  for at in 1..positions.size { total += rolled(positions[at - 1], positions[at]) }
+  total
+}
+
+// How far a real odometer's wheel for this power of ten turns upward between two counts. If it's
+// driven away from the new count, it wraps round at the highest digit that changes.
+pub fn geared_steps(from: Int, to: Int, way: Int, power: Int) -> Int {
+  var wrap = 1
+  while from / wrap != to / wrap { wrap *= 10 }
+  worth = 10.pow(power)
+  if worth >= wrap { return 0 }
+  end = if way * (to - from) < 0 { to + way * wrap } else { to }
+  end.floor_div(worth) - from / worth
+}

@@ -1,23 +1,23 @@
 // The rules, checked on what a caller would draw, over generated runs of early and late values.
 import odometer { Column, Cycle, Direction, Display, Frame, Mode, Options, Period, Widths }
-import ./helpers { rolled, sketch, wheel_position }
+import ./helpers {
+  column_in, digit_columns, film, geared_steps, roll_frames, rolled, sketch, steps_taken, track,
+}
 
-// A roll lasts this many frames, a millisecond apart.
-const roll_frames = 20
 const cycle = " 0123456789-"
 const widths = Widths { usual: 0.6, exceptions: Map.of_pairs([("1", 0.4), (",", 0.3), ("$", 0.0)]) }
 
 type Kind = roll | full_carry | flap
 type Format = plain | dollars | padded | percent
 type Scaled = Int where -20_000 <= it <= 2_000_000
-type Decimals = Int where 0 <= it <= 2
+type Decimals = Int where 0 <= it <= 4
 type Wait = Int where 0 <= it <= 25
 
 // The value `scaled / 10^decimals` arrives `wait` frames after the last one, perhaps with a
 // direction.
 data Update { scaled: Scaled, decimals: Decimals, format: Format, wait: Wait, chosen: Direction? }
 
-fn Update.hundredths(self) -> Int { @scaled * 10.pow(2 - @decimals) }
+fn Update.millionths(self) -> Int { @scaled * 10.pow(6 - @decimals) }
 
 fn Update.value(self) -> Text {
   scale = 10.pow(@decimals)
@@ -42,7 +42,7 @@ fn options_for(kind: Kind, duration: Period = roll_frames * 1ms, flip: Period = 
   Options { mode, widths, duration }
 }
 
-// A display just before and just after it was given a value.
+// A display just before and just after it was given a value. The numbers are in millionths.
 data Scene {
   before: Display,
   after: Display,
@@ -67,30 +67,12 @@ fn scenes(kind: Kind, updates: [Update]) -> List<Scene> {
     now += update.wait * 1ms
     before = display
     display.set(update.value(), now, update.chosen)
-    to = update.hundredths()
+    to = update.millionths()
     played.push(Scene { before, after: display, now, from, to, chosen: update.chosen })
     from = to
   }
 
   played
-}
-
-// The columns that the digits will settle in, by their powers of ten.
-fn digit_columns(display: Display) -> Map<Int, Column> {
-  (whole, _) = display.value.cut('.')
-  highest = whole.bytes.count(byte => byte.is_digit()) - 1
-  digits = display.frame(1h).columns.filter(column => wheel_position(column) is not none)
-  Map.of_pairs(List.filled_by(digits.size, at => (highest - at, digits[at])))
-}
-
-fn film(display: Display, now: Duration) -> List<Frame> {
-  List.filled_by(roll_frames + 1, tick => display.frame(now + tick * 1ms))
-}
-
-fn column_in(frame: Frame, id: Int) -> Column? { frame.columns.first_where(each => each.id == id) }
-
-fn track(frames: [Frame], id: Int) -> List<F64> {
-  frames.filter_map(frame => wheel_position(try column_in(frame, id)))
 }
 
 fn expect_to_read(frame: Frame, value: Str) {
@@ -180,6 +162,29 @@ test "changed digits roll the chosen way, or else the number's" (
         // Two laps at the fastest ease come to three steps in a frame.
         expect 0.0 <= way * rolled(positions[at - 1], positions[at]) <= 3.0
       }
+    }
+  }
+}
+
+test "full carrying laps as gears would, however early a value is" (updates: List<Update>) {
+  for scene in scenes(:full_carry, updates) {
+    way = scene.way()
+    before = digit_columns(scene.before)
+    undisturbed = film(scene.before, scene.now)
+    frames = film(scene.after, scene.now)
+    for power, column in digit_columns(scene.after) {
+      if not before.has(power) { continue }
+      geared = way * geared_steps(scene.from.abs(), scene.to.abs(), way, power + 6)
+      if geared == 0 {
+        expect track(frames, column.id) == track(undisturbed, column.id)
+        continue
+      }
+
+      // What's left of the last roll counts too, and never comes to a second lap.
+      owed = F64(way) * steps_taken(undisturbed, column.id) + F64(geared % 10)
+      direct = owed - 10.0 * (owed / 10.0).floor()
+      laps = geared >= 10 or owed >= 10.0
+      expect F64(way) * steps_taken(frames, column.id) == if laps { direct + 10.0 } else { direct }
     }
   }
 }
