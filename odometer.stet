@@ -30,19 +30,29 @@ pub type Direction = wheel.Direction
 
 pub type Display {
   pub readonly value: Text,  // The latest value, which it may still be moving toward.
-  options: Options,
+  internal readonly options: Options,
   number: Number,
-  slots: List<Slot>,
+  internal readonly slots: List<Slot>,
   next_id: Int,
-  changed_at: Duration? = none,
+  internal readonly changed_at: Duration? = none,
 }
   // The columns that aren't leaving are headed for the latest value, each in its own place.
   claim if choices.read_value(@value, @options) returns reading {
     @slots.filter_map(slot => slot.cell()) == reading.cells and @number == reading.number
   }
 
+  // Everything that moves set off by the time of the latest change.
+  claim every now: Duration {
+    @slots.all(slot => slot.is_on_time(@options, max(now, @changed_at else now)))
+  }
+
 // A display that has already settled on a value. Start from "" to have the first one roll in.
 pub fn Display.new(value: Str, options: Options = Options {}) -> Display fails NotInCycle {
+  claim if succeeds { result.value == value and identical(result.options, options) }
+  claim if succeeds {
+    every now: Duration { result.is_settled(now) }
+  }
+
   Reading { cells, number } = choices.read_value(value, options)
   slots = List.filled_by(cells.size, id => Slot.settled(id, cells[id], options))
   Display { value, options, number, slots, next_id: cells.size }
@@ -54,11 +64,20 @@ pub fn Display.set(edit self, value: Str, now: Duration, direction: Direction? =
     fails NotInCycle {
   claim if fails { identical(self, old self) } else { @value == value }
   claim if @options.mode is not :flap(_) { succeeds }
+  claim identical(@options, old @options)
 
   // Nothing jumps.
   spec start = max(now, old @changed_at else now)
   claim if (old self).frame(start) returns before and @frame(start) returns after {
     identical(after, before)
+  }
+
+  // It settles in time.
+  claim if succeeds { @changed_at == start }
+  claim if succeeds {
+    every later: Duration {
+      if @options.settles_in(later - start) { @is_settled(later) }
+    }
   }
 
   Reading { cells, number } = choices.read_value(value, @options)

@@ -95,3 +95,12 @@ pub fn Face.is_settled(self, now: Duration) -> Bool {
     :label(_) => true
   }
 }
+
+// Whether it moves at the pace of these options, and set off no later than the time `latest`.
+pub spec fn Face.is_on_time(self, options: Options, latest: Duration) -> Bool {
+  match self {
+    :wheel(_, wheel) => wheel.motion.is_on_time(options.duration, latest)
+    :flap(flap) => options.mode == :flap(flap.cycle) and flap.is_on_time(latest)
+    :label(_) => true
+  }
+}

@@ -34,6 +34,8 @@ pub fn Cycle.new(characters: Str, flip: Period = 80ms) -> Cycle fails BadCycle {
 
 internal fn Cycle.has(self, symbol: Symbol) -> Bool { @symbols.has(symbol) }
 
+internal spec fn Cycle.goes_round_in(self, time: Duration) -> Bool { time / @flip >= @symbols.size }
+
 fn Cycle.index_of(self, symbol: Symbol) -> Size {
   @symbols.find(symbol) else panic("a flap is only given symbols that are in its cycle")
 }
@@ -63,6 +65,9 @@ fn Flap.flips_done(self, now: Duration) -> Size { min(@elapsed(now) / @cycle.fli
 fn Flap.phase(self, now: Duration) -> Fraction { progress(@time_in_flip(now), @cycle.flip) }
 
 pub fn Flap.is_settled(self, now: Duration) -> Bool { @flips_done(now) == @flips }
+
+// Whether it has either nowhere to go or set off by the time `latest`.
+pub spec fn Flap.is_on_time(self, latest: Duration) -> Bool { @flips == 0 or @start <= latest }
 
 fn Flap.elapsed(self, now: Duration) -> Duration { max(now - @start, 0s) }
 

@@ -30,6 +30,11 @@ pub type Motion {
 
 pub fn Motion.at_rest(duration: Period) -> Motion { Motion { duration } }
 
+// Whether it takes this long, and has either nowhere to go or set off by the time `latest`.
+pub spec fn Motion.is_on_time(self, duration: Period, latest: Duration) -> Bool {
+  @duration == duration and (@distance == 0 or @start <= latest)
+}
+
 // How far there is still to go, with the sign of the whole distance.
 pub fn Motion.remaining(self, now: Duration) -> Distance {
   claim min(@distance, 0) <= result <= max(@distance, 0)

@@ -15,6 +15,12 @@ pub data Options {
   decimal_mark: Char = '.',
 }
 
+// Whether this is time enough for a display to settle: one duration, and one turn of any flap
+// cycle.
+pub spec fn Options.settles_in(self, time: Duration) -> Bool {
+  time >= @duration and if @mode is :flap(cycle) { cycle.goes_round_in(time) } else { true }
+}
+
 // Such a digit could only be shown by leaving the cycle.
 pub data NotInCycle { digit: Text }
 

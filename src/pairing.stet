@@ -37,6 +37,10 @@ pub fn redirect(
     slots.filter_map(slot => slot.pose(change.start)),
   )
 
+  claim if slots.all(slot => slot.is_on_time(options, change.start)) {
+    result.all(slot => slot.is_on_time(options, change.start))
+  }
+
   proof gone_slots_have_no_pose(slots, change.start)
   var redirected = List<Slot>()
   pairs = pair_up(slots.filter(slot => not slot.is_gone(change.start)), cells)

@@ -1,6 +1,8 @@
 // The state of one column, from when it arrives until it has faded away.
 import ./face { Face }
+import ./flap { only_advances }
 import ./frame { Pose }
+import ./motion
 import ./options { Options }
 import ./reading { Cell, Place, Symbol }
 import ./tween { Tween }
@@ -61,6 +63,12 @@ fn Slot.heading_for(self, symbol: Symbol, width: F64, opacity: F64, change: Chan
   claim identical(result.pose(change.start), @pose(change.start))
   claim result.id == @id and result.place == @place and result.face.target() == symbol
   claim result.opacity.target == opacity
+  claim every options: Options, latest: Duration {
+    if @is_on_time(options, latest) and latest <= change.start {
+      result.is_on_time(options, change.start)
+    }
+  }
+
   claim if symbol == @face.target() and change.highest_lap is none { identical(result.face, @face) }
 
   var slot = self
@@ -99,6 +107,29 @@ pub fn Slot.is_gone(self, now: Duration) -> Bool { @is_leaving() and @is_hidden(
 
 pub fn Slot.is_settled(self, now: Duration) -> Bool {
   @width.is_settled(now) and @opacity.is_settled(now) and (@is_leaving() or @face.is_settled(now))
+}
+
+pub spec fn Slot.is_on_time(self, options: Options, latest: Duration) -> Bool {
+  @width.motion.is_on_time(options.duration, latest)
+    and @opacity.motion.is_on_time(options.duration, latest)
+    and @face.is_on_time(options, latest)
+}
+
+pub proof fn settles_in_time(slot: Slot, options: Options, latest: Duration, now: Duration) {
+  require slot.is_on_time(options, latest), options.settles_in(now - latest)
+
+  claim slot.is_settled(now)
+}
+
+pub proof fn stays_settled(slot: Slot, earlier: Duration, later: Duration) {
+  require slot.is_settled(earlier), earlier <= later
+
+  claim slot.is_settled(later) and identical(slot.pose(later), slot.pose(earlier))
+
+  motion.never_slips_backward(slot.width.motion, earlier, later)
+  motion.never_slips_backward(slot.opacity.motion, earlier, later)
+  if slot.face is :wheel(_, wheel) { motion.never_slips_backward(wheel.motion, earlier, later) }
+  if slot.face is :flap(flap) { only_advances(flap, earlier, later) }
 }
 
 pub fn poses(slots: [Slot], now: Duration) -> List<Pose> {
