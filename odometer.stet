@@ -12,7 +12,7 @@ import ./src/number as numbers { Number }
 import ./src/options as choices
 import ./src/pairing
 import ./src/reading { Reading }
-import ./src/slot { Change, Slot, poses }
+import ./src/slot { Change, Slot, poses, settle_in_time }
 import ./src/wheel
 
 pub type Options = choices.Options
@@ -41,6 +41,9 @@ pub type Display {
     @slots.filter_map(slot => slot.cell()) == reading.cells and @number == reading.number
   }
 
+  // Between them, they spell it.
+  claim @slots.filter_map(slot => slot.cell()).flat_map(cell => cell.symbol.spelling()) == @value
+
   // Everything that moves set off by the time of the latest change.
   claim every now: Duration {
     @slots.all(slot => slot.is_on_time(@options, max(now, @changed_at else now)))
@@ -55,6 +58,7 @@ pub fn Display.new(value: Str, options: Options = Options {}) -> Display fails N
 
   Reading { cells, number } = choices.read_value(value, options)
   slots = List.filled_by(cells.size, id => Slot.settled(id, cells[id], options))
+  prove slots.filter_map(slot => slot.cell()) == cells
   Display { value, options, number, slots, next_id: cells.size }
 }
 
@@ -87,6 +91,11 @@ pub fn Display.set(edit self, value: Str, now: Duration, direction: Direction? =
   @value = value
   @number = number
   @changed_at = change.start
+  prove every later: Duration {
+    if @options.settles_in(later - start) { @slots.all(slot => slot.is_settled(later)) }
+  } by {
+    settle_in_time(@slots, @options, start, later)
+  }
 }
 
 fn Display.change_to(self, number: Number, now: Duration, chosen: Direction?) -> Change {
@@ -102,13 +111,19 @@ fn Display.change_to(self, number: Number, now: Duration, chosen: Direction?) ->
 
 // What to draw at this time.
 pub fn Display.frame(self, now: Duration) -> Frame {
+  claim if @is_settled(now) { result.reads(@value) }
   claim if @is_settled(now) and choices.read_value(@value, @options) returns reading {
     result.columns.size == reading.cells.size and every at, cell in reading.cells {
       layout.reads(result.columns[at], cell.symbol.character())
     }
   }
 
-  layout.lay_out(poses(@slots, now), @options.widths)
+  frame = layout.lay_out(poses(@slots, now), @options.widths)
+  proof if @is_settled(now) {
+    layout.columns_spell_cells(frame.columns, @slots.filter_map(slot => slot.cell()))
+  }
+
+  frame
 }
 
 // Once this is true, every frame is the same until the next value, so you can stop redrawing.

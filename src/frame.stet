@@ -1,6 +1,6 @@
 // What the caller draws, and how it's laid out.
 import ./motion { to_float, unit }
-import ./reading { Symbol }
+import ./reading { Cell, Symbol }
 
 pub type Width = F64 where it.is_finite() and it >= 0.0
 
@@ -40,6 +40,12 @@ pub spec fn reads(column: Column, character: Str) -> Bool {
     and glyph.opacity == 1.0
 }
 
+// Whether the frame shows just this text, one character to a column, squarely and fully opaque.
+pub spec fn Frame.reads(self, text: Str) -> Bool {
+  @columns.all(column => column.glyphs is [glyph] and reads(column, glyph.character))
+    and @columns.flat_map(column => column.glyphs.flat_map(glyph => glyph.character.bytes)) == text
+}
+
 pub fn lay_out(poses: [Pose], widths: Widths) -> Frame {
   claim result.columns.size == poses.size
   claim every at, pose in poses {
@@ -67,4 +73,18 @@ fn Pose.glyph(self, symbol: Symbol, offset: Int, left: F64, widths: Widths) -> G
   x = left + (@width - widths.of(character)) / 2.0
   y = to_float(offset)
   Glyph { character, x, y, opacity: @opacity * (1.0 - y.abs()) }
+}
+
+pub proof fn columns_spell_cells(columns: [Column], cells: [Cell]) {
+  require columns.size == cells.size
+  require every at, cell in cells {
+    columns[at].glyphs is [glyph] and glyph.character == cell.symbol.spelling()
+  }
+
+  claim columns.flat_map(column => column.glyphs.flat_map(glyph => glyph.character.bytes))
+    == cells.flat_map(cell => cell.symbol.spelling())
+
+  if cells.size > 0 {
+    columns_spell_cells(columns[..cells.size - 1], cells[..cells.size - 1])
+  }
 }

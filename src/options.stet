@@ -29,6 +29,10 @@ NotInCycle is Shown {
 }
 
 pub fn read_value(value: Str, options: Options) -> Reading fails NotInCycle {
+  claim if succeeds {
+    result.cells.flat_map(cell => cell.symbol.spelling()) == value
+  }
+
   var reading = Reading.of(value, options.decimal_mark)
   :flap(cycle) = options.mode else return reading
   for cell in reading.cells {

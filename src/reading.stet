@@ -7,6 +7,8 @@ import ./wheel { Digit }
 pub type Symbol = digit(Char, Digit) | other(Text)
 
 pub fn Symbol.of(character: Str) -> Symbol {
+  claim result.spelling() == character
+
   if character.char_list() is [only] and unicode.digit_value(only) is some(value) {
     :digit(shifted(only, -value), value)
   } else {
@@ -14,7 +16,21 @@ pub fn Symbol.of(character: Str) -> Symbol {
   }
 }
 
+// The bytes of its character.
+pub spec fn Symbol.spelling(self) -> [u8] {
+  match self {
+    :digit(zero, value) => if Int(zero) + value <= 0x10ffff {
+      utf8_of(Int(zero) + value)
+    } else {
+      []
+    }
+    :other(character) => character.bytes
+  }
+}
+
 pub fn Symbol.character(self) -> Text {
+  claim result == @spelling()
+
   match self {
     :digit(zero, value) => "{shifted(zero, value)}"
     :other(character) => character
@@ -44,7 +60,9 @@ pub data Cell { place: Place, symbol: Symbol }
 pub data Reading { cells: List<Cell>, number: Number }
 
 pub fn Reading.of(value: Str, decimal_mark: Char) -> Reading {
-  symbols = unicode.graphemes(value).map(character => Symbol.of(character))
+  claim result.cells.flat_map(cell => cell.symbol.spelling()) == value
+
+  symbols = symbols_in(value)
   point = find_point(symbols, decimal_mark) else symbols.size
   first = min(symbols.find_where(is_digit) else symbols.size, point)
   number = Number {
@@ -55,6 +73,10 @@ pub fn Reading.of(value: Str, decimal_mark: Char) -> Reading {
 
   var cells = List<Cell>(), digits_seen = 0
   for at, symbol in symbols {
+    invariant cells.map(cell => cell.symbol) == symbols[..at]
+    invariant cells.flat_map(cell => cell.symbol.spelling())
+      == symbols[..at].flat_map(done => done.spelling())
+
     power = number.whole_count - 1 - digits_seen
     place: Place = if at < first {
       :prefix
@@ -71,6 +93,22 @@ pub fn Reading.of(value: Str, decimal_mark: Char) -> Reading {
   }
 
   Reading { cells, number }
+}
+
+fn symbols_in(value: Str) -> List<Symbol> {
+  claim result.flat_map(symbol => symbol.spelling()) == value
+
+  // The proof can only see that an iterator leaves no text behind when that iterator is a new one.
+  var symbols = List<Symbol>(), rest = value
+  symbols.reserve(value.size)
+  while unicode.graphemes(rest).first() is some(character) {
+    invariant symbols.flat_map(symbol => symbol.spelling()) + rest.bytes == value
+
+    symbols.push(Symbol.of(character))
+    rest = rest[character.size..]
+  }
+
+  symbols
 }
 
 // Gives the padding just before the number the places of leading digits. From " 9" to "10", the

@@ -50,3 +50,9 @@ test "every digit in Unicode has a whole wheel around it" {
     }
   }
 }
+
+test "a column holds what a person sees as one character" (before: Text, after: Text) {
+  value = "{before}{each("", "🇯🇵🇫🇷🇯", "👩‍👩‍👧e\u{301}", "क्षि\r\n")}{after}"
+  characters = Reading.of(value, '.').cells.map(cell => cell.symbol.character())
+  expect characters == unicode.graphemes(value).map(character => "{character}")
+}

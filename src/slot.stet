@@ -115,10 +115,10 @@ pub spec fn Slot.is_on_time(self, options: Options, latest: Duration) -> Bool {
     and @face.is_on_time(options, latest)
 }
 
-pub proof fn settles_in_time(slot: Slot, options: Options, latest: Duration, now: Duration) {
-  require slot.is_on_time(options, latest), options.settles_in(now - latest)
+pub proof fn settle_in_time(slots: [Slot], options: Options, latest: Duration, now: Duration) {
+  require slots.all(slot => slot.is_on_time(options, latest)), options.settles_in(now - latest)
 
-  claim slot.is_settled(now)
+  claim slots.all(slot => slot.is_settled(now))
 }
 
 pub proof fn stays_settled(slot: Slot, earlier: Duration, later: Duration) {
