@@ -2,7 +2,7 @@
 import ./flap { Cycle }
 import ./frame { Widths }
 import ./motion { Period }
-import ./reading { Reading }
+import ./reading { Reading, Symbol, are_digits_of, are_in_order }
 
 // In `roll`, only the digits that changed move. In `full_carry`, the ones below them go round too,
 // as if they were geared together. In `flap`, every symbol of the cycle is on a split flap.
@@ -21,6 +21,10 @@ pub spec fn Options.settles_in(self, time: Duration) -> Bool {
   time >= @duration and if @mode is :flap(cycle) { cycle.goes_round_in(time) } else { true }
 }
 
+internal spec fn Options.accepts(self, symbol: Symbol) -> Bool {
+  if @mode is :flap(cycle) and symbol is :digit(_, _) { cycle.has(symbol) } else { true }
+}
+
 // Such a digit could only be shown by leaving the cycle.
 pub data NotInCycle { digit: Text }
 
@@ -32,6 +36,12 @@ pub fn read_value(value: Str, options: Options) -> Reading fails NotInCycle {
   claim if succeeds {
     result.cells.flat_map(cell => cell.symbol.spelling()) == value
   }
+
+  claim if succeeds {
+    are_in_order(result.cells) and are_digits_of(result.cells, result.number)
+  }
+
+  claim if succeeds { result.cells.all(cell => options.accepts(cell.symbol)) }
 
   var reading = Reading.of(value, options.decimal_mark)
   :flap(cycle) = options.mode else return reading

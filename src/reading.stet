@@ -1,4 +1,6 @@
 // Takes a formatted value apart, and gives each character its place.
+part proofs/reading
+
 import unicode
 import ./number { Number }
 import ./wheel { Digit }
@@ -14,6 +16,10 @@ pub fn Symbol.of(character: Str) -> Symbol {
   } else {
     :other(character)
   }
+}
+
+fn Symbol.digit_value(self) -> Digit? {
+  if self is :digit(_, digit) { digit } else { none }
 }
 
 // The bytes of its character.
@@ -59,15 +65,47 @@ fn Place.rank(self) -> (Int, Int, Int) {
 pub data Cell { place: Place, symbol: Symbol }
 pub data Reading { cells: List<Cell>, number: Number }
 
+// The cells go from left to right, and no two have the same digit's place.
+pub spec fn are_in_order(cells: [Cell]) -> Bool {
+  every right in 0..cells.size {
+    every left in 0..right { cells[left].place.may_precede(cells[right].place) }
+  }
+}
+
+pub spec fn Place.may_precede(self, other: Place) -> Bool {
+  @is_left_of(other) or (self == other and self is not :digit(_))
+}
+
+// The number has the digits that are written, and each digit's place is its power of ten there.
+pub spec fn are_digits_of(cells: [Cell], number: Number) -> Bool {
+  number.digits == cells.filter_map(cell => cell.symbol.digit_value()) and every cell in cells {
+    if cell.symbol is :digit(_, digit) {
+      cell.place is :digit(power)
+        and number.digit(power) == digit
+        and number.whole_count - number.digits.size <= power < number.whole_count
+    }
+  }
+}
+
+// No cell has a place above the number's highest, except in the prefix.
+pub spec fn Reading.has_room_for_padding(self) -> Bool {
+  every cell in @cells {
+    cell.place is :prefix or Place.digit(@number.whole_count).is_left_of(cell.place)
+  }
+}
+
 pub fn Reading.of(value: Str, decimal_mark: Char) -> Reading {
   claim result.cells.flat_map(cell => cell.symbol.spelling()) == value
+  claim are_in_order(result.cells)
+  claim are_digits_of(result.cells, result.number)
+  claim result.has_room_for_padding()
 
   symbols = symbols_in(value)
   point = find_point(symbols, decimal_mark) else symbols.size
   first = min(symbols.find_where(is_digit) else symbols.size, point)
   number = Number {
     is_negative: symbols[..first].any(is_minus),
-    digits: symbols.filter_map(symbol => if symbol is :digit(_, digit) { digit } else { none }),
+    digits: symbols.filter_map(symbol => symbol.digit_value()),
     whole_count: symbols[..point].count(is_digit),
   }
 
@@ -76,7 +114,14 @@ pub fn Reading.of(value: Str, decimal_mark: Char) -> Reading {
     invariant cells.map(cell => cell.symbol) == symbols[..at]
     invariant cells.flat_map(cell => cell.symbol.spelling())
       == symbols[..at].flat_map(done => done.spelling())
+    invariant are_in_order(cells)
+    invariant digits_seen == symbols[..at].count(is_digit)
+    invariant symbols[..at].filter_map(done => done.digit_value()).size == digits_seen
+    invariant cells.filter_map(cell => cell.symbol.digit_value())
+      == symbols[..at].filter_map(done => done.digit_value())
+    invariant every cell in cells { cell.is_placed(number, digits_seen, at > first) }
 
+    proof digits_split_at(symbols, at)
     power = number.whole_count - 1 - digits_seen
     place: Place = if at < first {
       :prefix
@@ -114,8 +159,25 @@ fn symbols_in(value: Str) -> List<Symbol> {
 // Gives the padding just before the number the places of leading digits. From " 9" to "10", the
 // blank then turns into the 1, as it would on a real board.
 pub fn Reading.place_padding(edit self, is_padding: fn(Symbol) -> Bool) {
+  proved require are_in_order(@cells), are_digits_of(@cells, @number), @has_room_for_padding()
+
+  claim are_in_order(@cells) and are_digits_of(@cells, @number)
+  claim @cells.map(cell => cell.symbol) == (old @cells).map(cell => cell.symbol)
+
   prefix_size = @cells.count(cell => cell.place is :prefix)
+  proof prefix_comes_first(@cells)
   for at in reverse 0..prefix_size {
+    invariant @cells.size == (old @cells).size and every index, cell in @cells {
+      cell.symbol == (old @cells)[index].symbol
+        and if at <= index < prefix_size {
+          cell.place is :digit(power) and power == @number.whole_count + prefix_size - 1 - index
+        } else {
+          cell.place == (old @cells)[index].place
+        }
+    }
+
+    invariant @cells.filter_map(cell => cell.symbol.digit_value()) == @number.digits
+
     if not is_padding(@cells[at].symbol) { return }
     @cells[at].place = :digit(@number.whole_count + prefix_size - 1 - at)
   }
