@@ -11,8 +11,8 @@ import ./src/motion
 import ./src/number as numbers { Number }
 import ./src/options as choices
 import ./src/pairing
-import ./src/reading { Reading }
-import ./src/slot { Change, Slot, poses, settle_in_time }
+import ./src/reading { Cell, Reading }
+import ./src/slot { Change, Slot, poses, settle_in_time, stand_in_order }
 import ./src/wheel
 
 pub type Options = choices.Options
@@ -44,10 +44,18 @@ pub type Display {
   // Between them, they spell it.
   claim @slots.filter_map(slot => slot.cell()).flat_map(cell => cell.symbol.spelling()) == @value
 
+  // The columns are in order, and no id is given out twice.
+  claim stand_in_order(@slots) and @slots.all(slot => slot.id < @next_id)
+
   // Everything that moves set off by the time of the latest change.
   claim every now: Duration {
     @slots.all(slot => slot.is_on_time(@options, max(now, @changed_at else now)))
   }
+
+// Whether the column with this id is headed for this cell of the latest value.
+internal spec fn Display.settles_on(self, id: Int, cell: Cell) -> Bool {
+  @slots.any(slot => slot.id == id and slot.cell() == cell)
+}
 
 // A display that has already settled on a value. Start from "" to have the first one roll in.
 pub fn Display.new(value: Str, options: Options = Options {}) -> Display fails NotInCycle {
@@ -84,6 +92,14 @@ pub fn Display.set(edit self, value: Str, now: Duration, direction: Direction? =
     }
   }
 
+  // A place keeps its column, and a column keeps its place.
+  claim every id: Int, earlier: Cell, other_id: Int, cell: Cell {
+    if (old self).settles_on(id, earlier) and @settles_on(other_id, cell) {
+      (if earlier.is_counterpart_of(cell) { other_id == id })
+        and if other_id == id { cell.place == earlier.place }
+    }
+  }
+
   Reading { cells, number } = choices.read_value(value, @options)
   change = @change_to(number, now, direction)
   @slots = pairing.redirect(@slots, cells, @next_id, change, @options)
@@ -115,7 +131,12 @@ pub fn Display.frame(self, now: Duration) -> Frame {
   claim if @is_settled(now) and choices.read_value(@value, @options) returns reading {
     result.columns.size == reading.cells.size and every at, cell in reading.cells {
       layout.reads(result.columns[at], cell.symbol.character())
+        and @settles_on(result.columns[at].id, cell)
     }
+  }
+
+  claim every right in 0..result.columns.size {
+    every left in 0..right { result.columns[left].id != result.columns[right].id }
   }
 
   frame = layout.lay_out(poses(@slots, now), @options.widths)

@@ -51,6 +51,21 @@ pub fn Face.can_show(self, symbol: Symbol) -> Bool {
   }
 }
 
+// Whether the two are the same kind of mechanism, in the same script.
+pub spec fn Face.is_like(self, other: Face) -> Bool {
+  match self {
+    :wheel(zero, _) => other is :wheel(its_zero, _) and its_zero == zero
+    :flap(_) => other is :flap(_)
+    :label(_) => other is :label(_)
+  }
+}
+
+// Whether the two might both be able to show some digit.
+pub spec fn Face.competes_with(self, other: Face) -> Bool {
+  if self is :wheel(zero, _) and other is :wheel(its_zero, _) { return zero == its_zero }
+  self is not :label(_) and other is not :label(_)
+}
+
 pub fn Face.turn_to(
   edit self,
   symbol: Symbol,
@@ -96,10 +111,12 @@ pub fn Face.is_settled(self, now: Duration) -> Bool {
   }
 }
 
-// Whether it moves at the pace of these options, and set off no later than the time `latest`.
+// Whether it has the mode and the pace of these options, and set off no later than the time
+// `latest`.
 pub spec fn Face.is_on_time(self, options: Options, latest: Duration) -> Bool {
   match self {
-    :wheel(_, wheel) => wheel.motion.is_on_time(options.duration, latest)
+    :wheel(_, wheel) =>
+      options.mode is not :flap(_) and wheel.motion.is_on_time(options.duration, latest)
     :flap(flap) => options.mode == :flap(flap.cycle) and flap.is_on_time(latest)
     :label(_) => true
   }

@@ -48,6 +48,7 @@ pub spec fn Frame.reads(self, text: Str) -> Bool {
 
 pub fn lay_out(poses: [Pose], widths: Widths) -> Frame {
   claim result.columns.size == poses.size
+  claim every at, pose in poses { result.columns[at].id == pose.id }
   claim every at, pose in poses {
     if pose.rests_on(pose.view.current) { reads(result.columns[at], pose.view.current.character()) }
   }

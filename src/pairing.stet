@@ -1,7 +1,9 @@
 // Decides which column shows each character of a new value.
+part proofs/pairing
+
 import ./options { Options }
-import ./reading { Cell }
-import ./slot { Change, Slot }
+import ./reading { Cell, Place, are_in_order }
+import ./slot { Change, Slot, stand_in_order }
 
 type Pair = stays(Slot, Cell) | arrives(Cell) | leaves(Slot)
 
@@ -31,34 +33,72 @@ pub fn redirect(
   change: Change,
   options: Options,
 ) -> List<Slot> {
+  proved require stand_in_order(slots), are_in_order(cells)
+  proved require slots.all(slot => slot.id < first_id and slot.is_on_time(options, change.start))
+  proved require cells.all(cell => options.accepts(cell.symbol))
+
   claim result.filter_map(slot => slot.cell()) == cells
   claim identical(
     result.filter_map(slot => slot.pose(change.start)),
     slots.filter_map(slot => slot.pose(change.start)),
   )
 
-  claim if slots.all(slot => slot.is_on_time(options, change.start)) {
-    result.all(slot => slot.is_on_time(options, change.start))
+  claim result.all(slot => slot.is_on_time(options, change.start))
+  claim stand_in_order(result) and result.all(slot => slot.id < first_id + result.size)
+
+  // A digit takes over the column of the one that was in its place.
+  claim every earlier in slots {
+    every cell in cells {
+      if earlier.cell() is some(its) and its.is_counterpart_of(cell) {
+        result.any(slot => slot.id == earlier.id and slot.cell() == cell)
+      }
+    }
+  }
+
+  // And no column ever changes its place.
+  claim every slot in result {
+    slot.id >= first_id
+      or slots.any(earlier => earlier.id == slot.id and earlier.place == slot.place)
   }
 
   proof gone_slots_have_no_pose(slots, change.start)
+  proof dropping_keeps_order(slots, change.start)
   var redirected = List<Slot>()
   pairs = pair_up(slots.filter(slot => not slot.is_gone(change.start)), cells)
+  prove every pair in pairs {
+    if pair.slot() is some(slot) {
+      slot.id < first_id and slot.is_on_time(options, change.start)
+    }
+  }
+
+  prove every pair in pairs {
+    if pair.cell() is some(cell) { options.accepts(cell.symbol) }
+  }
+
   for at, pair in pairs {
     invariant identical(
       redirected.filter_map(slot => slot.pose(change.start)),
       pairs[..at].filter_map(done => done.slot()).filter_map(slot => slot.pose(change.start)),
     )
+    invariant redirected.size == at and every index in 0..at {
+      pairs[index].leads_to(redirected[index], first_id + index, change, options)
+    }
 
     redirected.push(pair.outcome(first_id + at, change, options))
   }
 
+  proof outcomes_stand_in_order(pairs, redirected, first_id, change, options)
+  proof digits_keep_columns(slots, cells, pairs, redirected, first_id, change, options)
+  proof columns_keep_places(slots, pairs, redirected, first_id, change, options)
   redirected
 }
 
 fn Pair.outcome(self, new_id: Int, change: Change, options: Options) -> Slot {
   proved require @is_sound()
+  proved require if @slot() is some(slot) { slot.is_on_time(options, change.start) }
+  proved require if @cell() is some(cell) { options.accepts(cell.symbol) }
 
+  claim @leads_to(result, new_id, change, options)
   claim result.cell() == @cell()
   claim identical(
     result.pose(change.start),
@@ -75,49 +115,69 @@ fn Pair.outcome(self, new_id: Int, change: Change, options: Options) -> Slot {
 // Merges the slots and the cells, and keeps the order of both. Characters that share a place, as a
 // sign and a currency do, each take the next slot there that can show them.
 fn pair_up(slots: [Slot], cells: [Cell]) -> List<Pair> {
+  proved require stand_in_order(slots), are_in_order(cells)
+
   claim result.filter_map(pair => pair.cell()) == cells
   claim every pair in result { pair.is_sound() }
   claim identical(result.filter_map(pair => pair.slot()), slots)
+  claim are_well_paired(result, cells)
 
   var pairs = List<Pair>(), next = 0
-  for cell in cells {
+  for at, cell in cells {
+    invariant 0 <= next <= slots.size and is_merged_up_to(pairs, slots, next, cells, at)
+
     stop = next + count_passed_over(slots[next..], cell)
+    spec first = next
+    spec before = pairs
     while next < stop {
+      invariant first <= next <= stop and identical(pairs, before + all_leaving(slots[first..next]))
+
       pairs.push(:leaves(slots[next]))
       next += 1
     }
 
     if next < slots.size and slots[next].fits(cell) {
+      proof cell_stays(before, slots, first, stop, cells, at)
       pairs.push(:stays(slots[next], cell))
       next += 1
     } else {
+      proof cell_arrives(before, slots, first, stop, cells, at)
       pairs.push(:arrives(cell))
     }
   }
 
-  for slot in slots[next..] { pairs.push(:leaves(slot)) }
+  proof the_rest_leave(pairs, slots, next, cells)
+  spec merged = pairs
+  for at, slot in slots[next..] {
+    invariant identical(pairs, merged + all_leaving(slots[next..next + at]))
+
+    pairs.push(:leaves(slot))
+  }
+
   pairs
 }
 
 // How many slots stand to the left of the one that fits this cell, or of where a new one would go.
 fn count_passed_over(slots: [Slot], cell: Cell) -> Size {
+  proved require stand_in_order(slots)
+
   claim result <= slots.size
+  claim every at in 0..result { is_passed_over(slots[at], cell) }
+  claim (result < slots.size and slots[result].fits(cell)) or every at, slot in slots {
+    not slot.fits(cell) and slot.place.is_left_of(cell.place) == (at < result)
+  }
 
   var to_the_left: Size = 0
   for at, slot in slots {
+    invariant to_the_left <= at and every index in 0..at {
+      is_passed_over(slots[index], cell)
+        and slots[index].place.is_left_of(cell.place) == (index < to_the_left)
+    }
+
     if slot.fits(cell) { return at }
     if cell.place.is_left_of(slot.place) { break }
     if slot.place != cell.place { to_the_left = at + 1 }
   }
 
   to_the_left
-}
-
-proof fn gone_slots_have_no_pose(slots: [Slot], now: Duration) {
-  claim identical(
-    slots.filter(slot => not slot.is_gone(now)).filter_map(slot => slot.pose(now)),
-    slots.filter_map(slot => slot.pose(now)),
-  )
-
-  if slots.size > 0 { gone_slots_have_no_pose(slots[..slots.size - 1], now) }
 }

@@ -65,6 +65,15 @@ fn Place.rank(self) -> (Int, Int, Int) {
 pub data Cell { place: Place, symbol: Symbol }
 pub data Reading { cells: List<Cell>, number: Number }
 
+// Whether both are digits, in the same place and the same script.
+pub spec fn Cell.is_counterpart_of(self, other: Cell) -> Bool {
+  @place is :digit(_)
+    and @place == other.place
+    and @symbol is :digit(zero, _)
+    and other.symbol is :digit(its_zero, _)
+    and zero == its_zero
+}
+
 // The cells go from left to right, and no two have the same digit's place.
 pub spec fn are_in_order(cells: [Cell]) -> Bool {
   every right in 0..cells.size {

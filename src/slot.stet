@@ -1,4 +1,6 @@
 // The state of one column, from when it arrives until it has faded away.
+part proofs/slot
+
 import ./face { Face }
 import ./flap { only_advances }
 import ./frame { Pose }
@@ -47,6 +49,20 @@ pub fn Slot.hidden(id: Int, cell: Cell, options: Options) -> Slot {
 }
 
 pub fn Slot.fits(self, cell: Cell) -> Bool { @place == cell.place and @face.can_show(cell.symbol) }
+
+// The slots go from left to right. Each has an id of its own, and a digit never has two to choose
+// from.
+pub spec fn stand_in_order(slots: [Slot]) -> Bool {
+  every right in 0..slots.size {
+    every left in 0..right { slots[left].may_precede(slots[right]) }
+  }
+}
+
+pub spec fn Slot.may_precede(self, other: Slot) -> Bool {
+  @id != other.id
+    and (@place.may_precede(other.place)
+      or (@place == other.place and not @face.competes_with(other.face)))
+}
 
 // This also calls back a slot that was leaving.
 pub fn Slot.showing(self, symbol: Symbol, change: Change, options: Options) -> Slot {
@@ -138,6 +154,21 @@ pub fn poses(slots: [Slot], now: Duration) -> List<Pose> {
   claim if slots.all(slot => slot.is_settled(now)) {
     result.size == cells.size and every at, cell in cells { result[at].rests_on(cell.symbol) }
   }
+
+  claim if slots.all(slot => slot.is_settled(now)) {
+    every at, cell in cells {
+      slots.any(slot => slot.id == result[at].id and slot.cell() == cell)
+    }
+  }
+
+  claim if stand_in_order(slots) {
+    every right in 0..result.size {
+      every left in 0..right { result[left].id != result[right].id }
+    }
+  }
+
+  proof settled_poses_follow_cells(slots, now)
+  proof poses_have_their_own_ids(slots, now)
 
   slots.filter_map(slot => slot.pose(now))
 }
