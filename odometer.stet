@@ -15,6 +15,14 @@ import ./src/reading { Cell, Reading }
 import ./src/slot { Change, Slot, poses, settle_in_time, stand_in_order }
 import ./src/wheel
 
+pub type Digit = wheel.Digit
+
+pub type Symbol = reading.Symbol
+
+pub type View = layout.View
+
+pub type Pose = layout.Pose
+
 pub type Options = choices.Options
 pub type Mode = choices.Mode
 pub type Cycle = flap.Cycle
@@ -31,7 +39,7 @@ pub type Direction = wheel.Direction
 pub type Display {
   pub readonly value: Text,  // The latest value, which it may still be moving toward.
   internal readonly options: Options,
-  number: Number,
+  internal readonly number: Number,
   internal readonly slots: List<Slot>,
   next_id: Int,
   internal readonly changed_at: Duration? = none,
@@ -55,6 +63,19 @@ pub type Display {
 // Whether the column with this id is headed for this cell of the latest value.
 internal spec fn Display.settles_on(self, id: Int, cell: Cell) -> Bool {
   @slots.any(slot => slot.id == id and slot.cell() == cell)
+}
+
+// What `set` makes of an earlier display. proved.stet says what that means for the frames.
+internal spec fn Display.was_set_from(
+  self,
+  earlier: Display,
+  now: Duration,
+  direction: Direction?,
+) -> Bool {
+  change = earlier.change_to(@number, now, direction)
+  every slot in @slots {
+    slot.id >= earlier.next_id or earlier.slots.any(its => slot.follows(its, change))
+  }
 }
 
 // A display that has already settled on a value. Start from "" to have the first one roll in.
@@ -100,6 +121,8 @@ pub fn Display.set(edit self, value: Str, now: Duration, direction: Direction? =
     }
   }
 
+  claim if succeeds { @was_set_from(old self, now, direction) }
+
   Reading { cells, number } = choices.read_value(value, @options)
   change = @change_to(number, now, direction)
   @slots = pairing.redirect(@slots, cells, @next_id, change, @options)
@@ -114,7 +137,7 @@ pub fn Display.set(edit self, value: Str, now: Duration, direction: Direction? =
   }
 }
 
-fn Display.change_to(self, number: Number, now: Duration, chosen: Direction?) -> Change {
+internal fn Display.change_to(self, number: Number, now: Duration, chosen: Direction?) -> Change {
   direction = chosen else numbers.direction(@number, number)
   highest_lap = if @options.mode is :full_carry {
     numbers.highest_lap(@number, number, direction)
@@ -137,6 +160,12 @@ pub fn Display.frame(self, now: Duration) -> Frame {
 
   claim every right in 0..result.columns.size {
     every left in 0..right { result.columns[left].id != result.columns[right].id }
+  }
+
+  // It draws each slot that can be seen, and nothing else.
+  claim every column in result.columns { @slots.any(slot => slot.is_drawn_as(column, now)) }
+  claim every slot in @slots {
+    slot.pose(now) is none or result.columns.any(column => slot.is_drawn_as(column, now))
   }
 
   frame = layout.lay_out(poses(@slots, now), @options.widths)

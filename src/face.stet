@@ -66,6 +66,15 @@ pub spec fn Face.competes_with(self, other: Face) -> Bool {
   self is not :label(_) and other is not :label(_)
 }
 
+// Whether this is what the earlier face should have become, when it was sent to this one's target.
+pub spec fn Face.obeys(self, earlier: Face, must_lap: Bool) -> Bool {
+  if @target() == earlier.target() and not must_lap {
+    identical(self, earlier)
+  } else {
+    @is_like(earlier)
+  }
+}
+
 pub fn Face.turn_to(
   edit self,
   symbol: Symbol,
@@ -77,7 +86,7 @@ pub fn Face.turn_to(
 
   claim @target() == symbol
   claim @view(now) == (old self).view(now)
-  claim if symbol == (old self).target() and not must_lap { identical(self, old self) }
+  claim @obeys(old self, must_lap)
 
   match edit self {
     :wheel(_, wheel) => if symbol is :digit(_, digit) {

@@ -46,9 +46,28 @@ pub spec fn Frame.reads(self, text: Str) -> Bool {
     and @columns.flat_map(column => column.glyphs.flat_map(glyph => glyph.character.bytes)) == text
 }
 
+// Whether the column has this pose's id and opacity, and what's in its window.
+pub spec fn Column.shows(self, pose: Pose) -> Bool {
+  View { current, next, offset } = pose.view
+  @id == pose.id and identical(@opacity, pose.opacity) and match @glyphs {
+    [only] => offset == 0 and only.is_at(current, 0, pose.opacity)
+    [first, second] => offset != 0
+      and first.is_at(current, offset, pose.opacity)
+      and second.is_at(next, offset - offset.sign() * unit, pose.opacity)
+    else => false
+  }
+}
+
+spec fn Glyph.is_at(self, symbol: Symbol, offset: Int, opacity: F64) -> Bool {
+  y = F64(offset) / F64(unit)
+  @character == symbol.spelling()
+    and identical(@y, y)
+    and identical(@opacity, opacity * (1.0 - y.abs()))
+}
+
 pub fn lay_out(poses: [Pose], widths: Widths) -> Frame {
   claim result.columns.size == poses.size
-  claim every at, pose in poses { result.columns[at].id == pose.id }
+  claim every at, pose in poses { result.columns[at].shows(pose) }
   claim every at, pose in poses {
     if pose.rests_on(pose.view.current) { reads(result.columns[at], pose.view.current.character()) }
   }

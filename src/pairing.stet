@@ -55,10 +55,8 @@ pub fn redirect(
     }
   }
 
-  // And no column ever changes its place.
   claim every slot in result {
-    slot.id >= first_id
-      or slots.any(earlier => earlier.id == slot.id and earlier.place == slot.place)
+    slot.id >= first_id or slots.any(earlier => slot.follows(earlier, change))
   }
 
   proof gone_slots_have_no_pose(slots, change.start)
@@ -89,7 +87,7 @@ pub fn redirect(
 
   proof outcomes_stand_in_order(pairs, redirected, first_id, change, options)
   proof digits_keep_columns(slots, cells, pairs, redirected, first_id, change, options)
-  proof columns_keep_places(slots, pairs, redirected, first_id, change, options)
+  proof outcomes_follow_slots(slots, pairs, redirected, first_id, change, options)
   redirected
 }
 

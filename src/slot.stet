@@ -3,7 +3,7 @@ part proofs/slot
 
 import ./face { Face }
 import ./flap { only_advances }
-import ./frame { Pose }
+import ./frame { Column, Pose }
 import ./motion
 import ./options { Options }
 import ./reading { Cell, Place, Symbol }
@@ -64,6 +64,18 @@ pub spec fn Slot.may_precede(self, other: Slot) -> Bool {
       or (@place == other.place and not @face.competes_with(other.face)))
 }
 
+// Whether this is what the change should have made of the earlier slot.
+pub spec fn Slot.follows(self, earlier: Slot, change: Change) -> Bool {
+  @id == earlier.id
+    and @place == earlier.place
+    and @face.obeys(earlier.face, change.laps(@place))
+    and if @opacity.target == earlier.opacity.target {
+      identical(@opacity, earlier.opacity)
+    } else {
+      true
+    }
+}
+
 // This also calls back a slot that was leaving.
 pub fn Slot.showing(self, symbol: Symbol, change: Change, options: Options) -> Slot {
   proved require @face.can_show(symbol)
@@ -77,7 +89,7 @@ fn Slot.heading_for(self, symbol: Symbol, width: F64, opacity: F64, change: Chan
   proved require @face.can_show(symbol), is_shown_or_hidden(width, opacity)
 
   claim identical(result.pose(change.start), @pose(change.start))
-  claim result.id == @id and result.place == @place and result.face.target() == symbol
+  claim result.follows(self, change) and result.face.target() == symbol
   claim result.opacity.target == opacity
   claim every options: Options, latest: Duration {
     if @is_on_time(options, latest) and latest <= change.start {
@@ -113,6 +125,10 @@ pub fn Slot.pose(self, now: Duration) -> Pose? {
 
   if @is_hidden(now) { return none }
   Pose { id: @id, width: @width.value(now), opacity: @opacity.value(now), view: @face.view(now) }
+}
+
+pub spec fn Slot.is_drawn_as(self, column: Column, now: Duration) -> Bool {
+  @pose(now) is some(pose) and column.shows(pose)
 }
 
 fn Slot.is_hidden(self, now: Duration) -> Bool {

@@ -100,8 +100,7 @@ spec fn Pair.leads_to(self, slot: Slot, new_id: Int, change: Change, options: Op
     and slot.cell() == @cell()
     and slot.is_on_time(options, change.start)
     and match self {
-      :stays(earlier, _) | :leaves(earlier) =>
-        slot.id == earlier.id and slot.face.is_like(earlier.face)
+      :stays(earlier, _) | :leaves(earlier) => slot.follows(earlier, change)
       :arrives(cell) => slot.id == new_id and slot.face.can_show(cell.symbol)
     }
 }
@@ -167,7 +166,7 @@ proof fn digits_keep_columns(
   }
 }
 
-proof fn columns_keep_places(
+proof fn outcomes_follow_slots(
   slots: [Slot],
   pairs: [Pair],
   outcomes: [Slot],
@@ -182,8 +181,7 @@ proof fn columns_keep_places(
   )
 
   claim every slot in outcomes {
-    slot.id >= first_id
-      or slots.any(earlier => earlier.id == slot.id and earlier.place == slot.place)
+    slot.id >= first_id or slots.any(earlier => slot.follows(earlier, change))
   }
 }
 
