@@ -74,7 +74,8 @@ internal spec fn Display.was_set_from(
 ) -> Bool {
   change = earlier.change_to(@number, now, direction)
   every slot in @slots {
-    slot.id >= earlier.next_id or earlier.slots.any(its => slot.follows(its, change))
+    (slot.id >= earlier.next_id and slot.arrives_with(change))
+      or earlier.slots.any(its => slot.follows(its, change))
   }
 }
 

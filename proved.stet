@@ -3,8 +3,10 @@
 // This file has no `pub module` line, so the package's users can't import it.
 import ./odometer { Column, Direction, Display }
 import ./src/frame { reads }
-import ./src/reading { Cell }
+import ./src/reading { Cell, Symbol }
+import ./src/motion { never_slips_backward, unit }
 import ./src/slot as slots
+import ./src/wheel { Digit, lap }
 
 // Once a display has settled, there's nothing more to draw.
 pub proof fn stays_settled(display: Display, earlier: Duration, later: Duration) {
@@ -79,5 +81,109 @@ pub proof fn unchanged_digit_stays_still(
   if before.is_settled(now) and later >= now {
     slots.stays_settled(earlier, now, later)
     prove slot.pose(later) is some(pose) and pose.rests_on(digit.symbol)
+  }
+}
+
+// The digit that a column is headed for. One that isn't written counts as zero.
+spec fn digit_in(display: Display, id: Int) -> Digit {
+  slot = display.slots.first_where(each => each.id == id) else return 0
+  if slot.cell()?.symbol is some(:digit(_, digit)) { digit } else { 0 }
+}
+
+// How far a column's wheel has still to roll upward, in parts of a step. It's none for any other
+// kind of column. `wheel_is_drawn_short_of_its_digit` ties this to the frames.
+spec fn still_to_roll(display: Display, id: Int, now: Duration) -> Int? {
+  slot = try display.slots.first_where(each => each.id == id)
+  :wheel(_, wheel) = slot.face else return none
+  wheel.motion.remaining(now)
+}
+
+// Whether the column looks like a wheel that has turned this far from its zero: one digit has
+// risen by part of a line, and the next is a line below it.
+spec fn stands_at(column: Column, zero: Char, position: Int) -> Bool {
+  digit = position.floor_div(unit)
+  risen = position.floor_mod(unit)
+  column.glyphs.size == (if risen == 0 { 1 } else { 2 }) and every at, glyph in column.glyphs {
+    glyph.character == Symbol.digit(zero, (digit + at).floor_mod(10)).spelling()
+      and glyph.y == F64(at * unit - risen) / F64(unit)
+  }
+}
+
+pub proof fn wheel_is_drawn_short_of_its_digit(display: Display, now: Duration, column: Column) {
+  claim if display.frame(now) returns frame
+      and frame.columns.any(each => identical(each, column))
+      and still_to_roll(display, column.id, now) is some(rest) {
+    any zero: Char {
+      stands_at(column, zero, digit_in(display, column.id) * unit - rest)
+    }
+  }
+
+  slot = display.slots.first_where(each => each.id == column.id) else return
+  :wheel(zero, wheel) = slot.face else return
+  prove every other in display.slots { other.id != column.id or identical(other, slot) }
+  prove digit_in(display, column.id) == wheel.digit
+  if slot.is_drawn_as(column, now) {
+    position = wheel.digit * unit - wheel.motion.remaining(now)
+    prove wheel.position(now) / unit == position.floor_div(unit).floor_mod(10)
+    prove wheel.position(now) % unit == position.floor_mod(unit)
+    prove stands_at(column, zero, position)
+  }
+}
+
+// Outside flap mode, every digit is on a wheel.
+pub proof fn digit_is_on_a_wheel(display: Display, id: Int, cell: Cell, now: Duration) {
+  require display.settles_on(id, cell), display.options.mode is not :flap(_)
+
+  claim if cell.symbol is :digit(_, digit) {
+    digit_in(display, id) == digit and still_to_roll(display, id, now) is not none
+  }
+}
+
+// The way that the rules send the wheels. They don't say for a number that's never positive.
+spec fn required_way(before: Display, after: Display, chosen: Direction?) -> Direction? {
+  from = before.number.scaled_with(after.number)
+  to = after.number.scaled_with(before.number)
+  if chosen is not none { return chosen }
+  if to > 0 and to > from { return :up }
+  if from > 0 and to < from { :down } else { none }
+}
+
+// A rising positive number rolls upward, a falling one downward, and a chosen direction is obeyed.
+pub proof fn wheel_rolls_the_right_way(
+  before: Display,
+  after: Display,
+  now: Duration,
+  chosen: Direction?,
+  way: Direction,
+  id: Int,
+  earlier: Duration,
+  later: Duration,
+) {
+  require after.was_set_from(before, now, chosen), required_way(before, after, chosen) == way
+  require earlier <= later
+
+  spec start = max(now, before.changed_at else now)
+  spec from = digit_in(before, id)
+  spec to = digit_in(after, id)
+
+  // It never slips back or overshoots, unless its digit is unchanged and it's left as it was.
+  claim if still_to_roll(after, id, earlier) is some(first)
+      and still_to_roll(after, id, later) is some(second) {
+    0 <= way.sign * second <= way.sign * first < 2 * lap
+      or (from == to
+        and first == still_to_roll(before, id, earlier)
+        and second == still_to_roll(before, id, later))
+  }
+
+  // From rest, it goes straight to its digit, so from nine to zero is one step up.
+  claim if before.options.mode is :roll
+      and (still_to_roll(before, id, start) else 0) == 0
+      and still_to_roll(after, id, start) is some(rest) {
+    way.sign * rest == (way.sign * (to - from)).floor_mod(10) * unit
+  }
+
+  if after.slots.first_where(each => each.id == id) is some(slot)
+      and slot.face is :wheel(_, wheel) {
+    never_slips_backward(wheel.motion, earlier, later)
   }
 }

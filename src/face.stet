@@ -67,12 +67,20 @@ pub spec fn Face.competes_with(self, other: Face) -> Bool {
 }
 
 // Whether this is what the earlier face should have become, when it was sent to this one's target.
-pub spec fn Face.obeys(self, earlier: Face, must_lap: Bool) -> Bool {
-  if @target() == earlier.target() and not must_lap {
-    identical(self, earlier)
-  } else {
-    @is_like(earlier)
-  }
+pub spec fn Face.obeys(
+  self,
+  earlier: Face,
+  direction: Direction,
+  now: Duration,
+  must_lap: Bool,
+) -> Bool {
+  if @target() == earlier.target() and not must_lap { return identical(self, earlier) }
+  @is_like(earlier)
+    and if self is :wheel(_, wheel) and earlier is :wheel(_, before) {
+      wheel.obeys(before, direction, now, must_lap)
+    } else {
+      true
+    }
 }
 
 pub fn Face.turn_to(
@@ -86,7 +94,7 @@ pub fn Face.turn_to(
 
   claim @target() == symbol
   claim @view(now) == (old self).view(now)
-  claim @obeys(old self, must_lap)
+  claim @obeys(old self, direction, now, must_lap)
 
   match edit self {
     :wheel(_, wheel) => if symbol is :digit(_, digit) {

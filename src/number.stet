@@ -24,16 +24,22 @@ spec fn Number.magnitude(self, low: Int, high: Int) -> Int {
   10 * @magnitude(low + 1, high) + (@digits.get(@whole_count - 1 - low) else 0)
 }
 
+// Its value, counted in units of the lowest place that either number has.
+pub spec fn Number.scaled_with(self, other: Number) -> Int {
+  low = min(@lowest_power(), other.lowest_power())
+  @magnitude(low, max(@whole_count, other.whole_count)) * if @is_negative { -1 } else { 1 }
+}
+
 // Below zero the wheels follow the digits, so that -5 to -6 is one step and not nine.
 pub fn direction(from: Number, to: Number) -> Direction {
-  spec low = min(from.lowest_power(), to.lowest_power())
-  spec high = max(from.whole_count, to.whole_count)
-  spec before = from.magnitude(low, high) * if from.is_negative { -1 } else { 1 }
-  spec after = to.magnitude(low, high) * if to.is_negative { -1 } else { 1 }
+  spec before = from.scaled_with(to)
+  spec after = to.scaled_with(from)
 
   claim if after > 0 and after > before { result == :up }
   claim if before > 0 and after < before { result == :down }
 
+  proof positive_is_above_zero(from, to)
+  proof positive_is_above_zero(to, from)
   is_up = if from.is_positive() == to.is_positive() { grows(from, to) } else { to.is_positive() }
   if is_up { :up } else { :down }
 }
@@ -84,4 +90,25 @@ proof fn higher_digits_decide(less: Number, more: Number, low: Int, middle: Int,
   }
 
   if low < middle { higher_digits_decide(less, more, low + 1, middle, high) }
+}
+
+proof fn positive_is_above_zero(number: Number, other: Number) {
+  spec low = min(number.lowest_power(), other.lowest_power())
+  spec high = max(number.whole_count, other.whole_count)
+
+  claim number.is_positive() == (number.scaled_with(other) > 0)
+
+  magnitude_needs_a_digit(number, low, high)
+  prove every at, digit in number.digits {
+    low <= number.whole_count - 1 - at < high and number.digit(number.whole_count - 1 - at) == digit
+  }
+}
+
+proof fn magnitude_needs_a_digit(number: Number, low: Int, high: Int) {
+  decreases high - low
+
+  claim (number.magnitude(low, high) > 0)
+    == any at, digit in number.digits { digit > 0 and low <= number.whole_count - 1 - at < high }
+
+  if low < high { magnitude_needs_a_digit(number, low + 1, high) }
 }

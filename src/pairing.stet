@@ -56,7 +56,8 @@ pub fn redirect(
   }
 
   claim every slot in result {
-    slot.id >= first_id or slots.any(earlier => slot.follows(earlier, change))
+    (slot.id >= first_id and slot.arrives_with(change))
+      or slots.any(earlier => slot.follows(earlier, change))
   }
 
   proof gone_slots_have_no_pose(slots, change.start)

@@ -8,7 +8,7 @@ import ./motion
 import ./options { Options }
 import ./reading { Cell, Place, Symbol }
 import ./tween { Tween }
-import ./wheel { Direction }
+import ./wheel { Direction, Wheel }
 
 // What every column is told when a new value arrives. The wheels at the power `highest_lap` and
 // below make an extra lap.
@@ -26,6 +26,7 @@ pub type Slot {
   opacity: Tween,
 }
   claim is_shown_or_hidden(@width.target, @opacity.target)
+  claim @opacity.target == 1.0 or @face.target() == @face.home()
 
 spec fn is_shown_or_hidden(width: F64, opacity: F64) -> Bool {
   opacity == 1.0 or (opacity == 0.0 and width == 0.0)
@@ -68,12 +69,18 @@ pub spec fn Slot.may_precede(self, other: Slot) -> Bool {
 pub spec fn Slot.follows(self, earlier: Slot, change: Change) -> Bool {
   @id == earlier.id
     and @place == earlier.place
-    and @face.obeys(earlier.face, change.laps(@place))
+    and @face.obeys(earlier.face, change.direction, change.start, change.laps(@place))
     and if @opacity.target == earlier.opacity.target {
       identical(@opacity, earlier.opacity)
     } else {
       true
     }
+}
+
+// Whether this is what the change should have made of a new slot, whose wheel starts from zero.
+pub spec fn Slot.arrives_with(self, change: Change) -> Bool {
+  :wheel(_, wheel) = @face else return true
+  wheel.obeys(Wheel(0, wheel.motion.duration), change.direction, change.start, change.laps(@place))
 }
 
 // This also calls back a slot that was leaving.
@@ -87,6 +94,7 @@ pub fn Slot.leaving(self, change: Change) -> Slot { @heading_for(@face.home(), 0
 
 fn Slot.heading_for(self, symbol: Symbol, width: F64, opacity: F64, change: Change) -> Slot {
   proved require @face.can_show(symbol), is_shown_or_hidden(width, opacity)
+  proved require opacity == 1.0 or symbol == @face.home()
 
   claim identical(result.pose(change.start), @pose(change.start))
   claim result.follows(self, change) and result.face.target() == symbol

@@ -39,6 +39,23 @@ pub fn Wheel.is_settled(self, now: Duration) -> Bool {
   @motion.remaining(now) == 0
 }
 
+// Whether this is what the earlier wheel should have become, when it was sent to this one's digit.
+pub spec fn Wheel.obeys(
+  self,
+  earlier: Wheel,
+  direction: Direction,
+  now: Duration,
+  must_lap: Bool,
+) -> Bool {
+  if @digit == earlier.digit and not must_lap { return identical(self, earlier) }
+  travel = direction.sign * @motion.distance
+  least = if must_lap { lap } else { 0 }
+  @motion.start == now
+    and least <= travel < 2 * lap
+    and (not earlier.is_settled(now)
+      or travel == least + steps(earlier.digit, @digit, direction) * unit)
+}
+
 // Sends the wheel to a digit, from wherever it is now.
 pub fn Wheel.roll_to(
   edit self,
@@ -49,11 +66,7 @@ pub fn Wheel.roll_to(
 ) {
   claim @digit == digit
   claim @position(now) == (old self).position(now)
-  claim if digit == old @digit and not must_lap {
-    identical(self, old self)
-  } else {
-    direction.sign * @motion.distance >= if must_lap { lap } else { 0 }
-  }
+  claim @obeys(old self, direction, now, must_lap)
 
   if digit == @digit and not must_lap { return }
   ahead = direction.sign * @motion.remaining(now) + steps(@digit, digit, direction) * unit

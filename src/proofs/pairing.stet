@@ -101,7 +101,8 @@ spec fn Pair.leads_to(self, slot: Slot, new_id: Int, change: Change, options: Op
     and slot.is_on_time(options, change.start)
     and match self {
       :stays(earlier, _) | :leaves(earlier) => slot.follows(earlier, change)
-      :arrives(cell) => slot.id == new_id and slot.face.can_show(cell.symbol)
+      :arrives(cell) =>
+        slot.id == new_id and slot.face.can_show(cell.symbol) and slot.arrives_with(change)
     }
 }
 
@@ -181,7 +182,8 @@ proof fn outcomes_follow_slots(
   )
 
   claim every slot in outcomes {
-    slot.id >= first_id or slots.any(earlier => slot.follows(earlier, change))
+    (slot.id >= first_id and slot.arrives_with(change))
+      or slots.any(earlier => slot.follows(earlier, change))
   }
 }
 
