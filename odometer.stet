@@ -11,7 +11,7 @@ import ./src/motion
 import ./src/number as numbers { Number }
 import ./src/options as choices
 import ./src/pairing
-import ./src/reading { Cell, Reading }
+import ./src/reading { Cell, Reading, are_digits_of }
 import ./src/slot { Change, Slot, poses, settle_in_time, stand_in_order }
 import ./src/wheel
 
@@ -49,8 +49,9 @@ pub type Display {
     @slots.filter_map(slot => slot.cell()) == reading.cells and @number == reading.number
   }
 
-  // Between them, they spell it.
+  // Between them, they spell it, and hold the digits of its number.
   claim @slots.filter_map(slot => slot.cell()).flat_map(cell => cell.symbol.spelling()) == @value
+  claim are_digits_of(@slots.filter_map(slot => slot.cell()), @number)
 
   // The columns are in order, and no id is given out twice.
   claim stand_in_order(@slots) and @slots.all(slot => slot.id < @next_id)

@@ -3,6 +3,7 @@
 // This file has no `pub module` line, so the package's users can't import it.
 import ./odometer { Column, Direction, Display }
 import ./src/frame { reads }
+import ./src/number { geared_steps, last_power, lower_wheels_turn_further }
 import ./src/reading { Cell, Symbol }
 import ./src/motion { never_slips_backward, unit }
 import ./src/slot as slots
@@ -130,12 +131,15 @@ pub proof fn wheel_is_drawn_short_of_its_digit(display: Display, now: Duration, 
   }
 }
 
-// Outside flap mode, every digit is on a wheel.
+// Outside flap mode, every digit is on a wheel, and counts in the number as its place says.
 pub proof fn digit_is_on_a_wheel(display: Display, id: Int, cell: Cell, now: Duration) {
   require display.settles_on(id, cell), display.options.mode is not :flap(_)
 
   claim if cell.symbol is :digit(_, digit) {
-    digit_in(display, id) == digit and still_to_roll(display, id, now) is not none
+    digit_in(display, id) == digit
+      and still_to_roll(display, id, now) is not none
+      and cell.place is :digit(power)
+      and display.number.digit(power) == digit
   }
 }
 
@@ -185,5 +189,79 @@ pub proof fn wheel_rolls_the_right_way(
   if after.slots.first_where(each => each.id == id) is some(slot)
       and slot.face is :wheel(_, wheel) {
     never_slips_backward(wheel.motion, earlier, later)
+  }
+}
+
+// With full carrying, each wheel turns as a geared odometer's would, but for one lap at most.
+pub proof fn full_carrying_is_geared(
+  before: Display,
+  after: Display,
+  now: Duration,
+  id: Int,
+  power: Int,
+) {
+  require after.was_set_from(before, now, none), before.options.mode is :full_carry
+  require not before.number.is_negative, not after.number.is_negative
+
+  // The column is for a place that either value has, and its script hasn't changed.
+  require after.slots.any(slot => slot.id == id and slot.place == :digit(power))
+  require power >= last_power(before.number, after.number)
+  require digit_in(before, id) == before.number.digit(power),
+    digit_in(after, id) == after.number.digit(power)
+
+  spec start = max(now, before.changed_at else now)
+  spec geared = geared_steps(before.number, after.number, power)
+  spec steps = if geared.abs() < 10 { geared.abs() } else { 10 + geared.abs() % 10 }
+
+  claim if still_to_roll(after, id, start) is some(rest)
+      and (still_to_roll(before, id, start) else 0) == 0 {
+    rest == geared.sign() * steps * unit
+  }
+
+  // A wheel that was still spinning makes its lap too.
+  claim if still_to_roll(after, id, start) is some(rest) and geared.abs() >= 10 {
+    geared.sign() * rest >= lap
+  }
+
+  // One that the gears wouldn't turn is left as it was.
+  claim every later: Duration {
+    if still_to_roll(after, id, later) is some(rest) and geared == 0 {
+      rest == (still_to_roll(before, id, later) else 0)
+    }
+  }
+
+  change = before.change_to(after.number, now, none)
+  way = change.direction
+  low = last_power(before.number, after.number)
+  prove way.sign * geared_steps(before.number, after.number, low) >= 0
+  lower_wheels_turn_further(before.number, after.number, way, low, power)
+  prove geared.abs() == way.sign * geared by { cases way }
+  laps = change.highest_lap is some(highest) and power <= highest
+  prove laps == (geared.abs() >= 10)
+  difference = digit_in(after, id) - digit_in(before, id)
+  prove geared == 10 * geared_steps(before.number, after.number, power + 1) + difference
+  prove (way.sign * difference).floor_mod(10) == geared.abs() % 10 by { cases way }
+  wheel_obeys_change(before, after, now, id, power)
+}
+
+proof fn wheel_obeys_change(before: Display, after: Display, now: Duration, id: Int, power: Int) {
+  require after.was_set_from(before, now, none)
+  require after.slots.any(slot => slot.id == id and slot.place == :digit(power))
+
+  spec change = before.change_to(after.number, now, none)
+  spec sign = change.direction.sign
+  spec least = if change.highest_lap is some(highest) and power <= highest { lap } else { 0 }
+  spec difference = digit_in(after, id) - digit_in(before, id)
+
+  claim if still_to_roll(after, id, change.start) is some(rest) and least > 0 { sign * rest >= lap }
+  claim if still_to_roll(after, id, change.start) is some(rest)
+      and (still_to_roll(before, id, change.start) else 0) == 0 {
+    sign * rest == least + (sign * difference).floor_mod(10) * unit
+  }
+
+  claim every later: Duration {
+    if still_to_roll(after, id, later) is some(rest) and least == 0 and difference == 0 {
+      rest == (still_to_roll(before, id, later) else 0)
+    }
   }
 }

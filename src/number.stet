@@ -1,4 +1,6 @@
 // The number that a formatted value stands for, and which way the wheels turn when it changes.
+part proofs/number
+
 import ./wheel { Digit, Direction, steps }
 
 // It's kept as digits so that it can be of any length. They're in the order they're written, and
@@ -65,13 +67,41 @@ fn grows(from: Number, to: Number) -> Bool {
   false
 }
 
+// How far a geared odometer's wheel for this power of ten turns upward between the two numbers.
+pub spec fn geared_steps(from: Number, to: Number, power: Int) -> Int {
+  high = max(from.whole_count, to.whole_count)
+  to.magnitude(power, high) - from.magnitude(power, high)
+}
+
+// The power of the last digit that either number has.
+pub spec fn last_power(from: Number, to: Number) -> Int {
+  min(from.lowest_power(), to.lowest_power())
+}
+
 // The highest power whose wheel would go all the way round in a geared odometer, as all the lower
 // ones then would too. A wheel passes between nine and zero once for each step of the one above it,
 // so it needs a lap if going straight to its digit wouldn't account for those steps.
 pub fn highest_lap(from: Number, to: Number, way: Direction) -> Int? {
+  spec low = last_power(from, to)
+  spec follows_digits = way.sign * geared_steps(from, to, low) >= 0
+
+  claim every power: Int {
+    if follows_digits and power >= low {
+      (result is some(highest) and power <= highest)
+        == (way.sign * geared_steps(from, to, power) >= 10)
+    }
+  }
+
   var steps_above = 0
   lowest = min(from.lowest_power(), to.lowest_power())
   for power in reverse lowest..max(from.whole_count, to.whole_count) {
+    invariant if follows_digits {
+      steps_above == way.sign * geared_steps(from, to, power) and every higher: Int {
+        if higher >= power { way.sign * geared_steps(from, to, higher) < 10 }
+      }
+    }
+
+    proof lower_wheels_turn_further(from, to, way, low, power)
     own_steps = steps(from.digit(power), to.digit(power), way)
     carries = if 0 <= from.digit(power) + way.sign * own_steps <= 9 { 0 } else { 1 }
     if steps_above > carries { return power }
@@ -79,36 +109,4 @@ pub fn highest_lap(from: Number, to: Number, way: Direction) -> Int? {
   }
 
   none
-}
-
-proof fn higher_digits_decide(less: Number, more: Number, low: Int, middle: Int, high: Int) {
-  require low <= middle
-  decreases middle - low
-
-  claim if less.magnitude(middle, high) < more.magnitude(middle, high) {
-    less.magnitude(low, high) < more.magnitude(low, high)
-  }
-
-  if low < middle { higher_digits_decide(less, more, low + 1, middle, high) }
-}
-
-proof fn positive_is_above_zero(number: Number, other: Number) {
-  spec low = min(number.lowest_power(), other.lowest_power())
-  spec high = max(number.whole_count, other.whole_count)
-
-  claim number.is_positive() == (number.scaled_with(other) > 0)
-
-  magnitude_needs_a_digit(number, low, high)
-  prove every at, digit in number.digits {
-    low <= number.whole_count - 1 - at < high and number.digit(number.whole_count - 1 - at) == digit
-  }
-}
-
-proof fn magnitude_needs_a_digit(number: Number, low: Int, high: Int) {
-  decreases high - low
-
-  claim (number.magnitude(low, high) > 0)
-    == any at, digit in number.digits { digit > 0 and low <= number.whole_count - 1 - at < high }
-
-  if low < high { magnitude_needs_a_digit(number, low + 1, high) }
 }
