@@ -82,6 +82,7 @@ internal spec fn Display.was_set_from(
 
 // A display that has already settled on a value. Start from "" to have the first one roll in.
 pub fn Display.new(value: Str, options: Options = Options {}) -> Display fails NotInCycle {
+  claim succeeds == options.can_show(value)
   claim if succeeds { result.value == value and identical(result.options, options) }
   claim if succeeds {
     every now: Duration { result.is_settled(now) }
@@ -99,6 +100,7 @@ pub fn Display.set(edit self, value: Str, now: Duration, direction: Direction? =
     fails NotInCycle {
   claim if fails { identical(self, old self) } else { @value == value }
   claim if @options.mode is not :flap(_) { succeeds }
+  claim succeeds == @options.can_show(value)
   claim identical(@options, old @options)
 
   // Nothing jumps.

@@ -1,11 +1,12 @@
 // The rules that take several calls to state. Each is proved of the real `set` and `frame`.
 //
 // This file has no `pub module` line, so the package's users can't import it.
-import ./odometer { Column, Direction, Display }
+import ./odometer { Column, Cycle, Direction, Display, Frame }
+import ./src/flap { skips_nothing }
 import ./src/frame { reads }
+import ./src/motion { never_slips_backward, unit }
 import ./src/number { geared_steps, last_power, lower_wheels_turn_further }
 import ./src/reading { Cell, Symbol }
-import ./src/motion { never_slips_backward, unit }
 import ./src/slot as slots
 import ./src/wheel { Digit, lap }
 
@@ -110,9 +111,13 @@ spec fn stands_at(column: Column, zero: Char, position: Int) -> Bool {
   }
 }
 
+spec fn has_column(frame: Frame, column: Column) -> Bool {
+  frame.columns.any(each => identical(each, column))
+}
+
 pub proof fn wheel_is_drawn_short_of_its_digit(display: Display, now: Duration, column: Column) {
   claim if display.frame(now) returns frame
-      and frame.columns.any(each => identical(each, column))
+      and has_column(frame, column)
       and still_to_roll(display, column.id, now) is some(rest) {
     any zero: Char {
       stands_at(column, zero, digit_in(display, column.id) * unit - rest)
@@ -242,6 +247,50 @@ pub proof fn full_carrying_is_geared(
   prove geared == 10 * geared_steps(before.number, after.number, power + 1) + difference
   prove (way.sign * difference).floor_mod(10) == geared.abs() % 10 by { cases way }
   wheel_obeys_change(before, after, now, id, power)
+}
+
+// Between two frames that are less than a flip apart, a column in flap mode has only fallen
+// further, or else gone on to the next symbol of the cycle. `set` claims that it moves nothing at
+// once.
+pub proof fn flap_only_advances(
+  display: Display,
+  cycle: Cycle,
+  earlier: Duration,
+  later: Duration,
+  first: Column,
+  second: Column,
+) {
+  require display.options.mode == :flap(cycle),
+    earlier <= later,
+    cycle.flip_outlasts(later - earlier)
+  require first.id == second.id
+
+  claim if display.frame(earlier) returns before
+      and display.frame(later) returns after
+      and has_column(before, first)
+      and has_column(after, second) {
+    first.glyphs is [from, ..]
+      and second.glyphs is [to, ..]
+      and ((to.character == from.character and to.y >= from.y) or any symbol: Symbol, next: Symbol {
+        cycle.leads(symbol, next)
+          and from.character == symbol.spelling()
+          and to.character == next.spelling()
+      })
+  }
+
+  slot = display.slots.first_where(each => each.id == first.id) else return
+  prove every other in display.slots { other.id != first.id or identical(other, slot) }
+  prove slot.is_on_time(display.options, max(earlier, display.changed_at else earlier))
+  :flap(flap) = slot.face else return
+  skips_nothing(flap, earlier, later)
+  (one, two) = (flap.view(earlier), flap.view(later))
+  prove cycle.leads(one.current, one.next)
+  if slot.is_drawn_as(first, earlier) and slot.is_drawn_as(second, later) {
+    prove first.glyphs[0].character == one.current.spelling()
+      and second.glyphs[0].character == two.current.spelling()
+    prove if two.offset >= one.offset { F64(two.offset) / F64(unit) >= F64(one.offset) / F64(unit) }
+    prove if two.offset >= one.offset { second.glyphs[0].y >= first.glyphs[0].y }
+  }
 }
 
 proof fn wheel_obeys_change(before: Display, after: Display, now: Duration, id: Int, power: Int) {

@@ -36,6 +36,15 @@ internal fn Cycle.has(self, symbol: Symbol) -> Bool { @symbols.has(symbol) }
 
 internal spec fn Cycle.goes_round_in(self, time: Duration) -> Bool { time / @flip >= @symbols.size }
 
+pub spec fn Cycle.flip_outlasts(self, time: Duration) -> Bool { time < @flip }
+
+// Whether `next` comes straight after `symbol`, as the first does after the last.
+pub spec fn Cycle.leads(self, symbol: Symbol, next: Symbol) -> Bool {
+  any at, each in @symbols {
+    each == symbol and @symbols[(at + 1) % @symbols.size] == next
+  }
+}
+
 fn Cycle.index_of(self, symbol: Symbol) -> Size {
   @symbols.find(symbol) else panic("a flap is only given symbols that are in its cycle")
 }
@@ -95,4 +104,20 @@ pub proof fn only_advances(flap: Flap, earlier: Duration, later: Duration) {
   claim if flap.flips_done(earlier) == flap.flips_done(later) {
     flap.phase(earlier) <= flap.phase(later)
   }
+}
+
+pub proof fn skips_nothing(flap: Flap, earlier: Duration, later: Duration) {
+  require earlier <= later, flap.cycle.flip_outlasts(later - earlier)
+
+  spec first = flap.view(earlier)
+  spec second = flap.view(later)
+
+  claim flap.cycle.leads(first.current, first.next) and first.offset >= 0
+  claim (second.current == first.current and second.offset >= first.offset)
+    or second.current == first.next
+
+  only_advances(flap, earlier, later)
+  done = flap.flips_done(earlier)
+  prove flap.flips_done(later) <= done + 1
+  prove flap.index_after(done + 1) == (flap.index_after(done) + 1) % flap.cycle.symbols.size
 }

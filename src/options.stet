@@ -25,6 +25,11 @@ internal spec fn Options.accepts(self, symbol: Symbol) -> Bool {
   if @mode is :flap(cycle) and symbol is :digit(_, _) { cycle.has(symbol) } else { true }
 }
 
+// Only a digit that's missing from a flap cycle can't be shown.
+pub spec fn Options.can_show(self, value: Str) -> Bool {
+  Reading.of(value, @decimal_mark).cells.all(cell => @accepts(cell.symbol))
+}
+
 // Such a digit could only be shown by leaving the cycle.
 pub data NotInCycle { digit: Text }
 
@@ -42,6 +47,7 @@ pub fn read_value(value: Str, options: Options) -> Reading fails NotInCycle {
   }
 
   claim if succeeds { result.cells.all(cell => options.accepts(cell.symbol)) }
+  claim succeeds == options.can_show(value)
 
   var reading = Reading.of(value, options.decimal_mark)
   :flap(cycle) = options.mode else return reading
