@@ -11,6 +11,9 @@
   round makes one extra lap, however many the real one would make.
 - **What does flap mode do with a character that isn't in the cycle?** A digit is refused. Anything
   else is a printed label, which fades in and out and never turns into another character.
+- **Which column does a repeated sign or letter take?** The spec pairs only digits. If a settled
+  display's prefix or suffix only gains characters, or only loses some, all the rest keep their
+  columns. Otherwise they're matched from the left, which may fade one out that could have stayed.
 
 ## Rules that must always hold
 1. Once it has settled, the display reads exactly the latest value.

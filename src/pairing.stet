@@ -124,12 +124,14 @@ fn pair_up(slots: [Slot], cells: [Cell]) -> List<Pair> {
   var pairs = List<Pair>(), next = 0
   for at, cell in cells {
     invariant 0 <= next <= slots.size and is_merged_up_to(pairs, slots, next, cells, at)
+    invariant identical(pairs.filter_map(pair => pair.slot()), slots[..next])
 
-    stop = next + count_passed_over(slots[next..], cell)
+    stop = next + count_passed_over(slots[next..], cell, cells[at + 1..])
     spec first = next
     spec before = pairs
     while next < stop {
       invariant first <= next <= stop and identical(pairs, before + all_leaving(slots[first..next]))
+      invariant identical(pairs.filter_map(pair => pair.slot()), slots[..next])
 
       pairs.push(:leaves(slots[next]))
       next += 1
@@ -149,6 +151,7 @@ fn pair_up(slots: [Slot], cells: [Cell]) -> List<Pair> {
   spec merged = pairs
   for at, slot in slots[next..] {
     invariant identical(pairs, merged + all_leaving(slots[next..next + at]))
+    invariant identical(pairs.filter_map(pair => pair.slot()), slots[..next + at])
 
     pairs.push(:leaves(slot))
   }
@@ -157,13 +160,15 @@ fn pair_up(slots: [Slot], cells: [Cell]) -> List<Pair> {
 }
 
 // How many slots stand to the left of the one that fits this cell, or of where a new one would go.
-fn count_passed_over(slots: [Slot], cell: Cell) -> Size {
+// `later` is the cells that come after it.
+fn count_passed_over(slots: [Slot], cell: Cell, later: [Cell]) -> Size {
   proved require stand_in_order(slots)
 
   claim result <= slots.size
   claim every at in 0..result { is_passed_over(slots[at], cell) }
   claim (result < slots.size and slots[result].fits(cell)) or every at, slot in slots {
-    not slot.fits(cell) and slot.place.is_left_of(cell.place) == (at < result)
+    not (slot.fits(cell) and cell.place is :digit(_))
+      and slot.place.is_left_of(cell.place) == (at < result)
   }
 
   var to_the_left: Size = 0
@@ -173,10 +178,31 @@ fn count_passed_over(slots: [Slot], cell: Cell) -> Size {
         and slots[index].place.is_left_of(cell.place) == (index < to_the_left)
     }
 
-    if slot.fits(cell) { return at }
+    if slot.fits(cell) {
+      if cell.place is :digit(_) { return at }
+
+      // The first blank of "- R$ 5" mustn't take the blank of "R$ 5", which would push out the R$.
+      passed = slots[to_the_left..at].find_last_where(each => not each.is_leaving()) else return at
+      is_inserted = can_all_stay(slots[to_the_left + passed..], later, cell.place)
+      return if is_inserted { to_the_left } else { at }
+    }
+
     if cell.place.is_left_of(slot.place) { break }
     if slot.place != cell.place { to_the_left = at + 1 }
   }
 
   to_the_left
+}
+
+// Whether this place's cells have room, in order, for each of its slots that isn't leaving.
+fn can_all_stay(slots: [Slot], cells: [Cell], place: Place) -> Bool {
+  var rest = cells[..cells.find_where(cell => cell.place != place) else cells.size]
+  for slot in slots {
+    if slot.place != place { break }
+    if slot.is_leaving() { continue }
+    at = rest.find_where(cell => slot.fits(cell)) else return false
+    rest = rest[at + 1..]
+  }
+
+  true
 }

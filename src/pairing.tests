@@ -26,6 +26,12 @@ test "a currency keeps its column on either side of a sign" {
   expect paired("($5)", "$5") == "(_ $$ 55 )_"
 }
 
+test "a new character doesn't push out others to take a column further on" {
+  expect paired("R$ 5", "- R$ 5") == "_- _  RR $$    55"
+  expect paired("+R$ 5", "- R$ 5") == "_- _  +_ RR $$    55"
+  expect paired("- R$ 5", "R$ 5") == "-_  _ RR $$    55"
+}
+
 test "a column that can't show the new character is replaced" {
   expect paired("1K", "1M") == "11 _M K_"
   expect paired("1", "१") == "_१ 1_"

@@ -114,7 +114,7 @@ fn Slot.heading_for(self, symbol: Symbol, width: F64, opacity: F64, change: Chan
   slot
 }
 
-fn Slot.is_leaving(self) -> Bool { @opacity.target == 0.0 }
+pub fn Slot.is_leaving(self) -> Bool { @opacity.target == 0.0 }
 
 // The cell of the latest value that this slot stands for.
 pub spec fn Slot.cell(self) -> Cell? {

@@ -53,6 +53,30 @@ test "a column that's leaving is called back" {
   expect display.frame(2s).columns.map(column => column.id) == ids
 }
 
+table Mark | text: Str {
+  blank    | " "
+  minus    | "-"
+  dollar   | "$"
+}
+
+test "signs and units keep their columns while they keep their order" (
+  marks: List<(Mark, Bool)>,
+  is_unit: Bool,
+  grows: Bool,
+) {
+  all = marks.map(((mark, _)) => mark.text).join("")
+  kept = marks.filter(((_, is_kept)) => is_kept).map(((mark, _)) => mark.text).join("")
+  (short, long) = if is_unit { ("5{kept}", "5{all}") } else { ("{kept}5", "{all}5") }
+  display = if grows { changing(short, long) } else { changing(long, short) }
+  expect sketch(display.frame(500ms)) == long
+}
+
+test "a sign that's leaving isn't called back at the cost of the currency" {
+  var display = changing("$-5", "$5")
+  display.set("-$5", 500ms)
+  expect sketch(display.frame(750ms)) == "-$-5" and display.frame(750ms).columns[1].opacity == 1.0
+}
+
 test "the caller can choose the direction" {
   var display = Display("23:59")
   display.set("00:00", 0s, direction: :up)

@@ -74,7 +74,7 @@ proof fn cell_arrives(pairs: [Pair], slots: [Slot], next: Int, stop: Int, cells:
   require 0 <= next <= stop <= slots.size, 0 <= at < cells.size
   require stand_in_order(slots), are_in_order(cells), is_merged_up_to(pairs, slots, next, cells, at)
   require every index in next..slots.size {
-    not slots[index].fits(cells[at])
+    not (slots[index].fits(cells[at]) and cells[at].place is :digit(_))
       and slots[index].place.is_left_of(cells[at].place) == (index < stop)
   }
 
