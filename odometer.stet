@@ -117,6 +117,8 @@ pub fn Display.set(edit self, value: Str, now: Duration, direction: Direction? =
     }
   }
 
+  claim @next_id >= old @next_id
+
   // A place keeps its column, and a column keeps its place.
   claim every id: Int, earlier: Cell, other_id: Int, cell: Cell {
     if (old self).settles_on(id, earlier) and @settles_on(other_id, cell) {

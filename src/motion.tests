@@ -22,6 +22,15 @@ test "going further the same way keeps the speed" {
   expect (covered(motion, now, now + 1ms) - before).abs() <= before / 20
 }
 
+test "the speed is kept through one redirection after another" {
+  var motion = journey(3 * unit)
+  for now in [300ms, 400ms, 700ms, 750ms] {
+    before = covered(motion, now - 1ms, now)
+    motion.redirect(motion.remaining(now) + unit, now)
+    expect (covered(motion, now, now + 1ms) - before).abs() <= before / 50
+  }
+}
+
 test "turning back starts from rest" {
   var motion = journey(unit)
   motion.redirect(-3200, 500ms)

@@ -15,12 +15,14 @@ test "places are counted from the decimal mark" {
   expect places("1.234,5 €", ',') == "3 s2 2 1 0 s-1 -1 > >"
   expect places("١٢٫٥", '٫') == "1 0 s-1 -1"
   expect places("$.99") == "< s-1 -1 -2"
+  expect places("1.2.3") == "1 s0 0 s-1 -1"
 }
 
 test "without a decimal mark, the last digit is the ones" {
   expect places("9:59") == "2 s1 1 0"
   expect places("12 pc.") == "1 0 > > > >"
   expect places("Rs.50") == "< < < 1 0"
+  expect places("р.50") == "< < 1 0"
   expect places("Rs.5.0") == "< < < 0 s-1 -1"
 }
 
@@ -31,7 +33,7 @@ test "a value needn't have digits" {
 }
 
 test "a minus or a parenthesis before the digits makes a number negative" {
-  expect Reading.of(each("-5", "−$5", "$-5", "(5)", "-.5"), '.').number.is_negative
+  expect Reading.of(each("-5", "−$5", "–5", "$-5", "(5)", "-.5"), '.').number.is_negative
   expect not Reading.of(each("5", "+5", "12.-", "3-2"), '.').number.is_negative
 }
 

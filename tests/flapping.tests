@@ -1,4 +1,4 @@
-import odometer { Cycle, Display, NotInCycle, Options }
+import odometer { BadCycle, Cycle, Display, NotInCycle, Options }
 import ./helpers { changing, sketch }
 
 fn flaps(cycle: Str = " 0123456789") -> Options { Options { mode: :flap(Cycle(cycle, flip: 1s)) } }
@@ -49,6 +49,22 @@ test "padding turns into a leading digit" {
   expect film(changing("$  9", "$ 10", flaps())) == "$  9|$ 0 |$ 10"
 }
 
+test "padding of any length holds places, back to the first label" {
+  expect sketch(changing("   1", "1001", flaps()).frame(300ms)) == "[ 0][ 0][ 0]1"
+  expect sketch(changing(" $ 1", "1001", flaps()).frame(300ms)) == " $[ 0][ 0][ 0]1"
+}
+
+test "a leaving flap turns toward the first symbol, but doesn't keep the display waiting" {
+  display = changing("15", "5", Options { ..flaps(), duration: 2s })
+  expect film(display) == "15|25|5"
+  expect film(changing("", "2", flaps())) == "|0|1|2"
+}
+
+test "a flip takes 80ms unless the caller says otherwise" {
+  display = changing("A", "B", Options { mode: :flap(Cycle("AB")) })
+  expect not display.is_settled(79ms) and display.is_settled(80ms)
+}
+
 test "a new flap starts on the first symbol, and a symbol outside the cycle is a label" {
   expect film(changing("00", "2:00", flaps())) == "00|0:00|1:00|2:00"
 }
@@ -62,5 +78,12 @@ test "a digit outside the cycle is refused, and changes nothing" {
 
 test "a cycle needs symbols, each of them once" {
   expect Cycle("") fails :empty
+  expect Cycle(" 0110") fails :repeated("1")
   expect Cycle("🇯🇵🇫🇷🇯🇵") fails :repeated("🇯🇵")
+}
+
+test "a refusal says what's wrong" {
+  expect "{BadCycle.empty}" == "the flap cycle has no symbols"
+  expect "{BadCycle.repeated("A")}" == "the flap cycle has 'A' more than once"
+  expect "{NotInCycle { digit: "7" }}" == "the flap cycle has no digit '7'"
 }

@@ -1,4 +1,4 @@
-import odometer { Direction, Display, Options, Widths }
+import odometer { Cycle, Direction, Display, Mode, Options, Widths }
 import ./helpers { changing, sketch }
 
 test "a new display is settled, and laid out by the caller's widths" {
@@ -105,6 +105,19 @@ test "a chosen direction is only for that value" {
 test "digits roll in their own script, around the caller's decimal mark" {
   display = changing("٩٫٥", "١٠٫٥١", Options { decimal_mark: '٫' })
   expect sketch(display.frame(300ms)) == "[٠١][٩٠]٫٥[٠١]"
+}
+
+test "every mode counts places from the caller's decimal mark" {
+  mode = each(Mode.roll, Mode.full_carry, Mode.flap(Cycle("0123456789")))
+  display = changing("7,5", "7,50", Options { mode, decimal_mark: ',' })
+  expect sketch(display.frame(40ms)) == "7,50"
+}
+
+test "rolling, arriving and leaving all take the duration, which is 600ms by default" {
+  (options, duration) = each((Options {}, 600ms), (Options { duration: 1h }, 1h))
+  halfway = changing("$0", "2%", options).frame(duration / 2)
+  expect sketch(halfway) == "$1%"
+  expect halfway.columns.map(column => column.opacity) == [0.5, 1.0, 0.5]
 }
 
 test "a value that's dated before the last one starts when that one did" {

@@ -116,6 +116,39 @@ test "nothing jumps when a value arrives, or afterward" (kind: Kind, updates: Li
   }
 }
 
+test "in every frame, columns stand side by side around their glyphs" (
+  kind: Kind,
+  updates: List<Update>,
+) {
+  for scene in scenes(kind, updates) {
+    for frame in film(scene.after, scene.now) {
+      var x = 0.0
+      for column in frame.columns {
+        expect column.x == x and column.width >= 0.0
+        for glyph in column.glyphs {
+          width = widths.exceptions.get(glyph.character) else widths.usual
+          expect (glyph.x + width / 2.0 - (x + column.width / 2.0)).abs() < 1e-9
+        }
+
+        x += column.width
+      }
+
+      expect frame.width == x
+    }
+  }
+}
+
+test "an id that has left is never used again" (kind: Kind, updates: List<Update>) {
+  var seen = Set<Int>()
+  for scene in scenes(kind, updates) {
+    before = scene.before.frame(scene.now).columns + scene.before.frame(1h).columns
+    seen.extend(before.map(column => column.id))
+    for column in scene.after.frame(1h).columns {
+      expect not seen.has(column.id) or before.any(earlier => earlier.id == column.id)
+    }
+  }
+}
+
 test "repeating the latest value changes nothing" (kind: Kind, updates: List<Update>) {
   for scene in scenes(kind, updates) {
     var display = copy scene.after
