@@ -24,11 +24,6 @@ pub proof fn stays_settled(display: Display, earlier: Duration, later: Duration)
   } by {
     slots.stays_settled(slot, earlier, later)
   }
-
-  prove identical(
-    display.slots.filter_map(slot => slot.pose(later)),
-    display.slots.filter_map(slot => slot.pose(earlier)),
-  )
 }
 
 // Whether the two have the same glyphs, at the same heights and opacities.
@@ -240,12 +235,9 @@ pub proof fn full_carrying_is_geared(
   low = last_power(before.number, after.number)
   prove way.sign * geared_steps(before.number, after.number, low) >= 0
   lower_wheels_turn_further(before.number, after.number, way, low, power)
-  prove geared.abs() == way.sign * geared by { cases way }
-  laps = change.highest_lap is some(highest) and power <= highest
-  prove laps == (geared.abs() >= 10)
   difference = digit_in(after, id) - digit_in(before, id)
   prove geared == 10 * geared_steps(before.number, after.number, power + 1) + difference
-  prove (way.sign * difference).floor_mod(10) == geared.abs() % 10 by { cases way }
+  prove (way.sign * difference).floor_mod(10) == geared.abs() % 10
   wheel_obeys_change(before, after, now, id, power)
 }
 

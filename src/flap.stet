@@ -116,8 +116,6 @@ pub proof fn skips_nothing(flap: Flap, earlier: Duration, later: Duration) {
   claim (second.current == first.current and second.offset >= first.offset)
     or second.current == first.next
 
-  only_advances(flap, earlier, later)
   done = flap.flips_done(earlier)
   prove flap.flips_done(later) <= done + 1
-  prove flap.index_after(done + 1) == (flap.index_after(done) + 1) % flap.cycle.symbols.size
 }

@@ -41,7 +41,6 @@ pub fn direction(from: Number, to: Number) -> Direction {
   claim if before > 0 and after < before { result == :down }
 
   proof positive_is_above_zero(from, to)
-  proof positive_is_above_zero(to, from)
   is_up = if from.is_positive() == to.is_positive() { grows(from, to) } else { to.is_positive() }
   if is_up { :up } else { :down }
 }

@@ -123,6 +123,7 @@ fn pair_up(slots: [Slot], cells: [Cell]) -> List<Pair> {
 
   var pairs = List<Pair>(), next = 0
   for at, cell in cells {
+    // Whatever is still to be paired belongs to the right of the pairs so far.
     invariant 0 <= next <= slots.size and is_merged_up_to(pairs, slots, next, cells, at)
     invariant identical(pairs.filter_map(pair => pair.slot()), slots[..next])
 
@@ -147,11 +148,9 @@ fn pair_up(slots: [Slot], cells: [Cell]) -> List<Pair> {
     }
   }
 
-  proof the_rest_leave(pairs, slots, next, cells)
   spec merged = pairs
   for at, slot in slots[next..] {
     invariant identical(pairs, merged + all_leaving(slots[next..next + at]))
-    invariant identical(pairs.filter_map(pair => pair.slot()), slots[..next + at])
 
     pairs.push(:leaves(slot))
   }

@@ -176,17 +176,6 @@ pub fn Reading.place_padding(edit self, is_padding: fn(Symbol) -> Bool) {
   prefix_size = @cells.count(cell => cell.place is :prefix)
   proof prefix_comes_first(@cells)
   for at in reverse 0..prefix_size {
-    invariant @cells.size == (old @cells).size and every index, cell in @cells {
-      cell.symbol == (old @cells)[index].symbol
-        and if at <= index < prefix_size {
-          cell.place is :digit(power) and power == @number.whole_count + prefix_size - 1 - index
-        } else {
-          cell.place == (old @cells)[index].place
-        }
-    }
-
-    invariant @cells.filter_map(cell => cell.symbol.digit_value()) == @number.digits
-
     if not is_padding(@cells[at].symbol) { return }
     @cells[at].place = :digit(@number.whole_count + prefix_size - 1 - at)
   }

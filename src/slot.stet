@@ -169,7 +169,6 @@ pub proof fn stays_settled(slot: Slot, earlier: Duration, later: Duration) {
   motion.never_slips_backward(slot.width.motion, earlier, later)
   motion.never_slips_backward(slot.opacity.motion, earlier, later)
   if slot.face is :wheel(_, wheel) { motion.never_slips_backward(wheel.motion, earlier, later) }
-  if slot.face is :flap(flap) { only_advances(flap, earlier, later) }
 }
 
 pub fn poses(slots: [Slot], now: Duration) -> List<Pose> {

@@ -18,9 +18,6 @@ proof fn positive_is_above_zero(number: Number, other: Number) {
   claim number.is_positive() == (number.scaled_with(other) > 0)
 
   magnitude_needs_a_digit(number, low, high)
-  prove every at, digit in number.digits {
-    low <= number.whole_count - 1 - at < high and number.digit(number.whole_count - 1 - at) == digit
-  }
 }
 
 proof fn magnitude_needs_a_digit(number: Number, low: Int, high: Int) {

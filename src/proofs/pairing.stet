@@ -87,13 +87,6 @@ proof fn cell_arrives(pairs: [Pair], slots: [Slot], next: Int, stop: Int, cells:
   )
 }
 
-proof fn the_rest_leave(pairs: [Pair], slots: [Slot], next: Int, cells: [Cell]) {
-  require 0 <= next <= slots.size
-  require stand_in_order(slots), is_merged_up_to(pairs, slots, next, cells, cells.size)
-
-  claim are_well_paired(pairs + all_leaving(slots[next..]), cells)
-}
-
 // What `outcome` makes of a pair.
 spec fn Pair.leads_to(self, slot: Slot, new_id: Int, change: Change, options: Options) -> Bool {
   slot.place == @place()
