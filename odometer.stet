@@ -15,14 +15,6 @@ import ./src/reading { Cell, Reading, are_digits_of }
 import ./src/slot { Change, Slot, poses, settle_in_time, stand_in_order }
 import ./src/wheel
 
-pub type Digit = wheel.Digit
-
-pub type Symbol = reading.Symbol
-
-pub type View = layout.View
-
-pub type Pose = layout.Pose
-
 pub type Options = choices.Options
 pub type Mode = choices.Mode
 pub type Cycle = flap.Cycle
@@ -117,6 +109,7 @@ pub fn Display.set(edit self, value: Str, now: Duration, direction: Direction? =
     }
   }
 
+  // An id that has left isn't used again.
   claim @next_id >= old @next_id
 
   // A place keeps its column, and a column keeps its place.
@@ -127,6 +120,7 @@ pub fn Display.set(edit self, value: Str, now: Duration, direction: Direction? =
     }
   }
 
+  // Each column stays still or rolls as the rules say.
   claim if succeeds { @was_set_from(old self, now, direction) }
 
   Reading { cells, number } = choices.read_value(value, @options)

@@ -1,8 +1,9 @@
-// The rules that take several calls to state. Each is proved of the real `set` and `frame`.
+// The rules that take several calls to state. Each is proved of the real `set` and `frame`, since
+// `set` claims `was_set_from` of every display that it changes.
 //
 // This file has no `pub module` line, so the package's users can't import it.
 import ./odometer { Column, Cycle, Direction, Display, Frame }
-import ./src/flap { skips_nothing }
+import ./src/flap { are_consecutive, skips_nothing }
 import ./src/frame { reads }
 import ./src/motion { never_slips_backward, unit }
 import ./src/number { geared_steps, last_power, lower_wheels_turn_further }
@@ -110,6 +111,7 @@ spec fn has_column(frame: Frame, column: Column) -> Bool {
   frame.columns.any(each => identical(each, column))
 }
 
+// A frame draws each wheel short of its digit by just what it has still to roll.
 pub proof fn wheel_is_drawn_short_of_its_digit(display: Display, now: Duration, column: Column) {
   claim if display.frame(now) returns frame
       and has_column(frame, column)
@@ -264,7 +266,7 @@ pub proof fn flap_only_advances(
     first.glyphs is [from, ..]
       and second.glyphs is [to, ..]
       and ((to.character == from.character and to.y >= from.y) or any symbol: Symbol, next: Symbol {
-        cycle.leads(symbol, next)
+        are_consecutive(cycle, symbol, next)
           and from.character == symbol.spelling()
           and to.character == next.spelling()
       })
@@ -276,7 +278,7 @@ pub proof fn flap_only_advances(
   :flap(flap) = slot.face else return
   skips_nothing(flap, earlier, later)
   (one, two) = (flap.view(earlier), flap.view(later))
-  prove cycle.leads(one.current, one.next)
+  prove are_consecutive(cycle, one.current, one.next)
   if slot.is_drawn_as(first, earlier) and slot.is_drawn_as(second, later) {
     prove first.glyphs[0].character == one.current.spelling()
       and second.glyphs[0].character == two.current.spelling()

@@ -39,9 +39,9 @@ internal spec fn Cycle.goes_round_in(self, time: Duration) -> Bool { time / @fli
 pub spec fn Cycle.flip_outlasts(self, time: Duration) -> Bool { time < @flip }
 
 // Whether `next` comes straight after `symbol`, as the first does after the last.
-pub spec fn Cycle.leads(self, symbol: Symbol, next: Symbol) -> Bool {
-  any at, each in @symbols {
-    each == symbol and @symbols[(at + 1) % @symbols.size] == next
+pub spec fn are_consecutive(cycle: Cycle, symbol: Symbol, next: Symbol) -> Bool {
+  any at, each in cycle.symbols {
+    each == symbol and cycle.symbols[(at + 1) % cycle.symbols.size] == next
   }
 }
 
@@ -112,7 +112,7 @@ pub proof fn skips_nothing(flap: Flap, earlier: Duration, later: Duration) {
   spec first = flap.view(earlier)
   spec second = flap.view(later)
 
-  claim flap.cycle.leads(first.current, first.next) and first.offset >= 0
+  claim are_consecutive(flap.cycle, first.current, first.next) and first.offset >= 0
   claim (second.current == first.current and second.offset >= first.offset)
     or second.current == first.next
 

@@ -47,9 +47,9 @@ pub spec fn Frame.reads(self, text: Str) -> Bool {
 }
 
 // Whether the column has this pose's id and opacity, and what's in its window.
-pub spec fn Column.shows(self, pose: Pose) -> Bool {
+pub spec fn shows(column: Column, pose: Pose) -> Bool {
   View { current, next, offset } = pose.view
-  @id == pose.id and identical(@opacity, pose.opacity) and match @glyphs {
+  column.id == pose.id and identical(column.opacity, pose.opacity) and match column.glyphs {
     [only] => offset == 0 and only.is_at(current, 0, pose.opacity)
     [first, second] => offset != 0
       and first.is_at(current, offset, pose.opacity)
@@ -67,7 +67,7 @@ spec fn Glyph.is_at(self, symbol: Symbol, offset: Int, opacity: F64) -> Bool {
 
 pub fn lay_out(poses: [Pose], widths: Widths) -> Frame {
   claim result.columns.size == poses.size
-  claim every at, pose in poses { result.columns[at].shows(pose) }
+  claim every at, pose in poses { shows(result.columns[at], pose) }
   claim every at, pose in poses {
     if pose.rests_on(pose.view.current) { reads(result.columns[at], pose.view.current.character()) }
   }

@@ -2,8 +2,7 @@
 part proofs/slot
 
 import ./face { Face }
-import ./flap { only_advances }
-import ./frame { Column, Pose }
+import ./frame { Column, Pose, shows }
 import ./motion
 import ./options { Options }
 import ./reading { Cell, Place, Symbol }
@@ -136,7 +135,7 @@ pub fn Slot.pose(self, now: Duration) -> Pose? {
 }
 
 pub spec fn Slot.is_drawn_as(self, column: Column, now: Duration) -> Bool {
-  @pose(now) is some(pose) and column.shows(pose)
+  @pose(now) is some(pose) and shows(column, pose)
 }
 
 fn Slot.is_hidden(self, now: Duration) -> Bool {
