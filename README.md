@@ -68,28 +68,46 @@ demo/main.stet draws four displays as an animated picture, to open in a browser:
 A value is one number of any length, in any script's decimal digits, with any text around it. For a
 score such as `3 - 12`, use a display for each side. For a price, a `set` and a `frame` together take
 about 7 µs. Time grows in step with the digits, but with the square of a run of other characters that
-all change, so 10,000 of those take over a second.
+change, so 10,000 of those can take over a second.
 
 ## What's proved
 
-These hold for every call that returns.
+These hold for every call that returns, however early a value arrives. The claims are on `set` and
+`frame` in odometer.stet, and those that compare frames are in proved.stet.
 
-- A settled frame shows exactly the characters that were read from the latest value, in order, each
-  alone in its column, level and opaque.
-- The frame at the moment that a value takes effect is the same before and after `set`.
-- A rise to a positive number chooses up, and a fall from one chooses down. A wheel that's sent to
-  another digit goes the way that it's told, and never slips back or overshoots.
-- A wheel or a flap that's given the symbol it already had is left alone, unless a lap is asked for.
-- A flap's progress through its cycle never goes backward.
-- A refused value changes nothing, and only flap mode refuses any.
+- **It settles on the latest value.** `is_settled` is true within one `duration` of the time that a
+  value takes effect, or in flap mode one turn of the cycle if that's longer. From then on the frame
+  never changes, and it spells the value byte for byte, with each glyph alone in its column, level
+  and opaque.
+- **Nothing jumps.** The frame at the moment that a value takes effect is the same before and after
+  `set`.
+- **A place keeps its column.** A digit takes the column of the last value's digit in the same place,
+  if that was in the same script. A column that both values use keeps its place, and no two columns
+  of a frame share an id.
+- **An unchanged digit stays still,** except in `:full_carry`. Its glyphs have the characters,
+  heights and opacities that they would have had without the new value.
+- **A rising positive number rolls upward,** a falling one rolls downward, and a `direction` that you
+  give is obeyed. Each wheel whose digit changes is drawn moving only that way, for less than two
+  laps. In `:roll` a wheel at rest goes straight to its digit, so nine to zero is one step.
+- **Full carrying is geared.** From rest, each wheel turns as far as a geared odometer's would, less
+  any laps after the first. A spinning wheel makes its lap too. That's proved for values with no minus
+  sign and no `direction`, in each column whose script doesn't change.
+- **A flap only advances.** In two frames that are less than a flip apart, it has the same symbol,
+  no higher than before, or else the next one in its cycle.
+- **A refused value changes nothing,** and only a digit that's missing from a flap cycle is refused.
+
+The proofs take three things from the reader, which are only tested: where one character ends, which
+characters are digits, and which are the decimal mark and the minus sign. So "rising" and "place"
+are proved of the number as it was read.
 
 ## What's only tested
 
-- Reading text into characters, places and a sign, and that a place keeps its column.
-- That `set` gives each wheel the right direction and laps. Full carrying is compared with a geared
-  odometer's arithmetic.
-- That the display settles in time, that it's smooth from frame to frame, and that a flap skips nothing.
-- The layout from left to right, and the glyphs of a moving column.
+- Which way a number rolls when neither value is positive.
+- Full carrying with a minus sign or a `direction`, and just how far a spinning wheel goes.
+- That signs, units, separators and a flap's padding keep their columns.
+- That `Cycle` keeps your symbols in order, and that a flap takes no more flips than it needs.
+- That the display is smooth from frame to frame, and that a redirected wheel keeps its speed.
+- The layout from left to right, and how columns widen and fade as they arrive and leave.
 - That no text or time causes a panic.
 
 Widths and durations are checked at run time, and one that's out of range panics.
