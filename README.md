@@ -91,7 +91,7 @@ These hold for every call that returns, however early a value arrives. The claim
   laps. In `:roll` a wheel at rest goes straight to its digit, so nine to zero is one step.
 - **Full carrying is geared.** From rest, each wheel turns as far as a geared odometer's would, less
   any laps after the first. A spinning wheel makes its lap too. That's proved for values with no minus
-  sign and no `direction`, in each column whose script doesn't change.
+  sign and no `direction`, in each place that either value has, unless its script changes.
 - **A flap only advances.** In two frames that are less than a flip apart, it has the same symbol,
   no higher than before, or else the next one in its cycle.
 - **A refused value changes nothing,** and only a digit that's missing from a flap cycle is refused.
