@@ -1,7 +1,66 @@
 // The text around a number mustn't change how the number is read.
-import ./helpers { changing, sketch }
+import odometer { Display, Options }
+import ./helpers { changing, sketch, wheel_position }
 
 test "a row of dots or a currency's full stop isn't a decimal mark" {
   label = each("Loading...", "Loading..", "S/.")
   expect sketch(changing("{label}9", "{label}10").frame(50ms)) == "{label}[01][90]"
+}
+
+table Word | text: Str {
+  english  | "Total"
+  initial  | "B"
+  russian  | "руб"
+  hindi    | "रु"
+  chinese  | "余额"
+}
+
+// What follows a word. After one that ends in a full stop, a fraction needs its leading zero.
+table Ending | text: Str {
+  blank      | " "
+  colon      | ": "
+  equals     | "="
+  dollar     | "$"
+  stop       | "."
+  stop_blank | ". "
+  slash_stop | "/."
+  two_dots   | ".."
+  leader     | "......"
+}
+
+type Scaled = Int where -2000 <= it <= 2000
+type Decimals = Int where 0 <= it <= 3
+
+// The number `scaled / 10^decimals`, with words before and after it.
+data Labeled {
+  before: List<(Word, Ending)>,
+  scaled: Scaled,
+  decimals: Decimals,
+  omits_zero: Bool,
+  after: List<(Word, Ending)>,
+}
+
+fn phrase(words: [(Word, Ending)]) -> Text {
+  words.map(((word, ending)) => "{word.text}{ending.text}").join("")
+}
+
+fn Labeled.bare(self) -> Text {
+  scale = 10.pow(@decimals)
+  sign = if @scaled < 0 { "-" } else { "" }
+  whole = @scaled.abs() / scale
+  if @decimals == 0 { return "{sign}{whole}" }
+  fraction = (@scaled.abs() % scale).zero_pad(@decimals)
+  is_omitted = @omits_zero and whole == 0 and not phrase(@before).ends_with(".")
+  if is_omitted { "{sign}.{fraction}" } else { "{sign}{whole}.{fraction}" }
+}
+
+fn Labeled.value(self) -> Text { "{phrase(@before)}{@bare()}{phrase(@after)}" }
+
+// Where each wheel stands early in its roll, when its place and its direction both show.
+fn wheels(display: Display) -> List<F64> { display.frame(100ms).columns.filter_map(wheel_position) }
+
+test "a number rolls the same with words around it as it does alone" (from: Labeled, to: Labeled) {
+  options = Options { mode: each(:roll, :full_carry) }
+  expect wheels(changing(from.value(), to.value(), options))
+    == wheels(changing(from.bare(), to.bare(), options))
 }
