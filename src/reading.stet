@@ -181,12 +181,14 @@ pub fn Reading.place_padding(edit self, is_padding: fn(Symbol) -> Bool) {
   }
 }
 
-// A decimal mark has a digit after it. One that follows a letter ends an abbreviation, as in Rs.50.
+// A decimal mark has a digit after it, and isn't the end of a label such as Rs., S/. or Loading...
 fn find_point(symbols: [Symbol], decimal_mark: Char) -> Size? {
   mark = Symbol.other("{decimal_mark}")
   for at in reverse 0..symbols.size - 1 {
     if symbols[at] != mark or not is_digit(symbols[at + 1]) { continue }
-    if at == 0 or not is_letter(symbols[at - 1]) { return at }
+    if at == 0 { return at }
+    before = symbols[at - 1]
+    if not (is_letter(before) or before is :other("/") or before == mark) { return at }
   }
 
   none
