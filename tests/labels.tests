@@ -7,6 +7,17 @@ test "a row of dots or a currency's full stop isn't a decimal mark" {
   expect sketch(changing("{label}9", "{label}10").frame(50ms)) == "{label}[01][90]"
 }
 
+test "a hyphen or a bracketed word in a label isn't a minus sign" {
+  (from, to, early) = each(
+    ("Total 9", "Total (net) 10", "[01][90]"),
+    ("Total 9", "Sub-total 10", "[01][90]"),
+    ("P&L (USD): -2", "P&L (USD): 1", "[23]"),
+    ("Year-end: 3", "Year-end: -5", "[23]"),
+  )
+
+  expect sketch(changing(from, to).frame(50ms)).ends_with(early)
+}
+
 table Word | text: Str {
   english  | "Total"
   initial  | "B"
