@@ -26,6 +26,8 @@ table Word | text: Str {
   chinese  | "余额"
 }
 
+type Shape = plain | hyphenated | dashed | bracketed | nested
+
 // What follows a word. After one that ends in a full stop, a fraction needs its leading zero.
 table Ending | text: Str {
   blank      | " "
@@ -42,30 +44,57 @@ table Ending | text: Str {
 type Scaled = Int where -2000 <= it <= 2000
 type Decimals = Int where 0 <= it <= 3
 
+// How an amount is written if it's negative.
+type Style = minus | before_currency | after_currency | accounting
+
 // The number `scaled / 10^decimals`, with words before and after it.
 data Labeled {
-  before: List<(Word, Ending)>,
+  before: List<(Word, Shape, Ending)>,
   scaled: Scaled,
   decimals: Decimals,
   omits_zero: Bool,
-  after: List<(Word, Ending)>,
+  style: Style,
+  after: List<(Word, Shape, Ending)>,
 }
 
-fn phrase(words: [(Word, Ending)]) -> Text {
-  words.map(((word, ending)) => "{word.text}{ending.text}").join("")
+fn Word.shaped(self, shape: Shape) -> Text {
+  match shape {
+    :plain => @text
+    :hyphenated => "{@text}-{@text}"
+    :dashed => "{@text}–{@text}"
+    :bracketed => "({@text})"
+    :nested => "({@text} ({@text}))"
+  }
+}
+
+fn phrase(words: [(Word, Shape, Ending)]) -> Text {
+  words.map(((word, shape, ending)) => "{word.shaped(shape)}{ending.text}").join("")
+}
+
+fn Labeled.digits(self) -> Text {
+  scale = 10.pow(@decimals)
+  whole = @scaled.abs() / scale
+  if @decimals == 0 { return "{whole}" }
+  fraction = (@scaled.abs() % scale).zero_pad(@decimals)
+  is_omitted = @omits_zero and whole == 0 and not phrase(@before).ends_with(".")
+  if is_omitted { ".{fraction}" } else { "{whole}.{fraction}" }
 }
 
 fn Labeled.bare(self) -> Text {
-  scale = 10.pow(@decimals)
-  sign = if @scaled < 0 { "-" } else { "" }
-  whole = @scaled.abs() / scale
-  if @decimals == 0 { return "{sign}{whole}" }
-  fraction = (@scaled.abs() % scale).zero_pad(@decimals)
-  is_omitted = @omits_zero and whole == 0 and not phrase(@before).ends_with(".")
-  if is_omitted { "{sign}.{fraction}" } else { "{sign}{whole}.{fraction}" }
+  if @scaled < 0 { "-{@digits()}" } else { @digits() }
 }
 
-fn Labeled.value(self) -> Text { "{phrase(@before)}{@bare()}{phrase(@after)}" }
+fn Labeled.amount(self) -> Text {
+  if @scaled >= 0 { return @digits() }
+  match @style {
+    :minus => "−{@digits()}"
+    :before_currency => "-US${@digits()}"
+    :after_currency => "CHF-{@digits()}"
+    :accounting => "(US${@digits()})"
+  }
+}
+
+fn Labeled.value(self) -> Text { "{phrase(@before)}{@amount()}{phrase(@after)}" }
 
 // Where each wheel stands early in its roll, when its place and its direction both show.
 fn wheels(display: Display) -> List<F64> { display.frame(100ms).columns.filter_map(wheel_position) }
