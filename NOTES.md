@@ -27,10 +27,11 @@
 ## Other rules that a user would notice
 - A digit that isn't written counts as zero, so a new column rolls from 0 and a leaving one rolls to 0.
   A flap uses its cycle's first symbol instead. A leaving column can be called back.
-- The decimal mark is the last one that has a digit right after it, and no letter, slash or other
+- The decimal mark is the last one that has a digit right after it, and no letter, `/`, `)` or other
   such mark right before it. So `Rs.50`, `S/.50` and `Loading...50` are fifty. With none, the last
   digit is the ones.
-- A number is negative if `-`, `−`, `–` or `(` comes before its first digit.
+- A number is negative if `-`, `−`, `–` or an unclosed `(` comes before its first digit. A `-` or `–`
+  between two letters of one script is a hyphen, so `Sub-total (net) 5` is positive.
 - Signs, currencies and units keep their columns while they keep their order. A digit in another
   script gets a new column.
 - A still column slides sideways when a column to its left changes width.

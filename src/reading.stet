@@ -113,7 +113,7 @@ pub fn Reading.of(value: Str, decimal_mark: Char) -> Reading {
   point = find_point(symbols, decimal_mark) else symbols.size
   first = min(symbols.find_where(is_digit) else symbols.size, point)
   number = Number {
-    is_negative: symbols[..first].any(is_minus),
+    is_negative: has_minus(symbols[..first]),
     digits: symbols.filter_map(symbol => symbol.digit_value()),
     whole_count: symbols[..point].count(is_digit),
   }
@@ -188,7 +188,7 @@ fn find_point(symbols: [Symbol], decimal_mark: Char) -> Size? {
     if symbols[at] != mark or not is_digit(symbols[at + 1]) { continue }
     if at == 0 { return at }
     before = symbols[at - 1]
-    if not (is_letter(before) or before is :other("/") or before == mark) { return at }
+    if not (is_letter(before) or before is :other("/" | ")") or before == mark) { return at }
   }
 
   none
@@ -196,9 +196,32 @@ fn find_point(symbols: [Symbol], decimal_mark: Char) -> Size? {
 
 fn is_digit(symbol: Symbol) -> Bool { symbol is :digit(_, _) }
 
-fn is_letter(symbol: Symbol) -> Bool {
-  symbol is :other(character) and character.char_list().any(unicode.is_letter)
+fn is_letter(symbol: Symbol) -> Bool { letter_script(symbol) is not none }
+
+fn letter_script(symbol: Symbol) -> unicode.Script? {
+  :other(character) = symbol else return none
+  unicode.script(try character.char_list().first_where(unicode.is_letter))
 }
 
-// Accountants write a negative number in parentheses.
-fn is_minus(symbol: Symbol) -> Bool { symbol is :other("-" | "−" | "–" | "(") }
+// Accountants write a negative number in parentheses, so one that's still open counts as a minus.
+fn has_minus(prefix: [Symbol]) -> Bool {
+  var open_count = 0
+  for at, symbol in prefix {
+    match symbol {
+      :other("−") => return true
+      :other("-" | "–") if not is_inside_word(prefix, at) => return true
+      :other("(") => open_count += 1
+      :other(")") if open_count > 0 => open_count -= 1
+      else => {}
+    }
+  }
+
+  open_count > 0
+}
+
+// A word keeps to one script. Chinese puts no blank before an amount, so 余额-US$5 is negative.
+fn is_inside_word(symbols: [Symbol], at: Size) -> Bool {
+  0 < at < symbols.size - 1
+    and letter_script(symbols[at - 1]) is some(script)
+    and letter_script(symbols[at + 1]) == script
+}

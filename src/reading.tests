@@ -37,6 +37,11 @@ test "a minus or a parenthesis before the digits makes a number negative" {
   expect not Reading.of(each("5", "+5", "12.-", "3-2"), '.').number.is_negative
 }
 
+test "a minus still counts next to a letter, or after a word in parentheses" {
+  value = each("CHF-5", "USD-.5", "-US$5", "余额-US$5", "Net−US$5", "(-) 5", "a) (5)", "((net) 5)")
+  expect Reading.of(value, '.').number.is_negative
+}
+
 test "the cells spell the value" (value: Text, decimal_mark: Char) {
   cells = Reading.of(value, decimal_mark).cells
   expect cells.map(cell => cell.symbol.character()).join("") == value

@@ -2,8 +2,8 @@
 import odometer { Display, Options }
 import ./helpers { changing, sketch, wheel_position }
 
-test "a row of dots or a currency's full stop isn't a decimal mark" {
-  label = each("Loading...", "Loading..", "S/.")
+test "a row of dots or a label's full stop isn't a decimal mark" {
+  label = each("Loading...", "Loading..", "S/.", "Total (net).")
   expect sketch(changing("{label}9", "{label}10").frame(50ms)) == "{label}[01][90]"
 }
 
