@@ -18,6 +18,10 @@ test "a hyphen or a bracketed word in a label isn't a minus sign" {
   expect sketch(changing(from, to).frame(50ms)).ends_with(early)
 }
 
+test "the last digit rolls even if a Persian half space follows it" {
+  expect sketch(changing("۱۹", "۲۰\u{200c}ام").frame(50ms)) == "[۱۲][۹۰]\u{200c}ام"
+}
+
 table Word | text: Str {
   english  | "Total"
   initial  | "B"
