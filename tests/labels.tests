@@ -1,5 +1,6 @@
 // The text around a number mustn't change how the number is read.
-import odometer { Display, Options }
+import odometer { Cycle, Display, Options }
+import unicode
 import ./helpers { changing, sketch, wheel_position }
 
 test "a row of dots or a label's full stop isn't a decimal mark" {
@@ -20,6 +21,18 @@ test "a hyphen or a bracketed word in a label isn't a minus sign" {
 
 test "the last digit rolls even if a Persian half space follows it" {
   expect sketch(changing("۱۹", "۲۰\u{200c}ام").frame(50ms)) == "[۱۲][۹۰]\u{200c}ام"
+}
+
+test "no formatting character hides the digit before it, in a value or in a cycle" {
+  for code in 0..=0x10ffff {
+    character = Char.of(u32(code)) else continue
+    if unicode.category(character) is not :format { continue }
+    for tail in ["{character}", "{character}\u{200d}"] {
+      expect wheels(changing("19", "20{tail}")) == wheels(changing("19", "20"))
+      flaps = Options { mode: :flap(Cycle("01{tail}")) }
+      expect sketch(changing("0", "1", flaps).frame(40ms)) == "[01]"
+    }
+  }
 }
 
 table Word | text: Str {
