@@ -34,6 +34,8 @@
   between two letters of one script is a hyphen, so `Sub-total (net) 5` is positive.
 - Signs, currencies and units keep their columns while they keep their order. A digit in another
   script gets a new column.
+- A digit that carries a mark, such as a keycap, is a label. An invisible joiner after a digit gets a
+  column of its own, as a direction mark does, so give those a width of zero.
 - A still column slides sideways when a column to its left changes width.
 - A redirected wheel takes a whole duration again. Going the same way, it carries on past its old stop,
   and keeps its speed unless it would overshoot. Turning back, it starts from rest. It always has less

@@ -1,8 +1,7 @@
 // A split flap, which can only advance through its cycle, one symbol at a time.
-import unicode
 import ./frame { View }
 import ./motion { Fraction, Period, progress }
-import ./reading { Symbol }
+import ./reading { Symbol, symbols_in }
 
 // The symbols on a flap, in order, and how long it takes to flip from one to the next.
 pub type Cycle { symbols: List<Symbol>, flip: Period } where symbols.size > 0
@@ -22,9 +21,8 @@ BadCycle is Shown {
 // A new column starts on the first symbol, which is usually a space.
 pub fn Cycle.new(characters: Str, flip: Period = 80ms) -> Cycle fails BadCycle {
   var symbols = List<Symbol>()
-  for character in unicode.graphemes(characters) {
-    symbol = Symbol.of(character)
-    if symbols.has(symbol) { fail :repeated(character) }
+  for symbol in symbols_in(characters) {
+    if symbols.has(symbol) { fail :repeated(symbol.character()) }
     symbols.push(symbol)
   }
 

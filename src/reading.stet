@@ -149,20 +149,36 @@ pub fn Reading.of(value: Str, decimal_mark: Char) -> Reading {
   Reading { cells, number }
 }
 
-fn symbols_in(value: Str) -> List<Symbol> {
+pub fn symbols_in(value: Str) -> List<Symbol> {
   claim result.flat_map(symbol => symbol.spelling()) == value
 
   // The proof can only see that an iterator leaves no text behind when that iterator is a new one.
   var symbols = List<Symbol>(), rest = value
   symbols.reserve(value.size)
-  while unicode.graphemes(rest).first() is some(character) {
+  while unicode.graphemes(rest).first() is some(grapheme) {
     invariant symbols.flat_map(symbol => symbol.spelling()) + rest.bytes == value
 
+    character = rest[..character_size(grapheme)]
     symbols.push(Symbol.of(character))
     rest = rest[character.size..]
   }
 
   symbols
+}
+
+// Unicode ties an invisible joiner, such as Persian's half space, to the character before it. A
+// digit has to stand alone to roll, so it leaves those behind.
+fn character_size(grapheme: Str) -> Size {
+  claim grapheme.is_empty() or result > 0  // So splitting a text comes to an end.
+
+  chars = grapheme.char_list()
+  if chars is [first, _, ..]
+      and unicode.is_digit(first)
+      and chars[1..].all(c => unicode.category(c) is :format) {
+    return first.utf8_size()
+  }
+
+  grapheme.size
 }
 
 // Gives the padding just before the number the places of leading digits. From " 9" to "10", the

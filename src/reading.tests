@@ -58,8 +58,18 @@ test "every digit in Unicode has a whole wheel around it" {
   }
 }
 
+// A grapheme is one character, unless it's a digit with only formatting characters after it.
+fn parted(grapheme: Str) -> List<Text> {
+  chars = grapheme.char_list()
+  is_parted = chars.size > 1
+    and unicode.is_digit(chars[0])
+    and chars[1..].all(c => unicode.category(c) is :format)
+  if is_parted { ["{chars[0]}", chars[1..].map(c => "{c}").join("")] } else { ["{grapheme}"] }
+}
+
 test "a column holds what a person sees as one character" (before: Text, after: Text) {
-  value = "{before}{each("", "🇯🇵🇫🇷🇯", "👩‍👩‍👧e\u{301}", "क्षि\r\n")}{after}"
+  middle = each("", "🇯🇵🇫🇷🇯", "👩‍👩‍👧e\u{301}", "क्षि\r\n", "ه\u{200c}۱\u{200c}1\u{332}\u{200c}")
+  value = "{before}{middle}{after}"
   characters = Reading.of(value, '.').cells.map(cell => cell.symbol.character())
-  expect characters == unicode.graphemes(value).map(character => "{character}")
+  expect characters == unicode.graphemes(value).list().flat_map(parted)
 }
