@@ -22,6 +22,8 @@ test "without a decimal mark, the last digit is the ones" {
   expect places("9:59") == "2 s1 1 0"
   expect places("12 pc.") == "1 0 > > > >"
   expect places("Rs.50") == "< < < 1 0"
+  expect places(",,50", ',') == "< < 1 0"
+  expect places("Rs.,50", ',') == "< < < s-1 -1 -2"
   expect places("р.50") == "< < 1 0"
   expect places("Rs.5.0") == "< < < 0 s-1 -1"
 }

@@ -18,6 +18,18 @@ test "a flap goes the long way round to a lower digit" {
   expect film(changing("73", "72", flaps())) == "73|74|75|76|77|78|79|7 |70|71|72"
 }
 
+test "every symbol of a cycle is on the flap, which takes no more flips than it needs" {
+  symbols: List<Text> = [" ", "7", "A", "-", "$", ",", ".", "(", "٣", "🇯🇵"]
+  (from, flips) = (each(0..symbols.size), each(0..symbols.size))
+  passed = (symbols + symbols)[from..=from + flips]
+  expect film(changing(passed[0], passed[flips], flaps(symbols.join("")))) == passed.join("|")
+}
+
+test "values with no digits are matched from the right, back to the last label" {
+  expect sketch(changing("BC", "ABC", flaps(" ABC")).frame(300ms)) == "[ A]BC"
+  expect sketch(changing("A:C", "AB:BC", flaps(" ABC")).frame(300ms)) == "A[ A]:[ A]C"
+}
+
 test "each flap stops when it reaches its own symbol" {
   expect film(changing("AB ", "BAC", flaps(" ABC"))) == "AB |BCA|B B|BAC"
 }
