@@ -7,13 +7,25 @@
 - **What does a spinning column do when a new value leaves its digit unchanged?** It can't stay still
   between two digits. It finishes the roll that it was making, even if the new value goes the other way.
 - **Is an early value "rising" against the last value, or against what's on show?** Against the last value.
+  So from a settled 0, a 9 and at once an 8 is seen rolling down to 8. And if a settled 150 gets 200
+  and 199 in turn on every frame, the wheels keep turning back, and show about 150 until that stops.
+  Judging by what's on show would mend both, but a rise on the last value could then roll downward.
+- **Should the caller be able to say which part of a value is the number?** It's guessed from the
+  text, by the rules below, and some text has two meanings. `Inbox (10)` and `Score - 10` are read as
+  negative, `№.9` as a fraction, and the 2 of `9 m2` as the ones. A trailing minus (`5-`) or a
+  full-width one (`－５`) isn't seen. A `direction` puts the roll right, but not the places.
+- **Should right-to-left words be laid out?** They aren't. Each character has a column, in the order
+  it's stored, so an Arabic or Hebrew label is drawn backward unless the caller draws it apart.
 - **How far does full carrying turn a column?** A column that a geared odometer would turn all the way
   round makes one extra lap, however many the real one would make.
 - **What does flap mode do with a character that isn't in the cycle?** A digit is refused. Anything
   else is a printed label, which fades in and out and never turns into another character.
 - **Which column does a repeated sign or letter take?** The spec pairs only digits. If a settled
   display's prefix or suffix only gains characters, or only loses some, all the rest keep their
-  columns. Otherwise they're matched from the left, which may fade one out that could have stayed.
+  columns. Otherwise they're matched from the left, which may fade one out that could have stayed:
+  from `5 € ▲` to `5 M €`, the blanks stay and the € fades out and in. Favouring signs over blanks
+  would need a search for the best match. Flaps can show any symbol of their cycle, so those in a
+  prefix or suffix are just matched from the left.
 
 ## Rules that must always hold
 1. Once it has settled, the display reads exactly the latest value.
@@ -32,18 +44,19 @@
   digit is the ones.
 - A number is negative if `-`, `−`, `–` or an unclosed `(` comes before its first digit. A `-` or `–`
   between two letters of one script is a hyphen, so `Sub-total (net) 5` is positive.
-- Signs, currencies and units keep their columns while they keep their order. A digit in another
-  script gets a new column.
+- Signs, currencies and units keep their columns, as far as the last question above says. A digit in
+  another script gets a new column.
 - A digit that carries a mark, such as a keycap, is a label. An invisible joiner after a digit gets a
   column of its own, as a direction mark does, so give those a width of zero.
 - A still column slides sideways when a column to its left changes width.
 - A redirected wheel takes a whole duration again. Going the same way, it carries on past its old stop,
   and keeps its speed unless it would overshoot. Turning back, it starts from rest. It always has less
-  than two laps to go.
+  than two laps to go. With thousands of redirections in one duration, rounding slows it, even to a halt.
 - If the wheels are sent against the digits, full carrying wraps round at the highest digit that
   changes, and leaves the ones above it still.
 - A value that's dated before the last one takes effect at the last one's time.
 - Flaps fall downward, whichever way the number goes, and have no full carrying. A flip that has begun
   always finishes.
 - In flap mode, symbols of the cycle just before the number hold the places of leading digits, so from
-  ` 9` to `10` the blank flips to 1. Values with no digits are matched from the right.
+  ` 9` to `10` the blank flips to 1. Values with no digits are matched from the right, back to the
+  last label.

@@ -65,10 +65,13 @@ demo/main.stet draws four displays as an animated picture, to open in a browser:
   fails with `BadCycle` if it's empty or repeats a symbol. `Display` and `set` fail with `NotInCycle`
   for a digit that the cycle lacks. Other characters outside the cycle just fade in and out.
 
-A value is one number of any length, in any script's decimal digits, with any text around it. For a
-score such as `3 - 12`, use a display for each side. For a price, a `set` and a `frame` together take
-about 7 µs. Time grows in step with the digits, but with the square of a run of other characters that
-change, so 10,000 of those can take over a second.
+A value is one number of any length, in any script's decimal digits, with text around it. Every digit
+counts as part of the number, so write `m²` and not `m2`, and for a score such as `3 - 12`, use a
+display for each side. A dash or an open parenthesis before the number is read as a minus, as in
+`Inbox (10)`. NOTES.md has the exact rules. Columns always run from left to right.
+
+For a price, a `set` and a `frame` together take about 7 µs. Time grows in step with the digits, but
+with the square of a run of other characters that change, so 10,000 of those can take over a second.
 
 ## What's proved
 
@@ -80,7 +83,7 @@ These hold for every call that returns, however early a value arrives. The claim
   never changes, and it spells the value byte for byte, with each glyph alone in its column, level
   and opaque.
 - **Nothing jumps.** The frame at the moment that a value takes effect is the same before and after
-  `set`.
+  `set`. That the frames after it follow smoothly is only tested.
 - **A place keeps its column.** A digit takes the column of the last value's digit in the same place,
   if that was in the same script. A column that both values use keeps its place, and no two columns
   of a frame share an id.
@@ -92,8 +95,8 @@ These hold for every call that returns, however early a value arrives. The claim
 - **Full carrying is geared.** From rest, each wheel turns as far as a geared odometer's would, less
   any laps after the first. A spinning wheel makes its lap too. That's proved for values with no minus
   sign and no `direction`, in each place that either value has, unless its script changes.
-- **A flap only advances.** In two frames that are less than a flip apart, it has the same symbol,
-  no higher than before, or else the next one in its cycle.
+- **A flap only advances.** In two frames that are less than a flip apart, with no `set` between
+  them, it has the same symbol, no higher than before, or else the next one in its cycle.
 - **A refused value changes nothing,** and only a digit that's missing from a flap cycle is refused.
 
 The proofs take three things from the reader, which are only tested: where one character ends, which
@@ -105,7 +108,8 @@ are proved of the number as it was read.
 - Which way a number rolls when neither value is positive.
 - Full carrying with a minus sign or a `direction`, and just how far a spinning wheel goes.
 - That signs, units, separators and a flap's padding keep their columns.
-- That `Cycle` keeps your symbols in order, and that a flap takes no more flips than it needs.
+- That `Cycle` keeps your symbols in order, that each of them gets a flap and doesn't just fade, and
+  that a flap takes no more flips than it needs.
 - That the display is smooth from frame to frame, and that a redirected wheel keeps its speed.
 - The layout from left to right, and how columns widen and fade as they arrive and leave.
 - That no text or time causes a panic.
