@@ -194,6 +194,34 @@ pub proof fn wheel_rolls_the_right_way(
   }
 }
 
+// A rise that's taken back never costs a wheel ground, however soon that happens. One that was on
+// its way up has no further to go than it had, or else it's on the stretch between the two digits.
+// One that was on that stretch is still on it.
+pub proof fn wavering_loses_no_ground(
+  low: Display,
+  high: Display,
+  low_again: Display,
+  rises_at: Duration,
+  falls_at: Duration,
+  id: Int,
+) {
+  require high.was_set_from(low, rises_at, none), required_way(low, high, none) == :up
+  require low_again.was_set_from(high, falls_at, none), required_way(high, low_again, none) == :down
+  require low.options.mode is :roll, high.options.mode is :roll
+  require digit_in(low_again, id) == digit_in(low, id), digit_in(high, id) != digit_in(low, id)
+
+  spec rise = max(rises_at, low.changed_at else rises_at)
+  spec fall = max(falls_at, high.changed_at else falls_at)
+  spec stretch = (digit_in(high, id) - digit_in(low, id)).floor_mod(10) * unit
+  spec lag = still_to_roll(low, id, rise) else 0
+
+  claim if lag >= -stretch
+      and still_to_roll(high, id, fall) is not none
+      and still_to_roll(low_again, id, fall) is some(rest) {
+    -stretch <= rest <= max(lag, 0)
+  }
+}
+
 // With full carrying, each wheel turns as a geared odometer's would, but for one lap at most.
 pub proof fn full_carrying_is_geared(
   before: Display,

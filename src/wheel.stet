@@ -50,8 +50,11 @@ pub spec fn Wheel.obeys(
   if @digit == earlier.digit and not must_lap { return identical(self, earlier) }
   travel = direction.sign * @motion.distance
   least = if must_lap { lap } else { 0 }
+  owed =
+    direction.sign * earlier.motion.remaining(now) + steps(earlier.digit, @digit, direction) * unit
   @motion.start == now
     and least <= travel < 2 * lap
+    and (must_lap or owed < 0 or travel <= owed)
     and (not earlier.is_settled(now)
       or travel == least + steps(earlier.digit, @digit, direction) * unit)
 }
