@@ -6,10 +6,6 @@
   From negative to positive is up, and from positive to negative is down.
 - **What does a spinning column do when a new value leaves its digit unchanged?** It can't stay still
   between two digits. It finishes the roll that it was making, even if the new value goes the other way.
-- **Is an early value "rising" against the last value, or against what's on show?** Against the last value.
-  So from a settled 0, a 9 and at once an 8 is seen rolling down to 8. And if a settled 150 gets 200
-  and 199 in turn on every frame, the wheels keep turning back, and show about 150 until that stops.
-  Judging by what's on show would mend both, but a rise on the last value could then roll downward.
 - **Should the caller be able to say which part of a value is the number?** It's guessed from the
   text, by the rules below, and some text has two meanings. `Inbox (10)` and `Score - 10` are read as
   negative, `№.9` as a fraction, and the 2 of `9 m2` as the ones. A trailing minus (`5-`) or a
@@ -32,9 +28,13 @@
 2. A new value never makes a column jump.
 3. The ones stay the ones: a digit's column is decided by its place value.
 4. A column whose digit is unchanged stays still, unless I asked for full carrying.
-5. A rising positive number rolls upward, even from nine to zero.
+5. A rising positive number rolls upward, even from nine to zero, however early it arrives. "Rising"
+   is judged against the last value, and not against what's on show.
 6. A flap only ever advances through its cycle, and skips nothing.
 7. A value that's refused leaves the display as it was.
+8. While two positive values take turns, up to a hundred times in a duration and with no direction
+   given, the wheels catch up. From three durations on, each is within half a step of the stretch
+   that it would roll through between those two values from rest.
 
 ## Other rules that a user would notice
 - A digit that isn't written counts as zero, so a new column rolls from 0 and a leaving one rolls to 0.
@@ -49,9 +49,14 @@
 - A digit that carries a mark, such as a keycap, is a label. An invisible joiner after a digit gets a
   column of its own, as a direction mark does, so give those a width of zero.
 - A still column slides sideways when a column to its left changes width.
-- A redirected wheel takes a whole duration again. Going the same way, it carries on past its old stop,
-  and keeps its speed unless it would overshoot. Turning back, it starts from rest. It always has less
-  than two laps to go. With thousands of redirections in one duration, rounding slows it, even to a halt.
+- A redirected wheel takes a whole duration again. Sent the way that it's going, it carries on past its
+  old stop. It keeps its speed unless it would overshoot, or turns back, which it does from rest. It
+  always has less than two laps to go. With thousands of redirections in one duration, rounding slows
+  it, even to a halt.
+- A wheel that carries on upward against a fall (README.md) stops the first time that it comes to the
+  new digit, and drops any lap that it owed. If it has passed the digit, but would come round to it
+  again before its stop, the digit counts as still ahead. A leaving wheel carries on to 0 in the same
+  way, and so do a negative number's wheels when they would be sent downward.
 - If the wheels are sent against the digits, full carrying wraps round at the highest digit that
   changes, and leaves the ones above it still.
 - A value that's dated before the last one takes effect at the last one's time.

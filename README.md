@@ -73,6 +73,21 @@ display for each side. A dash or an open parenthesis before the number is read a
 For a price, a `set` and a `frame` together take about 7 µs. Time grows in step with the digits, but
 with the square of a run of other characters that change, so 10,000 of those can take over a second.
 
+## Values that arrive early
+
+A value rises or falls against the last value, whatever is on show. A rise always sends the wheels
+upward. A fall sends them downward, with one exception, so that they catch up with a number that
+wavers. A wheel that's on its way upward, and has its new digit still ahead of it before its stop,
+carries on upward and stops at that digit, even if it hasn't moved yet. So from a settled 0, a 9 and
+at once an 8 rolls up to 8.
+
+The exception doesn't apply to a wheel that's at rest, is rolling downward or has passed the new
+digit, nor to one that full carrying sends on a lap for this value. So one wheel may roll up while its
+neighbor rolls down, and a rise may still send a lagging wheel the long way round.
+
+Nor does it apply when you give a `direction`, which is always obeyed. **If you give opposite
+directions in turn, you can still strand the wheels** on digits that no value had, until you stop.
+
 ## What's proved
 
 These hold for every call that returns, however early a value arrives. The claims are on `set` and
@@ -91,7 +106,12 @@ These hold for every call that returns, however early a value arrives. The claim
   heights and opacities that they would have had without the new value.
 - **A rising positive number rolls upward,** a falling one rolls downward, and a `direction` that you
   give is obeyed. Each wheel whose digit changes is drawn moving only that way, for less than two
-  laps. In `:roll` a wheel at rest goes straight to its digit, so nine to zero is one step.
+  laps. The one exception is the wheel that carries on against a fall, as above. It moves only upward,
+  and stops the first time that it comes to its digit, which is short of its old stop. In `:roll` a
+  wheel at rest goes straight to its digit, so nine to zero is one step.
+- **A rise that's taken back costs a wheel no ground.** In `:roll`, with positive values and no
+  `direction`, a wheel that was on its way upward then has no further to go than it had, or else is
+  on the stretch between the two digits. One that was at rest, or rolling down that stretch, stays on it.
 - **Full carrying is geared.** From rest, each wheel turns as far as a geared odometer's would, less
   any laps after the first. A spinning wheel makes its lap too. That's proved for values with no minus
   sign and no `direction`, in each place that either value has, unless its script changes.
@@ -105,6 +125,9 @@ are proved of the number as it was read.
 
 ## What's only tested
 
+- That the wheels catch up while two positive values take turns, up to a hundred times in a duration
+  and with no `direction`. From three durations on, each is within half a step of the stretch that it
+  would roll through between them from rest.
 - Which way a number rolls when neither value is positive.
 - Full carrying with a minus sign or a `direction`, and just how far a spinning wheel goes.
 - That signs, units, separators and a flap's padding keep their columns.

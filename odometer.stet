@@ -145,7 +145,8 @@ internal fn Display.change_to(self, number: Number, now: Duration, chosen: Direc
     none
   }
 
-  Change { start: max(now, @changed_at else now), direction, highest_lap }
+  start = max(now, @changed_at else now)
+  Change { start, direction, is_chosen: chosen is not none, highest_lap }
 }
 
 // What to draw at this time.

@@ -6,7 +6,7 @@ import ./odometer { Column, Cycle, Direction, Display, Frame }
 import ./src/flap { are_consecutive, skips_nothing }
 import ./src/frame { reads }
 import ./src/motion { never_slips_backward, unit }
-import ./src/number { geared_steps, last_power, lower_wheels_turn_further }
+import ./src/number { geared_steps, highest_lap, last_power, lower_wheels_turn_further }
 import ./src/reading { Cell, Symbol }
 import ./src/slot as slots
 import ./src/wheel { Digit, lap }
@@ -154,7 +154,24 @@ spec fn required_way(before: Display, after: Display, chosen: Direction?) -> Dir
   if from > 0 and to < from { :down } else { none }
 }
 
+// How far upward a wheel had still to go to its new digit, the last time that it would have come to
+// it before its old stop. It isn't positive unless that digit was still ahead.
+spec fn way_to_new_digit(before: Display, after: Display, id: Int, start: Duration) -> Int {
+  short_of_stop = (digit_in(before, id) - digit_in(after, id)).floor_mod(10) * unit
+  (still_to_roll(before, id, start) else 0) - short_of_stop
+}
+
+// Whether full carrying sends the column on a lap. `highest_lap` claims which places those are.
+spec fn is_sent_on_a_lap(before: Display, after: Display, id: Int, way: Direction) -> Bool {
+  slot = after.slots.first_where(each => each.id == id) else return false
+  before.options.mode is :full_carry
+    and slot.place is :digit(power)
+    and highest_lap(before.number, after.number, way) is some(highest)
+    and power <= highest
+}
+
 // A rising positive number rolls upward, a falling one downward, and a chosen direction is obeyed.
+// The one exception is a wheel that a fall finds on its way up to the new digit.
 pub proof fn wheel_rolls_the_right_way(
   before: Display,
   after: Display,
@@ -171,9 +188,25 @@ pub proof fn wheel_rolls_the_right_way(
   spec start = max(now, before.changed_at else now)
   spec from = digit_in(before, id)
   spec to = digit_in(after, id)
+  spec onward = way_to_new_digit(before, after, id, start)
+  spec carries_on = way == :down
+    and chosen is none
+    and from != to
+    and onward > 0
+    and not is_sent_on_a_lap(before, after, id, way)
 
-  // It never slips back or overshoots, unless its digit is unchanged and it's left as it was.
-  claim if still_to_roll(after, id, earlier) is some(first)
+  // Such a wheel only moves upward, and stops the first time that it comes to the digit.
+  claim if carries_on and still_to_roll(after, id, start) is some(rest) { rest == onward % lap }
+  claim if carries_on
+      and still_to_roll(after, id, earlier) is some(first)
+      and still_to_roll(after, id, later) is some(second) {
+    0 <= second <= first <= onward % lap
+  }
+
+  // Any other never slips back or overshoots, unless its digit is unchanged and it's left as it
+  // was.
+  claim if not carries_on
+      and still_to_roll(after, id, earlier) is some(first)
       and still_to_roll(after, id, later) is some(second) {
     0 <= way.sign * second <= way.sign * first < 2 * lap
       or (from == to
@@ -188,6 +221,7 @@ pub proof fn wheel_rolls_the_right_way(
     way.sign * rest == (way.sign * (to - from)).floor_mod(10) * unit
   }
 
+  wheel_was_sent(before, after, now, chosen, id)
   if after.slots.first_where(each => each.id == id) is some(slot)
       and slot.face is :wheel(_, wheel) {
     never_slips_backward(wheel.motion, earlier, later)
@@ -219,6 +253,12 @@ pub proof fn wavering_loses_no_ground(
       and still_to_roll(high, id, fall) is not none
       and still_to_roll(low_again, id, fall) is some(rest) {
     -stretch <= rest <= max(lag, 0)
+  }
+
+  wheel_takes_no_detour(low, high, rises_at, :up, id)
+  wheel_takes_no_detour(high, low_again, falls_at, :down, id)
+  if high.slots.first_where(each => each.id == id) is some(slot) and slot.face is :wheel(_, wheel) {
+    never_slips_backward(wheel.motion, min(rise, fall), fall)
   }
 }
 
@@ -313,6 +353,55 @@ pub proof fn flap_only_advances(
     prove if two.offset >= one.offset { F64(two.offset) / F64(unit) >= F64(one.offset) / F64(unit) }
     prove if two.offset >= one.offset { second.glyphs[0].y >= first.glyphs[0].y }
   }
+}
+
+proof fn wheel_was_sent(
+  before: Display,
+  after: Display,
+  now: Duration,
+  chosen: Direction?,
+  id: Int,
+) {
+  require after.was_set_from(before, now, chosen)
+
+  spec change = before.change_to(after.number, now, chosen)
+
+  claim if after.slots.first_where(each => each.id == id) is some(slot)
+      and slot.face is :wheel(_, wheel) {
+    wheel.digit == digit_in(after, id)
+      and if before.slots.first_where(each => each.id == id) is some(earlier) {
+        slot.follows(earlier, change)
+          and earlier.face is :wheel(_, its)
+          and its.digit == digit_in(before, id)
+      } else {
+        slot.arrives_with(change)
+      }
+  }
+}
+
+proof fn wheel_takes_no_detour(
+  before: Display,
+  after: Display,
+  now: Duration,
+  way: Direction,
+  id: Int,
+) {
+  require after.was_set_from(before, now, none), required_way(before, after, none) == way
+  require before.options.mode is :roll, digit_in(after, id) != digit_in(before, id)
+
+  spec start = max(now, before.changed_at else now)
+  spec steps = (way.sign * (digit_in(after, id) - digit_in(before, id))).floor_mod(10)
+  spec owed = way.sign * (still_to_roll(before, id, start) else 0) + steps * unit
+
+  claim if still_to_roll(after, id, start) is some(rest) and owed >= 0 {
+    0 <= way.sign * rest <= owed
+  }
+
+  claim if still_to_roll(after, id, start) is some(rest) and owed < 0 and way == :down {
+    0 <= rest <= -owed
+  }
+
+  wheel_was_sent(before, after, now, none, id)
 }
 
 proof fn wheel_obeys_change(before: Display, after: Display, now: Duration, id: Int, power: Int) {

@@ -4,7 +4,7 @@ import ./frame { View }
 import ./motion { unit }
 import ./options { Options }
 import ./reading { Symbol }
-import ./wheel { Direction, Wheel }
+import ./wheel { Direction, Route, Wheel }
 
 // A wheel comes with the zero of its script. A label never changes its character.
 pub type Face = wheel(Char, Wheel) | flap(Flap) | label(Text)
@@ -72,33 +72,27 @@ pub spec fn Face.obeys(
   earlier: Face,
   direction: Direction,
   now: Duration,
-  must_lap: Bool,
+  route: Route,
 ) -> Bool {
-  if @target() == earlier.target() and not must_lap { return identical(self, earlier) }
+  if @target() == earlier.target() and route is not :with_lap { return identical(self, earlier) }
   @is_like(earlier)
     and if self is :wheel(_, wheel) and earlier is :wheel(_, before) {
-      wheel.obeys(before, direction, now, must_lap)
+      wheel.obeys(before, direction, now, route)
     } else {
       true
     }
 }
 
-pub fn Face.turn_to(
-  edit self,
-  symbol: Symbol,
-  direction: Direction,
-  now: Duration,
-  must_lap: Bool,
-) {
+pub fn Face.turn_to(edit self, symbol: Symbol, direction: Direction, now: Duration, route: Route) {
   proved require @can_show(symbol)
 
   claim @target() == symbol
   claim @view(now) == (old self).view(now)
-  claim @obeys(old self, direction, now, must_lap)
+  claim @obeys(old self, direction, now, route)
 
   match edit self {
     :wheel(_, wheel) => if symbol is :digit(_, digit) {
-      wheel.roll_to(digit, direction, now, must_lap)
+      wheel.roll_to(digit, direction, now, route)
     }
     :flap(flap) => flap.flip_to(symbol, now)
     :label(_) => {}

@@ -7,14 +7,19 @@ import ./motion
 import ./options { Options }
 import ./reading { Cell, Place, Symbol }
 import ./tween { Tween }
-import ./wheel { Direction, Wheel }
+import ./wheel { Direction, Route, Wheel }
 
 // What every column is told when a new value arrives. The wheels at the power `highest_lap` and
-// below make an extra lap.
-pub data Change { start: Duration, direction: Direction, highest_lap: Int? }
+// below make an extra lap. `is_chosen` says that the caller gave the direction.
+pub data Change { start: Duration, direction: Direction, is_chosen: Bool, highest_lap: Int? }
 
-fn Change.laps(self, place: Place) -> Bool {
-  place is :digit(power) and @highest_lap is some(highest) and power <= highest
+// If a fall turned every wheel back, a wavering number would keep a lagging one from arriving.
+fn Change.route(self, place: Place) -> Route {
+  if place is :digit(power) and @highest_lap is some(highest) and power <= highest {
+    return :with_lap
+  }
+
+  if @direction is :down and not @is_chosen { :may_carry_on } else { :straight }
 }
 
 pub type Slot {
@@ -68,7 +73,7 @@ pub spec fn Slot.may_precede(self, other: Slot) -> Bool {
 pub spec fn Slot.follows(self, earlier: Slot, change: Change) -> Bool {
   @id == earlier.id
     and @place == earlier.place
-    and @face.obeys(earlier.face, change.direction, change.start, change.laps(@place))
+    and @face.obeys(earlier.face, change.direction, change.start, change.route(@place))
     and if @opacity.target == earlier.opacity.target {
       identical(@opacity, earlier.opacity)
     } else {
@@ -79,7 +84,7 @@ pub spec fn Slot.follows(self, earlier: Slot, change: Change) -> Bool {
 // Whether this is what the change should have made of a new slot, whose wheel starts from zero.
 pub spec fn Slot.arrives_with(self, change: Change) -> Bool {
   :wheel(_, wheel) = @face else return true
-  wheel.obeys(Wheel(0, wheel.motion.duration), change.direction, change.start, change.laps(@place))
+  wheel.obeys(Wheel(0, wheel.motion.duration), change.direction, change.start, change.route(@place))
 }
 
 // This also calls back a slot that was leaving.
@@ -107,7 +112,7 @@ fn Slot.heading_for(self, symbol: Symbol, width: F64, opacity: F64, change: Chan
   claim if symbol == @face.target() and change.highest_lap is none { identical(result.face, @face) }
 
   var slot = self
-  slot.face.turn_to(symbol, change.direction, change.start, change.laps(@place))
+  slot.face.turn_to(symbol, change.direction, change.start, change.route(@place))
   slot.width.ease_to(width, change.start)
   slot.opacity.ease_to(opacity, change.start)
   slot

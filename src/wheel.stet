@@ -11,6 +11,10 @@ pub table Direction | sign: Int {
   down              | -1
 }
 
+// How a wheel gets to its digit in the direction that it's sent. With `may_carry_on`, one that's
+// going the other way, and has the digit before its stop, doesn't turn back but stops there.
+pub type Route = straight | with_lap | may_carry_on
+
 // How many steps it takes to get from one digit to another in this direction.
 pub fn steps(from: Digit, to: Digit, direction: Direction) -> Digit {
   claim (from + direction.sign * result).floor_mod(10) == to
@@ -45,13 +49,15 @@ pub spec fn Wheel.obeys(
   earlier: Wheel,
   direction: Direction,
   now: Duration,
-  must_lap: Bool,
+  route: Route,
 ) -> Bool {
+  must_lap = route is :with_lap
   if @digit == earlier.digit and not must_lap { return identical(self, earlier) }
   travel = direction.sign * @motion.distance
   least = if must_lap { lap } else { 0 }
   owed =
     direction.sign * earlier.motion.remaining(now) + steps(earlier.digit, @digit, direction) * unit
+  if route is :may_carry_on and owed < 0 { return @motion.start == now and -travel == -owed % lap }
   @motion.start == now
     and least <= travel < 2 * lap
     and (must_lap or owed < 0 or travel <= owed)
@@ -65,17 +71,24 @@ pub fn Wheel.roll_to(
   digit: Digit,
   direction: Direction,
   now: Duration,
-  must_lap: Bool = false,
+  route: Route = :straight,
 ) {
   claim @digit == digit
   claim @position(now) == (old self).position(now)
-  claim @obeys(old self, direction, now, must_lap)
+  claim @obeys(old self, direction, now, route)
 
+  must_lap = route is :with_lap
   if digit == @digit and not must_lap { return }
-  ahead = direction.sign * @motion.remaining(now) + steps(@digit, digit, direction) * unit
 
-  // A wheel that has fallen behind owes one whole lap at most, or a busy counter would be a blur.
-  travel = ahead.floor_mod(lap) + if must_lap or ahead >= lap { lap } else { 0 }
+  // This is negative if the wheel is going the other way, and will pass the digit before it stops.
+  ahead = direction.sign * @motion.remaining(now) + steps(@digit, digit, direction) * unit
+  travel = if route is :may_carry_on and ahead < 0 {
+    ahead % lap
+  } else {
+    // A wheel that has fallen behind owes one whole lap at most, or a busy counter would be a blur.
+    ahead.floor_mod(lap) + if must_lap or ahead >= lap { lap } else { 0 }
+  }
+
   @motion.redirect(direction.sign * travel, now)
   @digit = digit
 }

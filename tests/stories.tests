@@ -61,6 +61,26 @@ fn Scene.way(self) -> Int {
   if @from > 0 or @to > 0 { (@to - @from).sign() } else { (@from - @to).sign() }
 }
 
+// How far each place's wheel still had to roll upward. A leaving one may fade before it stops, so
+// this writes the old number out in every place, which calls it back and changes no digit.
+fn Scene.steps_left(self) -> Map<Int, F64> {
+  var display = copy @before
+  digits = @from.abs().zero_pad(13)
+  display.set("{digits[..7]}.{digits[7..]}", @now)
+  frames = film(display, @now)
+  Map.of_pairs(
+    digit_columns(display).map((power, column) => (power, steps_taken(frames, column.id)))
+  )
+}
+
+// How far a wheel carries on upward against a fall, or none if it doesn't. It had `left` steps
+// still to go upward, and its new digit is `short` steps before that stop.
+fn Scene.steps_carried_on(self, left: F64, short: Int) -> F64? {
+  if @chosen is not none or @way() != -1 or left <= F64(short) { return none }
+  onward = left - F64(short)
+  if onward >= 10.0 { onward - 10.0 } else { onward }
+}
+
 fn scenes(kind: Kind, updates: [Update]) -> List<Scene> {
   var display = Display("0", options_for(kind)), now = 0s, from = 0, played = List<Scene>()
   for update in updates {
@@ -179,17 +199,23 @@ test "an unchanged digit isn't disturbed" (is_flap: Bool, updates: List<Update>)
   }
 }
 
-test "changed digits roll the chosen way, or else the number's" (
-  carries: Bool,
-  updates: List<Update>,
-) {
+fn expect_changed_digits_to_roll_the_right_way(carries: Bool, updates: [Update]) {
   for scene in scenes(if carries { :full_carry } else { :roll }, updates) {
-    way = F64(scene.way())
     before = digit_columns(scene.before)
+    left = scene.steps_left()
     frames = film(scene.after, scene.now)
     for power, column in digit_columns(scene.after) {
       earlier = if before.get(power) is some(shown) { shown.glyphs[0].character } else { "0" }
       if earlier == column.glyphs[0].character { continue }
+      geared = geared_steps(scene.from.abs(), scene.to.abs(), scene.way(), power + 6).abs()
+      onward = if carries and geared >= 10 {
+        none
+      } else {
+        scene.steps_carried_on(left.get(power) else panic("no such place"), geared % 10)
+      }
+
+      if onward is some(steps) { expect steps_taken(frames, column.id) == steps }
+      way = if onward is none { F64(scene.way()) } else { 1.0 }
       positions = track(frames, column.id)
       for at in 1..positions.size {
         // Two laps at the fastest ease come to three steps in a frame.
@@ -197,6 +223,25 @@ test "changed digits roll the chosen way, or else the number's" (
       }
     }
   }
+}
+
+test "changed digits roll the chosen way, or else the number's, unless they carry on upward" (
+  carries: Bool,
+  updates: List<Update>,
+) {
+  expect_changed_digits_to_roll_the_right_way(carries, updates)
+}
+
+test "a leaving wheel that would have faded in the middle of its lap is called back and carries on" {
+  updates = [
+    Update { scaled: 0, decimals: 3, format: :percent, wait: 0, chosen: none },
+    Update { scaled: 0, decimals: 1, format: :percent, wait: 1, chosen: none },
+    Update { scaled: 1, decimals: 0, format: :percent, wait: 0, chosen: none },
+    Update { scaled: 1, decimals: 2, format: :percent, wait: 8, chosen: :up },
+    Update { scaled: 1, decimals: 3, format: :padded, wait: 0, chosen: none },
+  ]
+
+  expect_changed_digits_to_roll_the_right_way(true, updates)
 }
 
 test "full carrying laps as gears would, however early a value is" (updates: List<Update>) {
@@ -213,8 +258,14 @@ test "full carrying laps as gears would, however early a value is" (updates: Lis
         continue
       }
 
+      left = steps_taken(undisturbed, column.id)
+      if geared < 10 and scene.steps_carried_on(left, geared) is some(steps) {
+        expect steps_taken(frames, column.id) == steps
+        continue
+      }
+
       // What's left of the last roll counts too, and never comes to a second lap.
-      owed = F64(way) * steps_taken(undisturbed, column.id) + F64(geared % 10)
+      owed = F64(way) * left + F64(geared % 10)
       direct = owed - 10.0 * (owed / 10.0).floor()
       laps = geared >= 10 or owed >= 10.0
       expect F64(way) * steps_taken(frames, column.id) == if laps { direct + 10.0 } else { direct }
