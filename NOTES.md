@@ -1,27 +1,7 @@
 # Notes
 
 ## Open questions about the spec
-- **Which way does a negative number roll?** The spec speaks only of positive ones. While neither
-  value is positive, the wheels follow the digits, so -5 to -6 is one step up and not nine down.
-  From negative to positive is up, and from positive to negative is down.
-- **What does a spinning column do when a new value leaves its digit unchanged?** It can't stay still
-  between two digits. It finishes the roll that it was making, even if the new value goes the other way.
-- **Should the caller be able to say which part of a value is the number?** It's guessed from the
-  text, by the rules below, and some text has two meanings. `Inbox (10)` and `Score - 10` are read as
-  negative, `№.9` as a fraction, and the 2 of `9 m2` as the ones. A trailing minus (`5-`) or a
-  full-width one (`－５`) isn't seen. A `direction` puts the roll right, but not the places.
-- **Should right-to-left words be laid out?** They aren't. Each character has a column, in the order
-  it's stored, so an Arabic or Hebrew label is drawn backward unless the caller draws it apart.
-- **How far does full carrying turn a column?** A column that a geared odometer would turn all the way
-  round makes one extra lap, however many the real one would make.
-- **What does flap mode do with a character that isn't in the cycle?** A digit is refused. Anything
-  else is a printed label, which fades in and out and never turns into another character.
-- **Which column does a repeated sign or letter take?** The spec pairs only digits. If a settled
-  display's prefix or suffix only gains characters, or only loses some, all the rest keep their
-  columns. Otherwise they're matched from the left, which may fade one out that could have stayed:
-  from `5 € ▲` to `5 M €`, the blanks stay and the € fades out and in. Favouring signs over blanks
-  would need a search for the best match. Flaps can show any symbol of their cycle, so those in a
-  prefix or suffix are just matched from the left.
+None.
 
 ## Rules that must always hold
 1. Once it has settled, the display reads exactly the latest value.
@@ -37,6 +17,11 @@
    that it would roll through between those two values from rest.
 
 ## Other rules that a user would notice
+- While neither value is positive, the wheels follow the digits, so -5 to -6 is one step up and not
+  nine down. From negative to positive is up, and from positive to negative is down. So a countdown
+  rolls down to 0, and then up to -1.
+- A spinning column whose digit a new value leaves unchanged finishes the roll that it was making, even
+  if the new value goes the other way.
 - A digit that isn't written counts as zero, so a new column rolls from 0 and a leaving one rolls to 0.
   A flap uses its cycle's first symbol instead. A leaving column can be called back.
 - The decimal mark is the last one that has a digit right after it, and no letter, `/`, `)` or other
@@ -44,8 +29,17 @@
   digit is the ones.
 - A number is negative if `-`, `−`, `–` or an unclosed `(` comes before its first digit. A `-` or `–`
   between two letters of one script is a hyphen, so `Sub-total (net) 5` is positive.
-- Signs, currencies and units keep their columns, as far as the last question above says. A digit in
-  another script gets a new column.
+- Which text is the number is guessed by those two rules, and the caller can't mark it. So `Inbox (10)`
+  and `Score - 10` are read as negative, `№.9` as a fraction, and the 2 of `9 m2` as the ones. A
+  trailing minus (`5-`) or a full-width one (`－５`) isn't seen. A `direction` puts the roll right, but
+  not the places. The owner wants these guesses left as they are.
+- Right-to-left words aren't laid out. Each character has a column, in the order it's stored, so an
+  Arabic or Hebrew label is drawn backward unless the caller draws it apart.
+- If a settled display's prefix or suffix only gains characters, or only loses some, all the rest keep
+  their columns. Otherwise they're matched from the left, which may fade one out that could have
+  stayed: from `5 € ▲` to `5 M €`, the blanks stay and the € fades out and in. Flaps in a prefix or
+  suffix are always matched from the left.
+- A digit in another script gets a new column.
 - A digit that carries a mark, such as a keycap, is a label. An invisible joiner after a digit gets a
   column of its own, as a direction mark does, so give those a width of zero.
 - A still column slides sideways when a column to its left changes width.
@@ -57,11 +51,15 @@
   new digit, and drops any lap that it owed. If it has passed the digit, but would come round to it
   again before its stop, the digit counts as still ahead. A leaving wheel carries on to 0 in the same
   way, and so do a negative number's wheels when they would be sent downward.
+- With full carrying, a column that a geared odometer would turn all the way round makes one extra lap,
+  however many the real one would make.
 - If the wheels are sent against the digits, full carrying wraps round at the highest digit that
   changes, and leaves the ones above it still.
 - A value that's dated before the last one takes effect at the last one's time.
 - Flaps fall downward, whichever way the number goes, and have no full carrying. A flip that has begun
   always finishes.
+- Flap mode refuses a digit that isn't in the cycle. Any other such character is a printed label, which
+  fades in and out and never turns into another character.
 - In flap mode, symbols of the cycle just before the number hold the places of leading digits, so from
   ` 9` to `10` the blank flips to 1. Values with no digits are matched from the right, back to the
   last label.
