@@ -75,11 +75,11 @@ with the square of a run of other characters that change, so 10,000 of those can
 
 ## Values that arrive early
 
-A value rises or falls against the last value, whatever is on show. A rise always sends the wheels
-upward. A fall sends them downward, with one exception, so that they catch up with a number that
-wavers. A wheel that's on its way upward, and has its new digit still ahead of it before its stop,
-carries on upward and stops at that digit, even if it hasn't moved yet. So from a settled 0, a 9 and
-at once an 8 rolls up to 8.
+A value rises or falls against the last value, whatever is on show. A rising positive number always
+sends the wheels upward. A falling one sends them downward, with one exception, so that they catch up
+with a number that wavers. A wheel that's on its way upward, and has its new digit still ahead of it
+before its stop, carries on upward and stops at that digit, even if it hasn't moved yet. So from a
+settled 0, a 9 and at once an 8 rolls up to 8.
 
 The exception doesn't apply to a wheel that's at rest, is rolling downward or has passed the new
 digit, nor to one that full carrying sends on a lap for this value. So one wheel may roll up while its
@@ -110,8 +110,9 @@ These hold for every call that returns, however early a value arrives. The claim
   and stops the first time that it comes to its digit, which is short of its old stop. In `:roll` a
   wheel at rest goes straight to its digit, so nine to zero is one step.
 - **A rise that's taken back costs a wheel no ground.** In `:roll`, with positive values and no
-  `direction`, a wheel that was on its way upward then has no further to go than it had, or else is
-  on the stretch between the two digits. One that was at rest, or rolling down that stretch, stays on it.
+  `direction`, take a wheel just before the rise and just after the fall. If it was on its way upward,
+  it has no further to go than it had, or else is on the stretch between the two digits. If it was at
+  rest, or rolling down that stretch, it's still on it.
 - **Full carrying is geared.** From rest, each wheel turns as far as a geared odometer's would, less
   any laps after the first. A spinning wheel makes its lap too. That's proved for values with no minus
   sign and no `direction`, in each place that either value has, unless its script changes.
@@ -128,7 +129,7 @@ are proved of the number as it was read.
 - That the wheels catch up while two positive values take turns, up to a hundred times in a duration
   and with no `direction`. From three durations on, each is within half a step of the stretch that it
   would roll through between them from rest.
-- Which way a number rolls when neither value is positive.
+- Which way the wheels roll, or carry on, when neither value is positive.
 - Full carrying with a minus sign or a `direction`, and just how far a spinning wheel goes.
 - That signs, units, separators and a flap's padding keep their columns.
 - That `Cycle` keeps your symbols in order, that each of them gets a flap and doesn't just fade, and

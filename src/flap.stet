@@ -114,6 +114,7 @@ pub proof fn skips_nothing(flap: Flap, earlier: Duration, later: Duration) {
   claim (second.current == first.current and second.offset >= first.offset)
     or second.current == first.next
 
+  // There's only time for one more flip to finish.
   done = flap.flips_done(earlier)
   prove flap.flips_done(later) <= done + 1
 }
