@@ -4,17 +4,23 @@
 None.
 
 ## Rules that must always hold
-1. Once it has settled, the display reads exactly the latest value.
-2. A new value never makes a column jump.
+A value is a list of parts, and a plain one is a single number. Rules 3, 4, 5 and 8 hold for each number.
+
+1. Once it has settled, the display reads exactly the latest parts' texts, in order.
+2. A new value never makes a column jump, whichever parts arrive, leave or return.
 3. The ones stay the ones: a digit's column is decided by its place value.
 4. A column whose digit is unchanged stays still, unless I asked for full carrying.
 5. A rising positive number rolls upward, even from nine to zero, however early it arrives. "Rising"
    is judged against the last value, and not against what's on show.
 6. A flap only ever advances through its cycle, and skips nothing.
-7. A value that's refused leaves the display as it was.
+7. A value that's refused leaves the display as it was, in every part.
 8. While two positive values take turns, up to a hundred times in a duration and with no direction
    given, the wheels catch up. From three durations on, each is within half a step of the stretch
    that it would roll through between those two values from rest.
+9. Parts never disturb each other. Apart from ids and sliding sideways, a number that keeps its kind
+   and order is drawn exactly as a display of its own would be, given the same texts, directions and
+   times.
+10. No two columns share an id, and an id that has left is never used again, in any part.
 
 ## Other rules that a user would notice
 - While neither value is positive, the wheels follow the digits, so -5 to -6 is one step up and not
@@ -29,10 +35,10 @@ None.
   digit is the ones.
 - A number is negative if `-`, `−`, `–` or an unclosed `(` comes before its first digit. A `-` or `–`
   between two letters of one script is a hyphen, so `Sub-total (net) 5` is positive.
-- Which text is the number is guessed by those two rules, and the caller can't mark it. So `Inbox (10)`
-  and `Score - 10` are read as negative, `№.9` as a fraction, and the 2 of `9 m2` as the ones. A
-  trailing minus (`5-`) or a full-width one (`－５`) isn't seen. A `direction` puts the roll right, but
-  not the places. The owner wants these guesses left as they are.
+- Within a number's text, the sign and the places are guessed by those two rules. So `Inbox (10)` and
+  `Score - 10` are read as negative, `№.9` as a fraction, and the 2 of `9 m2` as the ones, unless the
+  caller makes the words a label. A trailing minus (`5-`) or a full-width one (`－５`) isn't seen. A
+  `direction` puts the roll right, but not the places. The owner wants these guesses left as they are.
 - Right-to-left words aren't laid out. Each character has a column, in the order it's stored, so an
   Arabic or Hebrew label is drawn backward unless the caller draws it apart.
 - If a settled display's prefix or suffix only gains characters, or only loses some, all the rest keep
@@ -40,8 +46,9 @@ None.
   stayed: from `5 € ▲` to `5 M €`, the blanks stay and the € fades out and in. Flaps in a prefix or
   suffix are always matched from the left.
 - A digit in another script gets a new column.
-- A digit that carries a mark, such as a keycap, is a label. An invisible joiner after a digit gets a
-  column of its own, as a direction mark does, so give those a width of zero.
+- A digit that carries a mark, such as a keycap, doesn't count as a digit. An invisible joiner after a
+  digit gets a column of its own, even in a label, as a direction mark does, so give those a width of
+  zero.
 - A still column slides sideways when a column to its left changes width.
 - A redirected wheel takes a whole duration again. Sent the way that it's going, it carries on past its
   old stop. It keeps its speed unless it would overshoot, or turns back, which it does from rest. It
@@ -58,8 +65,19 @@ None.
 - A value that's dated before the last one takes effect at the last one's time.
 - Flaps fall downward, whichever way the number goes, and have no full carrying. A flip that has begun
   always finishes.
-- Flap mode refuses a digit that isn't in the cycle. Any other such character is a printed label, which
+- Flap mode refuses a number's digit that isn't in the cycle. Any other such character is printed: it
   fades in and out and never turns into another character.
 - In flap mode, symbols of the cycle just before the number hold the places of leading digits, so from
-  ` 9` to `10` the blank flips to 1. Values with no digits are matched from the right, back to the
-  last label.
+  ` 9` to `10` the blank flips to 1. Numbers with no digits are matched from the right, back to the
+  last printed character. Blanks in a label are never the next part's padding.
+- A part that arrives where others are leaving stands to the right of them.
+- A name that returns is called back if it can stay where it stands. It arrives anew if it would have
+  to cross a part that stays, even an empty one or one that came after it left. If two names that
+  return together would have to cross, the one that stands on the left is called back.
+- Once a name has arrived anew, or changed between number and label, its earlier columns are never
+  called back. So for a moment two runs of columns can give the same name.
+- A part whose name is gone has no direction, whatever it was last given.
+- The order of names counts for a refusal even if a text is empty or a part changes its kind. A name
+  that's still leaving doesn't count.
+- A list with several faults is refused for a repeated name first, then for a missing digit, and then
+  for its order.
