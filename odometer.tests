@@ -4,5 +4,5 @@ test "columns that have left are forgotten" {
     display.set("{Char.of(u32(0x4e00 + second)) else 'x'}", second * 1s)
   }
 
-  expect display.slots.size == 2
+  expect display.strip.slots.size == 2
 }

@@ -1,14 +1,15 @@
 // The rules that take several calls to state. Each is proved of the real `set` and `frame`, since
-// `set` claims `was_set_from` of every display that it changes.
+// `set` claims `was_set_from` of every strip that it changes.
 //
 // This file has no `pub module` line, so the package's users can't import it.
-import ./odometer { Column, Cycle, Direction, Display, Frame }
+import ./odometer { Column, Cycle, Direction, Display, Frame, Options }
 import ./src/flap { are_consecutive, skips_nothing }
 import ./src/frame { reads }
 import ./src/motion { never_slips_backward, unit }
 import ./src/number { geared_steps, highest_lap, last_power, lower_wheels_turn_further }
 import ./src/reading { Cell, Symbol }
 import ./src/slot as slots
+import ./src/strip { Strip }
 import ./src/wheel { Digit, lap }
 
 // Once a display has settled, there's nothing more to draw.
@@ -20,7 +21,7 @@ pub proof fn stays_settled(display: Display, earlier: Duration, later: Duration)
     identical(second, first)
   }
 
-  prove every slot in display.slots {
+  prove every slot in display.strip.slots {
     slot.is_settled(later) and identical(slot.pose(later), slot.pose(earlier))
   } by {
     slots.stays_settled(slot, earlier, later)
@@ -42,14 +43,18 @@ spec fn look_alike(a: Column, b: Column) -> Bool {
 pub proof fn unchanged_digit_stays_still(
   before: Display,
   after: Display,
+  from: Strip,
+  to: Strip,
   now: Duration,
+  start: Duration,
   direction: Direction?,
   id: Int,
   digit: Cell,
   later: Duration,
 ) {
-  require after.was_set_from(before, now, direction), before.options.mode is not :full_carry
-  require before.settles_on(id, digit), after.settles_on(id, digit)
+  require before.has(from), after.has(to), before.options.mode is not :full_carry
+  require to.was_set_from(from, start, direction, before.options)
+  require from.settles_on(id, digit), to.settles_on(id, digit)
 
   // It looks just as it would have without the new value, even if it was spinning.
   claim if before.frame(later) returns undisturbed and after.frame(later) returns frame {
@@ -60,14 +65,14 @@ pub proof fn unchanged_digit_stays_still(
     }
   }
 
-  // So if the display had settled, the digit is level and opaque in every later frame.
-  claim if before.is_settled(now) and later >= now and after.frame(later) returns frame {
+  // So if the number had settled, the digit is level and opaque in every later frame.
+  claim if from.is_settled(now) and later >= now and after.frame(later) returns frame {
     frame.columns.any(column => column.id == id and reads(column, digit.symbol.character()))
   }
 
-  earlier = before.slots.first_where(slot => slot.id == id) else never
-  slot = after.slots.first_where(slot => slot.id == id) else never
-  prove every other in before.slots { other.id != id or identical(other, earlier) }
+  earlier = from.slots.first_where(slot => slot.id == id) else never
+  slot = to.slots.first_where(slot => slot.id == id) else never
+  prove every other in from.slots { other.id != id or identical(other, earlier) }
   prove earlier.cell() == digit and slot.cell() == digit
   prove identical(slot.face, earlier.face)
   prove if earlier.pose(later) is some(pose) and pose.opacity != 0.0 {
@@ -76,22 +81,22 @@ pub proof fn unchanged_digit_stays_still(
       and identical(same.opacity, pose.opacity)
   }
 
-  if before.is_settled(now) and later >= now {
+  if from.is_settled(now) and later >= now {
     slots.stays_settled(earlier, now, later)
     prove slot.pose(later) is some(pose) and pose.rests_on(digit.symbol)
   }
 }
 
 // The digit that a column is headed for. One that isn't written counts as zero.
-spec fn digit_in(display: Display, id: Int) -> Digit {
-  slot = display.slots.first_where(each => each.id == id) else return 0
+spec fn digit_in(strip: Strip, id: Int) -> Digit {
+  slot = strip.slots.first_where(each => each.id == id) else return 0
   if slot.cell()?.symbol is some(:digit(_, digit)) { digit } else { 0 }
 }
 
 // How far a column's wheel has still to roll upward, in parts of a step. It's none for any other
 // kind of column. `wheel_is_drawn_short_of_its_digit` ties this to the frames.
-spec fn still_to_roll(display: Display, id: Int, now: Duration) -> Int? {
-  slot = try display.slots.first_where(each => each.id == id)
+spec fn still_to_roll(strip: Strip, id: Int, now: Duration) -> Int? {
+  slot = try strip.slots.first_where(each => each.id == id)
   :wheel(_, wheel) = slot.face else return none
   wheel.motion.remaining(now)
 }
@@ -112,19 +117,26 @@ spec fn has_column(frame: Frame, column: Column) -> Bool {
 }
 
 // A frame draws each wheel short of its digit by just what it has still to roll.
-pub proof fn wheel_is_drawn_short_of_its_digit(display: Display, now: Duration, column: Column) {
+pub proof fn wheel_is_drawn_short_of_its_digit(
+  display: Display,
+  strip: Strip,
+  now: Duration,
+  column: Column,
+) {
+  require display.has(strip)
+
   claim if display.frame(now) returns frame
       and has_column(frame, column)
-      and still_to_roll(display, column.id, now) is some(rest) {
+      and still_to_roll(strip, column.id, now) is some(rest) {
     any zero: Char {
-      stands_at(column, zero, digit_in(display, column.id) * unit - rest)
+      stands_at(column, zero, digit_in(strip, column.id) * unit - rest)
     }
   }
 
-  slot = display.slots.first_where(each => each.id == column.id) else return
+  slot = strip.slots.first_where(each => each.id == column.id) else return
   :wheel(zero, wheel) = slot.face else return
-  prove every other in display.slots { other.id != column.id or identical(other, slot) }
-  prove digit_in(display, column.id) == wheel.digit
+  prove every other in strip.slots { other.id != column.id or identical(other, slot) }
+  prove digit_in(strip, column.id) == wheel.digit
   if slot.is_drawn_as(column, now) {
     position = wheel.digit * unit - wheel.motion.remaining(now)
     prove wheel.position(now) / unit == position.floor_div(unit).floor_mod(10)
@@ -134,19 +146,25 @@ pub proof fn wheel_is_drawn_short_of_its_digit(display: Display, now: Duration, 
 }
 
 // Outside flap mode, every digit is on a wheel, and counts in the number as its place says.
-pub proof fn digit_is_on_a_wheel(display: Display, id: Int, cell: Cell, now: Duration) {
-  require display.settles_on(id, cell), display.options.mode is not :flap(_)
+pub proof fn digit_is_on_a_wheel(
+  display: Display,
+  strip: Strip,
+  id: Int,
+  cell: Cell,
+  now: Duration,
+) {
+  require display.has(strip), strip.settles_on(id, cell), display.options.mode is not :flap(_)
 
   claim if cell.symbol is :digit(_, digit) {
-    digit_in(display, id) == digit
-      and still_to_roll(display, id, now) is not none
+    digit_in(strip, id) == digit
+      and still_to_roll(strip, id, now) is not none
       and cell.place is :digit(power)
-      and display.number.digit(power) == digit
+      and strip.number.digit(power) == digit
   }
 }
 
 // The way that the rules send the wheels. They don't say for a number that's never positive.
-spec fn required_way(before: Display, after: Display, chosen: Direction?) -> Direction? {
+spec fn required_way(before: Strip, after: Strip, chosen: Direction?) -> Direction? {
   from = before.number.scaled_with(after.number)
   to = after.number.scaled_with(before.number)
   if chosen is not none { return chosen }
@@ -156,15 +174,21 @@ spec fn required_way(before: Display, after: Display, chosen: Direction?) -> Dir
 
 // How far upward a wheel had still to go to its new digit, the last time that it would have come to
 // it before its old stop. It isn't positive unless that digit was still ahead.
-spec fn way_to_new_digit(before: Display, after: Display, id: Int, start: Duration) -> Int {
+spec fn way_to_new_digit(before: Strip, after: Strip, id: Int, start: Duration) -> Int {
   short_of_stop = (digit_in(before, id) - digit_in(after, id)).floor_mod(10) * unit
   (still_to_roll(before, id, start) else 0) - short_of_stop
 }
 
 // Whether full carrying sends the column on a lap. `highest_lap` claims which places those are.
-spec fn is_sent_on_a_lap(before: Display, after: Display, id: Int, way: Direction) -> Bool {
+spec fn is_sent_on_a_lap(
+  before: Strip,
+  after: Strip,
+  options: Options,
+  id: Int,
+  way: Direction,
+) -> Bool {
   slot = after.slots.first_where(each => each.id == id) else return false
-  before.options.mode is :full_carry
+  options.mode is :full_carry
     and slot.place is :digit(power)
     and highest_lap(before.number, after.number, way) is some(highest)
     and power <= highest
@@ -173,19 +197,20 @@ spec fn is_sent_on_a_lap(before: Display, after: Display, id: Int, way: Directio
 // A rising positive number rolls upward, a falling one downward, and a chosen direction is obeyed.
 // The one exception is a wheel that a fall finds on its way up to the new digit.
 pub proof fn wheel_rolls_the_right_way(
-  before: Display,
-  after: Display,
-  now: Duration,
+  before: Strip,
+  after: Strip,
+  options: Options,
+  start: Duration,
   chosen: Direction?,
   way: Direction,
   id: Int,
   earlier: Duration,
   later: Duration,
 ) {
-  require after.was_set_from(before, now, chosen), required_way(before, after, chosen) == way
+  require after.was_set_from(before, start, chosen, options),
+    required_way(before, after, chosen) == way
   require earlier <= later
 
-  spec start = max(now, before.changed_at else now)
   spec from = digit_in(before, id)
   spec to = digit_in(after, id)
   spec onward = way_to_new_digit(before, after, id, start)
@@ -193,7 +218,7 @@ pub proof fn wheel_rolls_the_right_way(
     and chosen is none
     and from != to
     and onward > 0
-    and not is_sent_on_a_lap(before, after, id, way)
+    and not is_sent_on_a_lap(before, after, options, id, way)
 
   // Such a wheel only moves upward, and stops the first time that it comes to the digit.
   claim if carries_on and still_to_roll(after, id, start) is some(rest) { rest == onward % lap }
@@ -215,13 +240,13 @@ pub proof fn wheel_rolls_the_right_way(
   }
 
   // From rest, it goes straight to its digit, so from nine to zero is one step up.
-  claim if before.options.mode is :roll
+  claim if options.mode is :roll
       and (still_to_roll(before, id, start) else 0) == 0
       and still_to_roll(after, id, start) is some(rest) {
     way.sign * rest == (way.sign * (to - from)).floor_mod(10) * unit
   }
 
-  wheel_was_sent(before, after, now, chosen, id)
+  wheel_was_sent(before, after, options, start, chosen, id)
   if after.slots.first_where(each => each.id == id) is some(slot)
       and slot.face is :wheel(_, wheel) {
     never_slips_backward(wheel.motion, earlier, later)
@@ -232,20 +257,20 @@ pub proof fn wheel_rolls_the_right_way(
 // its way up has no further to go than it had, or else it's on the stretch between the two digits.
 // One that was on that stretch is still on it.
 pub proof fn wavering_loses_no_ground(
-  low: Display,
-  high: Display,
-  low_again: Display,
-  rises_at: Duration,
-  falls_at: Duration,
+  low: Strip,
+  high: Strip,
+  low_again: Strip,
+  options: Options,
+  rise: Duration,
+  fall: Duration,
   id: Int,
 ) {
-  require high.was_set_from(low, rises_at, none), required_way(low, high, none) == :up
-  require low_again.was_set_from(high, falls_at, none), required_way(high, low_again, none) == :down
-  require low.options.mode is :roll, high.options.mode is :roll
+  require high.was_set_from(low, rise, none, options), required_way(low, high, none) == :up
+  require low_again.was_set_from(high, fall, none, options),
+    required_way(high, low_again, none) == :down
+  require options.mode is :roll
   require digit_in(low_again, id) == digit_in(low, id), digit_in(high, id) != digit_in(low, id)
 
-  spec rise = max(rises_at, low.changed_at else rises_at)
-  spec fall = max(falls_at, high.changed_at else falls_at)
   spec stretch = (digit_in(high, id) - digit_in(low, id)).floor_mod(10) * unit
   spec lag = still_to_roll(low, id, rise) else 0
 
@@ -255,8 +280,8 @@ pub proof fn wavering_loses_no_ground(
     -stretch <= rest <= max(lag, 0)
   }
 
-  wheel_takes_no_detour(low, high, rises_at, :up, id)
-  wheel_takes_no_detour(high, low_again, falls_at, :down, id)
+  wheel_takes_no_detour(low, high, options, rise, :up, id)
+  wheel_takes_no_detour(high, low_again, options, fall, :down, id)
   if high.slots.first_where(each => each.id == id) is some(slot) and slot.face is :wheel(_, wheel) {
     never_slips_backward(wheel.motion, min(rise, fall), fall)
   }
@@ -264,13 +289,14 @@ pub proof fn wavering_loses_no_ground(
 
 // With full carrying, each wheel turns as a geared odometer's would, but for one lap at most.
 pub proof fn full_carrying_is_geared(
-  before: Display,
-  after: Display,
-  now: Duration,
+  before: Strip,
+  after: Strip,
+  options: Options,
+  start: Duration,
   id: Int,
   power: Int,
 ) {
-  require after.was_set_from(before, now, none), before.options.mode is :full_carry
+  require after.was_set_from(before, start, none, options), options.mode is :full_carry
   require not before.number.is_negative, not after.number.is_negative
 
   // The column is for a place that either value has, and its script hasn't changed.
@@ -279,7 +305,6 @@ pub proof fn full_carrying_is_geared(
   require digit_in(before, id) == before.number.digit(power),
     digit_in(after, id) == after.number.digit(power)
 
-  spec start = max(now, before.changed_at else now)
   spec geared = geared_steps(before.number, after.number, power)
   spec steps = if geared.abs() < 10 { geared.abs() } else { 10 + geared.abs() % 10 }
 
@@ -300,7 +325,7 @@ pub proof fn full_carrying_is_geared(
     }
   }
 
-  change = before.change_to(after.number, now, none)
+  change = before.change_to(after.number, start, none, options)
   way = change.direction
   low = last_power(before.number, after.number)
   prove way.sign * geared_steps(before.number, after.number, low) >= 0
@@ -308,7 +333,7 @@ pub proof fn full_carrying_is_geared(
   difference = digit_in(after, id) - digit_in(before, id)
   prove geared == 10 * geared_steps(before.number, after.number, power + 1) + difference
   prove (way.sign * difference).floor_mod(10) == geared.abs() % 10
-  wheel_obeys_change(before, after, now, id, power)
+  wheel_obeys_change(before, after, options, start, id, power)
 }
 
 // Between two frames that are less than a flip apart, a column in flap mode has only fallen
@@ -340,8 +365,8 @@ pub proof fn flap_only_advances(
       })
   }
 
-  slot = display.slots.first_where(each => each.id == first.id) else return
-  prove every other in display.slots { other.id != first.id or identical(other, slot) }
+  slot = display.strip.slots.first_where(each => each.id == first.id) else return
+  prove every other in display.strip.slots { other.id != first.id or identical(other, slot) }
   prove slot.is_on_time(display.options, max(earlier, display.changed_at else earlier))
   :flap(flap) = slot.face else return
   skips_nothing(flap, earlier, later)
@@ -356,15 +381,16 @@ pub proof fn flap_only_advances(
 }
 
 proof fn wheel_was_sent(
-  before: Display,
-  after: Display,
-  now: Duration,
+  before: Strip,
+  after: Strip,
+  options: Options,
+  start: Duration,
   chosen: Direction?,
   id: Int,
 ) {
-  require after.was_set_from(before, now, chosen)
+  require after.was_set_from(before, start, chosen, options)
 
-  spec change = before.change_to(after.number, now, chosen)
+  spec change = before.change_to(after.number, start, chosen, options)
 
   claim if after.slots.first_where(each => each.id == id) is some(slot)
       and slot.face is :wheel(_, wheel) {
@@ -380,16 +406,16 @@ proof fn wheel_was_sent(
 }
 
 proof fn wheel_takes_no_detour(
-  before: Display,
-  after: Display,
-  now: Duration,
+  before: Strip,
+  after: Strip,
+  options: Options,
+  start: Duration,
   way: Direction,
   id: Int,
 ) {
-  require after.was_set_from(before, now, none), required_way(before, after, none) == way
-  require before.options.mode is :roll, digit_in(after, id) != digit_in(before, id)
+  require after.was_set_from(before, start, none, options), required_way(before, after, none) == way
+  require options.mode is :roll, digit_in(after, id) != digit_in(before, id)
 
-  spec start = max(now, before.changed_at else now)
   spec steps = (way.sign * (digit_in(after, id) - digit_in(before, id))).floor_mod(10)
   spec owed = way.sign * (still_to_roll(before, id, start) else 0) + steps * unit
 
@@ -401,21 +427,28 @@ proof fn wheel_takes_no_detour(
     0 <= rest <= -owed
   }
 
-  wheel_was_sent(before, after, now, none, id)
+  wheel_was_sent(before, after, options, start, none, id)
 }
 
-proof fn wheel_obeys_change(before: Display, after: Display, now: Duration, id: Int, power: Int) {
-  require after.was_set_from(before, now, none)
+proof fn wheel_obeys_change(
+  before: Strip,
+  after: Strip,
+  options: Options,
+  start: Duration,
+  id: Int,
+  power: Int,
+) {
+  require after.was_set_from(before, start, none, options)
   require after.slots.any(slot => slot.id == id and slot.place == :digit(power))
 
-  spec change = before.change_to(after.number, now, none)
+  spec change = before.change_to(after.number, start, none, options)
   spec sign = change.direction.sign
   spec least = if change.highest_lap is some(highest) and power <= highest { lap } else { 0 }
   spec difference = digit_in(after, id) - digit_in(before, id)
 
-  claim if still_to_roll(after, id, change.start) is some(rest) and least > 0 { sign * rest >= lap }
-  claim if still_to_roll(after, id, change.start) is some(rest)
-      and (still_to_roll(before, id, change.start) else 0) == 0 {
+  claim if still_to_roll(after, id, start) is some(rest) and least > 0 { sign * rest >= lap }
+  claim if still_to_roll(after, id, start) is some(rest)
+      and (still_to_roll(before, id, start) else 0) == 0 {
     sign * rest == least + (sign * difference).floor_mod(10) * unit
   }
 

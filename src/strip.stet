@@ -1,0 +1,99 @@
+// The run of columns that shows one number. The options, the clock and the ids are its display's.
+import ./number as numbers { Number }
+import ./options { Options }
+import ./pairing
+import ./reading { Cell, Reading, are_digits_of, are_in_order }
+import ./slot { Change, Slot, stand_in_order }
+import ./wheel { Direction }
+
+pub type Strip { pub readonly number: Number, pub readonly slots: List<Slot> }
+  claim stand_in_order(@slots)
+  claim are_digits_of(@slots.filter_map(slot => slot.cell()), @number)
+
+// The cells that its columns are headed for, apart from those that are leaving.
+pub spec fn Strip.cells(self) -> [Cell] { @slots.filter_map(slot => slot.cell()) }
+
+// Whether the column with this id is headed for this cell of the latest value.
+pub spec fn Strip.settles_on(self, id: Int, cell: Cell) -> Bool {
+  @slots.any(slot => slot.id == id and slot.cell() == cell)
+}
+
+// Whether it has the mode and the pace of these options, and set off no later than `latest`.
+pub spec fn Strip.is_on_time(self, options: Options, latest: Duration) -> Bool {
+  @slots.all(slot => slot.is_on_time(options, latest))
+}
+
+// What `set` makes of an earlier strip. proved.stet says what that means for the frames.
+pub spec fn Strip.was_set_from(
+  self,
+  earlier: Strip,
+  start: Duration,
+  chosen: Direction?,
+  options: Options,
+) -> Bool {
+  change = earlier.change_to(@number, start, chosen, options)
+  every slot in @slots {
+    (earlier.slots.all(its => its.id < slot.id) and slot.arrives_with(change))
+      or earlier.slots.any(its => slot.follows(its, change))
+  }
+}
+
+// Whether each place has kept its column, and each column has kept its place.
+pub spec fn Strip.keeps_places_of(self, earlier: Strip) -> Bool {
+  every id: Int, its: Cell, other_id: Int, cell: Cell {
+    if earlier.settles_on(id, its) and @settles_on(other_id, cell) {
+      (if its.is_counterpart_of(cell) { other_id == id })
+        and if other_id == id { cell.place == its.place }
+    }
+  }
+}
+
+// Its columns get the ids from `first_id` on.
+pub fn Strip.settled(take reading: Reading, first_id: Int, options: Options) -> Strip {
+  proved require are_in_order(reading.cells), are_digits_of(reading.cells, reading.number)
+
+  Reading { cells, number } = take reading
+  slots = List.filled_by(cells.size, at => Slot.settled(first_id + at, cells[at], options))
+  prove slots.filter_map(slot => slot.cell()) == cells
+  Strip { number, slots }
+}
+
+// A column that arrives gets `first_id` plus its position.
+pub fn Strip.set(
+  edit self,
+  take reading: Reading,
+  start: Duration,
+  chosen: Direction?,
+  first_id: Int,
+  options: Options,
+) {
+  proved require are_in_order(reading.cells), are_digits_of(reading.cells, reading.number)
+  proved require reading.cells.all(cell => options.accepts(cell.symbol))
+  proved require @is_on_time(options, start), @slots.all(slot => slot.id < first_id)
+
+  claim @was_set_from(old self, start, chosen, options) and @keeps_places_of(old self)
+
+  Reading { cells, number } = take reading
+  change = @change_to(number, start, chosen, options)
+  @slots = pairing.redirect(@slots, cells, first_id, change, options)
+  @number = number
+}
+
+pub fn Strip.change_to(
+  self,
+  number: Number,
+  start: Duration,
+  chosen: Direction?,
+  options: Options,
+) -> Change {
+  direction = chosen else numbers.direction(@number, number)
+  highest_lap = if options.mode is :full_carry {
+    numbers.highest_lap(@number, number, direction)
+  } else {
+    none
+  }
+
+  Change { start, direction, is_chosen: chosen is not none, highest_lap }
+}
+
+pub fn Strip.is_settled(self, now: Duration) -> Bool { @slots.all(slot => slot.is_settled(now)) }
