@@ -1,15 +1,17 @@
 // Animates a formatted number from one value to the next, like an odometer.
 //
 // Call `set` with each new value, and draw what `frame` returns. Both take the time as a Duration
-// since any starting point that you like.
+// since any starting point that you like. For several numbers on one display, call `set_parts`.
 
 pub module
 
 import ./src/flap
 import ./src/frame as layout
+import ./src/lineup
 import ./src/motion
 import ./src/options as choices
-import ./src/slot { poses, settle_in_time }
+import ./src/parts as lists { have_own_names, joined_text, read_parts }
+import ./src/reading { Reading }
 import ./src/strip { Strip }
 import ./src/wheel
 
@@ -18,6 +20,9 @@ pub type Mode = choices.Mode
 pub type Cycle = flap.Cycle
 pub type BadCycle = flap.BadCycle
 pub type NotInCycle = choices.NotInCycle
+pub type Part = lists.Part
+pub type BadPart = lists.BadPart
+pub type Fault = lists.Fault
 pub type Width = layout.Width
 pub type Widths = layout.Widths
 pub type Frame = layout.Frame
@@ -29,25 +34,48 @@ pub type Direction = wheel.Direction
 pub type Display {
   pub readonly value: Text,  // The latest value, which it may still be moving toward.
   internal readonly options: Options,
-  internal readonly strip: Strip,
+  internal readonly strips: List<Strip>,
   next_id: Int,
   internal readonly changed_at: Duration? = none,
 }
   // The columns that aren't leaving are headed for the latest value, each in its own place.
-  claim if choices.read_value(@value, @options) returns reading {
-    @strip.cells() == reading.cells and @strip.number == reading.number
+  claim every strip in @strips {
+    if strip.is_listed() and choices.read_value(strip.part.text, @options) returns reading {
+      strip.cells() == reading.cells and strip.number == reading.number
+    }
   }
 
   // Between them, they spell it.
-  claim @strip.cells().flat_map(cell => cell.symbol.spelling()) == @value
+  claim @strips.flat_map(strip => strip.part.text.bytes) == @value
 
   // No id is given out twice.
-  claim @strip.slots.all(slot => slot.id < @next_id)
+  claim every strip in @strips { strip.slots.all(slot => slot.id < @next_id) }
 
   // Everything that moves set off by the time of the latest change.
-  claim every now: Duration { @strip.is_on_time(@options, max(now, @changed_at else now)) }
+  claim every now: Duration {
+    @strips.all(strip => strip.is_on_time(@options, max(now, @changed_at else now)))
+  }
 
-internal spec fn Display.has(self, strip: Strip) -> Bool { identical(@strip, strip) }
+internal spec fn Display.has(self, strip: Strip) -> Bool {
+  @strips.any(each => identical(each, strip))
+}
+
+// The latest value, as a list of parts.
+internal spec fn Display.parts(self) -> [Part] {
+  @strips.filter(strip => strip.is_listed()).map(strip => strip.part)
+}
+
+// What a new value, which takes effect at `start`, makes of an earlier display's strips.
+internal spec fn Display.was_set_from(self, earlier: Display, start: Duration) -> Bool {
+  every strip in @strips {
+    every its in earlier.strips {
+      if its.is_listed() and strip.is_listed() and its.part.name == strip.part.name {
+        strip.keeps_places_of(its)
+          and strip.was_set_from(its, start, strip.part.direction, @options)
+      }
+    }
+  }
+}
 
 // A display that has already settled on a value. Start from "" to have the first one roll in.
 pub fn Display.new(value: Str, options: Options = Options {}) -> Display fails NotInCycle {
@@ -57,9 +85,22 @@ pub fn Display.new(value: Str, options: Options = Options {}) -> Display fails N
     every now: Duration { result.is_settled(now) }
   }
 
-  strip = Strip.settled(choices.read_value(value, options), 0, options)
-  next_id = strip.slots.size
-  Display { value, options, strip, next_id }
+  Display.settled([Part.number("", value)], [choices.read_value(value, options)], options)
+}
+
+// The same, for a value in parts. They're drawn side by side, and each is read on its own.
+pub fn Display.of_parts(parts: [Part], options: Options = Options {}) -> Display fails BadPart {
+  Display.settled(parts, read_parts(parts, options), options)
+}
+
+fn Display.settled(parts: [Part], readings: [Reading], options: Options) -> Display {
+  var strips = List<Strip>(), next_id = 0
+  for at, part in parts {
+    strips.push(Strip.settled(part, readings[at], next_id, options))
+    next_id += readings[at].cells.size
+  }
+
+  Display { value: joined_text(parts), options, strips, next_id }
 }
 
 // Starts moving toward a new value, from wherever the columns are at `now`. Give a direction when
@@ -87,36 +128,41 @@ pub fn Display.set(edit self, value: Str, now: Duration, direction: Direction? =
 
   // An id that has left isn't used again.
   claim @next_id >= old @next_id
-  claim every slot in @strip.slots {
-    slot.id >= old @next_id or (old @strip).slots.any(its => its.id == slot.id)
-  }
 
   // Each column keeps its place, and stays still or rolls as the rules say.
-  claim if succeeds {
-    @strip.keeps_places_of(old @strip)
-      and @strip.was_set_from(old @strip, start, direction, @options)
-  }
+  claim if succeeds { @was_set_from(old self, start) }
 
-  reading = choices.read_value(value, @options)
-  changed_at = max(now, @changed_at else now)
-  @strip.set(reading, changed_at, direction, @next_id, @options)
-  @next_id += @strip.slots.size
-  @value = value
-  @changed_at = changed_at
-  prove every later: Duration {
-    if @options.settles_in(later - start) { @strip.is_settled(later) }
-  } by {
-    settle_in_time(@strip.slots, @options, start, later)
-  }
+  @head_for([Part.number("", value, direction)], [choices.read_value(value, @options)], now)
+}
+
+// The same, for a value in parts, which are paired with the last value's by name. A plain value is
+// one number with the empty name.
+pub fn Display.set_parts(edit self, parts: [Part], now: Duration) fails BadPart {
+  claim if fails { identical(self, old self) } else { @parts() == parts }
+
+  readings = read_parts(parts, @options)
+  lineup.check_order(@strips, parts)
+  @head_for(parts, readings, now)
+}
+
+fn Display.head_for(edit self, parts: [Part], readings: [Reading], now: Duration) {
+  start = max(now, @changed_at else now)
+  strips = replace(edit @strips, [])
+  @strips = lineup.redirect(strips, parts, readings, start, edit @next_id, @options)
+  @value = joined_text(parts)
+  @changed_at = start
 }
 
 // What to draw at this time.
 pub fn Display.frame(self, now: Duration) -> Frame {
+  spec cells = @strips.flat_map(strip => strip.cells())
+
   claim if @is_settled(now) { result.reads(@value) }
-  claim if @is_settled(now) and choices.read_value(@value, @options) returns reading {
-    result.columns.size == reading.cells.size and every at, cell in reading.cells {
-      layout.reads(result.columns[at], cell.symbol.character())
-        and @strip.settles_on(result.columns[at].id, cell)
+  claim if @is_settled(now) {
+    result.columns.size == cells.size and every at, cell in cells {
+      column = result.columns[at]
+      layout.reads(column, cell.symbol.character())
+        and @strips.any(strip => strip.settles_on(column.id, cell))
     }
   }
 
@@ -124,17 +170,23 @@ pub fn Display.frame(self, now: Duration) -> Frame {
     every left in 0..right { result.columns[left].id != result.columns[right].id }
   }
 
-  // It draws each slot that can be seen, and nothing else.
-  claim every column in result.columns { @strip.slots.any(slot => slot.is_drawn_as(column, now)) }
-  claim every slot in @strip.slots {
-    slot.pose(now) is none or result.columns.any(column => slot.is_drawn_as(column, now))
+  // It draws each slot that can be seen, under its part's name, and nothing else.
+  claim every column in result.columns {
+    @strips.any(strip => strip.slots.any(slot => strip.draws(slot, column, now)))
   }
 
-  frame = layout.lay_out(poses(@strip.slots, now), @options.widths)
-  proof if @is_settled(now) { layout.columns_spell_cells(frame.columns, @strip.cells()) }
+  claim every strip in @strips {
+    every slot in strip.slots {
+      slot.pose(now) is none or result.columns.any(column => strip.draws(slot, column, now))
+    }
+  }
 
+  frame = layout.lay_out(@strips.flat_map(strip => strip.poses(now)), @options.widths)
+  proof if @is_settled(now) { layout.columns_spell_cells(frame.columns, cells) }
   frame
 }
 
 // Once this is true, every frame is the same until the next value, so you can stop redrawing.
-pub fn Display.is_settled(self, now: Duration) -> Bool { @strip.is_settled(now) }
+pub fn Display.is_settled(self, now: Duration) -> Bool {
+  @strips.all(strip => strip.is_settled(now))
+}

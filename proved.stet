@@ -21,7 +21,7 @@ pub proof fn stays_settled(display: Display, earlier: Duration, later: Duration)
     identical(second, first)
   }
 
-  prove every slot in display.strip.slots {
+  prove every slot in display.strips.flat_map(strip => strip.slots) {
     slot.is_settled(later) and identical(slot.pose(later), slot.pose(earlier))
   } by {
     slots.stays_settled(slot, earlier, later)
@@ -365,8 +365,9 @@ pub proof fn flap_only_advances(
       })
   }
 
-  slot = display.strip.slots.first_where(each => each.id == first.id) else return
-  prove every other in display.strip.slots { other.id != first.id or identical(other, slot) }
+  strip = display.strips.first_where(its => its.slots.any(each => each.id == first.id)) else return
+  slot = strip.slots.first_where(each => each.id == first.id) else return
+  prove every other in strip.slots { other.id != first.id or identical(other, slot) }
   prove slot.is_on_time(display.options, max(earlier, display.changed_at else earlier))
   :flap(flap) = slot.face else return
   skips_nothing(flap, earlier, later)

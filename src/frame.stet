@@ -15,8 +15,8 @@ pub data Glyph { character: Text, x: F64, y: F64, opacity: F64 }
 
 // A column has one glyph, or two while it's between characters. Its id stays the same for as long
 // as it's on show. `opacity` is for a tile or a border, and its glyphs' opacities already include
-// it.
-pub data Column { id: Int, x: F64, width: F64, opacity: F64, glyphs: List<Glyph> }
+// it. `part` is the name of its part, even while it leaves.
+pub data Column { id: Int, x: F64, width: F64, opacity: F64, glyphs: List<Glyph>, part: Text = "" }
 
 // The columns go from left to right.
 pub data Frame { width: F64, columns: List<Column> }
@@ -27,6 +27,9 @@ pub data View { current: Symbol, next: Symbol, offset: Int }
 
 // A column at one instant, before it's laid out.
 pub data Pose { id: Int, width: F64, opacity: F64, view: View }
+
+// The same, with the name of its part.
+pub data NamedPose { part: Text, pose: Pose }
 
 pub spec fn Pose.rests_on(self, symbol: Symbol) -> Bool {
   @view.current == symbol and @view.offset == 0 and @opacity == 1.0
@@ -65,22 +68,27 @@ spec fn Glyph.is_at(self, symbol: Symbol, offset: Int, opacity: F64) -> Bool {
     and identical(@opacity, opacity * (1.0 - y.abs()))
 }
 
-pub fn lay_out(poses: [Pose], widths: Widths) -> Frame {
+pub fn lay_out(poses: [NamedPose], widths: Widths) -> Frame {
   claim result.columns.size == poses.size
-  claim every at, pose in poses { shows(result.columns[at], pose) }
-  claim every at, pose in poses {
-    if pose.rests_on(pose.view.current) { reads(result.columns[at], pose.view.current.character()) }
+  claim every at, named in poses {
+    shows(result.columns[at], named.pose) and result.columns[at].part == named.part
+  }
+
+  claim every at, named in poses {
+    symbol = named.pose.view.current
+    if named.pose.rests_on(symbol) { reads(result.columns[at], symbol.character()) }
   }
 
   var columns = List<Column>(), x = 0.0
-  for pose in poses {
+  for named in poses {
+    NamedPose { part, pose } = named
     View { current, next, offset } = pose.view
     var glyphs: List<Glyph> = [pose.glyph(current, offset, x, widths)]
     if offset != 0 {
       glyphs.push(pose.glyph(next, offset - offset.sign() * unit, x, widths))
     }
 
-    columns.push(Column { id: pose.id, x, width: pose.width, opacity: pose.opacity, glyphs })
+    columns.push(Column { id: pose.id, x, width: pose.width, opacity: pose.opacity, glyphs, part })
     x += pose.width
   }
 

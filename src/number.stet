@@ -8,6 +8,9 @@ import ./wheel { Digit, Direction, steps }
 pub data Number { is_negative: Bool, digits: List<Digit>, whole_count: Size }
   where whole_count <= digits.size
 
+// The number that a text with no digits and no sign stands for.
+pub fn Number.empty() -> Number { Number { is_negative: false, digits: [], whole_count: 0 } }
+
 // The digit that counts this power of ten, which is zero if it wasn't written.
 pub fn Number.digit(self, power: Int) -> Digit {
   if @lowest_power() <= power < @whole_count { @digits[@whole_count - 1 - power] } else { 0 }

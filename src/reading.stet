@@ -103,6 +103,8 @@ pub spec fn Reading.has_room_for_padding(self) -> Bool {
   }
 }
 
+pub fn Reading.empty() -> Reading { Reading { cells: [], number: Number.empty() } }
+
 pub fn Reading.of(value: Str, decimal_mark: Char) -> Reading {
   claim result.cells.flat_map(cell => cell.symbol.spelling()) == value
   claim are_in_order(result.cells)

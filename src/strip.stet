@@ -1,14 +1,27 @@
-// The run of columns that shows one number. The options, the clock and the ids are its display's.
+// The run of columns that shows one part. The options, the clock and the ids are its display's.
+import ./frame { Column, NamedPose }
 import ./number as numbers { Number }
 import ./options { Options }
 import ./pairing
+import ./parts { Part }
 import ./reading { Cell, Reading, are_digits_of, are_in_order }
-import ./slot { Change, Slot, stand_in_order }
+import ./slot { Change, Slot, poses, stand_in_order }
 import ./wheel { Direction }
 
-pub type Strip { pub readonly number: Number, pub readonly slots: List<Slot> }
-  claim stand_in_order(@slots)
+// A part is `listed` if it's in the latest value.
+pub type Standing = listed | leaving
+
+pub type Strip {
+  pub readonly part: Part,
+  pub readonly standing: Standing,
+  pub readonly number: Number,
+  pub readonly slots: List<Slot>,
+}
+  // The columns that aren't leaving spell its text, and hold the digits of its number.
+  claim @slots.filter_map(slot => slot.cell()).flat_map(cell => cell.symbol.spelling())
+    == @part.text
   claim are_digits_of(@slots.filter_map(slot => slot.cell()), @number)
+  claim stand_in_order(@slots)
 
 // The cells that its columns are headed for, apart from those that are leaving.
 pub spec fn Strip.cells(self) -> [Cell] { @slots.filter_map(slot => slot.cell()) }
@@ -49,21 +62,27 @@ pub spec fn Strip.keeps_places_of(self, earlier: Strip) -> Bool {
 }
 
 // Its columns get the ids from `first_id` on.
-pub fn Strip.settled(take reading: Reading, first_id: Int, options: Options) -> Strip {
+pub fn Strip.settled(part: Part, reading: Reading, first_id: Int, options: Options) -> Strip {
   proved require are_in_order(reading.cells), are_digits_of(reading.cells, reading.number)
 
-  Reading { cells, number } = take reading
+  Reading { cells, number } = reading
   slots = List.filled_by(cells.size, at => Slot.settled(first_id + at, cells[at], options))
   prove slots.filter_map(slot => slot.cell()) == cells
-  Strip { number, slots }
+  Strip { part, standing: :listed, number, slots }
+}
+
+// A strip for a part that's about to arrive.
+pub fn Strip.empty(part: Part) -> Strip {
+  Strip { part: part.emptied(), standing: :leaving, number: Number.empty(), slots: [] }
 }
 
 // A column that arrives gets `first_id` plus its position.
 pub fn Strip.set(
   edit self,
-  take reading: Reading,
+  part: Part,
+  reading: Reading,
+  standing: Standing,
   start: Duration,
-  chosen: Direction?,
   first_id: Int,
   options: Options,
 ) {
@@ -71,12 +90,11 @@ pub fn Strip.set(
   proved require reading.cells.all(cell => options.accepts(cell.symbol))
   proved require @is_on_time(options, start), @slots.all(slot => slot.id < first_id)
 
-  claim @was_set_from(old self, start, chosen, options) and @keeps_places_of(old self)
+  claim @was_set_from(old self, start, part.direction, options) and @keeps_places_of(old self)
 
-  Reading { cells, number } = take reading
-  change = @change_to(number, start, chosen, options)
-  @slots = pairing.redirect(@slots, cells, first_id, change, options)
-  @number = number
+  change = @change_to(reading.number, start, part.direction, options)
+  slots = pairing.redirect(@slots, reading.cells, first_id, change, options)
+  self = Strip { part, standing, number: reading.number, slots }
 }
 
 pub fn Strip.change_to(
@@ -97,3 +115,17 @@ pub fn Strip.change_to(
 }
 
 pub fn Strip.is_settled(self, now: Duration) -> Bool { @slots.all(slot => slot.is_settled(now)) }
+
+pub fn Strip.is_listed(self) -> Bool { @standing is :listed }
+
+pub fn Strip.is_gone(self, now: Duration) -> Bool {
+  not @is_listed() and @slots.all(slot => slot.is_gone(now))
+}
+
+pub fn Strip.poses(self, now: Duration) -> List<NamedPose> {
+  poses(@slots, now).map(pose => NamedPose { part: @part.name, pose })
+}
+
+pub spec fn Strip.draws(self, slot: Slot, column: Column, now: Duration) -> Bool {
+  slot.is_drawn_as(column, now) and column.part == @part.name
+}

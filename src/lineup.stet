@@ -1,0 +1,82 @@
+// Decides which strip shows each part of a new list, as pairing.stet does for a part's characters.
+import ./options { Options }
+import ./parts as lists { BadPart, Part, positions_in }
+import ./reading { Reading }
+import ./strip { Strip }
+
+// What becomes of a strip. `shows` holds its part's position in the new list.
+type Role = shows(Size) | leaves | is_forgotten
+
+data Move { strip: Strip, role: Role }
+
+pub fn check_order(strips: [Strip], parts: [Part]) fails BadPart {
+  positions = positions_in(parts)
+  var next = 0
+  for strip in strips {
+    if not strip.is_listed() { continue }
+    position = positions.get(strip.part.name) else continue
+    if position < next { fail BadPart { name: strip.part.name, fault: :reordered } }
+    next = position + 1
+  }
+}
+
+// Sends the strips toward a new list of parts, which comes with a reading of each.
+pub fn redirect(
+  take strips: List<Strip>,
+  parts: [Part],
+  readings: [Reading],
+  start: Duration,
+  edit next_id: Int,
+  options: Options,
+) -> List<Strip> {
+  roles = choose_roles(strips, parts, start)
+  var redirected = List<Strip>()
+  for move in take line_up(strips, roles, parts) {
+    var strip = take move.strip
+    if move.role is :shows(at) {
+      strip.set(parts[at], readings[at], :listed, start, next_id, options)
+    } else {
+      strip.set(strip.part.emptied(), Reading.empty(), :leaving, start, next_id, options)
+    }
+
+    next_id += strip.slots.size
+    redirected.push(strip)
+  }
+
+  redirected
+}
+
+fn choose_roles(strips: [Strip], parts: [Part], now: Duration) -> List<Role> {
+  positions = positions_in(parts)
+  strips.map(strip => {
+    if strip.is_gone(now) { return :is_forgotten }
+    if strip.is_listed() and positions.get(strip.part.name) is some(at) {
+      :shows(at)
+    } else {
+      :leaves
+    }
+  })
+}
+
+// Puts in an empty strip for each part that has none, and drops those that are forgotten.
+fn line_up(take strips: List<Strip>, roles: [Role], parts: [Part]) -> List<Move> {
+  var moves = List<Move>(), next = 0
+  for at, strip in take strips {
+    role = roles[at]
+    if role is :shows(position) {
+      add_arrivals(edit moves, parts, next, position)
+      next = position + 1
+    }
+
+    if role is not :is_forgotten { moves.push(Move { strip, role }) }
+  }
+
+  add_arrivals(edit moves, parts, next, parts.size)
+  moves
+}
+
+fn add_arrivals(edit moves: List<Move>, parts: [Part], from: Size, to: Size) {
+  for at in from..to {
+    moves.push(Move { strip: Strip.empty(parts[at]), role: :shows(at) })
+  }
+}

@@ -1,0 +1,151 @@
+// Several numbers and their labels on one display.
+import odometer { BadPart, Cycle, Display, Frame, Options, Part }
+import ./helpers { changing, sketch, steps_taken }
+
+fn score(home: Str, away: Str) -> List<Part> {
+  [Part.number("home", home), Part.number("away", away)]
+}
+
+fn changing_parts(from: [Part], to: [Part], options: Options = Options {}) -> Display {
+  var display = Display.of_parts(from, options)
+  display.set_parts(to, 0s)
+  display
+}
+
+fn ids(frame: Frame) -> List<Int> { frame.columns.map(column => column.id) }
+fn names(frame: Frame) -> Text { frame.columns.map(column => column.part).join(" ") }
+
+// The 600ms from time zero.
+fn first_roll(display: Display) -> List<Frame> {
+  List.filled_by(61, tick => display.frame(tick * 10ms))
+}
+
+// How far each of a part's wheels rolls upward in that time.
+fn steps(display: Display, name: Str) -> List<F64> {
+  wheels = display.frame(300ms).columns.filter(column => column.part == name)
+  wheels.map(column => steps_taken(first_roll(display), column.id))
+}
+
+test "a display that's made from parts has settled on their texts" {
+  display = Display.of_parts(score("12", "3"))
+  expect display.value == "123" and display.is_settled(0s)
+  expect sketch(display.frame(0s)) == "123" and names(display.frame(0s)) == "home home away"
+  expect display.frame(0s).columns.map(column => column.x) == [0.0, 1.0, 2.0]
+}
+
+test "no character spans two parts" {
+  frame = Display.of_parts(score("1", "\u{332}")).frame(0s)
+  expect frame.columns.map(column => column.glyphs[0].character) == ["1", "\u{332}"]
+}
+
+test "with full carrying, only the number that changes makes laps" {
+  display = changing_parts(score("100", "100"), score("200", "100"), Options { mode: :full_carry })
+  expect steps(display, "home") == [1.0, 10.0, 10.0]
+  for frame in first_roll(display) { expect frame.columns[3..] == display.frame(0s).columns[3..] }
+}
+
+test "each number has its own direction, sign and decimal mark" {
+  to = [Part.number("home", "-1.6"), Part.number("away", "4", direction: :down)]
+  display = changing_parts(score("-1.5", "2"), to)
+  expect sketch(display.frame(300ms)) == "-1.[56]8" and steps(display, "away") == [-8.0]
+}
+
+test "each number keeps its own time, and the display settles when all have" {
+  var display = changing_parts(score("0", "0"), score("1", "0"))
+  display.set_parts(score("1", "1"), 300ms)
+  expect display.frame(300ms).columns[0].glyphs.map(glyph => glyph.y) == [-0.5, 0.5]
+  expect [600ms, 700ms, 900ms].map(now => sketch(display.frame(now))) == ["1[01]", "1[01]", "11"]
+  expect not display.is_settled(700ms) and display.is_settled(900ms)
+}
+
+test "a part that's dated before the last list arrives when that one did" {
+  var display = changing_parts([], [Part.number("home", "2")])
+  display.set_parts(score("2", "4"), -1h)
+  expect [0s, 300ms, 600ms].map(now => sketch(display.frame(now))) == ["", "12", "24"]
+}
+
+fn hour_and_minutes() -> List<Part> { [Part.number("hours", "1h "), Part.number("minutes", "0m")] }
+
+test "a part whose name is gone leaves where it stands, and its columns still name it" {
+  display = changing_parts(hour_and_minutes(), [Part.number("minutes", "59m", direction: :down)])
+  halfway = display.frame(300ms)
+  expect sketch(display.frame(100ms)) == "[01]h [90][90]m" and sketch(halfway) == "[01]h [78][90]m"
+  expect names(halfway) == "hours hours hours minutes minutes minutes"
+  expect halfway.columns.map(column => column.opacity) == [0.5, 0.5, 0.5, 0.5, 1.0, 1.0]
+  expect [0, 3, 4].map(at => steps_taken(first_roll(display), ids(halfway)[at]))
+    == [-1.0, -5.0, -1.0]
+  expect display.is_settled(600ms) and sketch(display.frame(600ms)) == "59m"
+}
+
+test "a part leaves with no direction, whatever it was last given" {
+  expect steps(changing_parts([Part.number("home", "2", direction: :up)], []), "home") == [-2.0]
+}
+
+test "a new name arrives to the right of one that's leaving" {
+  to = [Part.number("guests", "4"), Part.number("away", "6")]
+  halfway = changing_parts(score("2", "6"), to).frame(300ms)
+  expect sketch(halfway) == "126" and names(halfway) == "home guests away"
+}
+
+test "a plain value is one number with the empty name" {
+  expect names(changing("9", "10").frame(500ms)) == " "
+  var display = Display.of_parts([Part.number("away", "2"), Part.number("", "4")])
+  id = ids(display.frame(0s))[1]
+  display.set("6", 0s)
+  expect sketch(display.frame(300ms)) == "15" and ids(display.frame(600ms)) == [id]
+  expect display.value == "6"
+}
+
+fn flaps(cycle: Str) -> Options { Options { mode: :flap(Cycle(cycle)) } }
+
+test "a refused list names a part at fault, and changes no part" {
+  (parts, refusal) = each<(List<Part>, BadPart)>(
+    (
+      [Part.number("home", "2"), Part.number("home", "3")],
+      BadPart { name: "home", fault: :repeated },
+    ),
+    (
+      [Part.number("away", "2"), Part.number("home", "2")],
+      BadPart { name: "away", fault: :reordered },
+    ),
+    (score("2", "7"), BadPart { name: "away", fault: :not_in_cycle("7") }),
+  )
+
+  untouched = Display.of_parts(score("1", "2"), flaps(" 012345"))
+  var display = copy untouched
+  expect display.set_parts(parts, 1h) fails BadPart { .. }
+  display.set_parts(parts, 1h) catch e { expect e == refusal }
+  expect display.value == "12" and first_roll(display) == first_roll(untouched)
+
+  // The refused list's time doesn't count either.
+  display.set_parts(score("2", "2"), 0s)
+  expect sketch(display.frame(80ms)) == "22"
+}
+
+test "a display can't be made from a bad list" {
+  expect Display.of_parts([Part.number("", ""), Part.number("", "")]) fails BadPart {
+    name: "",
+    fault: :repeated,
+  }
+
+  expect Display.of_parts(score("7", "1"), flaps("01")) fails BadPart {
+    name: "home",
+    fault: :not_in_cycle("7"),
+  }
+}
+
+test "empty parts have to keep their order, but one that's leaving doesn't" {
+  var display = Display.of_parts(score("", ""))
+  expect display.set_parts(score("", "").reversed(), 0s) fails BadPart { fault: :reordered, .. }
+  display = changing_parts(score("1", "2"), [Part.number("away", "2")])
+  display.set_parts(score("1", "2").reversed(), 300ms)
+  expect sketch(display.frame(900ms)) == "21"
+}
+
+test "a refused list says what's wrong" {
+  expect "{BadPart { name: "a", fault: :repeated }}" == "more than one part is named 'a'"
+  expect "{BadPart { name: "a", fault: :reordered }}"
+    == "the part 'a' has changed its order among the others"
+  expect "{BadPart { name: "a", fault: :not_in_cycle("7") }}"
+    == "the flap cycle has no digit '7', which the part 'a' needs"
+}
