@@ -2,10 +2,10 @@
 import ./options { Options }
 import ./parts as lists { BadPart, Part, positions_in }
 import ./reading { Reading }
-import ./strip { Strip }
+import ./strip { Standing, Strip }
 
 // What becomes of a strip. `shows` holds its part's position in the new list.
-type Role = shows(Size) | leaves | is_forgotten
+type Role = shows(Size) | leaves | is_replaced | is_forgotten
 
 data Move { strip: Strip, role: Role }
 
@@ -36,7 +36,8 @@ pub fn redirect(
     if move.role is :shows(at) {
       strip.set(parts[at], readings[at], :listed, start, next_id, options)
     } else {
-      strip.set(strip.part.emptied(), Reading.empty(), :leaving, start, next_id, options)
+      standing: Standing = if move.role is :leaves { :leaving } else { :replaced }
+      strip.set(strip.part.emptied(), Reading.empty(), standing, start, next_id, options)
     }
 
     next_id += strip.slots.size
@@ -46,16 +47,36 @@ pub fn redirect(
   redirected
 }
 
+// Columns can't pass each other, so a strip is only called back if it can stay where it stands.
 fn choose_roles(strips: [Strip], parts: [Part], now: Duration) -> List<Role> {
   positions = positions_in(parts)
-  strips.map(strip => {
-    if strip.is_gone(now) { return :is_forgotten }
-    if strip.is_listed() and positions.get(strip.part.name) is some(at) {
-      :shows(at)
-    } else {
-      :leaves
+  var roles = strips.map(strip => role_by_name(strip, positions, now))
+
+  // It has to come before the listed strips on its right.
+  var limit = parts.size
+  for at in reverse 0..strips.size {
+    :shows(position) = roles[at] else continue
+    if strips[at].is_listed() {
+      limit = position
+    } else if position >= limit {
+      roles[at] = :is_replaced
     }
-  })
+  }
+
+  // It has to come after every strip that's shown on its left.
+  var next = 0
+  for at in 0..strips.size {
+    :shows(position) = roles[at] else continue
+    if position >= next { next = position + 1 } else { roles[at] = :is_replaced }
+  }
+
+  roles
+}
+
+fn role_by_name(strip: Strip, positions: Map<Text, Size>, now: Duration) -> Role {
+  if strip.is_gone(now) { return :is_forgotten }
+  if strip.standing is :replaced { return :is_replaced }
+  if positions.get(strip.part.name) is some(position) { :shows(position) } else { :leaves }
 }
 
 // Puts in an empty strip for each part that has none, and drops those that are forgotten.

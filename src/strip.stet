@@ -8,8 +8,9 @@ import ./reading { Cell, Reading, are_digits_of, are_in_order }
 import ./slot { Change, Slot, poses, stand_in_order }
 import ./wheel { Direction }
 
-// A part is `listed` if it's in the latest value.
-pub type Standing = listed | leaving
+// A part is `listed` if it's in the latest value. One that's `leaving` can be called back, but one
+// that's `replaced` can't, since its name has arrived anew in another strip.
+pub type Standing = listed | leaving | replaced
 
 pub type Strip {
   pub readonly part: Part,

@@ -87,6 +87,63 @@ test "a new name arrives to the right of one that's leaving" {
   expect sketch(halfway) == "126" and names(halfway) == "home guests away"
 }
 
+test "a name that returns while it's leaving calls its columns back" {
+  var display =
+    changing_parts(hour_and_minutes(), [Part.number("minutes", "59m", direction: :down)])
+  before = display.frame(300ms)
+  display.set_parts(hour_and_minutes(), 300ms)
+  expect display.frame(300ms) == before
+  expect display.frame(900ms) == Display.of_parts(hour_and_minutes()).frame(0s)
+}
+
+// Each word is a list of one-letter names, and they come 100ms apart. Returns the columns' parts
+// just after the last one, in capitals if they're leaving, and with a + if that list added them.
+fn lineup(words: Str) -> Text {
+  lists = words.split(' ').map(word => word.char_list().map(name => Part.number("{name}", "1")))
+  var display = Display.of_parts(lists[0]), now = 0s, before = List<Int>()
+  for list in lists[1..] {
+    now += 100ms
+    before = ids(display.frame(now))
+    display.set_parts(list, now)
+  }
+
+  staying = ids(display.frame(1h))
+  marked = display.frame(now + 50ms).columns.map(column => {
+    if not staying.has(column.id) { return column.part.upper_ascii() }
+    if before.has(column.id) { column.part } else { "+{column.part}" }
+  })
+
+  marked.join(" ")
+}
+
+test "a name is called back if it can stay where it stands, and otherwise arrives anew" {
+  (words, expected) = each(
+    ("abc  abc", "a b c"),
+    ("abc b axbyc", "a +x b +y c"),
+    ("abc b cba", "A +c b C +a"),
+    ("abc c bca", "A b c +a"),  // One that can't come back doesn't hold up another.
+    ("abc  bac", "+b a B c"),
+    ("ab ac abc", "a b c"),
+    ("ab ac acb", "a B c +b"),
+  )
+
+  expect lineup(words) == expected
+}
+
+test "once a name has arrived anew, only its new columns are called back" {
+  (words, expected) =
+    each(("ab b ba b a", "A B a"), ("ab b ba  ba", "A b a"), ("ab b ba a", "A B a"))
+  expect lineup(words) == expected
+}
+
+test "a part that has faded away doesn't keep another from being called back" {
+  var display = changing_parts(score("1", "2"), [Part.number("away", "2")])
+  id = ids(display.frame(0s))[1]
+  display.set_parts([], 500ms)
+  display.set_parts(score("1", "2").reversed(), 700ms)
+  expect ids(display.frame(1h))[0] == id
+}
+
 test "a plain value is one number with the empty name" {
   expect names(changing("9", "10").frame(500ms)) == " "
   var display = Display.of_parts([Part.number("away", "2"), Part.number("", "4")])
