@@ -21,6 +21,7 @@ pub type Cycle = flap.Cycle
 pub type BadCycle = flap.BadCycle
 pub type NotInCycle = choices.NotInCycle
 pub type Part = lists.Part
+pub type PartKind = lists.Kind
 pub type BadPart = lists.BadPart
 pub type Fault = lists.Fault
 pub type Width = layout.Width
@@ -40,7 +41,7 @@ pub type Display {
 }
   // The columns that aren't leaving are headed for the latest value, each in its own place.
   claim every strip in @strips {
-    if strip.is_listed() and choices.read_value(strip.part.text, @options) returns reading {
+    if strip.is_listed() and lists.read_part(strip.part, @options) returns reading {
       strip.cells() == reading.cells and strip.number == reading.number
     }
   }
@@ -69,7 +70,10 @@ internal spec fn Display.parts(self) -> [Part] {
 internal spec fn Display.was_set_from(self, earlier: Display, start: Duration) -> Bool {
   every strip in @strips {
     every its in earlier.strips {
-      if its.is_listed() and strip.is_listed() and its.part.name == strip.part.name {
+      if its.is_listed()
+          and strip.is_listed()
+          and its.part.name == strip.part.name
+          and its.part.kind == strip.part.kind {
         strip.keeps_places_of(its)
           and strip.was_set_from(its, start, strip.part.direction, @options)
       }

@@ -145,7 +145,8 @@ pub proof fn wheel_is_drawn_short_of_its_digit(
   }
 }
 
-// Outside flap mode, every digit is on a wheel, and counts in the number as its place says.
+// Outside flap mode, every digit of a number is on a wheel, and counts in the number as its place
+// says.
 pub proof fn digit_is_on_a_wheel(
   display: Display,
   strip: Strip,
@@ -153,7 +154,8 @@ pub proof fn digit_is_on_a_wheel(
   cell: Cell,
   now: Duration,
 ) {
-  require display.has(strip), strip.settles_on(id, cell), display.options.mode is not :flap(_)
+  require display.has(strip), strip.part.kind is :number, strip.settles_on(id, cell)
+  require display.options.mode is not :flap(_)
 
   claim if cell.symbol is :digit(_, digit) {
     digit_in(strip, id) == digit

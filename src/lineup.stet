@@ -50,7 +50,7 @@ pub fn redirect(
 // Columns can't pass each other, so a strip is only called back if it can stay where it stands.
 fn choose_roles(strips: [Strip], parts: [Part], now: Duration) -> List<Role> {
   positions = positions_in(parts)
-  var roles = strips.map(strip => role_by_name(strip, positions, now))
+  var roles = strips.map(strip => role_by_name(strip, parts, positions, now))
 
   // It has to come before the listed strips on its right.
   var limit = parts.size
@@ -73,10 +73,11 @@ fn choose_roles(strips: [Strip], parts: [Part], now: Duration) -> List<Role> {
   roles
 }
 
-fn role_by_name(strip: Strip, positions: Map<Text, Size>, now: Duration) -> Role {
+fn role_by_name(strip: Strip, parts: [Part], positions: Map<Text, Size>, now: Duration) -> Role {
   if strip.is_gone(now) { return :is_forgotten }
   if strip.standing is :replaced { return :is_replaced }
-  if positions.get(strip.part.name) is some(position) { :shows(position) } else { :leaves }
+  position = positions.get(strip.part.name) else return :leaves
+  if parts[position].kind == strip.part.kind { :shows(position) } else { :is_replaced }
 }
 
 // Puts in an empty strip for each part that has none, and drops those that are forgotten.

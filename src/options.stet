@@ -2,7 +2,8 @@
 import ./flap { Cycle }
 import ./frame { Widths }
 import ./motion { Period }
-import ./reading { Reading, Symbol, are_digits_of, are_in_order }
+import ./number { Number }
+import ./reading { Cell, Reading, Symbol, are_digits_of, are_in_order, symbols_in }
 
 // In `roll`, only the digits that changed move. In `full_carry`, the ones below them go round too,
 // as if they were geared together. In `flap`, every symbol of the cycle is on a split flap.
@@ -59,4 +60,21 @@ pub fn read_value(value: Str, options: Options) -> Reading fails NotInCycle {
 
   reading.place_padding(symbol => cycle.has(symbol))
   reading
+}
+
+// A label is all prefix. Its digits are printed like any other character, unless they're on a flap.
+pub fn read_label(text: Str, options: Options) -> Reading {
+  claim result.cells.flat_map(cell => cell.symbol.spelling()) == text
+  claim result.cells.all(cell => cell.place is :prefix and options.accepts(cell.symbol))
+
+  var cells = List<Cell>()
+  for symbol in symbols_in(text) {
+    is_on_flap = options.mode is :flap(cycle) and cycle.has(symbol)
+    cells.push(Cell {
+      place: :prefix,
+      symbol: if is_on_flap { symbol } else { :other(symbol.character()) },
+    })
+  }
+
+  Reading { cells, number: Number.empty() }
 }

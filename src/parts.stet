@@ -1,21 +1,42 @@
 // The parts that a caller makes a value of, and which lists of them are refused.
-import ./options { Options, read_value }
+import ./options { NotInCycle, Options, read_label, read_value }
 import ./reading { Reading }
 import ./wheel { Direction }
+
+pub type Kind = number | label
 
 pub type Part {
   pub readonly name: Text,
   pub readonly text: Text,
+  pub readonly kind: Kind,
   pub readonly direction: Direction?,
 }
 
 // Give a direction when the digits would mislead, as from "999K" to "1.0M".
 pub fn Part.number(take name: Text, take text: Text, direction: Direction? = none) -> Part {
-  Part { name, text, direction }
+  Part { name, text, kind: :number, direction }
+}
+
+// A label is never read as a number, whatever digits or dashes it has.
+pub fn Part.label(take name: Text, take text: Text) -> Part {
+  Part { name, text, kind: :label, direction: none }
 }
 
 // What a part is taken to be once its name is gone.
-internal fn Part.emptied(self) -> Part { Part { name: @name, text: "", direction: none } }
+internal fn Part.emptied(self) -> Part {
+  Part { name: @name, text: "", kind: @kind, direction: none }
+}
+
+pub spec fn can_show_all(parts: [Part], options: Options) -> Bool {
+  parts.all(part => part.kind is :label or options.can_show(part.text))
+}
+
+pub fn read_part(part: Part, options: Options) -> Reading fails NotInCycle {
+  match part.kind {
+    :number => read_value(part.text, options)
+    :label => read_label(part.text, options)
+  }
+}
 
 // Columns can't pass each other without a jump, so names have to keep their order. `not_in_cycle`
 // holds the digit.
@@ -48,7 +69,7 @@ pub fn positions_in(parts: [Part]) -> Map<Text, Size> {
 }
 
 pub fn read_parts(parts: [Part], options: Options) -> List<Reading> fails BadPart {
-  claim succeeds == (have_own_names(parts) and parts.all(part => options.can_show(part.text)))
+  claim succeeds == (have_own_names(parts) and can_show_all(parts, options))
 
   var names = Set<Text>()
   for part in parts {
@@ -58,7 +79,7 @@ pub fn read_parts(parts: [Part], options: Options) -> List<Reading> fails BadPar
 
   var readings = List<Reading>()
   for part in parts {
-    reading = read_value(part.text, options) catch missing {
+    reading = read_part(part, options) catch missing {
       fail BadPart { name: part.name, fault: :not_in_cycle(missing.digit) }
     }
 

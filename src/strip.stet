@@ -21,7 +21,7 @@ pub type Strip {
   // The columns that aren't leaving spell its text, and hold the digits of its number.
   claim @slots.filter_map(slot => slot.cell()).flat_map(cell => cell.symbol.spelling())
     == @part.text
-  claim are_digits_of(@slots.filter_map(slot => slot.cell()), @number)
+  claim @part.kind is :label or are_digits_of(@slots.filter_map(slot => slot.cell()), @number)
   claim stand_in_order(@slots)
 
 // The cells that its columns are headed for, apart from those that are leaving.
@@ -64,7 +64,8 @@ pub spec fn Strip.keeps_places_of(self, earlier: Strip) -> Bool {
 
 // Its columns get the ids from `first_id` on.
 pub fn Strip.settled(part: Part, reading: Reading, first_id: Int, options: Options) -> Strip {
-  proved require are_in_order(reading.cells), are_digits_of(reading.cells, reading.number)
+  proved require are_in_order(reading.cells)
+  proved require part.kind is :label or are_digits_of(reading.cells, reading.number)
 
   Reading { cells, number } = reading
   slots = List.filled_by(cells.size, at => Slot.settled(first_id + at, cells[at], options))
@@ -87,7 +88,8 @@ pub fn Strip.set(
   first_id: Int,
   options: Options,
 ) {
-  proved require are_in_order(reading.cells), are_digits_of(reading.cells, reading.number)
+  proved require are_in_order(reading.cells)
+  proved require part.kind is :label or are_digits_of(reading.cells, reading.number)
   proved require reading.cells.all(cell => options.accepts(cell.symbol))
   proved require @is_on_time(options, start), @slots.all(slot => slot.id < first_id)
 

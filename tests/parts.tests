@@ -1,6 +1,6 @@
 // Several numbers and their labels on one display.
 import odometer { BadPart, Cycle, Display, Frame, Options, Part }
-import ./helpers { changing, sketch, steps_taken }
+import ./helpers { changing, column_in, sketch, steps_taken }
 
 fn score(home: Str, away: Str) -> List<Part> {
   [Part.number("home", home), Part.number("away", away)]
@@ -175,8 +175,8 @@ test "a refused list names a part at fault, and changes no part" {
   expect display.value == "12" and first_roll(display) == first_roll(untouched)
 
   // The refused list's time doesn't count either.
-  display.set_parts(score("2", "2"), 0s)
-  expect sketch(display.frame(80ms)) == "22"
+  display.set_parts(score("2", "2") + [Part.label("gate", " G7")], 0s)
+  expect display.is_settled(600ms) and sketch(display.frame(600ms)) == "22 G7"
 }
 
 test "a display can't be made from a bad list" {
@@ -205,4 +205,107 @@ test "a refused list says what's wrong" {
     == "the part 'a' has changed its order among the others"
   expect "{BadPart { name: "a", fault: :not_in_cycle("7") }}"
     == "the flap cycle has no digit '7', which the part 'a' needs"
+}
+
+fn with_label(parts: [Part], name: Str, text: Str) -> List<Part> {
+  [parts[0], Part.label(name, text), parts[1]]
+}
+
+test "one side of a score rolls, and the other side and the dash don't move at all" {
+  display = changing_parts(
+    with_label(score("98", "99"), "dash", " - "),
+    with_label(score("98", "101"), "dash", " - "),
+  )
+
+  before = Display.of_parts(with_label(score("98", "99"), "dash", " - ")).frame(0s)
+  for frame in first_roll(display) { expect frame.columns[..5] == before.columns[..5] }
+  expect steps(display, "away") == [1.0, 1.0, 2.0]
+  last = display.frame(600ms)
+  expect display.is_settled(600ms) and sketch(last) == "98 - 101" and last.width == 8.0
+  expect names(last) == "home home dash dash dash away away away"
+}
+
+test "one number rolls down while another rolls up" {
+  slash = each("/", "-", " (")  // None of these is a minus.
+  display = changing_parts(
+    [Part.number("wins", "5"), Part.label("slash", slash), Part.number("losses", "3")],
+    [Part.number("wins", "4"), Part.label("slash", slash), Part.number("losses", "7")],
+  )
+
+  expect steps(display, "wins") == [-1.0] and steps(display, "losses") == [4.0]
+}
+
+fn area(quarter: Str, size: Str) -> List<Part> {
+  [Part.label("quarter", quarter), Part.number("area", size), Part.label("unit", " m2")]
+}
+
+test "a label's digits fade, and neither roll nor hold a number's places" {
+  options = Options { mode: each(:roll, :full_carry) }
+  display = changing_parts(area("Q1 ", "9"), area("Q2 ", "9.5"), options)
+  halfway = display.frame(300ms)
+  expect sketch(halfway) == "Q21 9.[23] m2"
+  expect halfway.columns.map(column => column.opacity)
+    == [1.0, 0.5, 0.5, 1.0, 1.0, 0.5, 0.5, 1.0, 1.0, 1.0]
+  expect sketch(display.frame(600ms)) == "Q2 9.5 m2"
+
+  before = Display.of_parts(area("Q1 ", "9"), options).frame(0s)
+  expect ids(before).filter(id => not ids(display.frame(600ms)).has(id)) == [ids(before)[1]]
+  for frame in first_roll(display) {
+    for column in frame.columns {
+      expect column.id == ids(halfway)[6] or (column.glyphs is [glyph] and glyph.y == 0.0)
+    }
+  }
+}
+
+test "a label's symbols flip, matched from the left" {
+  options = flaps(" ABCDEFGHIJKLMNOPQRSTUVWXYZ0123456789")
+  display = changing_parts([Part.label("city", "ROME")], [Part.label("city", "LONDON")], options)
+  expect sketch(display.frame(40ms)) == "[RS]O[MN][EF][ A][ A]"
+  expect sketch(display.frame(120ms)) == "[ST]ON[FG][AB][AB]"
+  expect sketch(display.frame(36 * 80ms)) == "LONDON" and display.is_settled(36 * 80ms)
+  expect ids(display.frame(1h))[..4] == ids(display.frame(0s))
+}
+
+test "a label's digit flips if it's in the cycle, and otherwise fades" {
+  display =
+    changing_parts([Part.label("gate", "1-7")], [Part.label("gate", "3-8")], flaps(" 012345"))
+  expect sketch(display.frame(40ms)) == "[12]-87"
+}
+
+test "a label's blank isn't a number's padding" {
+  (from, to) = (
+    [Part.label("gap", " "), Part.number("", "9")],
+    [Part.label("gap", " "), Part.number("", "10")],
+  )
+  expect sketch(changing_parts(from, to, flaps(" 0123456789")).frame(40ms)) == " [ 0][9 ]"
+}
+
+test "a name that changes its kind is one part leaving and another arriving" {
+  (number, label) = (Part.number("a", "2"), Part.label("a", "2"))
+  expect sketch(changing_parts([label], [number]).frame(300ms)) == "21"
+  var display = changing_parts([number], [label])
+  halfway = display.frame(300ms)
+  expect sketch(halfway) == "12" and names(halfway) == "a a"
+  display.set_parts([number], 300ms)
+  expect display.frame(300ms) == halfway
+  expect ids(display.frame(900ms)) is [id] and column_in(halfway, id) is none
+}
+
+test "a name has to keep its order even if it changes its kind" {
+  var display = Display.of_parts(score("1", "2"))
+  expect display.set_parts([Part.label("away", "2"), Part.number("home", "1")], 0s) fails BadPart {
+    fault: :reordered,
+    ..,
+  }
+}
+
+test "a plain value gains a unit, and then an empty list clears the display" {
+  var display = Display("99")
+  nines = ids(display.frame(0s))
+  display.set_parts([Part.number("", "100"), Part.label("unit", " pts")], 0s)
+  expect ids(display.frame(600ms))[1..3] == nines and steps(display, "") == [1.0, 1.0, 1.0]
+  expect display.is_settled(600ms) and sketch(display.frame(600ms)) == "100 pts"
+  display.set_parts([], 600ms)
+  expect display.value == "" and display.is_settled(1200ms)
+  expect display.frame(1200ms) == Frame { width: 0.0, columns: [] }
 }
