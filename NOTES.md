@@ -72,7 +72,7 @@ A value is a list of parts, and a plain one is a single number. Rules 3, 4, 5 an
   last printed character. Blanks in a label are never the next part's padding.
 - A part that arrives where others are leaving stands to the right of them.
 - A name that returns is called back if it can stay where it stands. It arrives anew if it would have
-  to cross a part that stays, even an empty one or one that came after it left. If two names that
+  to cross the columns of a part that stays, even one that came after it left. If two names that
   return together would have to cross, the one that stands on the left is called back.
 - Once a name has arrived anew, or changed between number and label, its earlier columns are never
   called back. So for a moment two runs of columns can give the same name.

@@ -121,9 +121,8 @@ pub fn Strip.is_settled(self, now: Duration) -> Bool { @slots.all(slot => slot.i
 
 pub fn Strip.is_listed(self) -> Bool { @standing is :listed }
 
-pub fn Strip.is_gone(self, now: Duration) -> Bool {
-  not @is_listed() and @slots.all(slot => slot.is_gone(now))
-}
+// Whether it has nothing left to show, and so is no different from an empty one.
+pub fn Strip.is_gone(self, now: Duration) -> Bool { @slots.all(slot => slot.is_gone(now)) }
 
 pub fn Strip.poses(self, now: Duration) -> List<NamedPose> {
   poses(@slots, now).map(pose => NamedPose { part: @part.name, pose })

@@ -144,6 +144,14 @@ test "a part that has faded away doesn't keep another from being called back" {
   expect ids(display.frame(1h))[0] == id
 }
 
+test "an empty part doesn't keep another from being called back" {
+  empty = Part.number("empty", "")
+  var display = changing_parts([Part.number("home", "1")], [empty])
+  before = ids(display.frame(300ms))
+  display.set_parts([empty, Part.number("home", "1")], 300ms)
+  expect ids(display.frame(1h)) == before
+}
+
 test "a plain value is one number with the empty name" {
   expect names(changing("9", "10").frame(500ms)) == " "
   var display = Display.of_parts([Part.number("away", "2"), Part.number("", "4")])
