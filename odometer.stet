@@ -12,7 +12,7 @@ import ./src/motion
 import ./src/options as choices
 import ./src/parts as lists { have_own_names, joined_text, read_parts }
 import ./src/reading { Reading }
-import ./src/strip { Strip }
+import ./src/strip { Strip, poses }
 import ./src/wheel
 
 pub type Options = choices.Options
@@ -185,7 +185,7 @@ pub fn Display.frame(self, now: Duration) -> Frame {
     }
   }
 
-  frame = layout.lay_out(@strips.flat_map(strip => strip.poses(now)), @options.widths)
+  frame = layout.lay_out(poses(@strips, now), @options.widths)
   proof if @is_settled(now) { layout.columns_spell_cells(frame.columns, cells) }
   frame
 }

@@ -80,6 +80,7 @@ pub fn lay_out(poses: [NamedPose], widths: Widths) -> Frame {
   }
 
   var columns = List<Column>(), x = 0.0
+  columns.reserve(poses.size)
   for named in poses {
     NamedPose { part, pose } = named
     View { current, next, offset } = pose.view

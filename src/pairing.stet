@@ -64,6 +64,7 @@ pub fn redirect(
   proof dropping_keeps_order(slots, change.start)
   var redirected = List<Slot>()
   pairs = pair_up(slots.filter(slot => not slot.is_gone(change.start)), cells)
+  redirected.reserve(pairs.size)
   prove every pair in pairs {
     if pair.slot() is some(slot) {
       slot.id < first_id and slot.is_on_time(options, change.start)
@@ -122,6 +123,7 @@ fn pair_up(slots: [Slot], cells: [Cell]) -> List<Pair> {
   claim are_well_paired(result, cells)
 
   var pairs = List<Pair>(), next = 0
+  pairs.reserve(cells.size)
   for at, cell in cells {
     // Whatever is still to be paired belongs to the right of the pairs so far.
     invariant 0 <= next <= slots.size and is_merged_up_to(pairs, slots, next, cells, at)

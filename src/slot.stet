@@ -175,7 +175,7 @@ pub proof fn stays_settled(slot: Slot, earlier: Duration, later: Duration) {
   if slot.face is :wheel(_, wheel) { motion.never_slips_backward(wheel.motion, earlier, later) }
 }
 
-pub fn poses(slots: [Slot], now: Duration) -> List<Pose> {
+pub spec fn poses(slots: [Slot], now: Duration) -> [Pose] {
   spec cells = slots.filter_map(slot => slot.cell())
 
   claim if slots.all(slot => slot.is_settled(now)) {

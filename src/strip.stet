@@ -5,7 +5,7 @@ import ./options { Options }
 import ./pairing
 import ./parts { Part }
 import ./reading { Cell, Reading, are_digits_of, are_in_order }
-import ./slot { Change, Slot, poses, stand_in_order }
+import ./slot { Change, Slot, stand_in_order }
 import ./wheel { Direction }
 
 // A part is `listed` if it's in the latest value. One that's `leaving` can be called back, but one
@@ -124,8 +124,23 @@ pub fn Strip.is_listed(self) -> Bool { @standing is :listed }
 // Whether it has nothing left to show, and so is no different from an empty one.
 pub fn Strip.is_gone(self, now: Duration) -> Bool { @slots.all(slot => slot.is_gone(now)) }
 
-pub fn Strip.poses(self, now: Duration) -> List<NamedPose> {
-  poses(@slots, now).map(pose => NamedPose { part: @part.name, pose })
+pub spec fn Strip.poses(self, now: Duration) -> [NamedPose] {
+  @slots.filter_map(slot => slot.pose(now)).map(pose => NamedPose { part: @part.name, pose })
+}
+
+// This fills one list, since a list for each strip would slow every frame by a third.
+pub fn poses(strips: [Strip], now: Duration) -> List<NamedPose> {
+  claim identical(result, strips.flat_map(strip => strip.poses(now)))
+
+  var named = List<NamedPose>()
+  named.reserve(strips.sum(strip => strip.slots.size))
+  for strip in strips {
+    for slot in strip.slots {
+      if slot.pose(now) is some(pose) { named.push(NamedPose { part: strip.part.name, pose }) }
+    }
+  }
+
+  named
 }
 
 pub spec fn Strip.draws(self, slot: Slot, column: Column, now: Duration) -> Bool {
