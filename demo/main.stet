@@ -1,7 +1,7 @@
-// Prints an animated SVG of four displays. `play` is the loop to copy, and `draw` is the part to
+// Prints an animated SVG of five displays. `play` is the loop to copy, and `draw` is the part to
 // replace with your own graphics.
 import markup
-import odometer { Cycle, Display, Frame, Options, Widths }
+import odometer { Cycle, Display, Frame, Options, Part, Widths }
 
 // The frames are stacked like a strip of film, and `projector` pulls them past a window. Its
 // numbers follow from these three.
@@ -66,22 +66,65 @@ fn play(scene: Scene) -> List<Html> {
       if now - frame_time < due <= now { display.set(value, now) }
     }
 
-    shapes = draw(display.frame(now))
-    pictures.push("<g transform='translate(0 {tick * frame_pitch})'>{shapes}</g>")
+    pictures.push(on_film(tick, draw(display.frame(now))))
   }
 
   pictures
+}
+
+fn score(quarter: Int, home: Int, away: Int) -> List<Part> {
+  [
+    Part.label("quarter", "Q{quarter} "),
+    Part.number("home", "{home}"),
+    Part.label("dash", "–"),
+    Part.number("away", "{away}"),
+  ]
+}
+
+fn play_scoreboard() -> List<Html> {
+  updates = [
+    (500ms, score(3, 98, 101)),
+    (2s, score(4, 98, 101)),
+    (3s, score(4, 100, 101)),
+    (3300ms, score(4, 100, 104)),
+    (5s, score(3, 98, 99)),
+  ]
+
+  var display = Display.of_parts(score(3, 98, 99), Options { widths }), pictures = List<Html>()
+  for tick in 0..frame_count {
+    now = tick * frame_time
+    for (due, parts) in updates {
+      if now - frame_time < due <= now { display.set_parts(parts, now) }
+    }
+
+    pictures.push(on_film(tick, draw(display.frame(now))))
+  }
+
+  pictures
+}
+
+fn on_film(tick: Int, shapes: List<Html>) -> Html {
+  "<g transform='translate(0 {tick * frame_pitch})'>{shapes}</g>"
+}
+
+table color_of(part: Str) -> Str {
+  "home" => "#7cc4ff"
+  "away" => "#ff8f80"
+  else   => "#ffd479"
 }
 
 // Aligning the right edge keeps the ones in place while new digits come in on the left.
 fn draw(frame: Frame) -> List<Html> {
   var shapes = List<Html>()
   for column in frame.columns {
+    color = color_of(column.part)
     for glyph in column.glyphs {
       x = (right_edge - frame.width + glyph.x).to_fixed(1)
       y = ((baseline + glyph.y) * line_height).to_fixed(1)
       opacity = glyph.opacity.to_fixed(2)
-      shapes.push("<text x='{x}' y='{y}' opacity='{opacity}'>{glyph.character}</text>")
+      shapes.push(
+        "<text x='{x}' y='{y}' fill='{color}' opacity='{opacity}'>{glyph.character}</text>"
+      )
     }
   }
 
@@ -89,19 +132,20 @@ fn draw(frame: Frame) -> List<Html> {
 }
 
 fn main() {
-  var rows = List<Html>()
-  for row, scene in scenes() {
+  var films = scenes().map(scene => (scene.title, play(scene))), rows = List<Html>()
+  films.push(("Scoreboard", play_scoreboard()))
+  for row, (title, pictures) in films {
     // The inner svg clips the glyphs to one line.
     rows.push("""
       <svg y='{22 + 72 * row}' height='{line_height}'>
-      <text x='20' y='28' font-size='16' fill='#9aa5b1'>{scene.title}</text>
-      <g class='film'>{play(scene)}</g></svg>
+      <text x='20' y='28' font-size='16' fill='#9aa5b1'>{title}</text>
+      <g class='film'>{pictures}</g></svg>
       """)
   }
 
   picture: Html = """
-    <svg xmlns='http://www.w3.org/2000/svg' width='480' height='304' font-family='sans-serif' font-size='42' fill='#ffd479'>
-    {projector}<rect width='480' height='304' fill='#16191f'/>{rows}</svg>
+    <svg xmlns='http://www.w3.org/2000/svg' width='480' height='376' font-family='sans-serif' font-size='42'>
+    {projector}<rect width='480' height='376' fill='#16191f'/>{rows}</svg>
     """
 
   Console.print(picture.text())

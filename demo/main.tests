@@ -5,10 +5,15 @@ test "the demo prints a picture with every frame of every scene" {
   code = with Console = edit stdout, Log = FakeLog.new() { main() }
   picture = stdout.out.utf8_lossy()
   expect code == 0 and picture.starts_with("<svg ")
-  expect picture.count("<g transform=") == 4 * frame_count
+  expect picture.count("<g transform=") == 5 * frame_count
 }
 
 test "the projector matches the film" {
   expect projector.text().contains("{frame_count * frame_time} steps({frame_count})")
   expect projector.text().contains("-{frame_count * frame_pitch}px")
+}
+
+test "the scoreboard gives each side its color" {
+  settled = play_scoreboard()[1500ms / frame_time].text()
+  expect settled.count(color_of("home")) == 2 and settled.count(color_of("away")) == 3
 }
