@@ -10,9 +10,12 @@ import ./src/frame as layout
 import ./src/lineup
 import ./src/motion
 import ./src/options as choices
-import ./src/parts as lists { have_own_names, joined_text, read_parts }
+import ./src/parts as lists {
+  are_fit_for, can_show_all, have_own_names, joined_text, read_part, read_parts,
+}
 import ./src/reading { Reading }
-import ./src/strip { Strip, poses }
+import ./src/slot { settle_in_time }
+import ./src/strip as runs { Strip, have_own_ids, list_each_name_once, poses_of }
 import ./src/wheel
 
 pub type Options = choices.Options
@@ -39,18 +42,19 @@ pub type Display {
   next_id: Int,
   internal readonly changed_at: Duration? = none,
 }
-  // The columns that aren't leaving are headed for the latest value, each in its own place.
+  // The latest value is its parts' texts, and each has a name of its own.
+  claim @strips.filter_map(strip => strip.listed_part()).flat_map(part => part.text.bytes) == @value
+  claim list_each_name_once(@strips)
+
+  // The columns that aren't leaving are headed for those texts, each in its own place.
   claim every strip in @strips {
-    if strip.is_listed() and lists.read_part(strip.part, @options) returns reading {
-      strip.cells() == reading.cells and strip.number == reading.number
+    if strip.is_listed() and read_part(strip.part, @options) returns reading {
+      strip.is_headed_for(reading)
     }
   }
 
-  // Between them, they spell it.
-  claim @strips.flat_map(strip => strip.part.text.bytes) == @value
-
   // No id is given out twice.
-  claim every strip in @strips { strip.slots.all(slot => slot.id < @next_id) }
+  claim have_own_ids(@strips) and @strips.all(strip => strip.has_ids_below(@next_id))
 
   // Everything that moves set off by the time of the latest change.
   claim every now: Duration {
@@ -62,28 +66,27 @@ internal spec fn Display.has(self, strip: Strip) -> Bool {
 }
 
 // The latest value, as a list of parts.
-internal spec fn Display.parts(self) -> [Part] {
-  @strips.filter(strip => strip.is_listed()).map(strip => strip.part)
+internal spec fn Display.parts(self) -> [Part] { @strips.filter_map(strip => strip.listed_part()) }
+
+// What a value that's accepted at `now` makes of an earlier display. Each column keeps its place,
+// and stays still or rolls as the rules say. proved.stet says what that means for the frames.
+internal spec fn Display.was_set_from(self, earlier: Display, now: Duration) -> Bool {
+  start = max(now, earlier.changed_at else now)
+  @changed_at == start
+    and lineup.were_set_from(@strips, earlier.strips, start, earlier.next_id, @options)
+    and @next_id >= earlier.next_id  // So an id that has left isn't used again.
 }
 
-// What a new value, which takes effect at `start`, makes of an earlier display's strips.
-internal spec fn Display.was_set_from(self, earlier: Display, start: Duration) -> Bool {
-  every strip in @strips {
-    every its in earlier.strips {
-      if its.is_listed()
-          and strip.is_listed()
-          and its.part.name == strip.part.name
-          and its.part.kind == strip.part.kind {
-        strip.keeps_places_of(its)
-          and strip.was_set_from(its, start, strip.part.direction, @options)
-      }
-    }
+internal spec fn Display.settles_in_time(self, start: Duration) -> Bool {
+  every later: Duration {
+    if @options.settles_in(later - start) { @is_settled(later) }
   }
 }
 
 // A display that has already settled on a value. Start from "" to have the first one roll in.
 pub fn Display.new(value: Str, options: Options = Options {}) -> Display fails NotInCycle {
   claim succeeds == options.can_show(value)
+  claim if succeeds { result.parts() == [Part.number("", value)] }
   claim if succeeds { result.value == value and identical(result.options, options) }
   claim if succeeds {
     every now: Duration { result.is_settled(now) }
@@ -94,12 +97,39 @@ pub fn Display.new(value: Str, options: Options = Options {}) -> Display fails N
 
 // The same, for a value in parts. They're drawn side by side, and each is read on its own.
 pub fn Display.of_parts(parts: [Part], options: Options = Options {}) -> Display fails BadPart {
+  claim succeeds == (have_own_names(parts) and can_show_all(parts, options))
+  claim if succeeds {
+    result.parts() == parts and identical(result.options, options)
+  }
+
+  claim if succeeds {
+    every now: Duration { result.is_settled(now) }
+  }
+
   Display.settled(parts, read_parts(parts, options), options)
 }
 
 fn Display.settled(parts: [Part], readings: [Reading], options: Options) -> Display {
+  proved require have_own_names(parts), are_fit_for(readings, parts, options)
+  proved require every at, part in parts {
+    if read_part(part, options) returns reading { identical(readings[at], reading) }
+  }
+
+  claim result.parts() == parts and identical(result.options, options)
+  claim every now: Duration { result.is_settled(now) }
+
   var strips = List<Strip>(), next_id = 0
   for at, part in parts {
+    invariant strips.size == at and strips.filter_map(strip => strip.listed_part()) == parts[..at]
+    invariant every done, strip in strips {
+      strip.listed_part() == parts[done] and strip.is_headed_for(readings[done])
+    }
+
+    invariant have_own_ids(strips) and strips.all(strip => strip.has_ids_below(next_id))
+    invariant every now: Duration {
+      strips.all(strip => strip.is_settled(now) and strip.is_on_time(options, now))
+    }
+
     strips.push(Strip.settled(part, readings[at], next_id, options))
     next_id += readings[at].cells.size
   }
@@ -122,19 +152,8 @@ pub fn Display.set(edit self, value: Str, now: Duration, direction: Direction? =
     identical(after, before)
   }
 
-  // It settles in time.
-  claim if succeeds { @changed_at == start }
-  claim if succeeds {
-    every later: Duration {
-      if @options.settles_in(later - start) { @is_settled(later) }
-    }
-  }
-
-  // An id that has left isn't used again.
-  claim @next_id >= old @next_id
-
-  // Each column keeps its place, and stays still or rolls as the rules say.
-  claim if succeeds { @was_set_from(old self, start) }
+  claim if succeeds { @parts() == [Part.number("", value, direction)] }
+  claim if succeeds { @was_set_from(old self, now) and @settles_in_time(start) }
 
   @head_for([Part.number("", value, direction)], [choices.read_value(value, @options)], now)
 }
@@ -143,6 +162,19 @@ pub fn Display.set(edit self, value: Str, now: Duration, direction: Direction? =
 // one number with the empty name.
 pub fn Display.set_parts(edit self, parts: [Part], now: Duration) fails BadPart {
   claim if fails { identical(self, old self) } else { @parts() == parts }
+  claim succeeds
+    == (have_own_names(parts)
+      and can_show_all(parts, @options)
+      and lineup.keeps_order(old @strips, parts))
+  claim identical(@options, old @options)
+
+  // Nothing jumps.
+  spec start = max(now, old @changed_at else now)
+  claim if (old self).frame(start) returns before and @frame(start) returns after {
+    identical(after, before)
+  }
+
+  claim if succeeds { @was_set_from(old self, now) and @settles_in_time(start) }
 
   readings = read_parts(parts, @options)
   lineup.check_order(@strips, parts)
@@ -150,11 +182,33 @@ pub fn Display.set_parts(edit self, parts: [Part], now: Duration) fails BadPart 
 }
 
 fn Display.head_for(edit self, parts: [Part], readings: [Reading], now: Duration) {
+  proved require have_own_names(parts), are_fit_for(readings, parts, @options)
+  proved require every at, part in parts {
+    if read_part(part, @options) returns reading { identical(readings[at], reading) }
+  }
+
+  proved require lineup.keeps_order(@strips, parts)
+
+  spec begins = max(now, old @changed_at else now)
+
+  claim @parts() == parts and identical(@options, old @options)
+  claim @was_set_from(old self, now) and @settles_in_time(begins)
+  claim if (old self).frame(begins) returns before and @frame(begins) returns after {
+    identical(after, before)
+  }
+
   start = max(now, @changed_at else now)
   strips = replace(edit @strips, [])
   @strips = lineup.redirect(strips, parts, readings, start, edit @next_id, @options)
   @value = joined_text(parts)
   @changed_at = start
+  prove every later: Duration {
+    every strip in @strips {
+      if @options.settles_in(later - start) { strip.is_settled(later) }
+    }
+  } by {
+    settle_in_time(strip.slots, @options, start, later)
+  }
 }
 
 // What to draw at this time.
@@ -185,8 +239,15 @@ pub fn Display.frame(self, now: Duration) -> Frame {
     }
   }
 
-  frame = layout.lay_out(poses(@strips, now), @options.widths)
-  proof if @is_settled(now) { layout.columns_spell_cells(frame.columns, cells) }
+  frame = layout.lay_out(poses_of(@strips, now), @options.widths)
+  proof runs.poses_are_of_slots(@strips, now)
+  proof runs.poses_have_their_own_ids(@strips, now)
+  proof if @is_settled(now) {
+    runs.settled_poses_follow_cells(@strips, now)
+    runs.cells_spell_texts(@strips)
+    layout.columns_spell_cells(frame.columns, cells)
+  }
+
   frame
 }
 

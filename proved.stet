@@ -8,8 +8,8 @@ import ./src/frame { reads }
 import ./src/motion { never_slips_backward, unit }
 import ./src/number { geared_steps, highest_lap, last_power, lower_wheels_turn_further }
 import ./src/reading { Cell, Symbol }
-import ./src/slot as slots
-import ./src/strip { Strip }
+import ./src/slot as slots { Slot }
+import ./src/strip as runs { Strip }
 import ./src/wheel { Digit, lap }
 
 // Once a display has settled, there's nothing more to draw.
@@ -21,11 +21,18 @@ pub proof fn stays_settled(display: Display, earlier: Duration, later: Duration)
     identical(second, first)
   }
 
-  prove every slot in display.strips.flat_map(strip => strip.slots) {
-    slot.is_settled(later) and identical(slot.pose(later), slot.pose(earlier))
+  prove every strip in display.strips {
+    strip.is_settled(later) and identical(strip.poses(later), strip.poses(earlier))
   } by {
-    slots.stays_settled(slot, earlier, later)
+    strip_stays_settled(strip, earlier, later)
   }
+
+  flat_map_same(
+    display.strips,
+    strip => strip.poses(later),
+    display.strips,
+    strip => strip.poses(earlier),
+  )
 }
 
 // Whether the two have the same glyphs, at the same heights and opacities.
@@ -67,12 +74,14 @@ pub proof fn unchanged_digit_stays_still(
 
   // So if the number had settled, the digit is level and opaque in every later frame.
   claim if from.is_settled(now) and later >= now and after.frame(later) returns frame {
-    frame.columns.any(column => column.id == id and reads(column, digit.symbol.character()))
+    frame.columns.any(column => column.id == id and reads(column, digit.symbol.spelling()))
   }
 
   earlier = from.slots.first_where(slot => slot.id == id) else never
   slot = to.slots.first_where(slot => slot.id == id) else never
   prove every other in from.slots { other.id != id or identical(other, earlier) }
+  slot_has_its_column(before, from, earlier, later)
+  slot_has_its_column(after, to, slot, later)
   prove earlier.cell() == digit and slot.cell() == digit
   prove identical(slot.face, earlier.face)
   prove if earlier.pose(later) is some(pose) and pose.opacity != 0.0 {
@@ -84,6 +93,7 @@ pub proof fn unchanged_digit_stays_still(
   if from.is_settled(now) and later >= now {
     slots.stays_settled(earlier, now, later)
     prove slot.pose(later) is some(pose) and pose.rests_on(digit.symbol)
+    resting_slot_is_read(after, to, slot, digit.symbol, later)
   }
 }
 
@@ -369,7 +379,8 @@ pub proof fn flap_only_advances(
 
   strip = display.strips.first_where(its => its.slots.any(each => each.id == first.id)) else return
   slot = strip.slots.first_where(each => each.id == first.id) else return
-  prove every other in strip.slots { other.id != first.id or identical(other, slot) }
+  slot_has_its_column(display, strip, slot, earlier)
+  slot_has_its_column(display, strip, slot, later)
   prove slot.is_on_time(display.options, max(earlier, display.changed_at else earlier))
   :flap(flap) = slot.face else return
   skips_nothing(flap, earlier, later)
@@ -381,6 +392,45 @@ pub proof fn flap_only_advances(
     prove if two.offset >= one.offset { F64(two.offset) / F64(unit) >= F64(one.offset) / F64(unit) }
     prove if two.offset >= one.offset { second.glyphs[0].y >= first.glyphs[0].y }
   }
+}
+
+proof fn strip_stays_settled(strip: Strip, earlier: Duration, later: Duration) {
+  require strip.is_settled(earlier), earlier <= later
+
+  claim strip.is_settled(later) and identical(strip.poses(later), strip.poses(earlier))
+
+  prove every slot in strip.slots {
+    slot.is_settled(later) and identical(slot.pose(later), slot.pose(earlier))
+  } by {
+    slots.stays_settled(slot, earlier, later)
+  }
+}
+
+// A slot that can be seen has a column, and no other part draws one with its id.
+proof fn slot_has_its_column(display: Display, strip: Strip, slot: Slot, now: Duration) {
+  require display.has(strip), strip.slots.any(each => identical(each, slot))
+
+  claim if display.frame(now) returns frame {
+    (slot.pose(now) is none or frame.columns.any(column => slot.is_drawn_as(column, now)))
+      and frame.columns.all(column => column.id != slot.id or slot.is_drawn_as(column, now))
+  }
+}
+
+proof fn resting_slot_is_read(
+  display: Display,
+  strip: Strip,
+  slot: Slot,
+  symbol: Symbol,
+  now: Duration,
+) {
+  require display.has(strip), strip.slots.any(each => identical(each, slot))
+  require slot.pose(now) is some(pose) and pose.rests_on(symbol)
+
+  claim if display.frame(now) returns frame {
+    frame.columns.any(column => column.id == slot.id and reads(column, symbol.spelling()))
+  }
+
+  slot_has_its_column(display, strip, slot, now)
 }
 
 proof fn wheel_was_sent(

@@ -36,7 +36,7 @@ pub spec fn Pose.rests_on(self, symbol: Symbol) -> Bool {
 }
 
 // Whether the column shows just this character, squarely and fully opaque.
-pub spec fn reads(column: Column, character: Str) -> Bool {
+pub spec fn reads(column: Column, character: [u8]) -> Bool {
   column.glyphs is [glyph]
     and glyph.character == character
     and glyph.y == 0.0
