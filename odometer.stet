@@ -121,14 +121,6 @@ fn Display.settled(parts: [Part], readings: [Reading], options: Options) -> Disp
   var strips = List<Strip>(), next_id = 0
   for at, part in parts {
     invariant strips.size == at and strips.filter_map(strip => strip.listed_part()) == parts[..at]
-    invariant every done, strip in strips {
-      strip.listed_part() == parts[done] and strip.is_headed_for(readings[done])
-    }
-
-    invariant have_own_ids(strips) and strips.all(strip => strip.has_ids_below(next_id))
-    invariant every now: Duration {
-      strips.all(strip => strip.is_settled(now) and strip.is_on_time(options, now))
-    }
 
     strips.push(Strip.settled(part, readings[at], next_id, options))
     next_id += readings[at].cells.size

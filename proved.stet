@@ -26,13 +26,6 @@ pub proof fn stays_settled(display: Display, earlier: Duration, later: Duration)
   } by {
     strip_stays_settled(strip, earlier, later)
   }
-
-  flat_map_same(
-    display.strips,
-    strip => strip.poses(later),
-    display.strips,
-    strip => strip.poses(earlier),
-  )
 }
 
 // Whether the two have the same glyphs, at the same heights and opacities.

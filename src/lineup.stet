@@ -34,7 +34,6 @@ pub fn check_order(strips: [Strip], parts: [Part]) fails BadPart {
   positions = positions_in(parts)
   var last = 0
   for at, strip in strips {
-    invariant keeps_order(strips[..at], parts)
     invariant every done in 0..at {
       every position, part in parts {
         if strips[done].is_listed_as(part.name) { position <= last }
@@ -208,8 +207,6 @@ fn choose_roles(strips: [Strip], parts: [Part], now: Duration) -> List<Role> {
       }
     }
 
-    invariant every left in 0..at { not strips[left].is_listed() or roles[left].precedes(limit) }
-
     :shows(position) = roles[at] else continue
     if strips[at].is_listed() {
       limit = position
@@ -221,7 +218,6 @@ fn choose_roles(strips: [Strip], parts: [Part], now: Duration) -> List<Role> {
   // It has to come after every strip that's shown on its left.
   var next = 0
   for at in 0..strips.size {
-    invariant are_well_chosen(roles, strips, parts, now)
     invariant keep_order(roles[..at]) and every left in 0..at { roles[left].precedes(next) }
     invariant every right in at..strips.size {
       if strips[right].is_listed() and roles[right] is :shows(its) {
@@ -286,8 +282,6 @@ fn add_arrivals(edit moves: List<Move>, parts: [Part], from: Size, to: Size) {
   claim identical(moves, old moves + arrivals(parts, from, to))
 
   for at in from..to {
-    invariant identical(moves, old moves + arrivals(parts, from, at))
-
     moves.push(Move { strip: Strip.empty(parts[at]), role: :shows(at) })
   }
 }

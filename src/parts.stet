@@ -87,12 +87,7 @@ pub fn positions_in(parts: [Part]) -> Map<Text, Size> {
   claim every part in parts { result.has(part.name) }
 
   var positions = Map<Text, Size>()
-  for at, part in parts {
-    invariant every name, its in positions { its < at and parts[its].name == name }
-    invariant every done in 0..at { positions.has(parts[done].name) }
-
-    positions[part.name] = at
-  }
+  for at, part in parts { positions[part.name] = at }
 
   positions
 }
@@ -119,7 +114,6 @@ pub fn read_parts(parts: [Part], options: Options) -> List<Reading> fails BadPar
 
   var readings = List<Reading>()
   for at, part in parts {
-    invariant are_fit_for(readings, parts[..at], options) and can_show_all(parts[..at], options)
     invariant every done in 0..at {
       if read_part(parts[done], options) returns its { identical(readings[done], its) }
     }

@@ -195,9 +195,7 @@ pub fn poses_of(strips: [Strip], now: Duration) -> List<NamedPose> {
 
   var named = List<NamedPose>()
   named.reserve(strips.sum(strip => strip.slots.size))
-  for at, strip in strips {
-    invariant identical(named, strips[..at].flat_map(done => done.poses(now)))
-
+  for strip in strips {
     spec before = named
     for index, slot in strip.slots {
       invariant identical(

@@ -22,10 +22,6 @@ proof fn places_keep_columns(
 
   claim after.keeps_places_of(before)
 
-  prove every slot in after.slots {
-    if slot.cell() is some(cell) { cells.has(cell) }
-  }
-
   prove every one in after.slots {
     every other in after.slots {
       if one.cell() is some(cell) and cell.place is :digit(_) and other.cell() == cell {
