@@ -6,7 +6,8 @@ import ./options { Options }
 import ./reading { Symbol }
 import ./wheel { Direction, Route, Wheel }
 
-// A wheel comes with the zero of its script. A label never changes its character.
+// A wheel comes with the zero of its script. A label is one printed character, in any kind of part,
+// and never changes it.
 pub type Face = wheel(Char, Wheel) | flap(Flap) | label(Text)
 
 pub fn Face.resting_on(symbol: Symbol, options: Options) -> Face {

@@ -317,3 +317,11 @@ test "a plain value gains a unit, and then an empty list clears the display" {
   expect display.value == "" and display.is_settled(1200ms)
   expect display.frame(1200ms) == Frame { width: 0.0, columns: [] }
 }
+
+test "a ticker of many parts is replaced, and called back" {
+  ticker = List.filled_by(20_000, at => Part.number("{at}", "1"))
+  var display = changing_parts(ticker, ticker.map(part => Part.number("new {part.name}", "2")))
+  before = ids(display.frame(0s))
+  display.set_parts(ticker, 300ms)
+  expect ids(display.frame(900ms)) == before
+}
