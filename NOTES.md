@@ -1,7 +1,10 @@
 # Notes
 
 ## Open questions about the spec
-None.
+1. A name can return beside a part that came after it left. From `a`, to `b`, to both, the new `b`
+   stands to the right of the leaving `a`. So `a, b` calls `a` back, but for `b, a` it would have to
+   cross `b`, which is a jump. I take that as "a different order among the others", and `a` arrives
+   anew, though no list had put the two in any order. Is that what you meant?
 
 ## Rules that must always hold
 A value is a list of parts, and a plain one is a single number. Rules 3, 4, 5 and 8 hold for each number.

@@ -35,7 +35,8 @@ clip to one line. To align the right edge, use `left = right - frame.width`. The
 since any starting point, such as `Clock.monotonic() - started`. Give `set` the current time, from the
 clock that you give `frame`.
 
-demo/main.stet draws four displays as an animated picture, to open in a browser:
+demo/main.stet draws five displays, one of them a scoreboard, as an animated picture, to open in a
+browser:
 
     stet build demo/main.stet -o tmp/demo && tmp/demo > tmp/demo.svg
 
@@ -46,9 +47,10 @@ demo/main.stet draws four displays as an animated picture, to open in a browser:
 | `Display(value, options)` | Makes a display that has settled on a value. Start from `""` to have the first number roll in. |
 | `set(value, now)` | Starts toward a new value, even in the middle of a roll. Repeating a value does no harm. |
 | `set(value, now, direction: :up)` | The same, when the digits would mislead, as from `999K` to `1.0M` or `23:59` to `00:00`. |
-| `frame(now)` | Returns the `width` and the `columns`. Each has a lasting `id`, an `x`, a `width`, an `opacity` and one or two `glyphs`. |
+| `Display.of_parts(parts, options)`, `set_parts(parts, now)` | The same two calls, for [a value in parts](#a-value-in-parts). |
+| `frame(now)` | Returns the `width` and the `columns`. Each has a lasting `id`, an `x`, a `width`, an `opacity`, one or two `glyphs`, and the name of its `part`. |
 | `is_settled(now)` | Says whether this is the last frame that you need to draw. |
-| `value` | Is the latest value. |
+| `value` | Is the latest value, or its parts' texts joined. |
 
 | Option | Default | Meaning |
 |-|-|-|
@@ -65,13 +67,58 @@ demo/main.stet draws four displays as an animated picture, to open in a browser:
   fails with `BadCycle` if it's empty or repeats a symbol. `Display` and `set` fail with `NotInCycle`
   for a digit that the cycle lacks. Other characters outside the cycle just fade in and out.
 
-A value is one number of any length, in any script's decimal digits, with text around it. Every digit
-counts as part of the number, so write `m²` and not `m2`, and for a score such as `3 - 12`, use a
-display for each side. A dash or an open parenthesis before the number is read as a minus, as in
-`Inbox (10)`. NOTES.md has the exact rules. Columns always run from left to right.
+A plain value is one number of any length, in any script's decimal digits, with text around it. Every
+digit counts as part of the number, and a dash or an open parenthesis before it is read as a minus. So
+give `9 m2`, `3 - 12` or `Inbox (10)` in parts. NOTES.md has the exact rules. Columns always run from
+left to right.
 
-For a price, a `set` and a `frame` together take about 7 µs. Time grows in step with the digits, but
-with the square of a run of other characters that change, so 10,000 of those can take over a second.
+For a price, a `set` and a `frame` together take about 7 µs. Time grows in step with the digits and the
+parts, but with the square of a run of other characters that change, as in a label, so 10,000 of those
+can take over a second.
+
+## A value in parts
+
+To show several numbers on one display, say what the pieces are. Each part has a name and a text, and
+they're drawn side by side, with no gap.
+
+```stet
+import ui/odometer { Display, Part }
+
+fn score(home: Int, away: Int) -> List<Part> {
+  [Part.number("home", "{home}"), Part.label("dash", " - "), Part.number("away", "{away}")]
+}
+
+fn main() {
+  var board = Display.of_parts(score(98, 99))
+  board.set_parts(score(98, 101), 0s)  // Only the away side rolls.
+
+  for column in board.frame(300ms).columns {
+    color = if column.part == "home" { "blue" } else { "white" }
+    for glyph in column.glyphs { Console.print("{glyph.character} in {color} at {glyph.x}") }
+  }
+}
+```
+
+- **`Part.number(name, text)`** is read and animated as a plain value is, on its own. Add
+  `direction: :up` or `:down` to choose its way. A plain value is one number with the empty name, so a
+  display can go between the two forms.
+- **`Part.label(name, text)`** is never a number, so its digits don't roll and its dash is nobody's
+  minus. Its characters stay, arrive and leave as a prefix's do. In flap mode, its symbols in the cycle
+  flip, matched from the left, and any others just fade, even digits.
+
+Parts are paired by name. A new name arrives as if its text had been empty, and one that's gone leaves
+where it stands, with its columns still naming it. If it returns in time, they're called back, unless
+they would have to cross another part's. A name that changes between number and label is one part
+leaving and another arriving. The options and the clock belong to the whole display.
+
+A list that's refused changes nothing. It fails with a `BadPart`, which has the `name` of a part at
+fault, and the `fault`:
+
+| Fault | Meaning |
+|-|-|
+| `:repeated` | Two parts have this name. |
+| `:reordered` | It has changed order with another name, and both are in the latest value. |
+| `:not_in_cycle(digit)` | It's a number, and the flap cycle lacks this digit of it. |
 
 ## Values that arrive early
 
@@ -90,15 +137,17 @@ directions in turn, you can still strand the wheels** on digits that no value ha
 
 ## What's proved
 
-These hold for every call that returns, however early a value arrives. The claims are on `set` and
+These hold for every call that returns, however early a value arrives, and whether it's plain or in
+parts. Those about digits and wheels hold for each number. The claims are on `set`, `set_parts` and
 `frame` in odometer.stet, and those that compare frames are in proved.stet.
 
 - **It settles on the latest value.** `is_settled` is true within one `duration` of the time that a
   value takes effect, or in flap mode one turn of the cycle if that's longer. From then on the frame
-  never changes, and it spells the value byte for byte, with each glyph alone in its column, level
-  and opaque.
+  never changes, and it spells the value byte for byte, part after part, with each glyph alone in its
+  column, level and opaque.
 - **Nothing jumps.** The frame at the moment that a value takes effect is the same before and after
-  `set`. That the frames after it follow smoothly is only tested.
+  `set`, whichever parts arrive, leave or return. That the frames after it follow smoothly is only
+  tested.
 - **A place keeps its column.** A digit takes the column of the last value's digit in the same place,
   if that was in the same script. A column that both values use keeps its place, and no two columns
   of a frame share an id.
@@ -118,7 +167,12 @@ These hold for every call that returns, however early a value arrives. The claim
   sign and no `direction`, in each place that either value has, unless its script changes.
 - **A flap only advances.** In two frames that are less than a flip apart, with no `set` between
   them, it has the same symbol, no higher than before, or else the next one in its cycle.
-- **A refused value changes nothing,** and only a digit that's missing from a flap cycle is refused.
+- **A part keeps to its own columns.** Each column gives its part's name, and never passes to another
+  part. A new column has an id that no column has had. A number that's in two lists in a row is judged
+  against its own last text, with its own direction, whatever the other parts do.
+- **A refused value changes nothing,** in any part. A plain value is refused just when a flap cycle
+  lacks one of its digits. A list is refused just when that's so of one of its numbers, or it repeats a
+  name, or it changes the order of two names in the latest value.
 
 The proofs take three things from the reader, which are only tested: where one character ends, which
 characters are digits, and which are the decimal mark and the minus sign. So "rising" and "place"
@@ -126,6 +180,12 @@ are proved of the number as it was read.
 
 ## What's only tested
 
+- That a number among other parts is drawn exactly as a display of its own would be, apart from ids and
+  sliding sideways.
+- That a name that returns calls its columns back, that one that changes its kind doesn't, and where a
+  new part stands among those that are leaving.
+- That a label's digits don't roll, and that its characters come and go as a prefix's do.
+- Which fault and which part a refusal names.
 - That the wheels catch up while two positive values take turns, up to a hundred times in a duration
   and with no `direction`. From three durations on, each is within half a step of the stretch that it
   would roll through between them from rest.
