@@ -1,13 +1,15 @@
 # Notes
 
 ## Open questions about the spec
-1. A name can return beside a part that came after it left. From `a`, to `b`, to both, the new `b`
-   stands to the right of the leaving `a`. So `a, b` calls `a` back, but for `b, a` it would have to
-   cross `b`, which is a jump. I take that as "a different order among the others", and `a` arrives
-   anew, though no list had put the two in any order. Is that what you meant?
+1. A clock's tens can be given a digit above 5, as in `23:59:60`, or from `75` to `1:15`. It has to
+   settle on that digit (rule 1), so I take "skips 6 to 9 on its way" to spare the last value's digit
+   and the new one's. From `0:59` to `0:60` is one step, and so is `0:60` to `1:00`. A wheel that
+   hasn't reached the last value's digit yet still passes through it, since otherwise two such values
+   in turn could strand it (rule 8). Is that what you meant?
 
 ## Rules that must always hold
-A value is a list of parts, and a plain one is a single number. Rules 3, 4, 5 and 8 hold for each number.
+A value is a list of parts, and a plain one is a single number. Rules 3, 4, 5, 8 and 11 hold for each
+number.
 
 1. Once it has settled, the display reads exactly the latest parts' texts, in order.
 2. A new value never makes a column jump, whichever parts arrive, leave or return.
@@ -24,6 +26,10 @@ A value is a list of parts, and a plain one is a single number. Rules 3, 4, 5 an
    and order is drawn exactly as a display of its own would be, given the same texts, directions and
    times.
 10. No two columns share an id, and an id that has left is never used again, in any part.
+11. In the default mode, when a settled timer gains or loses one second, no wheel of its minutes or
+    seconds moves more than one step.
+12. In that mode, a display that's only given ordinary times, from `0:00` to `59:59`, never shows a
+    digit above 5 in its tens of seconds, however early they arrive.
 
 ## Other rules that a user would notice
 - While neither value is positive, the wheels follow the digits, so -5 to -6 is one step up and not
@@ -61,6 +67,12 @@ A value is a list of parts, and a plain one is a single number. Rules 3, 4, 5 an
   new digit, and drops any lap that it owed. If it has passed the digit, but would come round to it
   again before its stop, the digit counts as still ahead. A leaving wheel carries on to 0 in the same
   way, and so do a negative number's wheels when they would be sent downward.
+- A wheel that becomes a clock's tens, or stops being one, in the middle of a step keeps the two digits
+  in its window until it has left that step (rule 2). So one that's between 7 and 8 shows them, and one
+  that's between 5 and 0 has to go round to reach a 7. If its digit is unchanged, it finishes its whole
+  roll as it was, even through 6 to 9 (rule 4).
+- Being a clock's tens belongs to the column. So one that arrives or leaves as a clock's tens skips
+  too, and a column of another script in the same place doesn't, unless it's one itself.
 - With full carrying, a column that a geared odometer would turn all the way round makes one extra lap,
   however many the real one would make.
 - If the wheels are sent against the digits, full carrying wraps round at the highest digit that
