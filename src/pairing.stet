@@ -106,8 +106,8 @@ fn Pair.outcome(self, new_id: Int, change: Change, options: Options) -> Slot {
   )
 
   match self {
-    :stays(slot, cell) => slot.showing(cell.symbol, change, options)
-    :arrives(cell) => Slot.hidden(new_id, cell, options).showing(cell.symbol, change, options)
+    :stays(slot, cell) => slot.showing(cell, change, options)
+    :arrives(cell) => Slot.hidden(new_id, cell, options).showing(cell, change, options)
     :leaves(slot) => slot.leaving(change)
   }
 }

@@ -62,7 +62,7 @@ fn Place.rank(self) -> (Int, Int, Int) {
   }
 }
 
-pub data Cell { place: Place, symbol: Symbol }
+pub data Cell { place: Place, symbol: Symbol, is_clock_tens: Bool = false }
 pub data Reading { cells: List<Cell>, number: Number }
 
 // Whether both are digits, in the same place and the same script.
@@ -144,7 +144,7 @@ pub fn Reading.of(value: Str, decimal_mark: Char) -> Reading {
       :suffix
     }
 
-    cells.push(Cell { place, symbol })
+    cells.push(Cell { place, symbol, is_clock_tens: is_clock_tens(symbols, at) })
     if is_digit(symbol) { digits_seen += 1 }
   }
 
@@ -210,6 +210,13 @@ fn find_point(symbols: [Symbol], decimal_mark: Char) -> Size? {
   }
 
   none
+}
+
+// A clock's tens is the first of exactly two digits after a colon that has a digit right before it.
+fn is_clock_tens(symbols: [Symbol], at: Size) -> Bool {
+  at >= 2
+    and symbols[at - 2..] is [:digit(_, _), :other(":"), :digit(_, _), :digit(_, _), ..]
+    and symbols.get(at + 2) is not some(:digit(_, _))
 }
 
 fn is_digit(symbol: Symbol) -> Bool { symbol is :digit(_, _) }

@@ -34,6 +34,25 @@ test "a value needn't have digits" {
   expect places("🇯🇵1️⃣") == "< <"
 }
 
+// Writes ^ in place of each clock's tens.
+fn marked(value: Str) -> Text {
+  cells = Reading.of(value, '.').cells
+  cells.map(cell => if cell.is_clock_tens { "^" } else { cell.symbol.character() }).join("")
+}
+
+test "a clock's tens is the first of two digits after a digit and a colon" {
+  expect marked("1:05:09.3") == "1:^5:^9.3"
+  expect marked("-12:75 left") == "-12:^5 left"
+  expect marked("1:5:09:123") == "1:5:^9:123"
+  expect marked("١:٥٩") == "١:^٩"
+  expect marked("1:५9") == "1:^9"
+}
+
+test "no other digit is a clock's tens" {
+  value = each("1:5", "1:500", "Lap:50", ":50", "1 :50", "1: 50", "1::50", "1:5.0", "1.50", "1：50")
+  expect marked(value) == value
+}
+
 test "a minus or a parenthesis before the digits makes a number negative" {
   expect Reading.of(each("-5", "−$5", "–5", "$-5", "(5)", "-.5"), '.').number.is_negative
   expect not Reading.of(each("5", "+5", "12.-", "3-2"), '.').number.is_negative

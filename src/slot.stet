@@ -26,6 +26,7 @@ pub type Slot {
   pub readonly id: Int,
   pub readonly place: Place,
   pub readonly face: Face,
+  pub readonly is_clock_tens: Bool = false,  // In the latest value.
   width: Tween,
   opacity: Tween,
 }
@@ -41,6 +42,7 @@ pub fn Slot.settled(id: Int, cell: Cell, options: Options) -> Slot {
     id,
     place: cell.place,
     face: Face.resting_on(cell.symbol, options),
+    is_clock_tens: cell.is_clock_tens,
     width: Tween(options.widths.of(cell.symbol.character()), options.duration),
     opacity: Tween(1.0, options.duration),
   }
@@ -88,21 +90,31 @@ pub spec fn Slot.arrives_with(self, change: Change) -> Bool {
 }
 
 // This also calls back a slot that was leaving.
-pub fn Slot.showing(self, symbol: Symbol, change: Change, options: Options) -> Slot {
-  proved require @face.can_show(symbol)
+pub fn Slot.showing(self, cell: Cell, change: Change, options: Options) -> Slot {
+  proved require @face.can_show(cell.symbol)
 
-  @heading_for(symbol, options.widths.of(symbol.character()), 1.0, change)
+  width = options.widths.of(cell.symbol.character())
+  @heading_for(cell.symbol, cell.is_clock_tens, width, 1.0, change)
 }
 
-pub fn Slot.leaving(self, change: Change) -> Slot { @heading_for(@face.home(), 0.0, 0.0, change) }
+pub fn Slot.leaving(self, change: Change) -> Slot {
+  @heading_for(@face.home(), false, 0.0, 0.0, change)
+}
 
-fn Slot.heading_for(self, symbol: Symbol, width: F64, opacity: F64, change: Change) -> Slot {
+fn Slot.heading_for(
+  self,
+  symbol: Symbol,
+  is_clock_tens: Bool,
+  width: F64,
+  opacity: F64,
+  change: Change,
+) -> Slot {
   proved require @face.can_show(symbol), is_shown_or_hidden(width, opacity)
   proved require opacity == 1.0 or symbol == @face.home()
 
   claim identical(result.pose(change.start), @pose(change.start))
   claim result.follows(self, change) and result.face.target() == symbol
-  claim result.opacity.target == opacity
+  claim result.opacity.target == opacity and result.is_clock_tens == is_clock_tens
   claim every options: Options, latest: Duration {
     if @is_on_time(options, latest) and latest <= change.start {
       result.is_on_time(options, change.start)
@@ -113,6 +125,7 @@ fn Slot.heading_for(self, symbol: Symbol, width: F64, opacity: F64, change: Chan
 
   var slot = self
   slot.face.turn_to(symbol, change.direction, change.start, change.route(@place))
+  slot.is_clock_tens = is_clock_tens
   slot.width.ease_to(width, change.start)
   slot.opacity.ease_to(opacity, change.start)
   slot
@@ -122,7 +135,8 @@ pub fn Slot.is_leaving(self) -> Bool { @opacity.target == 0.0 }
 
 // The cell of the latest value that this slot stands for.
 pub spec fn Slot.cell(self) -> Cell? {
-  if @is_leaving() { none } else { Cell { place: @place, symbol: @face.target() } }
+  if @is_leaving() { return none }
+  Cell { place: @place, symbol: @face.target(), is_clock_tens: @is_clock_tens }
 }
 
 // Returns none if the slot can't be seen and takes no room.
