@@ -142,8 +142,8 @@ pub proof fn wheel_is_drawn_short_of_its_digit(
   prove digit_in(strip, column.id) == wheel.digit
   if slot.is_drawn_as(column, now) {
     position = wheel.digit * unit - wheel.motion.remaining(now)
-    prove wheel.position(now) / unit == position.floor_div(unit).floor_mod(10)
-    prove wheel.position(now) % unit == position.floor_mod(unit)
+    prove wheel.window(now).low == position.floor_div(unit)
+    prove wheel.window(now).risen == position.floor_mod(unit)
     prove stands_at(column, zero, position)
   }
 }

@@ -1,10 +1,9 @@
 // The mechanism behind a column's window.
 import ./flap { Flap }
 import ./frame { View }
-import ./motion { unit }
 import ./options { Options }
 import ./reading { Symbol }
-import ./wheel { Direction, Route, Wheel }
+import ./wheel { Direction, Route, Wheel, Window }
 
 // A wheel comes with the zero of its script. A label is one printed character, in any kind of part,
 // and never changes it.
@@ -105,10 +104,9 @@ pub fn Face.view(self, now: Duration) -> View {
 
   match self {
     :wheel(zero, wheel) => {
-      position = wheel.position(now)
-      digit = position / unit
-      next: Symbol = :digit(zero, (digit + 1) % 10)
-      View { current: :digit(zero, digit), next, offset: -(position % unit) }
+      Window { low, high, risen } = wheel.window(now)
+      next: Symbol = :digit(zero, high.floor_mod(10))
+      View { current: :digit(zero, low.floor_mod(10)), next, offset: -risen }
     }
     :flap(flap) => flap.view(now)
     :label(_) => View { current: @target(), next: @target(), offset: 0 }

@@ -1,5 +1,6 @@
 // A wheel with the ten digits around its rim.
 import ./motion { Motion, Period, unit }
+import ./track { Course, Rim, Track }
 
 pub const lap = 10 * unit
 
@@ -12,7 +13,7 @@ pub table Direction | sign: Int {
 }
 
 // How a wheel gets to its digit in the direction that it's sent. With `may_carry_on`, one that's
-// going the other way, and has the digit before its stop, doesn't turn back but stops there.
+// sent downward, but has the digit ahead on its way upward, doesn't turn back but stops there.
 pub type Route = straight | with_lap | may_carry_on
 
 // How many steps it takes to get from one digit to another in this direction.
@@ -22,19 +23,37 @@ pub fn steps(from: Digit, to: Digit, direction: Direction) -> Digit {
   (direction.sign * (to - from)).floor_mod(10)
 }
 
-// `digit` is where the wheel will stop.
-pub type Wheel { pub readonly digit: Digit, pub readonly motion: Motion }
+// `digit` is where the wheel will stop. Its motion counts steps, and its track says which digits
+// those show.
+pub type Wheel { pub readonly digit: Digit, pub readonly motion: Motion, pub readonly track: Track }
 
 pub fn Wheel.new(digit: Digit, duration: Period) -> Wheel {
-  Wheel { digit, motion: Motion.at_rest(duration) }
+  Wheel { digit, motion: Motion.at_rest(duration), track: Track.plain() }
 }
 
-// Where the wheel is on its lap. It shows the digit d squarely at `d * unit`.
-pub fn Wheel.position(self, now: Duration) -> Int {
-  claim 0 <= result < lap
-  claim if @is_settled(now) { result == @digit * unit }
+// The digits that a wheel is between, which are the same if it shows one squarely. They're counted
+// on from its stop without wrapping, so the 0 after a 9 may be 10. `low` has risen by `risen`
+// parts.
+pub data Window { low: Int, high: Int, risen: Int }
 
-  (@digit * unit - @motion.remaining(now)).floor_mod(lap)
+pub fn Wheel.window(self, now: Duration) -> Window {
+  claim if @is_settled(now) { result == Window { low: @digit, high: @digit, risen: 0 } }
+
+  past_stop = -@motion.remaining(now)
+  Window {
+    low: @digit + @track.span(past_stop.floor_div(unit)),
+    high: @digit + @track.span(past_stop.ceil_div(unit)),
+    risen: past_stop.floor_mod(unit),
+  }
+}
+
+spec fn Window.looks_like(self, other: Window) -> Bool {
+  @risen == other.risen and (@low - other.low) % 10 == 0 and (@high - other.high) % 10 == 0
+}
+
+// The digit that a wheel comes to first if it goes this way, and how many parts away that is.
+fn Window.edge(self, way: Direction) -> (Int, Int) {
+  if way is :up { (@high, (unit - @risen) % unit) } else { (@low, @risen) }
 }
 
 pub fn Wheel.is_settled(self, now: Duration) -> Bool {
@@ -72,23 +91,29 @@ pub fn Wheel.roll_to(
   direction: Direction,
   now: Duration,
   route: Route = :straight,
+  rim: Rim = :decimal,
 ) {
   claim @digit == digit
-  claim @position(now) == (old self).position(now)
+  claim @window(now).looks_like((old self).window(now))
   claim @obeys(old self, direction, now, route)
 
   must_lap = route is :with_lap
   if digit == @digit and not must_lap { return }
 
-  // This is negative if the wheel is going the other way, and will pass the digit before it stops.
-  ahead = direction.sign * @motion.remaining(now) + steps(@digit, digit, direction) * unit
-  travel = if route is :may_carry_on and ahead < 0 {
-    ahead % lap
-  } else {
-    // A wheel that has fallen behind owes one whole lap at most, or a busy counter would be a blur.
-    ahead.floor_mod(lap) + if must_lap or ahead >= lap { lap } else { 0 }
-  }
+  window = @window(now)
+  goal = @digit + direction.sign * steps(@digit, digit, direction)
+  carries_on = route is :may_carry_on and goal >= window.high and goal > window.low
+  way = if carries_on { Direction.up } else { direction }
+  (edge, to_edge) = window.edge(way)
 
-  @motion.redirect(direction.sign * travel, now)
+  // This is negative if the wheel is going the other way, and will pass the digit before it stops.
+  ahead = way.sign * (goal - edge)
+
+  // A wheel that has fallen behind owes one whole lap at most, or a busy counter would be a blur.
+  reach = ahead.floor_mod(10) + if must_lap or (ahead >= 10 and not carries_on) { 10 } else { 0 }
+  course = Course { from: @digit, to: digit, way, rim }
+  (track, whole_steps) = Track.lay(course, reach, window.high - window.low)
+  @motion.redirect(way.sign * (to_edge + whole_steps * unit), now)
   @digit = digit
+  @track = track
 }
