@@ -3,6 +3,7 @@ import ./flap { Flap }
 import ./frame { View }
 import ./options { Options }
 import ./reading { Symbol }
+import ./track { Rim }
 import ./wheel { Direction, Route, Wheel, Window }
 
 // A wheel comes with the zero of its script. A label is one printed character, in any kind of part,
@@ -73,26 +74,34 @@ pub spec fn Face.obeys(
   direction: Direction,
   now: Duration,
   route: Route,
+  rim: Rim,
 ) -> Bool {
   if @target() == earlier.target() and route is not :with_lap { return identical(self, earlier) }
   @is_like(earlier)
     and if self is :wheel(_, wheel) and earlier is :wheel(_, before) {
-      wheel.obeys(before, direction, now, route)
+      wheel.obeys(before, direction, now, route, rim)
     } else {
       true
     }
 }
 
-pub fn Face.turn_to(edit self, symbol: Symbol, direction: Direction, now: Duration, route: Route) {
+pub fn Face.turn_to(
+  edit self,
+  symbol: Symbol,
+  direction: Direction,
+  now: Duration,
+  route: Route,
+  rim: Rim,
+) {
   proved require @can_show(symbol)
 
   claim @target() == symbol
   claim @view(now) == (old self).view(now)
-  claim @obeys(old self, direction, now, route)
+  claim @obeys(old self, direction, now, route, rim)
 
   match edit self {
     :wheel(_, wheel) => if symbol is :digit(_, digit) {
-      wheel.roll_to(digit, direction, now, route)
+      wheel.roll_to(digit, direction, now, route, rim)
     }
     :flap(flap) => flap.flip_to(symbol, now)
     :label(_) => {}

@@ -6,12 +6,20 @@ import ./frame { Column, Pose, shows }
 import ./motion
 import ./options { Options }
 import ./reading { Cell, Place, Symbol }
+import ./track { Rim }
 import ./tween { Tween }
 import ./wheel { Direction, Route, Wheel }
 
 // What every column is told when a new value arrives. The wheels at the power `highest_lap` and
-// below make an extra lap. `is_chosen` says that the caller gave the direction.
-pub data Change { start: Duration, direction: Direction, is_chosen: Bool, highest_lap: Int? }
+// below make an extra lap. `is_chosen` says that the caller gave the direction, and
+// `has_clocks` that this mode lets a clock's tens skip.
+pub data Change {
+  start: Duration,
+  direction: Direction,
+  is_chosen: Bool,
+  highest_lap: Int?,
+  has_clocks: Bool,
+}
 
 // If a fall turned every wheel back, a wavering number would keep a lagging one from arriving.
 fn Change.route(self, place: Place) -> Route {
@@ -20,6 +28,11 @@ fn Change.route(self, place: Place) -> Route {
   }
 
   if @direction is :down and not @is_chosen { :may_carry_on } else { :straight }
+}
+
+// A column is on a clock's rim if it's a clock's tens in the last value or in the new one.
+fn Change.rim(self, was_clock_tens: Bool, is_clock_tens: Bool) -> Rim {
+  if @has_clocks and (was_clock_tens or is_clock_tens) { :clock } else { :decimal }
 }
 
 pub type Slot {
@@ -73,9 +86,10 @@ pub spec fn Slot.may_precede(self, other: Slot) -> Bool {
 
 // Whether this is what the change should have made of the earlier slot.
 pub spec fn Slot.follows(self, earlier: Slot, change: Change) -> Bool {
+  rim = change.rim(earlier.is_clock_tens, @is_clock_tens)
   @id == earlier.id
     and @place == earlier.place
-    and @face.obeys(earlier.face, change.direction, change.start, change.route(@place))
+    and @face.obeys(earlier.face, change.direction, change.start, change.route(@place), rim)
     and if @opacity.target == earlier.opacity.target {
       identical(@opacity, earlier.opacity)
     } else {
@@ -86,7 +100,9 @@ pub spec fn Slot.follows(self, earlier: Slot, change: Change) -> Bool {
 // Whether this is what the change should have made of a new slot, whose wheel starts from zero.
 pub spec fn Slot.arrives_with(self, change: Change) -> Bool {
   :wheel(_, wheel) = @face else return true
-  wheel.obeys(Wheel(0, wheel.motion.duration), change.direction, change.start, change.route(@place))
+  at_zero = Wheel(0, wheel.motion.duration)
+  rim = change.rim(false, @is_clock_tens)
+  wheel.obeys(at_zero, change.direction, change.start, change.route(@place), rim)
 }
 
 // This also calls back a slot that was leaving.
@@ -124,7 +140,8 @@ fn Slot.heading_for(
   claim if symbol == @face.target() and change.highest_lap is none { identical(result.face, @face) }
 
   var slot = self
-  slot.face.turn_to(symbol, change.direction, change.start, change.route(@place))
+  rim = change.rim(@is_clock_tens, is_clock_tens)
+  slot.face.turn_to(symbol, change.direction, change.start, change.route(@place), rim)
   slot.is_clock_tens = is_clock_tens
   slot.width.ease_to(width, change.start)
   slot.opacity.ease_to(opacity, change.start)

@@ -173,7 +173,8 @@ pub fn Strip.change_to(
     none
   }
 
-  Change { start, direction, is_chosen: chosen is not none, highest_lap }
+  has_clocks = options.mode is :roll
+  Change { start, direction, is_chosen: chosen is not none, highest_lap, has_clocks }
 }
 
 pub fn Strip.is_settled(self, now: Duration) -> Bool { @slots.all(slot => slot.is_settled(now)) }

@@ -69,6 +69,7 @@ pub spec fn Wheel.obeys(
   direction: Direction,
   now: Duration,
   route: Route,
+  _rim: Rim,
 ) -> Bool {
   must_lap = route is :with_lap
   if @digit == earlier.digit and not must_lap { return identical(self, earlier) }
@@ -95,7 +96,7 @@ pub fn Wheel.roll_to(
 ) {
   claim @digit == digit
   claim @window(now).looks_like((old self).window(now))
-  claim @obeys(old self, direction, now, route)
+  claim @obeys(old self, direction, now, route, rim)
 
   must_lap = route is :with_lap
   if digit == @digit and not must_lap { return }

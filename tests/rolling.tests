@@ -80,12 +80,12 @@ test "a sign that's leaving isn't called back at the cost of the currency" {
 test "the caller can choose the direction" {
   var display = Display("23:59")
   display.set("00:00", 0s, direction: :up)
-  expect sketch(display.frame(50ms)) == "[23][34]:[56][90]"
+  expect sketch(display.frame(50ms)) == "[23][34]:[50][90]"
 }
 
 test "a chosen direction wins over the digits, either way" {
   (from, to, direction, early) = each(
-    ("00:00", "23:59", Direction.down, "[90][90]:[90][90]"),
+    ("00:00", "23:59", Direction.down, "[90][90]:[50][90]"),
     ("1.0M", "999K", Direction.down, "[90][90][01].0KM"),
     ("999K", "1.0M", Direction.up, "[90][90][90].0MK"),
   )
