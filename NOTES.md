@@ -71,6 +71,8 @@ number.
   in its window until it has left that step (rule 2). So one that's between 7 and 8 shows them, and one
   that's between 5 and 0 has to go round to reach a 7. If its digit is unchanged, it finishes its whole
   roll as it was, even through 6 to 9 (rule 4).
+- If a wheel is sent upward while it's in the middle of skipping the last value's digit, it goes round
+  by way of that digit, even if that takes a lap (rule 8).
 - Being a clock's tens belongs to the column. So one that arrives or leaves as a clock's tens skips
   too, and a column of another script in the same place doesn't, unless it's one itself.
 - With full carrying, a column that a geared odometer would turn all the way round makes one extra lap,

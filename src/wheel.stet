@@ -102,16 +102,23 @@ pub fn Wheel.roll_to(
   if digit == @digit and not must_lap { return }
 
   window = @window(now)
-  goal = @digit + direction.sign * steps(@digit, digit, direction)
+  onward = steps(@digit, digit, direction)
+  goal = @digit + direction.sign * onward
   carries_on = route is :may_carry_on and goal >= window.high and goal > window.low
   way = if carries_on { Direction.up } else { direction }
   (edge, to_edge) = window.edge(way)
 
   // This is negative if the wheel is going the other way, and will pass the digit before it stops.
   ahead = way.sign * (goal - edge)
+  direct = ahead.floor_mod(10)
+
+  // If it's skipping the old digit right now, it goes round by way of that digit. Otherwise a value
+  // that kept falling back would rock it on this step for good.
+  misses_old_digit = direction is :up and window.low < edge + direct - onward < window.high
 
   // A wheel that has fallen behind owes one whole lap at most, or a busy counter would be a blur.
-  reach = ahead.floor_mod(10) + if must_lap or (ahead >= 10 and not carries_on) { 10 } else { 0 }
+  laps = must_lap or misses_old_digit or (ahead >= 10 and not carries_on)
+  reach = direct + if laps { 10 } else { 0 }
   course = Course { from: @digit, to: digit, way, rim }
   (track, whole_steps) = Track.lay(course, reach, window.high - window.low)
   @motion.redirect(way.sign * (to_edge + whole_steps * unit), now)

@@ -1,0 +1,227 @@
+// The rules for a clock's tens, over every second of an hour and over generated runs of times.
+import odometer { Column, Direction, Display, Options }
+import ./helpers { changing, column_in, digit_columns, film, roll_frames, sketch, wheel_position }
+
+// With `tenths`, the time is half a second more.
+type Format = plain | padded | bare_seconds | tenths
+
+fn timer(seconds: Int, format: Format = :plain) -> Text {
+  sign = if seconds < 0 { "-" } else { "" }
+  whole = if format is :tenths and seconds < 0 { -seconds - 1 } else { seconds.abs() }
+  (h, m, s) = (whole / 3600, whole / 60 % 60, whole % 60)
+  if format is :padded {
+    return "{sign}{h.zero_pad(2)}:{m.zero_pad(2)}:{s.zero_pad(2)}"
+  }
+
+  end = if format is :tenths { ".5" } else { "" }
+  if h > 0 { return "{sign}{h}:{m.zero_pad(2)}:{s.zero_pad(2)}{end}" }
+  if m == 0 and format is :bare_seconds { "{sign}{s}" } else { "{sign}{m}:{s.zero_pad(2)}{end}" }
+}
+
+fn digits_in(column: Column) -> List<Int> {
+  column.glyphs.filter_map(glyph => glyph.character.to_int())
+}
+
+test "a second more or less moves no wheel of a settled timer more than one step" {
+  (format, change) = (each(Format.all), each(1, -1))
+  for seconds in -70..=3670 {
+    display = changing(timer(seconds, format), timer(seconds + change, format))
+
+    // By then a roll of one step has moved 5/32 of a line, and a longer one further.
+    for column in display.frame(250ms).columns {
+      expect column.glyphs.size == 1 or column.glyphs.any(glyph => glyph.y.abs() == 0.15625)
+    }
+
+    expect sketch(display.frame(250ms)) == sketch(display.frame(750ms))
+  }
+}
+
+// Where a wheel is on a rim of this many digits. A second glyph has to be the next one on it.
+fn position_on(rim: Int, column: Column) -> F64 {
+  digits = digits_in(column)
+  expect digits.all(digit => digit < rim)
+    and (digits.size == 1 or digits[1] == (digits[0] + 1) % rim)
+  wheel_position(column) else panic("not a wheel")
+}
+
+// How far the tens of seconds roll upward from `now` on. They may not turn round on the way.
+fn clock_steps(display: Display, now: Duration) -> F64 {
+  seen = film(display, now).map(frame => position_on(6, frame.columns[frame.columns.size - 2]))
+  moves = List.filled_by(seen.size - 1, at => {
+    move = seen[at + 1] - seen[at]
+    move - 6.0 * (move / 6.0).round()
+  })
+
+  expect moves.all(move => move >= 0.0) or moves.all(move => move <= 0.0)
+  moves.sum()
+}
+
+type Seconds = Int where 0 <= it < 3600
+type Wait = Int where 0 <= it <= 25
+
+const brisk = Options { duration: roll_frames * 1ms }
+
+test "given only ordinary times, the tens of seconds move as a wheel of six digits would" (
+  first: Seconds,
+  updates: List<(Seconds, Wait, Direction?)>,
+) {
+  var display = Display(timer(first), brisk), last = first, now = 0s
+  for (seconds, wait, chosen) in updates {
+    now += wait * 1ms
+    before = display
+    display.set(timer(seconds), now, chosen)
+    expect display.frame(now) == before.frame(now)
+
+    left = clock_steps(before, now)
+    way = if chosen is some(given) { given.sign } else { (seconds - last).sign() }
+    steps = (way * (seconds % 60 / 10 - last % 60 / 10)).floor_mod(6)
+    owed = F64(way) * left + F64(steps)
+    expected = if steps == 0 {
+      left
+    } else if owed < 0.0 and way < 0 and chosen is none {
+      -owed - 6.0 * (-owed / 6.0).floor()
+    } else {
+      F64(way) * (owed - 6.0 * (owed / 6.0).floor() + if owed >= 6.0 { 6.0 } else { 0.0 })
+    }
+
+    expect clock_steps(display, now) == expected
+    last = seconds
+  }
+}
+
+type Minutes = Int where 0 <= it <= 2
+type Tens = Int where 0 <= it <= 9
+
+// A value that may have a colon or not, and any digit for its tens.
+data Value { minutes: Minutes, has_colon: Bool, tens: Tens }
+
+fn Value.text(self) -> Text { "{@minutes}{if @has_colon { ":" } else { "" }}{@tens}1" }
+fn Value.count(self) -> Int { 10 * @minutes + @tens }
+
+fn tens_column(display: Display, now: Duration) -> Column {
+  settled = digit_columns(display).get(1) else panic("no tens")
+  column_in(display.frame(now), settled.id) else panic("the tens have left")
+}
+
+fn is_skipped(digit: Int, from: Value, to: Value) -> Bool {
+  (from.has_colon or to.has_colon) and digit > 5 and digit != from.tens and digit != to.tens
+}
+
+// How far upward the digits that are in both windows have moved.
+fn rises(earlier: Column, later: Column) -> List<F64> {
+  later.glyphs.filter_map(glyph => {
+    (try earlier.glyphs.first_where(its => its.character == glyph.character)).y - glyph.y
+  })
+}
+
+test "as colons come and go, the tens never jump, and skip just what they should" (
+  first: Value,
+  updates: List<(Value, Wait, Direction?)>,
+) {
+  var display = Display(first.text(), Options { duration: 100ms }), last = first, now = 0s
+  for (value, wait, chosen) in updates.first_items(12) {
+    now += wait * 5ms
+    before = display
+    display.set(value.text(), now, chosen)
+    expect display.frame(now) == before.frame(now)
+    expect sketch(display.frame(now + 100ms)) == value.text()
+
+    from = last
+    last = value
+    columns = List.filled_by(101, ms => tens_column(display, now + ms * 1ms))
+    if value.tens == from.tens {
+      expect columns.map(digits_in)
+        == List.filled_by(101, ms => digits_in(tens_column(before, now + ms * 1ms)))
+      continue
+    }
+
+    var moves = List<F64>()
+    for ms in 1..=100 {
+      // No wheel makes a whole step in a millisecond, so some digit stays in the window.
+      moved = rises(columns[ms - 1], columns[ms])
+      expect not moved.is_empty() and moved.all(rise => rise.abs() <= 0.6)
+      moves.extend(moved)
+
+      // Apart from the step that it was on, it shows no digit that it should skip, and all others.
+      (digits, at_first) = (digits_in(columns[ms]), digits_in(columns[0]))
+      expect digits.all(digit => at_first.has(digit) or not is_skipped(digit, from, value))
+      if digits is [low, high] and digits != at_first {
+        for between in 1..(high - low).floor_mod(10) {
+          expect is_skipped((low + between) % 10, from, value)
+        }
+      }
+    }
+
+    is_up = moves.all(rise => rise >= 0.0)
+    is_down = moves.all(rise => rise <= 0.0)
+    expect match chosen {
+      some(:up) => is_up
+      some(:down) => is_down
+      none => is_up or (is_down and value.count() < from.count())
+    }
+  }
+}
+
+// Whether the wheel is within half a step of the stretch that goes upward from one digit to
+// another.
+fn is_by_stretch(column: Column, from: Int, to: Int) -> Bool {
+  column.glyphs.any(glyph => {
+    digit = glyph.character.to_int() else panic("not a wheel")
+    glyph.y.abs() <= 0.5 and (digit - from).floor_mod(10) <= (to - from).floor_mod(10)
+  })
+}
+
+type Gap = Int where 0 <= it <= 110
+
+fn expect_to_catch_up(
+  history: [(Value, Direction?, Gap)],
+  first: Value,
+  second: Value,
+  gaps: (Gap, Gap),
+) {
+  var display = Display("001", Options { duration: 100ms }), start = 0s
+  for (value, chosen, gap) in history {
+    display.set(value.text(), start, chosen)
+    start += gap * 1ms
+  }
+
+  // The two waits come to 2ms at least, which is a hundred values in a duration.
+  turns = [(first, gaps.0), (second, max(gaps.1, 2 - gaps.0))]
+  (low, high) = if first.count() < second.count() { (first, second) } else { (second, first) }
+  var count = 0, due = 0
+  for ms in 0..=450 {
+    now = start + ms * 1ms
+    while due == ms {
+      (value, wait) = turns[count % 2]
+      display.set(value.text(), now)
+      count += 1
+      due += wait
+    }
+
+    if ms >= 300 {
+      expect is_by_stretch(tens_column(display, now), low.tens, high.tens)
+    }
+  }
+}
+
+test "a clock's tens catches up with two values that take turns, whatever its digits" (
+  history: List<(Value, Direction?, Gap)>,
+  first: Value,
+  second: Value,
+  gaps: (Gap, Gap),
+  is_hurried: Bool,
+) {
+  expect_to_catch_up(
+    history,
+    first,
+    second,
+    if is_hurried { (gaps.0 % 4, gaps.1 % 4) } else { gaps },
+  )
+}
+
+test "a wheel that's caught skipping the lower value's digit catches up too" {
+  clock = Value { minutes: 1, has_colon: true, tens: 1 }
+  high = Value { minutes: 1, has_colon: false, tens: 0 }
+  low = Value { minutes: 0, has_colon: false, tens: 6 }
+  expect_to_catch_up([(clock, :down, 0)], high, low, (1, 0))
+}
