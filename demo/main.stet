@@ -1,4 +1,4 @@
-// Prints an animated SVG of five displays. `play` is the loop to copy, and `draw` is the part to
+// Prints an animated SVG of six displays. `play` is the loop to copy, and `draw` is the part to
 // replace with your own graphics.
 import markup
 import odometer { Cycle, Display, Frame, Options, Part, Widths }
@@ -54,6 +54,12 @@ fn scenes() -> List<Scene> {
       options: Options { widths, mode: :flap(Cycle(" 0123456789")) },
       first: " 9:58",
       updates: [(500ms, " 9:59"), (2s, "10:00"), (3500ms, "10:47"), (5s, " 9:58")],
+    },
+    Scene {
+      title: "Countdown",
+      options: Options { widths },
+      first: "2:02",
+      updates: [(1s, "2:01"), (2s, "2:00"), (3s, "1:59"), (4s, "1:58"), (5s, "1:57"), (6s, "2:02")],
     },
   ]
 }
@@ -144,8 +150,8 @@ fn main() {
   }
 
   picture: Html = """
-    <svg xmlns='http://www.w3.org/2000/svg' width='480' height='376' font-family='sans-serif' font-size='42'>
-    {projector}<rect width='480' height='376' fill='#16191f'/>{rows}</svg>
+    <svg xmlns='http://www.w3.org/2000/svg' width='480' height='448' font-family='sans-serif' font-size='42'>
+    {projector}<rect width='480' height='448' fill='#16191f'/>{rows}</svg>
     """
 
   Console.print(picture.text())

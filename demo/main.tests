@@ -5,7 +5,7 @@ test "the demo prints a picture with every frame of every scene" {
   code = with Console = edit stdout, Log = FakeLog.new() { main() }
   picture = stdout.out.utf8_lossy()
   expect code == 0 and picture.starts_with("<svg ")
-  expect picture.count("<g transform=") == 5 * frame_count
+  expect picture.count("<g transform=") == 6 * frame_count
 }
 
 test "the projector matches the film" {
@@ -16,4 +16,11 @@ test "the projector matches the film" {
 test "the scoreboard gives each side its color" {
   settled = play_scoreboard()[1500ms / frame_time].text()
   expect settled.count(color_of("home")) == 2 and settled.count(color_of("away")) == 3
+}
+
+test "the countdown passes a whole minute with one step of each wheel" {
+  countdown = scenes().first_where(scene => scene.title == "Countdown") else panic("no countdown")
+  halfway = play(countdown)[3300ms / frame_time].text()
+  glyphs = halfway.split_text("</text>").list().map(glyph => glyph.last_bytes(1))
+  expect glyphs.join("") == "12:5090>"
 }
