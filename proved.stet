@@ -5,12 +5,16 @@
 import ./odometer { Column, Cycle, Direction, Display, Frame, Options }
 import ./src/flap { are_consecutive, skips_nothing }
 import ./src/frame { reads }
-import ./src/motion { never_slips_backward, unit }
+import ./src/motion { unit }
 import ./src/number { geared_steps, highest_lap, last_power, lower_wheels_turn_further }
 import ./src/reading { Cell, Symbol }
 import ./src/slot as slots { Slot }
 import ./src/strip as runs { Strip }
-import ./src/wheel { Digit, lap }
+import ./src/track { Rim }
+import ./src/wheel {
+  Digit, Wheel, Window, goes_straight_from_rest, lag_follows_steps, lag_only_shrinks, lap,
+  window_is_on_rim,
+}
 
 // Once a display has settled, there's nothing more to draw.
 pub proof fn stays_settled(display: Display, earlier: Duration, later: Duration) {
@@ -50,11 +54,12 @@ pub proof fn unchanged_digit_stays_still(
   direction: Direction?,
   id: Int,
   digit: Cell,
+  new_digit: Cell,
   later: Duration,
 ) {
   require before.has(from), after.has(to), before.options.mode is not :full_carry
   require to.was_set_from(from, start, direction, before.options)
-  require from.settles_on(id, digit), to.settles_on(id, digit)
+  require from.settles_on(id, digit), to.settles_on(id, new_digit), new_digit.symbol == digit.symbol
 
   // It looks just as it would have without the new value, even if it was spinning.
   claim if before.frame(later) returns undisturbed and after.frame(later) returns frame {
@@ -75,7 +80,7 @@ pub proof fn unchanged_digit_stays_still(
   prove every other in from.slots { other.id != id or identical(other, earlier) }
   slot_has_its_column(before, from, earlier, later)
   slot_has_its_column(after, to, slot, later)
-  prove earlier.cell() == digit and slot.cell() == digit
+  prove earlier.cell() == digit and slot.cell() == new_digit
   prove identical(slot.face, earlier.face)
   prove if earlier.pose(later) is some(pose) and pose.opacity != 0.0 {
     slot.pose(later) is some(same)
@@ -96,12 +101,40 @@ spec fn digit_in(strip: Strip, id: Int) -> Digit {
   if slot.cell()?.symbol is some(:digit(_, digit)) { digit } else { 0 }
 }
 
-// How far a column's wheel has still to roll upward, in parts of a step. It's none for any other
-// kind of column. `wheel_is_drawn_short_of_its_digit` ties this to the frames.
-spec fn still_to_roll(strip: Strip, id: Int, now: Duration) -> Int? {
+spec fn wheel_in(strip: Strip, id: Int) -> Wheel? {
   slot = try strip.slots.first_where(each => each.id == id)
-  :wheel(_, wheel) = slot.face else return none
-  wheel.motion.remaining(now)
+  if slot.face is :wheel(_, wheel) { wheel } else { none }
+}
+
+// How far a column's wheel has still to roll upward, in parts of a step. It's none for any other
+// kind of column. `wheel_is_drawn_short_of_its_digit` ties this and the next three to the frames.
+spec fn still_to_roll(strip: Strip, id: Int, now: Duration) -> Int? {
+  (try wheel_in(strip, id)).motion.remaining(now)
+}
+
+// The same, but each digit that it skips counts as a step.
+spec fn digits_to_pass(strip: Strip, id: Int, now: Duration) -> Int? {
+  (try wheel_in(strip, id)).lag(now)
+}
+
+spec fn window_in(strip: Strip, id: Int, now: Duration) -> Window {
+  wheel = wheel_in(strip, id) else return Window { low: 0, high: 0, risen: 0 }
+  wheel.window(now)
+}
+
+spec fn skips_no_digit(strip: Strip, id: Int) -> Bool {
+  wheel = wheel_in(strip, id) else return true
+  wheel.track.is_plain()
+}
+
+// Whether the column is a clock's tens in either value, in the mode where that counts.
+spec fn rolls_as_a_clock(before: Strip, after: Strip, options: Options, id: Int) -> Bool {
+  options.mode is :roll and (is_clock_tens(before, id) or is_clock_tens(after, id))
+}
+
+spec fn is_clock_tens(strip: Strip, id: Int) -> Bool {
+  slot = strip.slots.first_where(each => each.id == id) else return false
+  slot.cell() is some(cell) and cell.is_clock_tens
 }
 
 // Whether the column looks like a wheel that has turned this far from its zero: one digit has
@@ -113,6 +146,16 @@ spec fn stands_at(column: Column, zero: Char, position: Int) -> Bool {
     glyph.character == Symbol.digit(zero, (digit + at).floor_mod(10)).spelling()
       and glyph.y == F64(at * unit - risen) / F64(unit)
   }
+}
+
+// The same, for a wheel whose next digit may not be one more.
+spec fn stands_between(column: Column, zero: Char, window: Window) -> Bool {
+  column.glyphs.size == (if window.risen == 0 { 1 } else { 2 })
+    and every at, glyph in column.glyphs {
+      digit = if at == 0 { window.low } else { window.high }
+      glyph.character == Symbol.digit(zero, digit.floor_mod(10)).spelling()
+        and glyph.y == F64(at * unit - window.risen) / F64(unit)
+    }
 }
 
 spec fn has_column(frame: Frame, column: Column) -> Bool {
@@ -128,19 +171,42 @@ pub proof fn wheel_is_drawn_short_of_its_digit(
 ) {
   require display.has(strip)
 
+  spec window = window_in(strip, column.id, now)
+
   claim if display.frame(now) returns frame
       and has_column(frame, column)
-      and still_to_roll(strip, column.id, now) is some(rest) {
+      and still_to_roll(strip, column.id, now) is some(rest)
+      and skips_no_digit(strip, column.id) {
     any zero: Char {
       stands_at(column, zero, digit_in(strip, column.id) * unit - rest)
     }
+  }
+
+  claim if skips_no_digit(strip, column.id) {
+    digits_to_pass(strip, column.id, now) == still_to_roll(strip, column.id, now)
+  }
+
+  // Only the default mode has wheels that skip. One of those is drawn part way through its step,
+  // and the digit that's coming in is where it would be if it had all the skipped ones to pass.
+  claim display.options.mode is :roll or skips_no_digit(strip, column.id)
+  claim if display.frame(now) returns frame
+      and has_column(frame, column)
+      and still_to_roll(strip, column.id, now) is some(rest)
+      and digits_to_pass(strip, column.id, now) is some(lag) {
+    (any zero: Char { stands_between(column, zero, window) })
+      and window.risen == (-rest).floor_mod(unit)
+      and window.high == (digit_in(strip, column.id) * unit - lag).ceil_div(unit)
   }
 
   slot = strip.slots.first_where(each => each.id == column.id) else return
   :wheel(zero, wheel) = slot.face else return
   prove every other in strip.slots { other.id != column.id or identical(other, slot) }
   prove digit_in(strip, column.id) == wheel.digit
-  if slot.is_drawn_as(column, now) {
+  prove slot.is_on_time(display.options, max(now, display.changed_at else now))
+  lag_follows_steps(wheel, now)
+  slot_has_its_column(display, strip, slot, now)
+  if slot.is_drawn_as(column, now) { prove stands_between(column, zero, window) }
+  if slot.is_drawn_as(column, now) and wheel.track.is_plain() {
     position = wheel.digit * unit - wheel.motion.remaining(now)
     prove wheel.window(now).low == position.floor_div(unit)
     prove wheel.window(now).risen == position.floor_mod(unit)
@@ -181,7 +247,7 @@ spec fn required_way(before: Strip, after: Strip, chosen: Direction?) -> Directi
 // it before its old stop. It isn't positive unless that digit was still ahead.
 spec fn way_to_new_digit(before: Strip, after: Strip, id: Int, start: Duration) -> Int {
   short_of_stop = (digit_in(before, id) - digit_in(after, id)).floor_mod(10) * unit
-  (still_to_roll(before, id, start) else 0) - short_of_stop
+  (digits_to_pass(before, id, start) else 0) - short_of_stop
 }
 
 // Whether full carrying sends the column on a lap. `highest_lap` claims which places those are.
@@ -218,6 +284,7 @@ pub proof fn wheel_rolls_the_right_way(
 
   spec from = digit_in(before, id)
   spec to = digit_in(after, id)
+  spec is_clock = rolls_as_a_clock(before, after, options, id)
   spec onward = way_to_new_digit(before, after, id, start)
   spec carries_on = way == :down
     and chosen is none
@@ -226,7 +293,7 @@ pub proof fn wheel_rolls_the_right_way(
     and not is_sent_on_a_lap(before, after, options, id, way)
 
   // Such a wheel only moves upward, and stops the first time that it comes to the digit.
-  claim if carries_on and still_to_roll(after, id, start) is some(rest) { rest == onward % lap }
+  claim if carries_on and digits_to_pass(after, id, start) is some(lag) { lag == onward % lap }
   claim if carries_on
       and still_to_roll(after, id, earlier) is some(first)
       and still_to_roll(after, id, later) is some(second) {
@@ -244,17 +311,123 @@ pub proof fn wheel_rolls_the_right_way(
         and second == still_to_roll(before, id, later))
   }
 
-  // From rest, it goes straight to its digit, so from nine to zero is one step up.
+  // Its digits come in the same order as its steps, whether or not it skips any.
+  claim if still_to_roll(after, id, earlier) is some(rest)
+      and digits_to_pass(after, id, earlier) is some(first)
+      and digits_to_pass(after, id, later) is some(second) {
+    first.sign() == rest.sign() and 0 <= rest.sign() * second <= rest.sign() * first
+  }
+
+  // From rest, it goes straight to its digit, so from nine to zero is one step up, and so is a
+  // clock's five to zero.
   claim if options.mode is :roll
       and (still_to_roll(before, id, start) else 0) == 0
-      and still_to_roll(after, id, start) is some(rest) {
-    way.sign * rest == (way.sign * (to - from)).floor_mod(10) * unit
+      and still_to_roll(after, id, start) is some(rest)
+      and digits_to_pass(after, id, start) is some(lag) {
+    way.sign * lag == (way.sign * (to - from)).floor_mod(10) * unit
+      and (is_clock or rest == lag)
+      and if is_clock and from <= 5 and to <= 5 {
+        way.sign * rest == (way.sign * (to - from)).floor_mod(6) * unit
+      }
   }
 
   wheel_was_sent(before, after, options, start, chosen, id)
-  if after.slots.first_where(each => each.id == id) is some(slot)
-      and slot.face is :wheel(_, wheel) {
-    never_slips_backward(wheel.motion, earlier, later)
+  wheel = wheel_in(after, id) else return
+  if wheel_in(before, id) is some(its) { lag_follows_steps(its, start) }
+  wheel_leaves_rest(before, after, options, start, chosen, id)
+  lag_follows_steps(wheel, start)
+  lag_follows_steps(wheel, earlier)
+  lag_follows_steps(wheel, later)
+  lag_only_shrinks(wheel, earlier, later)
+  lag_only_shrinks(wheel, min(start, earlier), earlier)
+}
+
+// A clock's tens skips 6 to 9, apart from either value's digit, and no other wheel skips anything.
+// That holds once the wheel has left the step that the new value found it on.
+pub proof fn only_a_clock_skips(
+  before: Strip,
+  after: Strip,
+  options: Options,
+  start: Duration,
+  chosen: Direction?,
+  id: Int,
+  now: Duration,
+) {
+  require after.was_set_from(before, start, chosen, options), wheel_in(after, id) is not none
+
+  spec (from, to) = (digit_in(before, id), digit_in(after, id))
+  spec is_clock = rolls_as_a_clock(before, after, options, id)
+  spec was = window_in(before, id, start)
+  spec window = window_in(after, id, now)
+
+  claim if from != to and is_clock {
+    (was.has(window.low) or not is_skipped(window.low, from, to))
+      and (was.has(window.high) or not is_skipped(window.high, from, to))
+  }
+
+  claim if from != to and not (was.has(window.low) and was.has(window.high)) {
+    every digit in window.low + 1..window.high { is_clock and is_skipped(digit, from, to) }
+  }
+
+  // It has less than two laps of its own to go.
+  claim if from != to { window.high > to - 20 and window.low < to + 20 }
+
+  // So a number that has never had a clock's tens, or has rested since, rolls through every digit.
+  claim if not is_clock and (skips_no_digit(before, id) or (from != to and was.risen == 0)) {
+    skips_no_digit(after, id)
+  }
+
+  wheel_was_sent(before, after, options, start, chosen, id)
+  wheel = wheel_in(after, id) else return
+  earlier = wheel_in(before, id) else Wheel(0, wheel.motion.duration)
+  direction = before.change_to(after.number, start, chosen, options).direction
+  lag_follows_steps(wheel, start)
+  if from != to {
+    window_is_on_rim(
+      wheel,
+      earlier,
+      direction,
+      start,
+      if is_clock { :clock } else { :decimal },
+      now,
+    )
+  }
+}
+
+spec fn is_skipped(digit: Int, from: Digit, to: Digit) -> Bool {
+  digit.floor_mod(10) > 5 and digit.floor_mod(10) != from and digit.floor_mod(10) != to
+}
+
+spec fn never_shows_above_five(strip: Strip, id: Int) -> Bool {
+  digit_in(strip, id) <= 5 and every now: Duration {
+    window = window_in(strip, id, now)
+    window.low.floor_mod(10) <= 5 and window.high.floor_mod(10) <= 5
+  }
+}
+
+// Ordinary times never bring a digit above 5 into a clock's tens, however early they arrive.
+pub proof fn ordinary_times_show_only_times(
+  before: Strip,
+  after: Strip,
+  options: Options,
+  start: Duration,
+  chosen: Direction?,
+  id: Int,
+) {
+  require after.was_set_from(before, start, chosen, options), options.mode is :roll
+  require never_shows_above_five(before, id), is_clock_tens(after, id), digit_in(after, id) <= 5
+
+  claim never_shows_above_five(after, id)
+
+  wheel_was_sent(before, after, options, start, chosen, id)
+  if wheel_in(after, id) is none { return }
+  prove every now: Duration {
+    window = window_in(after, id, now)
+    window.low.floor_mod(10) <= 5 and window.high.floor_mod(10) <= 5
+  } by {
+    only_a_clock_skips(before, after, options, start, chosen, id, now)
+    prove window_in(before, id, start).low.floor_mod(10) <= 5
+    prove window_in(before, id, now).low.floor_mod(10) <= 5
   }
 }
 
@@ -277,19 +450,20 @@ pub proof fn wavering_loses_no_ground(
   require digit_in(low_again, id) == digit_in(low, id), digit_in(high, id) != digit_in(low, id)
 
   spec stretch = (digit_in(high, id) - digit_in(low, id)).floor_mod(10) * unit
-  spec lag = still_to_roll(low, id, rise) else 0
+  spec lag = digits_to_pass(low, id, rise) else 0
 
   claim if lag >= -stretch
       and still_to_roll(high, id, fall) is not none
-      and still_to_roll(low_again, id, fall) is some(rest) {
+      and digits_to_pass(low_again, id, fall) is some(rest) {
     -stretch <= rest <= max(lag, 0)
   }
 
   wheel_takes_no_detour(low, high, options, rise, :up, id)
   wheel_takes_no_detour(high, low_again, options, fall, :down, id)
-  if high.slots.first_where(each => each.id == id) is some(slot) and slot.face is :wheel(_, wheel) {
-    never_slips_backward(wheel.motion, min(rise, fall), fall)
-  }
+  wheel = wheel_in(high, id) else return
+  lag_follows_steps(wheel, rise)
+  lag_only_shrinks(wheel, min(rise, fall), fall)
+  rise_never_skips_old_digit(low, high, options, rise, id, fall)
 }
 
 // With full carrying, each wheel turns as a geared odometer's would, but for one lap at most.
@@ -440,14 +614,47 @@ proof fn wheel_was_sent(
 
   claim if after.slots.first_where(each => each.id == id) is some(slot)
       and slot.face is :wheel(_, wheel) {
+    earlier = wheel_in(before, id) else Wheel(0, wheel.motion.duration)
+    rim = if rolls_as_a_clock(before, after, options, id) { Rim.clock } else { Rim.decimal }
     wheel.digit == digit_in(after, id)
-      and if before.slots.first_where(each => each.id == id) is some(earlier) {
-        slot.follows(earlier, change)
-          and earlier.face is :wheel(_, its)
-          and its.digit == digit_in(before, id)
-      } else {
-        slot.arrives_with(change)
+      and earlier.digit == digit_in(before, id)
+      and wheel.obeys(earlier, change.direction, start, change.route(slot.place), rim)
+  }
+}
+
+proof fn wheel_leaves_rest(
+  before: Strip,
+  after: Strip,
+  options: Options,
+  start: Duration,
+  chosen: Direction?,
+  id: Int,
+) {
+  require after.was_set_from(before, start, chosen, options)
+
+  spec change = before.change_to(after.number, start, chosen, options)
+  spec sign = change.direction.sign
+  spec (from, to) = (digit_in(before, id), digit_in(after, id))
+  spec is_clock = rolls_as_a_clock(before, after, options, id)
+
+  claim if after.slots.first_where(each => each.id == id) is some(slot)
+      and slot.face is :wheel(_, wheel)
+      and (still_to_roll(before, id, start) else 0) == 0 {
+    least = if change.route(slot.place) is :with_lap { lap } else { 0 }
+    sign * wheel.lag(start) == least + (sign * (to - from)).floor_mod(10) * unit
+      and (is_clock or wheel.motion.remaining(start) == wheel.lag(start))
+      and if is_clock and from <= 5 and to <= 5 {
+        sign * wheel.motion.remaining(start) == (sign * (to - from)).floor_mod(6) * unit
       }
+  }
+
+  wheel_was_sent(before, after, options, start, chosen, id)
+  slot = after.slots.first_where(each => each.id == id) else return
+  :wheel(_, wheel) = slot.face else return
+  earlier = wheel_in(before, id) else Wheel(0, wheel.motion.duration)
+  rim = if is_clock { Rim.clock } else { Rim.decimal }
+  if earlier.is_settled(start) {
+    goes_straight_from_rest(wheel, earlier, change.direction, start, change.route(slot.place), rim)
   }
 }
 
@@ -463,17 +670,53 @@ proof fn wheel_takes_no_detour(
   require options.mode is :roll, digit_in(after, id) != digit_in(before, id)
 
   spec steps = (way.sign * (digit_in(after, id) - digit_in(before, id))).floor_mod(10)
-  spec owed = way.sign * (still_to_roll(before, id, start) else 0) + steps * unit
+  spec owed = way.sign * (digits_to_pass(before, id, start) else 0) + steps * unit
+  spec was = window_in(before, id, start)
+  spec is_skipping_it = way == :down and was.low < digit_in(before, id) - steps < was.high
 
-  claim if still_to_roll(after, id, start) is some(rest) and owed >= 0 {
+  claim if digits_to_pass(after, id, start) is some(rest) and owed >= 0 and not is_skipping_it {
     0 <= way.sign * rest <= owed
   }
 
-  claim if still_to_roll(after, id, start) is some(rest) and owed < 0 and way == :down {
+  claim if digits_to_pass(after, id, start) is some(rest) and owed < 0 and way == :down {
     0 <= rest <= -owed
   }
 
   wheel_was_sent(before, after, options, start, none, id)
+  slot = after.slots.first_where(each => each.id == id) else return
+  :wheel(_, wheel) = slot.face else return
+  earlier = wheel_in(before, id) else Wheel(0, wheel.motion.duration)
+  rim = if rolls_as_a_clock(before, after, options, id) { Rim.clock } else { Rim.decimal }
+  change = before.change_to(after.number, start, none, options)
+  prove change.direction == way
+  route = change.route(slot.place)
+  prove route == if way is :up { :straight } else { :may_carry_on }
+  prove earlier.window(start) == was
+    and earlier.lag(start) == (digits_to_pass(before, id, start) else 0)
+  unfold wheel.goes_far_enough(earlier, way, start, route, rim)
+  lag_follows_steps(wheel, start)
+}
+
+proof fn rise_never_skips_old_digit(
+  before: Strip,
+  after: Strip,
+  options: Options,
+  start: Duration,
+  id: Int,
+  now: Duration,
+) {
+  require after.was_set_from(before, start, none, options), required_way(before, after, none) == :up
+  require digit_in(after, id) != digit_in(before, id)
+
+  spec old_digit = digit_in(after, id) - (digit_in(after, id) - digit_in(before, id)).floor_mod(10)
+
+  claim not (window_in(after, id, now).low < old_digit < window_in(after, id, now).high)
+
+  wheel_was_sent(before, after, options, start, none, id)
+  wheel = wheel_in(after, id) else return
+  earlier = wheel_in(before, id) else Wheel(0, wheel.motion.duration)
+  rim = if rolls_as_a_clock(before, after, options, id) { Rim.clock } else { Rim.decimal }
+  window_is_on_rim(wheel, earlier, :up, start, rim, now)
 }
 
 proof fn wheel_obeys_change(
@@ -486,6 +729,7 @@ proof fn wheel_obeys_change(
 ) {
   require after.was_set_from(before, start, none, options)
   require after.slots.any(slot => slot.id == id and slot.place == :digit(power))
+  require options.mode is :full_carry
 
   spec change = before.change_to(after.number, start, none, options)
   spec sign = change.direction.sign
@@ -503,4 +747,7 @@ proof fn wheel_obeys_change(
       rest == (still_to_roll(before, id, later) else 0)
     }
   }
+
+  wheel_was_sent(before, after, options, start, none, id)
+  wheel_leaves_rest(before, after, options, start, none, id)
 }

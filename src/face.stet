@@ -134,8 +134,9 @@ pub fn Face.is_settled(self, now: Duration) -> Bool {
 // `latest`.
 pub spec fn Face.is_on_time(self, options: Options, latest: Duration) -> Bool {
   match self {
-    :wheel(_, wheel) =>
-      options.mode is not :flap(_) and wheel.motion.is_on_time(options.duration, latest)
+    :wheel(_, wheel) => options.mode is not :flap(_)
+      and (options.mode is :roll or wheel.track.is_plain())
+      and wheel.motion.is_on_time(options.duration, latest)
     :flap(flap) => options.mode == :flap(flap.cycle) and flap.is_on_time(latest)
     :label(_) => true
   }

@@ -35,7 +35,7 @@ pub fn redirect(
 ) -> List<Slot> {
   proved require stand_in_order(slots), are_in_order(cells)
   proved require slots.all(slot => slot.id < first_id and slot.is_on_time(options, change.start))
-  proved require cells.all(cell => options.accepts(cell.symbol))
+  proved require cells.all(cell => options.accepts(cell.symbol)), change.suits(options)
 
   claim result.filter_map(slot => slot.cell()) == cells
   claim identical(
@@ -94,7 +94,7 @@ pub fn redirect(
 }
 
 fn Pair.outcome(self, new_id: Int, change: Change, options: Options) -> Slot {
-  proved require @is_sound()
+  proved require @is_sound(), change.suits(options)
   proved require if @slot() is some(slot) { slot.is_on_time(options, change.start) }
   proved require if @cell() is some(cell) { options.accepts(cell.symbol) }
 

@@ -21,8 +21,10 @@ pub data Change {
   has_clocks: Bool,
 }
 
+pub spec fn Change.suits(self, options: Options) -> Bool { @has_clocks == (options.mode is :roll) }
+
 // If a fall turned every wheel back, a wavering number would keep a lagging one from arriving.
-fn Change.route(self, place: Place) -> Route {
+pub fn Change.route(self, place: Place) -> Route {
   if place is :digit(power) and @highest_lap is some(highest) and power <= highest {
     return :with_lap
   }
@@ -44,7 +46,7 @@ pub type Slot {
   opacity: Tween,
 }
   claim is_shown_or_hidden(@width.target, @opacity.target)
-  claim @opacity.target == 1.0 or @face.target() == @face.home()
+  claim @opacity.target == 1.0 or (@face.target() == @face.home() and not @is_clock_tens)
 
 spec fn is_shown_or_hidden(width: F64, opacity: F64) -> Bool {
   opacity == 1.0 or (opacity == 0.0 and width == 0.0)
@@ -126,13 +128,13 @@ fn Slot.heading_for(
   change: Change,
 ) -> Slot {
   proved require @face.can_show(symbol), is_shown_or_hidden(width, opacity)
-  proved require opacity == 1.0 or symbol == @face.home()
+  proved require opacity == 1.0 or (symbol == @face.home() and not is_clock_tens)
 
   claim identical(result.pose(change.start), @pose(change.start))
   claim result.follows(self, change) and result.face.target() == symbol
   claim result.opacity.target == opacity and result.is_clock_tens == is_clock_tens
   claim every options: Options, latest: Duration {
-    if @is_on_time(options, latest) and latest <= change.start {
+    if @is_on_time(options, latest) and latest <= change.start and change.suits(options) {
       result.is_on_time(options, change.start)
     }
   }

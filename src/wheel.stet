@@ -1,6 +1,8 @@
 // A wheel with the ten digits around its rim.
-import ./motion { Motion, Period, unit }
-import ./track { Course, Rim, Track }
+part proofs/wheel
+
+import ./motion { Motion, Period, never_slips_backward, unit }
+import ./track { Course, Rim, Track, step_skips, steps_cover_digits }
 
 pub const lap = 10 * unit
 
@@ -37,14 +39,28 @@ pub fn Wheel.new(digit: Digit, duration: Period) -> Wheel {
 pub data Window { low: Int, high: Int, risen: Int }
 
 pub fn Wheel.window(self, now: Duration) -> Window {
+  claim never panics
+  claim 0 <= result.risen < unit and result.low <= result.high <= result.low + 5
+  claim (result.risen == 0) == (result.low == result.high)
+  claim result.high <= @digit or result.low >= @digit
   claim if @is_settled(now) { result == Window { low: @digit, high: @digit, risen: 0 } }
 
   past_stop = -@motion.remaining(now)
+  proof steps_cover_digits(@track, past_stop.floor_div(unit), past_stop.ceil_div(unit))
   Window {
     low: @digit + @track.span(past_stop.floor_div(unit)),
     high: @digit + @track.span(past_stop.ceil_div(unit)),
     risen: past_stop.floor_mod(unit),
   }
+}
+
+pub spec fn Window.has(self, digit: Int) -> Bool {
+  (digit - @low) % 10 == 0 or (digit - @high) % 10 == 0
+}
+
+// Whether a wheel that's sent from one digit to another has this one on its rim.
+pub spec fn is_on_rim(digit: Int, rim: Rim, from: Digit, to: Digit) -> Bool {
+  rim is :decimal or digit.floor_mod(10) <= 5 or (digit - from) % 10 == 0 or (digit - to) % 10 == 0
 }
 
 spec fn Window.looks_like(self, other: Window) -> Bool {
@@ -62,6 +78,13 @@ pub fn Wheel.is_settled(self, now: Duration) -> Bool {
   @motion.remaining(now) == 0
 }
 
+// How far below its stop the wheel is, in parts of a digit, counting any digits that it skips. In
+// the middle of a skip, it's above those that it's skipping.
+pub spec fn Wheel.lag(self, now: Duration) -> Int {
+  window = @window(now)
+  (@digit - window.high) * unit + (unit - window.risen) % unit
+}
+
 // Whether this is what the earlier wheel should have become, when it was sent to this one's digit.
 pub spec fn Wheel.obeys(
   self,
@@ -69,20 +92,61 @@ pub spec fn Wheel.obeys(
   direction: Direction,
   now: Duration,
   route: Route,
-  _rim: Rim,
+  rim: Rim,
 ) -> Bool {
+  if @digit == earlier.digit and route is not :with_lap { return identical(self, earlier) }
+  @motion.start == now
+    and @goes_far_enough(earlier, direction, now, route, rim)
+    and @shows_its_rim(earlier, direction, now, rim)
+}
+
+pub spec fn Wheel.goes_far_enough(
+  self,
+  earlier: Wheel,
+  direction: Direction,
+  now: Duration,
+  route: Route,
+  rim: Rim,
+) -> Bool {
+  opaque
+
   must_lap = route is :with_lap
-  if @digit == earlier.digit and not must_lap { return identical(self, earlier) }
+  onward = steps(earlier.digit, @digit, direction)
   travel = direction.sign * @motion.distance
   least = if must_lap { lap } else { 0 }
-  owed =
-    direction.sign * earlier.motion.remaining(now) + steps(earlier.digit, @digit, direction) * unit
-  if route is :may_carry_on and owed < 0 { return @motion.start == now and -travel == -owed % lap }
-  @motion.start == now
-    and least <= travel < 2 * lap
-    and (must_lap or owed < 0 or travel <= owed)
+  owed = direction.sign * earlier.lag(now) + onward * unit
+  if route is :may_carry_on and direction is :down and owed < 0 { return @lag(now) == -owed % lap }
+  was = earlier.window(now)
+  was_skipping_it = direction is :down and was.low < earlier.digit - onward < was.high
+  (if rim is :decimal { least } else { 0 }) <= travel < 2 * lap
+    and (must_lap or owed < 0 or was_skipping_it or direction.sign * @lag(now) <= owed)
     and (not earlier.is_settled(now)
-      or travel == least + steps(earlier.digit, @digit, direction) * unit)
+      or (direction.sign * @lag(now) == least + onward * unit
+        and (rim is :clock or travel == least + onward * unit)
+        and if rim is :clock and earlier.digit <= 5 and @digit <= 5 and not must_lap {
+          travel == (direction.sign * (@digit - earlier.digit)).floor_mod(6) * unit
+        }))
+}
+
+// Whether it leaves the step that the earlier wheel was on, and then follows this rim for less than
+// two laps.
+pub spec fn Wheel.shows_its_rim(
+  self,
+  earlier: Wheel,
+  direction: Direction,
+  now: Duration,
+  rim: Rim,
+) -> Bool {
+  opaque
+
+  was = earlier.window(now)
+  way = if @motion.distance < 0 { Direction.down } else { Direction.up }
+  whole_steps = @motion.distance.abs() / unit
+  @window(now).looks_like(was)
+    and @track.follows(Course { from: earlier.digit, to: @digit, way, rim }, whole_steps)
+    and @track.span(whole_steps) < 20
+    and (direction is :down or not @track.skips(steps(earlier.digit, @digit, :up)))
+    and (rim is :clock or was.high - was.low > 1 or @track.is_plain())
 }
 
 // Sends the wheel to a digit, from wherever it is now.
@@ -104,7 +168,8 @@ pub fn Wheel.roll_to(
   window = @window(now)
   onward = steps(@digit, digit, direction)
   goal = @digit + direction.sign * onward
-  carries_on = route is :may_carry_on and goal >= window.high and goal > window.low
+  carries_on =
+    route is :may_carry_on and direction is :down and goal >= window.high and goal > window.low
   way = if carries_on { Direction.up } else { direction }
   (edge, to_edge) = window.edge(way)
 
@@ -124,4 +189,31 @@ pub fn Wheel.roll_to(
   @motion.redirect(way.sign * (to_edge + whole_steps * unit), now)
   @digit = digit
   @track = track
+
+  // The new track starts with the same window, a whole number of laps away.
+  spec shift = digit - way.sign * reach - edge
+  prove shift % 10 == 0
+  proof starts_at(self, way, whole_steps, to_edge, now)
+  prove @window(now) == Window { ..window, low: window.low + shift, high: window.high + shift }
+  prove @window(now).looks_like(window)
+  prove @motion.distance.abs() / unit == whole_steps
+  prove direction is :down or not @track.skips(onward)
+  prove @track.follows(course, whole_steps)
+  prove @motion.distance == 0 or (@motion.distance < 0) == (way is :down)
+  prove @shows_its_rim(old self, direction, now, rim) by {
+    unfold @shows_its_rim(old self, direction, now, rim)
+  }
+
+  prove @lag(now) == (old self).lag(now) + (digit - old @digit - shift) * unit
+  prove if (old self).is_settled(now) {
+    reach == onward + if must_lap { 10 } else { 0 }
+  }
+
+  prove if course.is_ordinary() and reach == onward and not carries_on {
+    whole_steps == (direction.sign * (digit - old @digit)).floor_mod(6)
+  }
+
+  prove @goes_far_enough(old self, direction, now, route, rim) by {
+    unfold @goes_far_enough(old self, direction, now, route, rim)
+  }
 }

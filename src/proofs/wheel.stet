@@ -1,0 +1,137 @@
+part of wheel
+
+proof fn starts_at(wheel: Wheel, way: Direction, whole_steps: Int, to_edge: Int, now: Duration) {
+  require 0 <= whole_steps < 20, 0 <= to_edge < unit, wheel.motion.start == now
+  require wheel.motion.distance == way.sign * (to_edge + whole_steps * unit)
+
+  spec near = wheel.track.span(whole_steps)
+  spec far = if to_edge == 0 { near } else { wheel.track.span(whole_steps + 1) }
+  spec window = wheel.window(now)
+
+  claim if way is :up {
+    window.low == wheel.digit - far
+      and window.high == wheel.digit - near
+      and window.risen == (unit - to_edge) % unit
+  } else {
+    window.low == wheel.digit + near
+      and window.high == wheel.digit + far
+      and window.risen == to_edge
+  }
+}
+
+// A wheel has as many digits to go as steps, or more if it skips some.
+pub proof fn lag_follows_steps(wheel: Wheel, now: Duration) {
+  spec rest = wheel.motion.remaining(now)
+
+  claim wheel.lag(now).sign() == rest.sign() and wheel.lag(now).abs() >= rest.abs()
+  claim if wheel.track.is_plain() { wheel.lag(now) == rest }
+
+  high = (-rest).ceil_div(unit)
+  steps_cover_digits(wheel.track, min(high, 0), max(high, 0))
+}
+
+pub proof fn lag_only_shrinks(wheel: Wheel, earlier: Duration, later: Duration) {
+  require earlier <= later
+
+  spec (first, second) = (wheel.motion.remaining(earlier), wheel.motion.remaining(later))
+
+  claim if wheel.motion.distance >= 0 {
+    0 <= second <= first and second <= wheel.lag(later) <= wheel.lag(earlier)
+  }
+
+  claim if wheel.motion.distance <= 0 {
+    0 >= second >= first and second >= wheel.lag(later) >= wheel.lag(earlier)
+  }
+
+  never_slips_backward(wheel.motion, earlier, later)
+  lag_follows_steps(wheel, earlier)
+  lag_follows_steps(wheel, later)
+  (one, two) = ((-first).ceil_div(unit), (-second).ceil_div(unit))
+  steps_cover_digits(wheel.track, min(one, two), max(one, two))
+}
+
+// A window is the one that the wheel set off from, or else it's on the rim.
+pub proof fn window_is_on_rim(
+  wheel: Wheel,
+  earlier: Wheel,
+  direction: Direction,
+  start: Duration,
+  rim: Rim,
+  now: Duration,
+) {
+  require wheel.motion.start == start, wheel.shows_its_rim(earlier, direction, start, rim)
+  require wheel.motion.distance.abs() < 2 * lap
+
+  spec window = wheel.window(now)
+  spec was = earlier.window(start)
+  spec (from, to) = (earlier.digit, wheel.digit)
+
+  claim window.high > to - 20 and window.low < to + 20
+  claim was.has(window.low) or is_on_rim(window.low, rim, from, to)
+  claim was.has(window.high) or is_on_rim(window.high, rim, from, to)
+  claim (was.has(window.low) and was.has(window.high))
+    or every digit in window.low + 1..window.high { not is_on_rim(digit, rim, from, to) }
+  claim direction is :down
+    or wheel.motion.distance < 0
+    or not (window.low < to - steps(from, to, :up) < window.high)
+
+  unfold wheel.shows_its_rim(earlier, direction, start, rim)
+  way = if wheel.motion.distance < 0 { Direction.down } else { Direction.up }
+  course = Course { from, to, way, rim }
+  whole_steps = wheel.motion.distance.abs() / unit
+  rest = wheel.motion.remaining(now).abs()
+  (near, far) = (rest / unit, rest.ceil_div(unit))
+  (near_span, far_span) = (wheel.track.span(near), wheel.track.span(far))
+  starts_at(wheel, way, whole_steps, wheel.motion.distance.abs() % unit, start)
+  prove near <= whole_steps and (far <= whole_steps or near == whole_steps)
+  prove if way is :up {
+    window.low == to - far_span and window.high == to - near_span
+  } else {
+    window.low == to + near_span and window.high == to + far_span
+  }
+
+  steps_cover_digits(wheel.track, near, whole_steps)
+  steps_cover_digits(wheel.track, 0, near)
+  if far > whole_steps {
+    prove window.low == wheel.window(start).low and window.high == wheel.window(start).high
+  } else {
+    steps_cover_digits(wheel.track, far, whole_steps)
+    prove was.has(to - way.sign * wheel.track.span(whole_steps))
+    prove near == whole_steps or course.shows(near_span)
+    prove far == whole_steps or course.shows(far_span)
+    prove every short in near_span + 1..far_span { not course.shows(short) } by {
+      step_skips(wheel.track, near, short)
+    }
+
+    prove every digit in window.low + 1..window.high { not is_on_rim(digit, rim, from, to) } by {
+      prove not course.shows(way.sign * (to - digit))
+    }
+  }
+
+  if near_span < steps(from, to, :up) < far_span {
+    step_skips(wheel.track, near, steps(from, to, :up))
+  }
+}
+
+pub proof fn goes_straight_from_rest(
+  wheel: Wheel,
+  earlier: Wheel,
+  direction: Direction,
+  now: Duration,
+  route: Route,
+  rim: Rim,
+) {
+  require wheel.obeys(earlier, direction, now, route, rim), earlier.is_settled(now)
+
+  spec onward = direction.sign * (wheel.digit - earlier.digit)
+  spec least = if route is :with_lap { lap } else { 0 }
+
+  claim direction.sign * wheel.lag(now) == least + onward.floor_mod(10) * unit
+  claim rim is :clock or wheel.motion.remaining(now) == wheel.lag(now)
+  claim if rim is :clock and earlier.digit <= 5 and wheel.digit <= 5 and least == 0 {
+    direction.sign * wheel.motion.remaining(now) == onward.floor_mod(6) * unit
+  }
+
+  prove earlier.lag(now) == 0
+  unfold wheel.goes_far_enough(earlier, direction, now, route, rim)
+}
