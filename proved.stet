@@ -333,11 +333,8 @@ pub proof fn wheel_rolls_the_right_way(
 
   wheel_was_sent(before, after, options, start, chosen, id)
   wheel = wheel_in(after, id) else return
-  if wheel_in(before, id) is some(its) { lag_follows_steps(its, start) }
   wheel_leaves_rest(before, after, options, start, chosen, id)
   lag_follows_steps(wheel, start)
-  lag_follows_steps(wheel, earlier)
-  lag_follows_steps(wheel, later)
   lag_only_shrinks(wheel, earlier, later)
   lag_only_shrinks(wheel, min(start, earlier), earlier)
 }
@@ -426,7 +423,6 @@ pub proof fn ordinary_times_show_only_times(
     window.low.floor_mod(10) <= 5 and window.high.floor_mod(10) <= 5
   } by {
     only_a_clock_skips(before, after, options, start, chosen, id, now)
-    prove window_in(before, id, start).low.floor_mod(10) <= 5
     prove window_in(before, id, now).low.floor_mod(10) <= 5
   }
 }
@@ -713,10 +709,6 @@ proof fn rise_never_skips_old_digit(
   claim not (window_in(after, id, now).low < old_digit < window_in(after, id, now).high)
 
   wheel_was_sent(before, after, options, start, none, id)
-  wheel = wheel_in(after, id) else return
-  earlier = wheel_in(before, id) else Wheel(0, wheel.motion.duration)
-  rim = if rolls_as_a_clock(before, after, options, id) { Rim.clock } else { Rim.decimal }
-  window_is_on_rim(wheel, earlier, :up, start, rim, now)
 }
 
 proof fn wheel_obeys_change(

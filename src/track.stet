@@ -86,15 +86,9 @@ pub fn Track.lay(course: Course, reach: Size, first_span: Size) -> (Track, Size)
 
   var spans: List<Int> = [0]
   for short in 1..reach + 1 {
-    invariant 1 <= spans.size <= short and spans[0] == 0 and are_rising(spans)
     invariant spans[spans.size - 1] < short and (short <= reach or spans[spans.size - 1] == reach)
     invariant every passed in spans[spans.size - 1] + 1..short { not course.shows(passed) }
     invariant every span in spans { span == reach or course.shows(span) }
-    invariant every step in 1..spans.size {
-      every passed in spans[step - 1] + 1..spans[step] { not course.shows(passed) }
-    }
-
-    invariant if course.rim is :decimal { spans.size == short }
     invariant if course.is_ordinary() and course.shows(reach) {
       spans.size - 1 == course.clock_steps(short - 1)
     }
@@ -122,12 +116,6 @@ pub proof fn steps_cover_digits(track: Track, fewer: Steps, more: Steps) {
   require fewer <= more
 
   claim more - fewer <= track.span(more) - track.span(fewer) <= 5 * (more - fewer)
-}
-
-pub proof fn step_skips(track: Track, step: Steps, short: Int) {
-  require 0 <= step < 20, track.span(step) < short < track.span(step + 1)
-
-  claim track.skips(short)
 }
 
 proof fn skips_four_at_most(course: Course, shown: Int, short: Int) {

@@ -2,7 +2,7 @@
 part proofs/wheel
 
 import ./motion { Motion, Period, never_slips_backward, unit }
-import ./track { Course, Rim, Track, step_skips, steps_cover_digits }
+import ./track { Course, Rim, Track, steps_cover_digits }
 
 pub const lap = 10 * unit
 
@@ -46,7 +46,6 @@ pub fn Wheel.window(self, now: Duration) -> Window {
   claim if @is_settled(now) { result == Window { low: @digit, high: @digit, risen: 0 } }
 
   past_stop = -@motion.remaining(now)
-  proof steps_cover_digits(@track, past_stop.floor_div(unit), past_stop.ceil_div(unit))
   Window {
     low: @digit + @track.span(past_stop.floor_div(unit)),
     high: @digit + @track.span(past_stop.ceil_div(unit)),
@@ -197,7 +196,6 @@ pub fn Wheel.roll_to(
   prove @window(now) == Window { ..window, low: window.low + shift, high: window.high + shift }
   prove @window(now).looks_like(window)
   prove @motion.distance.abs() / unit == whole_steps
-  prove direction is :down or not @track.skips(onward)
   prove @track.follows(course, whole_steps)
   prove @motion.distance == 0 or (@motion.distance < 0) == (way is :down)
   prove @shows_its_rim(old self, direction, now, rim) by {
@@ -205,15 +203,7 @@ pub fn Wheel.roll_to(
   }
 
   prove @lag(now) == (old self).lag(now) + (digit - old @digit - shift) * unit
-  prove if (old self).is_settled(now) {
-    reach == onward + if must_lap { 10 } else { 0 }
-  }
-
   prove if course.is_ordinary() and reach == onward and not carries_on {
     whole_steps == (direction.sign * (digit - old @digit)).floor_mod(6)
-  }
-
-  prove @goes_far_enough(old self, direction, now, route, rim) by {
-    unfold @goes_far_enough(old self, direction, now, route, rim)
   }
 }

@@ -25,9 +25,6 @@ pub proof fn lag_follows_steps(wheel: Wheel, now: Duration) {
 
   claim wheel.lag(now).sign() == rest.sign() and wheel.lag(now).abs() >= rest.abs()
   claim if wheel.track.is_plain() { wheel.lag(now) == rest }
-
-  high = (-rest).ceil_div(unit)
-  steps_cover_digits(wheel.track, min(high, 0), max(high, 0))
 }
 
 pub proof fn lag_only_shrinks(wheel: Wheel, earlier: Duration, later: Duration) {
@@ -44,7 +41,6 @@ pub proof fn lag_only_shrinks(wheel: Wheel, earlier: Duration, later: Duration) 
   }
 
   never_slips_backward(wheel.motion, earlier, later)
-  lag_follows_steps(wheel, earlier)
   lag_follows_steps(wheel, later)
   (one, two) = ((-first).ceil_div(unit), (-second).ceil_div(unit))
   steps_cover_digits(wheel.track, min(one, two), max(one, two))
@@ -75,7 +71,6 @@ pub proof fn window_is_on_rim(
     or wheel.motion.distance < 0
     or not (window.low < to - steps(from, to, :up) < window.high)
 
-  unfold wheel.shows_its_rim(earlier, direction, start, rim)
   way = if wheel.motion.distance < 0 { Direction.down } else { Direction.up }
   course = Course { from, to, way, rim }
   whole_steps = wheel.motion.distance.abs() / unit
@@ -83,7 +78,6 @@ pub proof fn window_is_on_rim(
   (near, far) = (rest / unit, rest.ceil_div(unit))
   (near_span, far_span) = (wheel.track.span(near), wheel.track.span(far))
   starts_at(wheel, way, whole_steps, wheel.motion.distance.abs() % unit, start)
-  prove near <= whole_steps and (far <= whole_steps or near == whole_steps)
   prove if way is :up {
     window.low == to - far_span and window.high == to - near_span
   } else {
@@ -96,20 +90,13 @@ pub proof fn window_is_on_rim(
     prove window.low == wheel.window(start).low and window.high == wheel.window(start).high
   } else {
     steps_cover_digits(wheel.track, far, whole_steps)
-    prove was.has(to - way.sign * wheel.track.span(whole_steps))
     prove near == whole_steps or course.shows(near_span)
     prove far == whole_steps or course.shows(far_span)
-    prove every short in near_span + 1..far_span { not course.shows(short) } by {
-      step_skips(wheel.track, near, short)
-    }
+    prove every short in near_span + 1..far_span { not course.shows(short) }
 
     prove every digit in window.low + 1..window.high { not is_on_rim(digit, rim, from, to) } by {
       prove not course.shows(way.sign * (to - digit))
     }
-  }
-
-  if near_span < steps(from, to, :up) < far_span {
-    step_skips(wheel.track, near, steps(from, to, :up))
   }
 }
 
@@ -133,5 +120,4 @@ pub proof fn goes_straight_from_rest(
   }
 
   prove earlier.lag(now) == 0
-  unfold wheel.goes_far_enough(earlier, direction, now, route, rim)
 }
