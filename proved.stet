@@ -355,14 +355,16 @@ pub proof fn only_a_clock_skips(
   spec (from, to) = (digit_in(before, id), digit_in(after, id))
   spec is_clock = rolls_as_a_clock(before, after, options, id)
   spec was = window_in(before, id, start)
+  spec first = window_in(after, id, start)
   spec window = window_in(after, id, now)
 
+  claim first.looks_like(was)
   claim if from != to and is_clock {
-    (was.has(window.low) or not is_skipped(window.low, from, to))
-      and (was.has(window.high) or not is_skipped(window.high, from, to))
+    (first.has(window.low) or not is_skipped(window.low, from, to))
+      and (first.has(window.high) or not is_skipped(window.high, from, to))
   }
 
-  claim if from != to and not (was.has(window.low) and was.has(window.high)) {
+  claim if from != to and not (first.has(window.low) and first.has(window.high)) {
     every digit in window.low + 1..window.high { is_clock and is_skipped(digit, from, to) }
   }
 

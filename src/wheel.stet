@@ -53,16 +53,14 @@ pub fn Wheel.window(self, now: Duration) -> Window {
   }
 }
 
-pub spec fn Window.has(self, digit: Int) -> Bool {
-  (digit - @low) % 10 == 0 or (digit - @high) % 10 == 0
-}
+pub spec fn Window.has(self, digit: Int) -> Bool { digit == @low or digit == @high }
 
 // Whether a wheel that's sent from one digit to another has this one on its rim.
 pub spec fn is_on_rim(digit: Int, rim: Rim, from: Digit, to: Digit) -> Bool {
   rim is :decimal or digit.floor_mod(10) <= 5 or (digit - from) % 10 == 0 or (digit - to) % 10 == 0
 }
 
-spec fn Window.looks_like(self, other: Window) -> Bool {
+pub spec fn Window.looks_like(self, other: Window) -> Bool {
   @risen == other.risen and (@low - other.low) % 10 == 0 and (@high - other.high) % 10 == 0
 }
 

@@ -59,13 +59,14 @@ pub proof fn window_is_on_rim(
   require wheel.motion.distance.abs() < 2 * lap
 
   spec window = wheel.window(now)
-  spec was = earlier.window(start)
+  spec first = wheel.window(start)
   spec (from, to) = (earlier.digit, wheel.digit)
 
+  claim first.looks_like(earlier.window(start))
   claim window.high > to - 20 and window.low < to + 20
-  claim was.has(window.low) or is_on_rim(window.low, rim, from, to)
-  claim was.has(window.high) or is_on_rim(window.high, rim, from, to)
-  claim (was.has(window.low) and was.has(window.high))
+  claim first.has(window.low) or is_on_rim(window.low, rim, from, to)
+  claim first.has(window.high) or is_on_rim(window.high, rim, from, to)
+  claim (first.has(window.low) and first.has(window.high))
     or every digit in window.low + 1..window.high { not is_on_rim(digit, rim, from, to) }
   claim direction is :down
     or wheel.motion.distance < 0
