@@ -35,8 +35,8 @@ clip to one line. To align the right edge, use `left = right - frame.width`. The
 since any starting point, such as `Clock.monotonic() - started`. Give `set` the current time, from the
 clock that you give `frame`.
 
-demo/main.stet draws five displays, one of them a scoreboard, as an animated picture, to open in a
-browser:
+demo/main.stet draws six displays, among them a countdown and a scoreboard, as an animated picture, to
+open in a browser:
 
     stet build demo/main.stet -o tmp/demo && tmp/demo > tmp/demo.svg
 
@@ -59,7 +59,7 @@ browser:
 | `decimal_mark` | `'.'` | Where places are counted from. Use `','` for `1.234,50`. |
 | `mode` | `:roll` | One of the three below. |
 
-- **`:roll`** moves only the digits that changed.
+- **`:roll`** moves only the digits that changed, and moves [a clock](#clocks) as a clock does.
 - **`:full_carry`** also turns the digits below them, so from 100 to 200 both zeros go round.
 - **`:flap(Cycle(" 0123456789", flip: 80ms))`** puts each symbol of the cycle on a flap, which only
   advances, one symbol for each `flip`. Letters work too. A column's first glyph is the one that's
@@ -75,6 +75,27 @@ left to right.
 For a price, a `set` and a `frame` together take about 7 µs. Time grows in step with the digits and the
 parts, but with the square of a run of other characters that change, as in a label, so 10,000 of those
 can take over a second.
+
+## Clocks
+
+From `2:00` to `1:59`, each wheel moves one step, and you needn't ask for that. When a colon (`:`) in a
+number has a digit right before it, and exactly two digits right after it, the first of those two is a
+**clock's tens**. So `1:05:09.3` has two, and `1:5`, `1:500` and `Lap:50` have none. Digits of any
+script count.
+
+A column that's a clock's tens in the last value or in the new one skips 6 to 9 on its way. Upward, 0
+comes right after 5, and downward, 5 comes right after 0. That's one step like any other, and the
+wheel's direction and duration are the usual ones. The limits are these:
+
+- It's for `:roll` alone. Full carrying gears every wheel by ten, and flaps keep their cycle.
+- The hours' wheels have all ten digits, so from `23:59` up to `00:00` the 2 rolls eight steps.
+- Only the shape counts. The 1 of `John 3:16` is a clock's tens, and so are the tens of hours in
+  `1:23:59:59`. A colon in a label or in another part makes none, and nor does a full-width `：`.
+- A digit above 5 isn't skipped if the last value or the new one has it there. So `0:59`, `0:60` and
+  `1:00` are each one step apart.
+- A wheel that's already spinning when its colon comes or goes leaves the step that it's on first, so
+  it may still show the two digits that it was between. If its digit is unchanged, it finishes its
+  whole roll as it was.
 
 ## A value in parts
 
@@ -157,11 +178,18 @@ parts. Those about digits and wheels hold for each number. The claims are on `se
   give is obeyed. Each wheel whose digit changes is drawn moving only that way, for less than two
   laps. The one exception is the wheel that carries on against a fall, as above. It moves only upward,
   and stops the first time that it comes to its digit, which is short of its old stop. In `:roll` a
-  wheel at rest goes straight to its digit, so nine to zero is one step.
+  wheel at rest goes straight to its digit, so nine to zero is one step, and so is a clock's five to
+  zero.
+- **Only a clock's tens skips,** and only in `:roll`. Take a wheel whose digit changes, once it has left
+  the step that the new value found it on. If it's a clock's tens in either value, it skips just those
+  of 6 to 9 that neither value has there. Otherwise it skips nothing.
+- **Ordinary times bring in no digit above 5.** In `:roll`, take a wheel that shows none from the
+  start of its roll to the end. That's still so after any value in which it's a clock's tens from 0
+  to 5.
 - **A rise that's taken back costs a wheel no ground.** In `:roll`, with positive values and no
   `direction`, take a wheel just before the rise and just after the fall. If it was on its way upward,
   it has no further to go than it had, or else is on the stretch between the two digits. If it was at
-  rest, or rolling down that stretch, it's still on it.
+  rest, or rolling down that stretch, it's still on it. Digits that it skips count as ground here.
 - **Full carrying is geared.** From rest, each wheel turns as far as a geared odometer's would, less
   any laps after the first. A spinning wheel makes its lap too. That's proved for values with no minus
   sign and no `direction`, in each place that either value has, unless its script changes.
@@ -174,9 +202,9 @@ parts. Those about digits and wheels hold for each number. The claims are on `se
   lacks one of its digits. A list is refused just when that's so of one of its numbers, or it repeats a
   name, or it changes the order of two names in the latest value.
 
-The proofs take three things from the reader, which are only tested: where one character ends, which
-characters are digits, and which are the decimal mark and the minus sign. So "rising" and "place"
-are proved of the number as it was read.
+The proofs take four things from the reader, which are only tested: where one character ends, which
+characters are digits, which are the decimal mark and the minus sign, and which digits are a clock's
+tens. So "rising", "place" and "a clock's tens" are proved of the number as it was read.
 
 ## What's only tested
 
@@ -189,6 +217,8 @@ are proved of the number as it was read.
 - That the wheels catch up while two positive values take turns, up to a hundred times in a duration
   and with no `direction`. From three durations on, each is within half a step of the stretch that it
   would roll through between them from rest.
+- That when a settled timer gains or loses one second, no wheel of its minutes or seconds moves more
+  than one step. That's tried for every second of an hour, in four formats.
 - Which way the wheels roll, or carry on, when neither value is positive.
 - Full carrying with a minus sign or a `direction`, and just how far a spinning wheel goes.
 - That signs, units, separators and a flap's padding keep their columns.
