@@ -87,6 +87,8 @@ pub fn Track.lay(course: Course, reach: Size, first_span: Size) -> (Track, Size)
   var spans: List<Int> = [0]
   for short in 1..reach + 1 {
     invariant spans[spans.size - 1] < short and (short <= reach or spans[spans.size - 1] == reach)
+
+    // It has passed over only what the course skips, which is why no step covers more than five.
     invariant every passed in spans[spans.size - 1] + 1..short { not course.shows(passed) }
     invariant every span in spans { span == reach or course.shows(span) }
     invariant if course.is_ordinary() and course.shows(reach) {

@@ -41,7 +41,6 @@ pub proof fn lag_only_shrinks(wheel: Wheel, earlier: Duration, later: Duration) 
   }
 
   never_slips_backward(wheel.motion, earlier, later)
-  lag_follows_steps(wheel, later)
   (one, two) = ((-first).ceil_div(unit), (-second).ceil_div(unit))
   steps_cover_digits(wheel.track, min(one, two), max(one, two))
 }
@@ -93,7 +92,6 @@ pub proof fn window_is_on_rim(
     steps_cover_digits(wheel.track, far, whole_steps)
     prove near == whole_steps or course.shows(near_span)
     prove far == whole_steps or course.shows(far_span)
-    prove every short in near_span + 1..far_span { not course.shows(short) }
 
     prove every digit in window.low + 1..window.high { not is_on_rim(digit, rim, from, to) } by {
       prove not course.shows(way.sign * (to - digit))
