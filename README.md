@@ -165,31 +165,32 @@ parts. Those about digits and wheels hold for each number. The claims are on `se
 - **It settles on the latest value.** `is_settled` is true within one `duration` of the time that a
   value takes effect, or in flap mode one turn of the cycle if that's longer. From then on the frame
   never changes, and it spells the value byte for byte, part after part, with each glyph alone in its
-  column, level and opaque.
+  column, level and opaque. A value takes effect at the time that you give it, or at the last value's
+  time if that's later, so a clock that's set back holds the display up.
 - **Nothing jumps.** The frame at the moment that a value takes effect is the same before and after
   `set`, whichever parts arrive, leave or return. That the frames after it follow smoothly is only
   tested.
 - **A place keeps its column.** A digit takes the column of the last value's digit in the same place,
   if that was in the same script. A column that both values use keeps its place, and no two columns
   of a frame share an id.
-- **An unchanged digit stays still,** except in `:full_carry`. Its glyphs have the characters,
-  heights and opacities that they would have had without the new value.
+- **An unchanged digit stays still,** except in `:full_carry`. If it was already rolling, it
+  finishes that roll just as it would have without the new value.
 - **A rising positive number rolls upward,** a falling one rolls downward, and a `direction` that you
   give is obeyed. Each wheel whose digit changes is drawn moving only that way, for less than two
   laps. The one exception is the wheel that carries on against a fall, as above. It moves only upward,
   and stops the first time that it comes to its digit, which is short of its old stop. In `:roll` a
   wheel at rest goes straight to its digit, so nine to zero is one step, and so is a clock's five to
   zero.
-- **Only a clock's tens skips,** and only in `:roll`. Take a wheel whose digit changes, once it has left
-  the step that the new value found it on. If it's a clock's tens in either value, it skips just those
-  of 6 to 9 that neither value has there. Otherwise it skips nothing.
-- **Ordinary times bring in no digit above 5.** In `:roll`, take a wheel that shows none from the
-  start of its roll to the end. That's still so after any value in which it's a clock's tens from 0
-  to 5.
-- **A rise that's taken back costs a wheel no ground.** In `:roll`, with positive values and no
-  `direction`, take a wheel just before the rise and just after the fall. If it was on its way upward,
-  it has no further to go than it had, or else is on the stretch between the two digits. If it was at
-  rest, or rolling down that stretch, it's still on it. Digits that it skips count as ground here.
+- **Only a clock's tens skips,** and only in `:roll`. A wheel that's a clock's tens in the last value
+  or the new one skips 6 to 9, apart from either value's digit. Any other wheel skips nothing. That's
+  proved for a wheel whose digit changes, once it has left the step that it was on.
+- **A timer's tens never shows a digit above 5,** in `:roll`, if every value so far has made it a
+  clock's tens from 0 to 5. That doesn't cover a timer that drops its colon, as from `1:00` to `59`.
+- **A rise that's taken straight back costs a wheel no ground,** in `:roll`, with positive values and no
+  `direction`. A wheel that was at rest, or on its last stretch down from the higher value's digit, is
+  still between the two values' digits. One that was on its way up has no further to go than it had, or
+  is now between them. This doesn't prove that a wheel catches up. "Between" counts skipped digits, so a
+  clock's tens can stay on 7 while `0:59` and `1:00` take turns (see REVIEWS.md).
 - **Full carrying is geared.** From rest, each wheel turns as far as a geared odometer's would, less
   any laps after the first. A spinning wheel makes its lap too. That's proved for values with no minus
   sign and no `direction`, in each place that either value has, unless its script changes.
