@@ -1,6 +1,6 @@
 #!/bin/sh
-# Follows README.md's "Start" in a new project, and proves and releases each of its samples there.
-# An importer searches afresh for the package's proofs, since proofs/found isn't copied to it.
+# Follows README.md's "Start" in a new project, and proves and releases some programs there. An
+# importer searches afresh for the package's proofs, since proofs/found isn't copied to it.
 set -eu
 
 package=$PWD
@@ -11,14 +11,37 @@ stet new "$scratch/app" tool empty
 cd "$scratch/app"
 stet add "$package" ui/odometer
 
-for sample in 1 2; do
-  awk -v wanted="$sample" '
-    /^```/ { is_inside = ($0 == "```stet" && ++seen == wanted); next }
-    is_inside
-  ' "$package/README.md" > src/main.stet
-
+# Without --thorough, `stet prove` gives up sooner than a release does, which leaves a margin.
+release() {
+  cat > src/main.stet
   stet prove
   stet release
   out/main > printed.txt
   test -s printed.txt
-done
+}
+
+readme_sample() {
+  awk -v wanted="$1" '
+    /^```/ { is_inside = ($0 == "```stet" && ++seen == wanted); next }
+    is_inside
+  ' "$package/README.md"
+}
+
+# An importer proves the claims of whatever it calls, so this one makes every call in every mode.
+release <<'END'
+import ui/odometer { Cycle, Display, Mode, Options, Part }
+
+fn main() {
+  for mode in [Mode.roll, Mode.full_carry, Mode.flap(Cycle(" 0123456789"))] {
+    for start in [Display("9", Options { mode }), Display.of_parts([], Options { mode })] {
+      var display = copy start
+      display.set("1:00", 0s, direction: :up)
+      display.set_parts([Part.label("name", "Lap "), Part.number("time", "0:59")], 100ms)
+      Console.print("{display.value} {display.frame(1s).width} {display.is_settled(1s)}")
+    }
+  }
+}
+END
+
+readme_sample 1 | release
+readme_sample 2 | release
