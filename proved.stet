@@ -5,7 +5,7 @@
 import ./odometer { Column, Cycle, Direction, Display, Frame, Options }
 import ./src/flap { are_consecutive, skips_nothing }
 import ./src/frame { reads }
-import ./src/motion { unit }
+import ./src/motion { to_float, unit }
 import ./src/number { geared_steps, highest_lap, last_power, lower_wheels_turn_further }
 import ./src/reading { Cell, Symbol }
 import ./src/slot as slots { Slot }
@@ -554,9 +554,15 @@ pub proof fn flap_only_advances(
   if slot.is_drawn_as(first, earlier) and slot.is_drawn_as(second, later) {
     prove first.glyphs[0].character == one.current.spelling()
       and second.glyphs[0].character == two.current.spelling()
-    prove if two.offset >= one.offset { F64(two.offset) / F64(unit) >= F64(one.offset) / F64(unit) }
+    offsets_keep_their_order(one.offset, two.offset)
     prove if two.offset >= one.offset { second.glyphs[0].y >= first.glyphs[0].y }
   }
+}
+
+proof fn offsets_keep_their_order(less: Int, more: Int) {
+  require 0 <= less <= unit, 0 <= more <= unit
+
+  claim if less <= more { to_float(less) <= to_float(more) }
 }
 
 proof fn strip_stays_settled(strip: Strip, earlier: Duration, later: Duration) {

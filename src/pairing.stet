@@ -129,12 +129,16 @@ fn pair_up(slots: [Slot], cells: [Cell]) -> List<Pair> {
     invariant 0 <= next <= slots.size and is_merged_up_to(pairs, slots, next, cells, at)
     invariant identical(pairs.filter_map(pair => pair.slot()), slots[..next])
 
+    // The prover can find this and the like below, but slowly, and each importer would have to.
+    invariant pairs.filter_map(pair => pair.cell()) == cells[..at]
+
     stop = next + count_passed_over(slots[next..], cell, cells[at + 1..])
     spec first = next
     spec before = pairs
     while next < stop {
       invariant first <= next <= stop and identical(pairs, before + all_leaving(slots[first..next]))
       invariant identical(pairs.filter_map(pair => pair.slot()), slots[..next])
+      invariant pairs.filter_map(pair => pair.cell()) == cells[..at]
 
       pairs.push(:leaves(slots[next]))
       next += 1
@@ -153,6 +157,7 @@ fn pair_up(slots: [Slot], cells: [Cell]) -> List<Pair> {
   spec merged = pairs
   for at, slot in slots[next..] {
     invariant identical(pairs, merged + all_leaving(slots[next..next + at]))
+    invariant pairs.filter_map(pair => pair.cell()) == cells
 
     pairs.push(:leaves(slot))
   }

@@ -157,7 +157,56 @@ proof fn digits_keep_columns(
         outcomes.any(slot => slot.id == earlier.id and slot.cell() == cell)
       }
     }
+  } by {
+    // Without these steps, the search is so long that it fails in a program that imports this.
+    prove is_wanted(earlier, cell) and not earlier.is_gone(change.start)
+    wanted_slot_stays(slots, cells, pairs, earlier, cell, change.start)
+    staying_slot_keeps_its_id(pairs, outcomes, first_id, change, options, earlier, cell)
   }
+}
+
+proof fn wanted_slot_stays(
+  slots: [Slot],
+  cells: [Cell],
+  pairs: [Pair],
+  earlier: Slot,
+  cell: Cell,
+  now: Duration,
+) {
+  require are_well_paired(pairs, cells),
+    are_in_order(cells),
+    every pair in pairs { pair.is_sound() }
+  require identical(
+    pairs.filter_map(pair => pair.slot()),
+    slots.filter(slot => not slot.is_gone(now)),
+  )
+  require pairs.filter_map(pair => pair.cell()) == cells
+  require slots.any(slot => identical(slot, earlier)), cells.has(cell)
+  require is_wanted(earlier, cell), not earlier.is_gone(now)
+
+  claim pairs.any(pair => identical(pair, Pair.stays(earlier, cell)))
+
+  prove pairs.any(pair => identical(pair.slot(), some(earlier)))
+
+  pair = pairs.first_where(each => identical(each.slot(), some(earlier))) else never
+  :stays(_, its_cell) = pair else never
+  prove cells.has(its_cell) and its_cell.place == cell.place
+  prove its_cell == cell
+}
+
+proof fn staying_slot_keeps_its_id(
+  pairs: [Pair],
+  outcomes: [Slot],
+  first_id: Int,
+  change: Change,
+  options: Options,
+  earlier: Slot,
+  cell: Cell,
+) {
+  require lead_to(pairs, outcomes, first_id, change, options)
+  require pairs.any(pair => identical(pair, Pair.stays(earlier, cell)))
+
+  claim outcomes.any(slot => slot.id == earlier.id and slot.cell() == cell)
 }
 
 proof fn outcomes_follow_slots(

@@ -86,7 +86,21 @@ pub proof fn poses_are_of_slots(strips: [Strip], now: Duration) {
     }
   }
 
-  if strips.size > 0 { poses_are_of_slots(strips[..strips.size - 1], now) }
+  last = strips.last() else return
+  poses_are_of_slots(strips[..strips.size - 1], now)
+  every_pose_is_named(last, now)
+  prove identical(
+    shown,
+    strips[..strips.size - 1].flat_map(strip => strip.poses(now)) + last.poses(now),
+  )
+}
+
+proof fn every_pose_is_named(strip: Strip, now: Duration) {
+  claim every slot in strip.slots {
+    if slot.pose(now) is some(pose) {
+      strip.poses(now).any(named => named.part == strip.part.name and identical(named.pose, pose))
+    }
+  }
 }
 
 pub proof fn poses_have_their_own_ids(strips: [Strip], now: Duration) {
