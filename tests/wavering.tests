@@ -36,6 +36,30 @@ test "wheels catch up with two values that take turns" {
   }
 }
 
+test "giving two values their true directions changes no frame" {
+  var plain = Display("150"), directed = Display("150")
+  for ms in 0..=10_000 by 10 {
+    if ms % 100 == 0 {
+      (value, direction) = if ms % 200 == 0 { ("200", Direction.up) } else { ("199", :down) }
+      plain.set(value, ms * 1ms)
+      directed.set(value, ms * 1ms, direction)
+    }
+
+    expect directed.frame(ms * 1ms) == plain.frame(ms * 1ms)
+  }
+}
+
+test "wheels catch up with two values whose digits mislead, given their true directions" {
+  var display = Display("500K")
+  for ms in 0..=10_000 by 2 {
+    if ms % 200 == 0 { display.set("999K", ms * 1ms, :down) }
+    if ms % 200 == 100 { display.set("1.0M", ms * 1ms, :up) }
+    if ms < 1800 { continue }
+    shown = positions(display, ms * 1ms)
+    expect is_near(shown[0], 9, 1) and is_near(shown[1], 9, 1) and is_near(shown[2], 9, 2)
+  }
+}
+
 type Cents = Int where 1 <= it <= 120_000
 type Gap = Int where 0 <= it <= 110
 
@@ -100,7 +124,7 @@ fn steps_after(display: Display, start: Duration) -> Text {
   totals.join(" ")
 }
 
-test "a fall lets a wheel carry on upward to a digit that's still ahead of it" {
+test "a fall or a given down lets a wheel carry on upward to a digit that's still ahead of it" {
   (settled, first, second, now, steps) = each(
     ("0", "9", "8", 100ms, "7.3"),
     ("0", "9", "8", 0ms, "8.0"),  // It hasn't moved yet.
@@ -111,7 +135,7 @@ test "a fall lets a wheel carry on upward to a digit that's still ahead of it" {
   )
 
   var display = changing(settled, first, Options {})
-  display.set(second, now)
+  display.set(second, now, each<Direction?>(none, :down))
   expect steps_after(display, now) == steps
 }
 
@@ -123,7 +147,8 @@ test "any other wheel goes the way that it's sent" {
     ("19", "15", "07", 100ms, none, "-1.0 -11.7"),  // It's rolling downward, to 5 and on.
     ("0", "9", "8", 600ms, none, "-1.0"),           // It's at rest.
     ("9", "0", "1", 100ms, none, "2.7"),            // The value rises.
-    ("0", "9", "8", 100ms, :down, "-2.7"),
+    ("0", "9", "2", 300ms, :down, "-2.5"),
+    ("0", "0", "8", 0ms, :down, "-2.0"),
     ("0", "9", "8", 100ms, :up, "17.3"),
   )
 
