@@ -431,7 +431,7 @@ pub proof fn ordinary_times_show_only_times(
 
 // A rise that's taken back never costs a wheel ground, however soon that happens. One that was on
 // its way up has no further to go than it had, or else it's on the stretch between the two digits.
-// One that was on that stretch is still on it.
+// One that was on that stretch is still on it. That's so whether or not the directions are given.
 pub proof fn wavering_loses_no_ground(
   low: Strip,
   high: Strip,
@@ -439,11 +439,13 @@ pub proof fn wavering_loses_no_ground(
   options: Options,
   rise: Duration,
   fall: Duration,
+  given_up: Direction?,
+  given_down: Direction?,
   id: Int,
 ) {
-  require high.was_set_from(low, rise, none, options), required_way(low, high, none) == :up
-  require low_again.was_set_from(high, fall, none, options),
-    required_way(high, low_again, none) == :down
+  require high.was_set_from(low, rise, given_up, options), required_way(low, high, given_up) == :up
+  require low_again.was_set_from(high, fall, given_down, options),
+    required_way(high, low_again, given_down) == :down
   require options.mode is :roll
   require digit_in(low_again, id) == digit_in(low, id), digit_in(high, id) != digit_in(low, id)
 
@@ -456,12 +458,12 @@ pub proof fn wavering_loses_no_ground(
     -stretch <= rest <= max(lag, 0)
   }
 
-  wheel_takes_no_detour(low, high, options, rise, :up, id)
-  wheel_takes_no_detour(high, low_again, options, fall, :down, id)
+  wheel_takes_no_detour(low, high, options, rise, given_up, :up, id)
+  wheel_takes_no_detour(high, low_again, options, fall, given_down, :down, id)
   wheel = wheel_in(high, id) else return
   lag_follows_steps(wheel, rise)
   lag_only_shrinks(wheel, min(rise, fall), fall)
-  rise_never_skips_old_digit(low, high, options, rise, id, fall)
+  rise_never_skips_old_digit(low, high, options, rise, given_up, id, fall)
 }
 
 // With full carrying, each wheel turns as a geared odometer's would, but for one lap at most.
@@ -667,10 +669,12 @@ proof fn wheel_takes_no_detour(
   after: Strip,
   options: Options,
   start: Duration,
+  chosen: Direction?,
   way: Direction,
   id: Int,
 ) {
-  require after.was_set_from(before, start, none, options), required_way(before, after, none) == way
+  require after.was_set_from(before, start, chosen, options),
+    required_way(before, after, chosen) == way
   require options.mode is :roll, digit_in(after, id) != digit_in(before, id)
 
   spec steps = (way.sign * (digit_in(after, id) - digit_in(before, id))).floor_mod(10)
@@ -686,12 +690,12 @@ proof fn wheel_takes_no_detour(
     0 <= rest <= -owed
   }
 
-  wheel_was_sent(before, after, options, start, none, id)
+  wheel_was_sent(before, after, options, start, chosen, id)
   slot = after.slots.first_where(each => each.id == id) else return
   :wheel(_, wheel) = slot.face else return
   earlier = wheel_in(before, id) else Wheel(0, wheel.motion.duration)
   rim = if rolls_as_a_clock(before, after, options, id) { Rim.clock } else { Rim.decimal }
-  change = before.change_to(after.number, start, none, options)
+  change = before.change_to(after.number, start, chosen, options)
   prove change.direction == way
   route = change.route(slot.place)
   prove route == if way is :up { :straight } else { :may_carry_on }
@@ -706,17 +710,19 @@ proof fn rise_never_skips_old_digit(
   after: Strip,
   options: Options,
   start: Duration,
+  chosen: Direction?,
   id: Int,
   now: Duration,
 ) {
-  require after.was_set_from(before, start, none, options), required_way(before, after, none) == :up
+  require after.was_set_from(before, start, chosen, options),
+    required_way(before, after, chosen) == :up
   require digit_in(after, id) != digit_in(before, id)
 
   spec old_digit = digit_in(after, id) - (digit_in(after, id) - digit_in(before, id)).floor_mod(10)
 
   claim not (window_in(after, id, now).low < old_digit < window_in(after, id, now).high)
 
-  wheel_was_sent(before, after, options, start, none, id)
+  wheel_was_sent(before, after, options, start, chosen, id)
 }
 
 proof fn wheel_obeys_change(

@@ -1,4 +1,4 @@
-import odometer { Column, Display, Frame, Options }
+import odometer { Column, Direction, Display, Frame, Options }
 
 // In a film, a roll lasts this many frames, a millisecond apart.
 pub const roll_frames = 20
@@ -16,6 +16,10 @@ pub fn changing(from: Str, to: Str, options: Options = Options { duration: 1s })
   var display = Display(from, options)
   display.set(to, 0s)
   display
+}
+
+pub fn opposite(direction: Direction) -> Direction {
+  if direction is :up { :down } else { :up }
 }
 
 // Where a column of the digits 0 to 9 is on its wheel.

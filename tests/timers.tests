@@ -1,6 +1,8 @@
 // The rules for a clock's tens, over every second of an hour and over generated runs of times.
 import odometer { Column, Direction, Display, Options }
-import ./helpers { changing, column_in, digit_columns, film, roll_frames, sketch, wheel_position }
+import ./helpers {
+  changing, column_in, digit_columns, film, opposite, roll_frames, sketch, wheel_position,
+}
 
 // With `tenths`, the time is half a second more.
 type Format = plain | padded | bare_seconds | tenths
@@ -178,6 +180,7 @@ fn expect_to_catch_up(
   first: Value,
   second: Value,
   gaps: (Gap, Gap),
+  first_way: Direction? = none,
 ) {
   var display = Display("001", Options { duration: 100ms }), start = 0s
   for (value, chosen, gap) in history {
@@ -186,14 +189,15 @@ fn expect_to_catch_up(
   }
 
   // The two waits come to 2ms at least, which is a hundred values in a duration.
-  turns = [(first, gaps.0), (second, max(gaps.1, 2 - gaps.0))]
-  (low, high) = if first.count() < second.count() { (first, second) } else { (second, first) }
+  turns = [(first, first_way, gaps.0), (second, first_way.map(opposite), max(gaps.1, 2 - gaps.0))]
+  is_first_higher = if first_way is some(way) { way is :up } else { first.count() > second.count() }
+  (low, high) = if is_first_higher { (second, first) } else { (first, second) }
   var count = 0, due = 0
   for ms in 0..=450 {
     now = start + ms * 1ms
     while due == ms {
-      (value, wait) = turns[count % 2]
-      display.set(value.text(), now)
+      (value, chosen, wait) = turns[count % 2]
+      display.set(value.text(), now, chosen)
       count += 1
       due += wait
     }
@@ -208,6 +212,7 @@ test "a clock's tens catches up with two values that take turns, whatever its di
   history: List<(Value, Direction?, Gap)>,
   first: Value,
   second: Value,
+  first_way: Direction?,
   gaps: (Gap, Gap),
   is_hurried: Bool,
 ) {
@@ -216,6 +221,7 @@ test "a clock's tens catches up with two values that take turns, whatever its di
     first,
     second,
     if is_hurried { (gaps.0 % 4, gaps.1 % 4) } else { gaps },
+    first_way,
   )
 }
 

@@ -1,7 +1,7 @@
 // Values that waver, and falls that arrive while a wheel is still on its way upward.
 import odometer { Direction, Display, Mode, Options }
 import ./helpers {
-  changing, column_in, digit_columns, geared_steps, rolled, sketch, steps_taken, track,
+  changing, column_in, digit_columns, geared_steps, opposite, rolled, sketch, steps_taken, track,
   wheel_position,
 }
 
@@ -71,6 +71,7 @@ test "from three durations on, wheels stay by the stretch between two values tha
   history: List<(Cents, Direction?, Gap)>,
   first: Cents,
   second: Cents,
+  first_way: Direction?,
   gaps: (Gap, Gap),
   is_hurried: Bool,
 ) {
@@ -83,14 +84,17 @@ test "from three durations on, wheels stay by the stretch between two values tha
 
   // The two waits come to 2ms at least, which is a hundred values in a duration.
   (one, other) = if is_hurried { (gaps.0 % 4, gaps.1 % 4) } else { gaps }
-  turns = [(first, one), (second, max(other, 2 - one))]
-  (low, high) = (min(first, second), max(first, second))
+  turns = [(first, first_way, one), (second, first_way.map(opposite), max(other, 2 - one))]
+
+  // The digits may mislead, as those of 999K and 1.0M do, so either direction can be the true one.
+  is_first_higher = if first_way is some(way) { way is :up } else { first > second }
+  (low, high) = if is_first_higher { (second, first) } else { (first, second) }
   var ids = Map<Int, Int>(), count = 0, due = 0
   for ms in 0..=450 {
     now = start + ms * 1ms
     while due == ms {
-      (cents, wait) = turns[count % 2]
-      display.set(price(cents), now)
+      (cents, chosen, wait) = turns[count % 2]
+      display.set(price(cents), now, chosen)
       for power, column in digit_columns(display) { ids[power] = column.id }
       count += 1
       due += wait
