@@ -19,9 +19,9 @@ number.
    is judged against the last value, and not against what's on show.
 6. A flap only ever advances through its cycle, and skips nothing.
 7. A value that's refused leaves the display as it was, in every part.
-8. While two positive values take turns, up to a hundred times in a duration and with no direction
-   given, the wheels catch up. From three durations on, each is within half a step of the stretch
-   that it would roll through between those two values from rest.
+8. While two positive values take turns, up to a hundred times in a duration, with no directions or
+   with their true ones, the wheels catch up. From three durations on, each is within half a step of
+   the stretch that it would roll through between those two values from rest.
 9. Parts never disturb each other. Apart from ids and sliding sideways, a number that keeps its kind
    and order is drawn exactly as a display of its own would be, given the same texts, directions and
    times.
@@ -30,6 +30,7 @@ number.
     seconds moves more than one step.
 12. In that mode, a display that's only given ordinary times, from `0:00` to `59:59`, never shows a
     digit above 5 in its tens of seconds, however early they arrive.
+13. A program that imports the package can be proved and released.
 
 ## Other rules that a user would notice
 - While neither value is positive, the wheels follow the digits, so -5 to -6 is one step up and not

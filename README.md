@@ -153,8 +153,7 @@ The exception doesn't apply to a wheel that's at rest, is rolling downward or ha
 digit, nor to one that full carrying sends on a lap for this value. So one wheel may roll up while its
 neighbor rolls down, and a rise may still send a lagging wheel the long way round.
 
-Nor does it apply when you give a `direction`, which is always obeyed. **If you give opposite
-directions in turn, you can still strand the wheels** on digits that no value had, until you stop.
+A `direction` of `:down` is treated just as a fall is, and `:up` is always obeyed.
 
 ## What's proved
 
@@ -177,17 +176,17 @@ parts. Those about digits and wheels hold for each number. The claims are on `se
   finishes that roll just as it would have without the new value.
 - **A rising positive number rolls upward,** a falling one rolls downward, and a `direction` that you
   give is obeyed. Each wheel whose digit changes is drawn moving only that way, for less than two
-  laps. The one exception is the wheel that carries on against a fall, as above. It moves only upward,
-  and stops the first time that it comes to its digit, which is short of its old stop. In `:roll` a
-  wheel at rest goes straight to its digit, so nine to zero is one step, and so is a clock's five to
-  zero.
+  laps. The one exception is the wheel that carries on against a fall or a `:down`, as above. It moves
+  only upward, and stops the first time that it comes to its digit, which is short of its old stop. In
+  `:roll` a wheel at rest goes straight to its digit, so nine to zero is one step, and so is a clock's
+  five to zero.
 - **Only a clock's tens skips,** and only in `:roll`. A wheel that's a clock's tens in the last value
   or the new one skips 6 to 9, apart from either value's digit. Any other wheel skips nothing. That's
   proved for a wheel whose digit changes, once it has left the step that it was on.
 - **A timer's tens never shows a digit above 5,** in `:roll`, if every value so far has made it a
   clock's tens from 0 to 5. That doesn't cover a timer that drops its colon, as from `1:00` to `59`.
-- **A rise that's taken straight back costs a wheel no ground,** in `:roll`, with positive values and no
-  `direction`. A wheel that was at rest, or on its last stretch down from the higher value's digit, is
+- **A rise that's taken straight back costs a wheel no ground,** in `:roll`, with positive values or given
+  directions. A wheel that was at rest, or on its last stretch down from the higher value's digit, is
   still between the two values' digits. One that was on its way up has no further to go than it had, or
   is now between them. This doesn't prove that a wheel catches up. "Between" counts skipped digits, so a
   clock's tens can stay on 7 while `0:59` and `1:00` take turns (see REVIEWS.md).
@@ -215,9 +214,9 @@ tens. So "rising", "place" and "a clock's tens" are proved of the number as it w
   new part stands among those that are leaving.
 - That a label's digits don't roll, and that its characters come and go as a prefix's do.
 - Which fault and which part a refusal names.
-- That the wheels catch up while two positive values take turns, up to a hundred times in a duration
-  and with no `direction`. From three durations on, each is within half a step of the stretch that it
-  would roll through between them from rest.
+- That the wheels catch up while two positive values take turns, up to a hundred times in a duration,
+  with no directions or with their true ones. From three durations on, each is within half a step of
+  the stretch that it would roll through between them from rest.
 - That when a settled timer gains or loses one second, no wheel of its minutes or seconds moves more
   than one step. That's tried for every second of an hour, in four formats.
 - Which way the wheels roll, or carry on, when neither value is positive.

@@ -266,7 +266,7 @@ spec fn is_sent_on_a_lap(
 }
 
 // A rising positive number rolls upward, a falling one downward, and a chosen direction is obeyed.
-// The one exception is a wheel that a fall finds on its way up to the new digit.
+// The one exception is a wheel that's sent downward while it's on its way up to the new digit.
 pub proof fn wheel_rolls_the_right_way(
   before: Strip,
   after: Strip,
@@ -287,7 +287,6 @@ pub proof fn wheel_rolls_the_right_way(
   spec is_clock = rolls_as_a_clock(before, after, options, id)
   spec onward = way_to_new_digit(before, after, id, start)
   spec carries_on = way == :down
-    and chosen is none
     and from != to
     and onward > 0
     and not is_sent_on_a_lap(before, after, options, id, way)
@@ -698,7 +697,7 @@ proof fn wheel_takes_no_detour(
   change = before.change_to(after.number, start, chosen, options)
   prove change.direction == way
   route = change.route(slot.place)
-  prove route == if way is :up { :straight } else { :may_carry_on }
+  prove route is :straight
   prove earlier.window(start) == was
     and earlier.lag(start) == (digits_to_pass(before, id, start) else 0)
   unfold wheel.goes_far_enough(earlier, way, start, route, rim)

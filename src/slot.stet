@@ -11,25 +11,17 @@ import ./tween { Tween }
 import ./wheel { Direction, Route, Wheel }
 
 // What every column is told when a new value arrives. The wheels at the power `highest_lap` and
-// below make an extra lap. `is_chosen` says that the caller gave the direction, and
-// `has_clocks` that this mode lets a clock's tens skip.
-pub data Change {
-  start: Duration,
-  direction: Direction,
-  is_chosen: Bool,
-  highest_lap: Int?,
-  has_clocks: Bool,
-}
+// below make an extra lap. `has_clocks` says that this mode lets a clock's tens skip.
+pub data Change { start: Duration, direction: Direction, highest_lap: Int?, has_clocks: Bool }
 
 pub spec fn Change.suits(self, options: Options) -> Bool { @has_clocks == (options.mode is :roll) }
 
-// If a fall turned every wheel back, a wavering number would keep a lagging one from arriving.
 pub fn Change.route(self, place: Place) -> Route {
   if place is :digit(power) and @highest_lap is some(highest) and power <= highest {
     return :with_lap
   }
 
-  if @direction is :down and not @is_chosen { :may_carry_on } else { :straight }
+  :straight
 }
 
 // A column is on a clock's rim if it's a clock's tens in the last value or in the new one.

@@ -174,7 +174,7 @@ pub fn Strip.change_to(
   }
 
   has_clocks = options.mode is :roll
-  Change { start, direction, is_chosen: chosen is not none, highest_lap, has_clocks }
+  Change { start, direction, highest_lap, has_clocks }
 }
 
 pub fn Strip.is_settled(self, now: Duration) -> Bool { @slots.all(slot => slot.is_settled(now)) }

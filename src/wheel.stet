@@ -14,9 +14,8 @@ pub table Direction | sign: Int {
   down              | -1
 }
 
-// How a wheel gets to its digit in the direction that it's sent. With `may_carry_on`, one that's
-// sent downward, but has the digit ahead on its way upward, doesn't turn back but stops there.
-pub type Route = straight | with_lap | may_carry_on
+// Whether a wheel goes all the way round before it stops at its digit.
+pub type Route = straight | with_lap
 
 // How many steps it takes to get from one digit to another in this direction.
 pub fn steps(from: Digit, to: Digit, direction: Direction) -> Digit {
@@ -112,7 +111,7 @@ pub spec fn Wheel.goes_far_enough(
   travel = direction.sign * @motion.distance
   least = if must_lap { lap } else { 0 }
   owed = direction.sign * earlier.lag(now) + onward * unit
-  if route is :may_carry_on and direction is :down and owed < 0 { return @lag(now) == -owed % lap }
+  if not must_lap and direction is :down and owed < 0 { return @lag(now) == -owed % lap }
   was = earlier.window(now)
   was_skipping_it = direction is :down and was.low < earlier.digit - onward < was.high
   (if rim is :decimal { least } else { 0 }) <= travel < 2 * lap
@@ -165,8 +164,10 @@ pub fn Wheel.roll_to(
   window = @window(now)
   onward = steps(@digit, digit, direction)
   goal = @digit + direction.sign * onward
-  carries_on =
-    route is :may_carry_on and direction is :down and goal >= window.high and goal > window.low
+
+  // A wheel that's sent downward, but has the digit ahead on its way upward, stops there. If it
+  // turned back, a wavering number would keep a lagging one from arriving.
+  carries_on = not must_lap and direction is :down and goal >= window.high and goal > window.low
   way = if carries_on { Direction.up } else { direction }
   (edge, to_edge) = window.edge(way)
 

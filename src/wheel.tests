@@ -22,11 +22,18 @@ test "a spinning wheel carries on past its old stop" {
 }
 
 test "a spinning wheel turns back from where it is" {
-  (digit, steps) = each((1, -3), (4, 0), (6, -8))
+  (digit, steps) = each((1, -3), (4, 0), (9, -5))
   var wheel = Wheel(0, 1s)
   wheel.roll_to(8, :up, 0s)
   wheel.roll_to(digit, :down, 500ms)
   expect wheel.motion.distance == steps * unit
+}
+
+test "a spinning wheel doesn't turn back from a digit that's ahead of it" {
+  var wheel = Wheel(0, 1s)
+  wheel.roll_to(8, :up, 0s)
+  wheel.roll_to(6, :down, 500ms)
+  expect wheel.motion.distance == 2 * unit
 }
 
 test "a burst of digits doesn't pile up laps" {

@@ -73,10 +73,10 @@ fn Scene.steps_left(self) -> Map<Int, F64> {
   )
 }
 
-// How far a wheel carries on upward against a fall, or none if it doesn't. It had `left` steps
+// How far a wheel carries on upward when sent down, or none if it doesn't. It had `left` steps
 // still to go upward, and its new digit is `short` steps before that stop.
 fn Scene.steps_carried_on(self, left: F64, short: Int) -> F64? {
-  if @chosen is not none or @way() != -1 or left <= F64(short) { return none }
+  if @way() != -1 or left <= F64(short) { return none }
   onward = left - F64(short)
   if onward >= 10.0 { onward - 10.0 } else { onward }
 }

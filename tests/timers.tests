@@ -80,7 +80,7 @@ test "given only ordinary times, the tens of seconds move as a wheel of six digi
     owed = F64(way) * left + F64(steps)
     expected = if steps == 0 {
       left
-    } else if owed < 0.0 and way < 0 and chosen is none {
+    } else if owed < 0.0 and way < 0 {
       -owed - 6.0 * (-owed / 6.0).floor()
     } else {
       F64(way) * (owed - 6.0 * (owed / 6.0).floor() + if owed >= 6.0 { 6.0 } else { 0.0 })
@@ -114,6 +114,20 @@ fn rises(earlier: Column, later: Column) -> List<F64> {
   later.glyphs.filter_map(glyph => {
     (try earlier.glyphs.first_where(its => its.character == glyph.character)).y - glyph.y
   })
+}
+
+// Whether the tens are rolling upward, and would come to this digit or skip it before they stop.
+fn is_on_its_way_up_to(digit: Int, display: Display, now: Duration) -> Bool {
+  columns = List.filled_by(101, ms => tens_column(display, now + ms * 1ms))
+  var is_ahead = false
+  for ms in 1..=100 {
+    if rises(columns[ms - 1], columns[ms]).any(rise => rise < 0.0) { return false }
+    from = digits_in(columns[ms - 1]).last() else panic("not a wheel")
+    to = digits_in(columns[ms]).last() else panic("not a wheel")
+    if 0 < (digit - from).floor_mod(10) <= (to - from).floor_mod(10) { is_ahead = true }
+  }
+
+  is_ahead or digits_in(columns[0]) is [_, next] and next == digit
 }
 
 test "as colons come and go, the tens never jump, and skip just what they should" (
@@ -156,11 +170,9 @@ test "as colons come and go, the tens never jump, and skip just what they should
 
     is_up = moves.all(rise => rise >= 0.0)
     is_down = moves.all(rise => rise <= 0.0)
-    expect match chosen {
-      some(:up) => is_up
-      some(:down) => is_down
-      none => is_up or (is_down and value.count() < from.count())
-    }
+    is_sent_down = if chosen is some(way) { way is :down } else { value.count() < from.count() }
+    carries_on = is_on_its_way_up_to(value.tens, before, now)
+    expect if is_sent_down and not carries_on { is_down } else { is_up }
   }
 }
 
