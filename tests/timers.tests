@@ -243,3 +243,33 @@ test "a wheel that's caught skipping the lower value's digit catches up too" {
   low = Value { minutes: 0, has_colon: false, tens: 6 }
   expect_to_catch_up([(clock, :down, 0)], high, low, (1, 0))
 }
+
+// From `start`, two values take turns for ten seconds. From three durations later, the last tens
+// have to be by the step from 5 to 0, with no higher digit in their window.
+fn expect_tens_by_five_and_zero(display: Display, start: Duration, turns: [Str], period: Int) {
+  var clock = copy display
+  for ms in 0..=10_000 by 2 {
+    now = start + ms * 1ms
+    if ms % period == 0 { clock.set(turns[ms / period % 2], now) }
+    if ms < 1800 { continue }
+    columns = clock.frame(now).columns
+    position = position_on(6, columns[columns.size - 2])
+    expect position >= 4.5 or position <= 0.5
+  }
+}
+
+test "a clock's tens that starts above 5 leaves that digit while two times take turns" {
+  display = Display(each("75", "99", "0:60"))
+  expect_tens_by_five_and_zero(display, 0s, ["0:59", "1:00"], each(16, 100, 400))
+}
+
+test "so do the tens of a timer that drops its minutes" {
+  var display = Display("1:10")
+  display.set("30", 0s)
+  display.set("10", 100ms)
+  expect_tens_by_five_and_zero(display, 300ms, ["1:00", "59"], 100)
+}
+
+test "so do a stopwatch's tenths" {
+  expect_tens_by_five_and_zero(Display("0:02:87"), 0s, ["0:02:00", "0:01:59"], 50)
+}
