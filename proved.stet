@@ -396,6 +396,32 @@ spec fn is_skipped(digit: Int, from: Digit, to: Digit) -> Bool {
   digit.floor_mod(10) > 5 and digit.floor_mod(10) != from and digit.floor_mod(10) != to
 }
 
+// A clock's tens that's turned back on its way up shows no digit that it should skip, even on the
+// step that it was on. So two values that take turns can't rock it on such a digit.
+pub proof fn clock_turns_back_only_on_its_rim(
+  before: Strip,
+  after: Strip,
+  options: Options,
+  start: Duration,
+  chosen: Direction?,
+  id: Int,
+  now: Duration,
+) {
+  require after.was_set_from(before, start, chosen, options), wheel_in(after, id) is not none
+  require rolls_as_a_clock(before, after, options, id)
+
+  spec (from, to) = (digit_in(before, id), digit_in(after, id))
+  spec window = window_in(after, id, now)
+
+  claim if (still_to_roll(before, id, start) else 0) > 0
+      and (still_to_roll(after, id, start) else 0) < 0 {
+    not is_skipped(window.low, from, to) and not is_skipped(window.high, from, to)
+  }
+
+  wheel_was_sent(before, after, options, start, chosen, id)
+  only_a_clock_skips(before, after, options, start, chosen, id, now)
+}
+
 spec fn never_shows_above_five(strip: Strip, id: Int) -> Bool {
   digit_in(strip, id) <= 5 and every now: Duration {
     window = window_in(strip, id, now)

@@ -176,12 +176,14 @@ test "as colons come and go, the tens never jump, and skip just what they should
   }
 }
 
-// Whether the wheel is within half a step of the stretch that goes upward from one digit to
-// another.
-fn is_by_stretch(column: Column, from: Int, to: Int) -> Bool {
+// Whether the wheel is within half a step of a digit that it would show on its way upward from one
+// value to the other.
+fn is_by_stretch(column: Column, from: Value, to: Value) -> Bool {
   column.glyphs.any(glyph => {
     digit = glyph.character.to_int() else panic("not a wheel")
-    glyph.y.abs() <= 0.5 and (digit - from).floor_mod(10) <= (to - from).floor_mod(10)
+    glyph.y.abs() <= 0.5
+      and (digit - from.tens).floor_mod(10) <= (to.tens - from.tens).floor_mod(10)
+      and not is_skipped(digit, from, to)
   })
 }
 
@@ -214,9 +216,7 @@ fn expect_to_catch_up(
       due += wait
     }
 
-    if ms >= 300 {
-      expect is_by_stretch(tens_column(display, now), low.tens, high.tens)
-    }
+    if ms >= 300 { expect is_by_stretch(tens_column(display, now), low, high) }
   }
 }
 
@@ -235,6 +235,13 @@ test "a clock's tens catches up with two values that take turns, whatever its di
     if is_hurried { (gaps.0 % 4, gaps.1 % 4) } else { gaps },
     first_way,
   )
+}
+
+test "a clock's tens catches up from any digit, with any two that take turns" {
+  (settled, low, high) = (each(0..10), each(0..10), each(0..10))
+  first = Value { minutes: 1, has_colon: true, tens: low }
+  second = Value { minutes: 2, has_colon: true, tens: high }
+  expect_to_catch_up([(Value { ..first, tens: settled }, none, 100)], first, second, (3, 3))
 }
 
 test "a wheel that's caught skipping the lower value's digit catches up too" {
