@@ -1,11 +1,7 @@
 # Notes
 
 ## Open questions about the spec
-1. A clock's tens can be given a digit above 5, as in `23:59:60`, or from `75` to `1:15`. It has to
-   settle on that digit (rule 1), so I take "skips 6 to 9 on its way" to spare the last value's digit
-   and the new one's. From `0:59` to `0:60` is one step, and so is `0:60` to `1:00`. A wheel that
-   hasn't reached the last value's digit yet still passes through it, since otherwise two such values
-   in turn could strand it (rule 8). Is that what you meant?
+None.
 
 ## Rules that must always hold
 A value is a list of parts, and a plain one is a single number. Rules 3, 4, 5, 8 and 11 hold for each
@@ -21,7 +17,8 @@ number.
 7. A value that's refused leaves the display as it was, in every part.
 8. While two positive values take turns, up to a hundred times in a duration, with no directions or
    with their true ones, the wheels catch up. From three durations on, each is within half a step of
-   the stretch that it would roll through between those two values from rest.
+   the stretch that it would roll through between those two values from rest. Digits that a wheel
+   skips aren't part of its stretch.
 9. Parts never disturb each other. Apart from ids and sliding sideways, a number that keeps its kind
    and order is drawn exactly as a display of its own would be, given the same texts, directions and
    times.
@@ -72,6 +69,8 @@ number.
   in its window until it has left that step (rule 2). So one that's between 7 and 8 shows them, and one
   that's between 5 and 0 has to go round to reach a 7. If its digit is unchanged, it finishes its whole
   roll as it was, even through 6 to 9 (rule 4).
+- A clock's tens that hasn't reached the last value's digit yet still passes through it, even if it's
+  above 5.
 - If a wheel is sent upward while it's in the middle of skipping the last value's digit, it goes round
   by way of that digit, even if that takes a lap (rule 8).
 - Being a clock's tens belongs to the column. So one that arrives or leaves as a clock's tens skips

@@ -144,16 +144,18 @@ fault, and the `fault`:
 ## Values that arrive early
 
 A value rises or falls against the last value, whatever is on show. A rising positive number always
-sends the wheels upward. A falling one sends them downward, with one exception, so that they catch up
-with a number that wavers. A wheel that's on its way upward, and has its new digit still ahead of it
-before its stop, carries on upward and stops at that digit, even if it hasn't moved yet. So from a
-settled 0, a 9 and at once an 8 rolls up to 8.
+sends the wheels upward, and so does a `direction` of `:up`. A falling one, or a `:down`, sends them
+downward, with two exceptions, so that they catch up with a number that wavers. Both are for a wheel
+that's on its way upward, even if it hasn't moved yet:
 
-The exception doesn't apply to a wheel that's at rest, is rolling downward or has passed the new
-digit, nor to one that full carrying sends on a lap for this value. So one wheel may roll up while its
-neighbor rolls down, and a rise may still send a lagging wheel the long way round.
+- If it has its new digit still ahead of it before its stop, it carries on upward and stops at that
+  digit. So from a settled 0, a 9 and at once an 8 rolls up to 8.
+- If it's a clock's tens, and its window has a digit above 5 that neither value has there, it carries
+  on upward too, and goes round to its new digit if it has passed it.
 
-A `direction` of `:down` is treated just as a fall is, and `:up` is always obeyed.
+They don't apply to a wheel that's at rest or is rolling downward, nor to one that full carrying sends
+on a lap for this value. So one wheel may roll up while its neighbor rolls down, and a rise may still
+send a lagging wheel the long way round.
 
 ## What's proved
 
@@ -176,20 +178,20 @@ parts. Those about digits and wheels hold for each number. The claims are on `se
   finishes that roll just as it would have without the new value.
 - **A rising positive number rolls upward,** a falling one rolls downward, and a `direction` that you
   give is obeyed. Each wheel whose digit changes is drawn moving only that way, for less than two
-  laps. The one exception is the wheel that carries on against a fall or a `:down`, as above. It moves
-  only upward, and stops the first time that it comes to its digit, which is short of its old stop. In
-  `:roll` a wheel at rest goes straight to its digit, so nine to zero is one step, and so is a clock's
-  five to zero.
+  laps. The only exceptions are the two wheels that carry on against a fall or a `:down`, as above.
+  Those move only upward, and stop the first time that they come to their digit. In `:roll` a wheel at
+  rest goes straight to its digit, so nine to zero is one step, and so is a clock's five to zero.
 - **Only a clock's tens skips,** and only in `:roll`. A wheel that's a clock's tens in the last value
   or the new one skips 6 to 9, apart from either value's digit. Any other wheel skips nothing. That's
-  proved for a wheel whose digit changes, once it has left the step that it was on.
+  proved for a wheel whose digit changes, once it has left the step that it was on. A clock's tens
+  that's turned back on its way up shows no digit that it should skip, even on that step.
 - **A timer's tens never shows a digit above 5,** in `:roll`, if every value so far has made it a
   clock's tens from 0 to 5. That doesn't cover a timer that drops its colon, as from `1:00` to `59`.
 - **A rise that's taken straight back costs a wheel no ground,** in `:roll`, with positive values or given
   directions. A wheel that was at rest, or on its last stretch down from the higher value's digit, is
   still between the two values' digits. One that was on its way up has no further to go than it had, or
-  is now between them. This doesn't prove that a wheel catches up. "Between" counts skipped digits, so a
-  clock's tens can stay on 7 while `0:59` and `1:00` take turns (see REVIEWS.md).
+  is now between them. That leaves out a clock's tens that goes round, as above, and it doesn't prove
+  that a wheel catches up.
 - **Full carrying is geared.** From rest, each wheel turns as far as a geared odometer's would, less
   any laps after the first. A spinning wheel makes its lap too. That's proved for values with no minus
   sign and no `direction`, in each place that either value has, unless its script changes.
@@ -216,7 +218,7 @@ tens. So "rising", "place" and "a clock's tens" are proved of the number as it w
 - Which fault and which part a refusal names.
 - That the wheels catch up while two positive values take turns, up to a hundred times in a duration,
   with no directions or with their true ones. From three durations on, each is within half a step of
-  the stretch that it would roll through between them from rest.
+  the stretch that it would roll through between them from rest, which has no digit that it skips.
 - That when a settled timer gains or loses one second, no wheel of its minutes or seconds moves more
   than one step. That's tried for every second of an hour, in four formats.
 - Which way the wheels roll, or carry on, when neither value is positive.

@@ -13,7 +13,7 @@ import ./src/strip as runs { Strip }
 import ./src/track { Rim }
 import ./src/wheel {
   Digit, Wheel, Window, goes_straight_from_rest, lag_follows_steps, lag_only_shrinks, lap,
-  window_is_on_rim,
+  turns_back_on_its_rim, window_is_on_rim,
 }
 
 // Once a display has settled, there's nothing more to draw.
@@ -250,6 +250,21 @@ spec fn way_to_new_digit(before: Strip, after: Strip, id: Int, start: Duration) 
   (digits_to_pass(before, id, start) else 0) - short_of_stop
 }
 
+// Whether a clock's tens is on its way upward, and shows a digit above 5 that neither value has.
+spec fn rises_off_its_rim(
+  before: Strip,
+  after: Strip,
+  options: Options,
+  id: Int,
+  start: Duration,
+) -> Bool {
+  (from, to) = (digit_in(before, id), digit_in(after, id))
+  was = window_in(before, id, start)
+  rolls_as_a_clock(before, after, options, id)
+    and (still_to_roll(before, id, start) else 0) > 0
+    and (is_skipped(was.low, from, to) or is_skipped(was.high, from, to))
+}
+
 // Whether full carrying sends the column on a lap. `highest_lap` claims which places those are.
 spec fn is_sent_on_a_lap(
   before: Strip,
@@ -266,7 +281,8 @@ spec fn is_sent_on_a_lap(
 }
 
 // A rising positive number rolls upward, a falling one downward, and a chosen direction is obeyed.
-// The one exception is a wheel that's sent downward while it's on its way up to the new digit.
+// The exceptions are a wheel that's sent downward while it's on its way up to the new digit, and a
+// clock's tens that's sent downward while it rises off its rim.
 pub proof fn wheel_rolls_the_right_way(
   before: Strip,
   after: Strip,
@@ -288,15 +304,18 @@ pub proof fn wheel_rolls_the_right_way(
   spec onward = way_to_new_digit(before, after, id, start)
   spec carries_on = way == :down
     and from != to
-    and onward > 0
+    and (onward > 0 or rises_off_its_rim(before, after, options, id, start))
     and not is_sent_on_a_lap(before, after, options, id, way)
 
   // Such a wheel only moves upward, and stops the first time that it comes to the digit.
-  claim if carries_on and digits_to_pass(after, id, start) is some(lag) { lag == onward % lap }
+  claim if carries_on and digits_to_pass(after, id, start) is some(lag) {
+    lag == onward.floor_mod(lap)
+  }
+
   claim if carries_on
       and still_to_roll(after, id, earlier) is some(first)
       and still_to_roll(after, id, later) is some(second) {
-    0 <= second <= first <= onward % lap
+    0 <= second <= first <= onward.floor_mod(lap)
   }
 
   // Any other never slips back or overshoots, unless its digit is unchanged and it's left as it
@@ -419,7 +438,12 @@ pub proof fn clock_turns_back_only_on_its_rim(
   }
 
   wheel_was_sent(before, after, options, start, chosen, id)
-  only_a_clock_skips(before, after, options, start, chosen, id, now)
+  wheel = wheel_in(after, id) else return
+  earlier = wheel_in(before, id) else return
+  direction = before.change_to(after.number, start, chosen, options).direction
+  if earlier.motion.remaining(start) > 0 and wheel.motion.remaining(start) < 0 {
+    turns_back_on_its_rim(wheel, earlier, direction, start, :clock, now)
+  }
 }
 
 spec fn never_shows_above_five(strip: Strip, id: Int) -> Bool {
@@ -457,6 +481,7 @@ pub proof fn ordinary_times_show_only_times(
 // A rise that's taken back never costs a wheel ground, however soon that happens. One that was on
 // its way up has no further to go than it had, or else it's on the stretch between the two digits.
 // One that was on that stretch is still on it. That's so whether or not the directions are given.
+// A clock's tens that's off its rim isn't on the stretch, and has to go round to reach it.
 pub proof fn wavering_loses_no_ground(
   low: Strip,
   high: Strip,
@@ -476,8 +501,11 @@ pub proof fn wavering_loses_no_ground(
 
   spec stretch = (digit_in(high, id) - digit_in(low, id)).floor_mod(10) * unit
   spec lag = digits_to_pass(low, id, rise) else 0
+  spec goes_round = rises_off_its_rim(high, low_again, options, id, fall)
+    and way_to_new_digit(high, low_again, id, fall) <= 0
 
   claim if lag >= -stretch
+      and not goes_round
       and still_to_roll(high, id, fall) is not none
       and digits_to_pass(low_again, id, fall) is some(rest) {
     -stretch <= rest <= max(lag, 0)
@@ -706,8 +734,12 @@ proof fn wheel_takes_no_detour(
   spec owed = way.sign * (digits_to_pass(before, id, start) else 0) + steps * unit
   spec was = window_in(before, id, start)
   spec is_skipping_it = way == :down and was.low < digit_in(before, id) - steps < was.high
+  spec goes_round = way == :down and rises_off_its_rim(before, after, options, id, start)
 
-  claim if digits_to_pass(after, id, start) is some(rest) and owed >= 0 and not is_skipping_it {
+  claim if digits_to_pass(after, id, start) is some(rest)
+      and owed >= 0
+      and not is_skipping_it
+      and not goes_round {
     0 <= way.sign * rest <= owed
   }
 

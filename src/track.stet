@@ -4,14 +4,19 @@ import ./wheel { Digit, Direction }
 // A clock's rim goes from 5 straight to 0.
 pub type Rim = decimal | clock
 
+// Whether a wheel that's sent from one value's digit to the next one's shows this digit as it
+// passes. A clock doesn't skip either value's digit, since one that has skipped it could only come
+// back to it by going round.
+pub fn Rim.has(self, digit: Digit, from: Digit, to: Digit) -> Bool {
+  self is :decimal or digit <= 5 or digit == from or digit == to
+}
+
 // A wheel that's sent from one value's digit to the next one's.
 pub data Course { from: Digit, to: Digit, way: Direction, rim: Rim }
 
-// Whether it shows the digit that comes `short` digits before its stop. A clock doesn't skip either
-// value's digit, since one that has skipped it could only come back to it by going round.
+// Whether it shows the digit that comes `short` digits before its stop.
 pub fn Course.shows(self, short: Int) -> Bool {
-  digit = (@to - @way.sign * short).floor_mod(10)
-  @rim is :decimal or digit <= 5 or digit == @from or digit == @to
+  @rim.has((@to - @way.sign * short).floor_mod(10), @from, @to)
 }
 
 // Whether it's a clock's, between digits that a clock has.

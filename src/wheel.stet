@@ -42,6 +42,7 @@ pub fn Wheel.window(self, now: Duration) -> Window {
   claim 0 <= result.risen < unit and result.low <= result.high <= result.low + 5
   claim (result.risen == 0) == (result.low == result.high)
   claim result.high <= @digit or result.low >= @digit
+  claim (result.low < @digit) == (@motion.remaining(now) > 0)
   claim if @is_settled(now) { result == Window { low: @digit, high: @digit, risen: 0 } }
 
   past_stop = -@motion.remaining(now)
@@ -57,6 +58,13 @@ pub spec fn Window.has(self, digit: Int) -> Bool { digit == @low or digit == @hi
 // Whether a wheel that's sent from one digit to another has this one on its rim.
 pub spec fn is_on_rim(digit: Int, rim: Rim, from: Digit, to: Digit) -> Bool {
   rim is :decimal or digit.floor_mod(10) <= 5 or (digit - from) % 10 == 0 or (digit - to) % 10 == 0
+}
+
+fn Window.is_on(self, rim: Rim, from: Digit, to: Digit) -> Bool {
+  claim never panics
+  claim result == (is_on_rim(@low, rim, from, to) and is_on_rim(@high, rim, from, to))
+
+  rim.has(@low.floor_mod(10), from, to) and rim.has(@high.floor_mod(10), from, to)
 }
 
 pub spec fn Window.looks_like(self, other: Window) -> Bool {
@@ -111,8 +119,12 @@ pub spec fn Wheel.goes_far_enough(
   travel = direction.sign * @motion.distance
   least = if must_lap { lap } else { 0 }
   owed = direction.sign * earlier.lag(now) + onward * unit
-  if not must_lap and direction is :down and owed < 0 { return @lag(now) == -owed % lap }
   was = earlier.window(now)
+  was_off_rim = was.low < earlier.digit and not was.is_on(rim, earlier.digit, @digit)
+  if not must_lap and direction is :down and (owed < 0 or was_off_rim) {
+    return @lag(now) == (-owed).floor_mod(lap)
+  }
+
   was_skipping_it = direction is :down and was.low < earlier.digit - onward < was.high
   (if rim is :decimal { least } else { 0 }) <= travel < 2 * lap
     and (must_lap or owed < 0 or was_skipping_it or direction.sign * @lag(now) <= owed)
@@ -165,9 +177,11 @@ pub fn Wheel.roll_to(
   onward = steps(@digit, digit, direction)
   goal = @digit + direction.sign * onward
 
-  // A wheel that's sent downward, but has the digit ahead on its way upward, stops there. If it
-  // turned back, a wavering number would keep a lagging one from arriving.
-  carries_on = not must_lap and direction is :down and goal >= window.high and goal > window.low
+  // A wheel on its way upward isn't turned back if it has the digit ahead, or is showing one that
+  // it should skip. Otherwise a wavering number would rock it where it is for good.
+  is_ahead = goal >= window.high and goal > window.low
+  rises_off_rim = window.low < @digit and not window.is_on(rim, @digit, digit)
+  carries_on = not must_lap and direction is :down and (is_ahead or rises_off_rim)
   way = if carries_on { Direction.up } else { direction }
   (edge, to_edge) = window.edge(way)
 
@@ -202,7 +216,13 @@ pub fn Wheel.roll_to(
   }
 
   prove @lag(now) == (old self).lag(now) + (digit - old @digit - shift) * unit
+  prove if carries_on {
+    @lag(now) == ((old self).lag(now) - onward * unit).floor_mod(lap)
+  }
+
   prove if course.is_ordinary() and reach == onward and not carries_on {
     whole_steps == (direction.sign * (digit - old @digit)).floor_mod(6)
+  } by {
+    clock_counts_by_six(course)
   }
 }

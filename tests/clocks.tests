@@ -138,6 +138,19 @@ test "a wheel that becomes a clock's tens in the middle of a roll skips from the
   expect passages(display, now) == "01↑ : {passed} 0"
 }
 
+test "a clock's tens that's rising past a digit that it should skip carries on against a fall" {
+  (value, now, passed) = each(
+    ("0:50", 380ms, "679012345↑"),
+    ("0:50", 200ms, "345↑"),  // It has the digit ahead.
+    ("0:20", 200ms, "432↓"),  // It shows no digit above 5.
+    ("0:50", 600ms, "95↓"),   // It's at rest on the last value's digit.
+  )
+
+  var display = rolling("10", "90")
+  display.set(value, now)
+  expect passages(display, now) == "0 : {passed} 0"
+}
+
 test "a wheel between 5 and 0 stays there when its colon has gone" {
   var display = rolling("1:00", "50")
   before = display.frame(300ms)

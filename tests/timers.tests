@@ -116,18 +116,17 @@ fn rises(earlier: Column, later: Column) -> List<F64> {
   })
 }
 
-// Whether the tens are rolling upward, and would come to this digit or skip it before they stop.
-fn is_on_its_way_up_to(digit: Int, display: Display, now: Duration) -> Bool {
-  columns = List.filled_by(101, ms => tens_column(display, now + ms * 1ms))
-  var is_ahead = false
-  for ms in 1..=100 {
-    if rises(columns[ms - 1], columns[ms]).any(rise => rise < 0.0) { return false }
-    from = digits_in(columns[ms - 1]).last() else panic("not a wheel")
-    to = digits_in(columns[ms]).last() else panic("not a wheel")
-    if 0 < (digit - from).floor_mod(10) <= (to - from).floor_mod(10) { is_ahead = true }
-  }
+fn is_rising(columns: [Column]) -> Bool {
+  any at in 1..columns.size { rises(columns[at - 1], columns[at]).any(rise => rise > 0.0) }
+}
 
-  is_ahead or digits_in(columns[0]) is [_, next] and next == digit
+// Whether a rising wheel comes to this digit, or skips it.
+fn reaches(columns: [Column], digit: Int) -> Bool {
+  if digits_in(columns[0]) is [_, next] and next == digit { return true }
+  highs = columns.filter_map(column => digits_in(column).last())
+  any at in 1..highs.size {
+    0 < (digit - highs[at - 1]).floor_mod(10) <= (highs[at] - highs[at - 1]).floor_mod(10)
+  }
 }
 
 test "as colons come and go, the tens never jump, and skip just what they should" (
@@ -145,9 +144,9 @@ test "as colons come and go, the tens never jump, and skip just what they should
     from = last
     last = value
     columns = List.filled_by(101, ms => tens_column(display, now + ms * 1ms))
+    undisturbed = List.filled_by(101, ms => tens_column(before, now + ms * 1ms))
     if value.tens == from.tens {
-      expect columns.map(digits_in)
-        == List.filled_by(101, ms => digits_in(tens_column(before, now + ms * 1ms)))
+      expect columns.map(digits_in) == undisturbed.map(digits_in)
       continue
     }
 
@@ -171,7 +170,8 @@ test "as colons come and go, the tens never jump, and skip just what they should
     is_up = moves.all(rise => rise >= 0.0)
     is_down = moves.all(rise => rise <= 0.0)
     is_sent_down = if chosen is some(way) { way is :down } else { value.count() < from.count() }
-    carries_on = is_on_its_way_up_to(value.tens, before, now)
+    is_off_rim = digits_in(columns[0]).any(digit => is_skipped(digit, from, value))
+    carries_on = is_rising(undisturbed) and (is_off_rim or reaches(undisturbed, value.tens))
     expect if is_sent_down and not carries_on { is_down } else { is_up }
   }
 }

@@ -94,9 +94,51 @@ pub proof fn window_is_on_rim(
     prove far == whole_steps or course.shows(far_span)
 
     prove every digit in window.low + 1..window.high { not is_on_rim(digit, rim, from, to) } by {
+      course_shows_its_rim(course, digit)
+      prove near_span < way.sign * (to - digit) < far_span
+      prove wheel.track.skips(way.sign * (to - digit))
       prove not course.shows(way.sign * (to - digit))
     }
   }
+}
+
+proof fn course_shows_its_rim(course: Course, digit: Int) {
+  require -200 <= digit <= 200
+
+  claim course.shows(course.way.sign * (course.to - digit))
+    == is_on_rim(digit, course.rim, course.from, course.to)
+}
+
+proof fn clock_counts_by_six(course: Course) {
+  require course.is_ordinary()
+
+  spec onward = steps(course.from, course.to, course.way)
+
+  claim course.shows(onward)
+  claim course.clock_steps(onward) == (course.way.sign * (course.to - course.from)).floor_mod(6)
+}
+
+pub proof fn turns_back_on_its_rim(
+  wheel: Wheel,
+  earlier: Wheel,
+  direction: Direction,
+  start: Duration,
+  rim: Rim,
+  now: Duration,
+) {
+  require wheel.obeys(earlier, direction, start, :straight, rim)
+  require earlier.motion.remaining(start) > 0, wheel.motion.remaining(start) < 0
+
+  spec window = wheel.window(now)
+  spec (from, to) = (earlier.digit, wheel.digit)
+
+  claim is_on_rim(window.low, rim, from, to) and is_on_rim(window.high, rim, from, to)
+
+  unfold wheel.goes_far_enough(earlier, direction, start, :straight, rim)
+  lag_follows_steps(wheel, start)
+  prove earlier.window(start).is_on(rim, from, to)
+  window_is_on_rim(wheel, earlier, direction, start, rim, now)
+  prove wheel.window(start).is_on(rim, from, to)
 }
 
 pub proof fn goes_straight_from_rest(
