@@ -15,6 +15,11 @@ fn positions(display: Display, now: Duration) -> List<F64> {
   display.frame(now).columns.filter_map(wheel_position)
 }
 
+fn spread(amounts: [F64]) -> F64 {
+  sorted = amounts.sorted_by(amount => amount)
+  sorted[sorted.size - 1] - sorted[0]
+}
+
 test "wheels catch up with two values that take turns" {
   // Each wheel ends up rocking on the step that begins at its digit in `lower`.
   (settled, turns, period, lower) = each(
@@ -108,6 +113,17 @@ test "from three durations on, wheels stay by the stretch between two values tha
       digit = low / 10.pow(power + 2) % 10
       expect is_near(position, digit, if carries { geared } else { geared % 10 })
     }
+  }
+}
+
+test "wheels come into step, as on an odometer that's between 1999 and 2000" {
+  (settled, period) = (each("2990", "1000"), each(16, 100))
+  var display = Display(settled)
+  for ms in 0..=10_000 by 2 {
+    if ms % period == 0 { display.set(["2000", "1999"][ms / period % 2], ms * 1ms) }
+    if ms < 3000 { continue }
+    shown = positions(display, ms * 1ms)
+    expect spread(List.filled_by(4, at => rolled([1.0, 9.0, 9.0, 9.0][at], shown[at]))) <= 0.1
   }
 }
 
