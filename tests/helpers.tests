@@ -30,6 +30,12 @@ pub fn wheel_position(column: Column) -> F64? {
 // How far a wheel has rolled upward, given that it's less than half a lap either way.
 pub fn rolled(from: F64, to: F64) -> F64 { to - from - 10.0 * ((to - from) / 10.0).round() }
 
+// How far apart the least and the greatest are.
+pub fn spread(amounts: [F64]) -> F64 {
+  sorted = amounts.sorted_by(amount => amount)
+  sorted[sorted.size - 1] - sorted[0]
+}
+
 // The columns that the digits will settle in, by their powers of ten.
 pub fn digit_columns(display: Display) -> Map<Int, Column> {
   (whole, _) = display.value.cut('.')

@@ -1,7 +1,7 @@
 // Values that waver, and falls that arrive while a wheel is still on its way upward.
 import odometer { Direction, Display, Mode, Options }
 import ./helpers {
-  changing, column_in, digit_columns, geared_steps, opposite, rolled, sketch, steps_taken, track,
+  changing, column_in, digit_columns, geared_steps, opposite, rolled, sketch, spread, steps_taken, track,
   wheel_position,
 }
 
@@ -13,11 +13,6 @@ fn is_near(position: F64, digit: Int, steps: Int) -> Bool {
 
 fn positions(display: Display, now: Duration) -> List<F64> {
   display.frame(now).columns.filter_map(wheel_position)
-}
-
-fn spread(amounts: [F64]) -> F64 {
-  sorted = amounts.sorted_by(amount => amount)
-  sorted[sorted.size - 1] - sorted[0]
 }
 
 test "wheels catch up with two values that take turns" {

@@ -1,0 +1,100 @@
+// Two values that are one apart take turns, and the wheels that step between them come into step.
+import odometer { Direction, Display, Frame, Mode, Options }
+import ./helpers { column_in, digit_columns, opposite, spread }
+
+// A price has no trailing zeros, and a timer drops its minutes, so columns come and go.
+type Format = count | carried_count | price | timer
+
+fn Format.text(self, count: Int) -> Text {
+  match self {
+    :count | :carried_count => count.with_commas()
+    :price => "{F64(count) / 100.0}"
+    :timer => if count < 60 { "{count}" } else { "{count / 60}:{(count % 60).zero_pad(2)}" }
+  }
+}
+
+// The digit at each power of ten.
+fn digits_of(text: Str) -> Map<Int, Text> {
+  Map.of_pairs(
+    digit_columns(Display(text)).map((power, column) => (power, column.glyphs[0].character))
+  )
+}
+
+// How far a wheel is from one digit toward the next. One that isn't on show counts as a zero.
+fn share_of_step(frame: Frame, id: Int, low: Str, high: Str) -> F64 {
+  column = column_in(frame, id) else return if high == "0" { 1.0 } else { 0.0 }
+  if column.glyphs.first_where(glyph => glyph.character == low) is some(glyph) { return -glyph.y }
+  glyph = column.glyphs.first_where(its => its.character == high) else panic("it's off its step")
+  1.0 - glyph.y
+}
+
+type Count = Int where 1 <= it <= 30_000
+
+// In milliseconds, of which a duration has 600.
+type Gap = Int where 0 <= it <= 660
+
+// The values `high - 1` and `high` take turns, and each lasts for its gap.
+data Turns { high: Int, starts_high: Bool, is_directed: Bool, gaps: (Gap, Gap) }
+
+fn expect_to_come_into_step(format: Format, history: [(Count, Direction?, Gap)], turns: Turns) {
+  mode = if format is :carried_count { Mode.full_carry } else { Mode.roll }
+  var display = Display("0", Options { mode }), start = 0s
+  for (count, chosen, gap) in history {
+    display.set(format.text(count), start, chosen)
+    start += gap * 1ms
+  }
+
+  (low, high) = (format.text(turns.high - 1), format.text(turns.high))
+  (from, to) = (digits_of(low), digits_of(high))
+  var ids = Map<Int, Int>(), due = 0
+  var way = if turns.starts_high { Direction.up } else { Direction.down }
+  for ms in 0..=4500 {
+    now = start + ms * 1ms
+    while due == ms {
+      display.set(
+        if way is :up { high } else { low },
+        now,
+        if turns.is_directed { way } else { none },
+      )
+      for power, column in digit_columns(display) { ids[power] = column.id }
+
+      // The two gaps come to 12ms at least, which is a hundred values in a duration.
+      due += if way is :up { turns.gaps.0 } else { max(turns.gaps.1, 12 - turns.gaps.0) }
+      way = opposite(way)
+    }
+
+    if ms < 3000 or ms % 10 != 0 { continue }
+    frame = display.frame(now)
+    shares = ids.filter_map((power, id) => {
+      (lower, higher) = (from.get(power) else "0", to.get(power) else "0")
+      if lower == higher { none } else { share_of_step(frame, id, lower, higher) }
+    })
+
+    expect spread(shares) <= 0.1
+  }
+}
+
+type Lead = Int where 1 <= it <= 20
+type Zeros = Int where 1 <= it <= 3
+
+test "from five durations on, the wheels that step are within a tenth of a step of one another" (
+  format: Format,
+  history: List<(Count, Direction?, Gap)>,
+  lead: Lead,
+  zeros: Zeros,
+  starts_high: Bool,
+  is_directed: Bool,
+  gaps: (Gap, Gap),
+  is_hurried: Bool,
+) {
+  high = lead * 10.pow(zeros) * if format is :timer { 6 } else { 1 }
+  waits = if is_hurried { (gaps.0 % 24, gaps.1 % 24) } else { gaps }
+  expect_to_come_into_step(format, history, Turns { high, starts_high, is_directed, gaps: waits })
+}
+
+// Rounding brings one wheel to rest a moment before another, and that mustn't part them.
+test "they come into step when each value arrives just as the wheels are stopping" {
+  (settled, gap) = (each(2990, 1000, 5555), each(570..=600))
+  turns = Turns { high: 2000, starts_high: true, is_directed: false, gaps: (gap, gap) }
+  expect_to_come_into_step(:count, [(settled, none, 600)], turns)
+}
