@@ -4,8 +4,8 @@
 None.
 
 ## Rules that must always hold
-A value is a list of parts, and a plain one is a single number. Rules 3, 4, 5, 8 and 11 hold for each
-number.
+A value is a list of parts, and a plain one is a single number. Rules 3, 4, 5, 8, 11 and 14 hold for
+each number.
 
 1. Once it has settled, the display reads exactly the latest parts' texts, in order.
 2. A new value never makes a column jump, whichever parts arrive, leave or return.
@@ -28,6 +28,8 @@ number.
 12. In that mode, a display that's only given ordinary times, from `0:00` to `59:59`, never shows a
     digit above 5 in its tens of seconds, however early they arrive.
 13. A program that imports the package can be proved and released.
+14. If rule 8's two values are one apart in their last digit, the wheels that step between them come
+    into step. From five durations on, they're within a tenth of a step of one another.
 
 ## Other rules that a user would notice
 - While neither value is positive, the wheels follow the digits, so -5 to -6 is one step up and not
@@ -58,9 +60,10 @@ number.
   zero.
 - A still column slides sideways when a column to its left changes width.
 - A redirected wheel takes a whole duration again. Sent the way that it's going, it carries on past its
-  old stop. It keeps its speed unless it would overshoot, or turns back, which it does from rest. It
-  always has less than two laps to go. With thousands of redirections in one duration, rounding slows
-  it, even to a halt.
+  old stop. It keeps its speed unless it would overshoot, or turns back. It always has less than two
+  laps to go. With thousands of redirections in one duration, rounding slows it, even to a halt.
+- A wheel turns back from rest, unless it's on its last step and is sent to the other end of that step.
+  Then it sets off at once, and the sooner after its last change, the faster (rule 14).
 - A wheel that carries on upward against a fall (README.md) stops the first time that it comes to the
   new digit, and drops any lap that it owed. If it has passed the digit, but would come round to it
   again before its stop, the digit counts as still ahead. A leaving wheel carries on to 0 in the same

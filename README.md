@@ -157,6 +157,9 @@ They don't apply to a wheel that's at rest or is rolling downward, nor to one th
 on a lap for this value. So one wheel may roll up while its neighbor rolls down, and a rise may still
 send a lagging wheel the long way round.
 
+While two values that are one apart take turns, such as `1999` and `2000`, the wheels that differ come
+into step and rock together, as an odometer's would between the two.
+
 ## What's proved
 
 These hold for every call that returns, however early a value arrives, and whether it's plain or in
@@ -219,6 +222,8 @@ tens. So "rising", "place" and "a clock's tens" are proved of the number as it w
 - That the wheels catch up while two positive values take turns, up to a hundred times in a duration,
   with no directions or with their true ones. From three durations on, each is within half a step of
   the stretch that it would roll through between them from rest, which has no digit that it skips.
+- That if those two values are one apart in their last digit, the wheels that step between them are
+  within a tenth of a step of one another from five durations on.
 - That when a settled timer gains or loses one second, no wheel of its minutes or seconds moves more
   than one step. That's tried for every second of an hour, in four formats.
 - Which way the wheels roll, or carry on, when neither value is positive.

@@ -26,6 +26,7 @@ pub type Motion {
   pub readonly start: Duration = 0s,
   pub readonly distance: Distance = 0,
   launch: Launch = 0,
+  is_rocked: Bool = false,  // Whether it was turned back to the other end of its last step.
 }
 
 pub fn Motion.at_rest(duration: Period) -> Motion { Motion { duration } }
@@ -41,17 +42,36 @@ pub fn Motion.remaining(self, now: Duration) -> Distance {
   claim if now <= @start { result == @distance }
   claim if now - @start >= @duration { result == 0 }
 
-  @distance * share_left(progress(now - @start, @duration), @launch) / unit
+  share = share_left(progress(now - @start, @duration), @launch)
+  left = @distance * share / unit
+
+  // If rounding stopped a rocked wheel early, it would set off from rest each time, and stay there.
+  if @is_rocked and left == 0 and share > 0 { @distance.sign() } else { left }
 }
 
-// Begins a new journey. It keeps the speed that it had, unless it has to turn back or would
-// overshoot, so that a stream of redirections doesn't stall it.
+// Begins a new journey.
 pub fn Motion.redirect(edit self, distance: Distance, now: Duration) {
   claim @distance == distance and @start == now and @duration == old @duration
 
-  @launch = if distance == 0 { 0 } else { (@speed(now) / distance).clamp(0, top_speed) }
+  left = @remaining(now)
+  is_rocked = left.sign() * distance.sign() < 0 and left.abs() + distance.abs() == unit
+  @launch = if is_rocked { @rocking_launch(now) } else { @smooth_launch(distance, now) }
+  @is_rocked = is_rocked
   @distance = distance
   @start = now
+}
+
+// It keeps the speed that it had, unless it has to turn back or would overshoot, so that a stream
+// of redirections doesn't stall it.
+fn Motion.smooth_launch(self, distance: Distance, now: Duration) -> Launch {
+  if distance == 0 { 0 } else { (@speed(now) / distance).clamp(0, top_speed) }
+}
+
+// Wheels that are each rocked on one step come together only as fast as they move, and from rest
+// they hardly would. So they set off at speed. That has to fall to nothing as the last journey
+// ends, or a wheel that had just stopped would part from one that hadn't quite.
+fn Motion.rocking_launch(self, now: Duration) -> Launch {
+  top_speed * (unit - progress(now - @start, @duration)) / unit
 }
 
 // The distance that it would cover in one duration at this rate, times `average_speed`. The slope

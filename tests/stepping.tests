@@ -34,7 +34,7 @@ type Count = Int where 1 <= it <= 30_000
 type Gap = Int where 0 <= it <= 660
 
 // The values `high - 1` and `high` take turns, and each lasts for its gap.
-data Turns { high: Int, starts_high: Bool, is_directed: Bool, gaps: (Gap, Gap) }
+data Turns { high: Int, starts_high: Bool, is_directed: Bool, gaps: (Duration, Duration) }
 
 fn expect_to_come_into_step(format: Format, history: [(Count, Direction?, Gap)], turns: Turns) {
   mode = if format is :carried_count { Mode.full_carry } else { Mode.roll }
@@ -46,24 +46,18 @@ fn expect_to_come_into_step(format: Format, history: [(Count, Direction?, Gap)],
 
   (low, high) = (format.text(turns.high - 1), format.text(turns.high))
   (from, to) = (digits_of(low), digits_of(high))
-  var ids = Map<Int, Int>(), due = 0
+  var ids = Map<Int, Int>(), due = start
   var way = if turns.starts_high { Direction.up } else { Direction.down }
-  for ms in 0..=4500 {
+  for ms in 3000..=4500 by 10 {
     now = start + ms * 1ms
-    while due == ms {
-      display.set(
-        if way is :up { high } else { low },
-        now,
-        if turns.is_directed { way } else { none },
-      )
+    while due <= now {
+      chosen = if turns.is_directed { way } else { none }
+      display.set(if way is :up { high } else { low }, due, chosen)
       for power, column in digit_columns(display) { ids[power] = column.id }
-
-      // The two gaps come to 12ms at least, which is a hundred values in a duration.
-      due += if way is :up { turns.gaps.0 } else { max(turns.gaps.1, 12 - turns.gaps.0) }
+      due += if way is :up { turns.gaps.0 } else { turns.gaps.1 }
       way = opposite(way)
     }
 
-    if ms < 3000 or ms % 10 != 0 { continue }
     frame = display.frame(now)
     shares = ids.filter_map((power, id) => {
       (lower, higher) = (from.get(power) else "0", to.get(power) else "0")
@@ -88,13 +82,22 @@ test "from five durations on, the wheels that step are within a tenth of a step 
   is_hurried: Bool,
 ) {
   high = lead * 10.pow(zeros) * if format is :timer { 6 } else { 1 }
-  waits = if is_hurried { (gaps.0 % 24, gaps.1 % 24) } else { gaps }
+
+  // The two waits come to 12ms at least, which is a hundred values in a duration.
+  tick = if is_hurried { 25us } else { 1ms }
+  waits = (gaps.0 * tick, max(gaps.1 * tick, 12ms - gaps.0 * tick))
   expect_to_come_into_step(format, history, Turns { high, starts_high, is_directed, gaps: waits })
 }
 
 // Rounding brings one wheel to rest a moment before another, and that mustn't part them.
 test "they come into step when each value arrives just as the wheels are stopping" {
-  (settled, gap) = (each(2990, 1000, 5555), each(570..=600))
+  (settled, gap) = (each(2990, 1000, 5555), each(570..=600) * 1ms)
   turns = Turns { high: 2000, starts_high: true, is_directed: false, gaps: (gap, gap) }
   expect_to_come_into_step(:count, [(settled, none, 600)], turns)
+}
+
+test "they come into step when a value is too brief to move a resting wheel by more than rounding" {
+  gaps = each((10_650us, 1350us), (1350us, 10_650us), (1ms, 1ms))
+  turns = Turns { high: 2000, starts_high: true, is_directed: false, gaps }
+  expect_to_come_into_step(:count, [(each(2990, 1000), none, 600)], turns)
 }

@@ -1,8 +1,8 @@
 // Values that waver, and falls that arrive while a wheel is still on its way upward.
 import odometer { Direction, Display, Mode, Options }
 import ./helpers {
-  changing, column_in, digit_columns, geared_steps, opposite, rolled, sketch, spread, steps_taken, track,
-  wheel_position,
+  changing, column_in, digit_columns, geared_steps, opposite, rolled, sketch, spread, steps_taken,
+  track, wheel_position,
 }
 
 // Whether a wheel is within half a step of the stretch that goes `steps` upward from `digit`.
