@@ -1,7 +1,10 @@
 # Notes
 
 ## Open questions about the spec
-None.
+1. Rule 11 now covers a timer that's given the true direction, but that can't hold below zero. From
+   `-0:05` to `-0:06` the time falls, so a given down rolls the ones nine steps, where no direction
+   rolls them one. Changes from a settled display have to stay as they are, so I left that, and the rule
+   leaves it out. Is that what you want?
 
 ## Rules that must always hold
 A value is a list of parts, and a plain one is a single number. Rules 3, 4, 5, 8, 11 and 14 hold for
@@ -24,7 +27,8 @@ each number.
    times.
 10. No two columns share an id, and an id that has left is never used again, in any part.
 11. In the default mode, when a settled timer gains or loses one second, no wheel of its minutes or
-    seconds moves more than one step.
+    seconds moves more than one step. That's for a timer whose digits, read as one number, go the same
+    way as the time, or that's given the true direction. Below zero, it's given none.
 12. In that mode, a display that's only given ordinary times, from `0:00` to `59:59`, never shows a
     digit above 5 in its tens of seconds, however early they arrive.
 13. A program that imports the package can be proved and released.

@@ -88,6 +88,10 @@ comes right after 5, and downward, 5 comes right after 0. That's one step like a
 wheel's direction and duration are the usual ones. The limits are these:
 
 - It's for `:roll` alone. Full carrying gears every wheel by ten, and flaps keep their cycle.
+- The digits are read as one number, and if that goes against the time, the wheels go the long way. So
+  **`1 day, 0:00:00` to `23:59:59` takes `direction: :down`, and `12:59:59` to `1:00:00` takes
+  `direction: :up`,** as midnight does. Give none below zero, where the wheels follow the digits: `:down`
+  would roll `-0:05` nine steps to `-0:06`.
 - The hours' wheels have all ten digits, so from `23:59` up to `00:00` the 2 rolls eight steps.
 - Only the shape counts. The 1 of `John 3:16` is a clock's tens, and so are the tens of hours in
   `1:23:59:59`. A colon in a label or in another part makes none, and nor does a full-width `：`.
@@ -225,7 +229,9 @@ tens. So "rising", "place" and "a clock's tens" are proved of the number as it w
 - That if those two values are one apart in their last digit, the wheels that step between them are
   within a tenth of a step of one another from five durations on.
 - That when a settled timer gains or loses one second, no wheel of its minutes or seconds moves more
-  than one step. That's tried for every second of an hour, in four formats.
+  than one step, if its digits go the same way as the time, or it isn't below zero and is given the true
+  direction. That's tried for every second of an hour in four formats, and with a direction around each
+  hour of two days in four more.
 - Which way the wheels roll, or carry on, when neither value is positive.
 - Full carrying with a minus sign or a `direction`, and just how far a spinning wheel goes.
 - That signs, units, separators and a flap's padding keep their columns.

@@ -76,6 +76,39 @@ test "the hours' wheels have all ten digits" {
   expect passages(rolling("23:59", "00:00", :up)) == "234567890↑ 34567890↑ : 50↑ 90↑"
 }
 
+// The passages of the last four digits, and of the colon between them.
+fn minutes_and_seconds(display: Display) -> Text {
+  frames = frames_after(display, 0s)
+  frames[120].columns.last_items(5).map(column => passage(frames, column.id)).join(" ")
+}
+
+test "a timer whose digits go against the time takes a direction" {
+  (from, to, direction, directed, guessed) = each(
+    (
+      "1 day, 0:00:00",
+      "23:59:59",
+      Direction.down,
+      "05↓ 09↓ : 05↓ 09↓",
+      "012345↑ 0123456789↑ : 012345↑ 0123456789↑",
+    ),
+    (
+      "12:59:59",
+      "1:00:00",
+      Direction.up,
+      "50↑ 90↑ : 50↑ 90↑",
+      "543210↓ 9876543210↓ : 543210↓ 9876543210↓",
+    ),
+  )
+
+  expect minutes_and_seconds(rolling(from, to, direction)) == directed
+  expect minutes_and_seconds(rolling(from, to)) == guessed
+}
+
+test "below zero the digits grow as the time falls, so a timer there takes no direction" {
+  expect passages(rolling("-0:05", "-0:06")) == "- 0 : 0 56↑"
+  expect passages(rolling("-0:05", "-0:06", :down)) == "- 0 : 0 5432109876↓"
+}
+
 test "a number with no clock's tens rolls through 6 to 9" {
   expect passages(rolling("159", "200")) == "12↑ 567890↑ 90↑"
   expect passages(rolling("1:500", "2:000")) == "12↑ : 567890↑ 0 0"

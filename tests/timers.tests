@@ -28,13 +28,44 @@ test "a second more or less moves no wheel of a settled timer more than one step
   (format, change) = (each(Format.all), each(1, -1))
   for seconds in -70..=3670 {
     display = changing(timer(seconds, format), timer(seconds + change, format))
+    for column in display.frame(250ms).columns { expect_one_step_at_most(display, column.id) }
+  }
+}
 
-    // By then a roll of one step has moved 5/32 of a line, and a longer one further.
-    for column in display.frame(250ms).columns {
-      expect column.glyphs.size == 1 or column.glyphs.any(glyph => glyph.y.abs() == 0.15625)
+// The display's duration is a second.
+fn expect_one_step_at_most(display: Display, id: Int) {
+  early = column_in(display.frame(250ms), id) else panic("no such column")
+  late = column_in(display.frame(750ms), id) else panic("no such column")
+
+  // By then a roll of one step has moved 5/32 of a line, and a longer one further.
+  expect early.glyphs.size == 1 or early.glyphs.any(glyph => glyph.y.abs() == 0.15625)
+  expect early.glyphs.map(glyph => glyph.character) == late.glyphs.map(glyph => glyph.character)
+}
+
+// Formats whose digits can go against the time.
+type Dial = days | short_days | twelve_hours | time_of_day
+
+fn Dial.text(self, seconds: Int) -> Text {
+  (days, hours) = (seconds / 86_400, seconds / 3600 % 24)
+  end = "{(seconds / 60 % 60).zero_pad(2)}:{(seconds % 60).zero_pad(2)}"
+  match self {
+    :days if days > 0 => "{days.with_noun("day", "days")}, {hours}:{end}"
+    :short_days if days > 0 => "{days}d {hours}:{end}"
+    :twelve_hours => "{(hours + 11) % 12 + 1}:{end}"
+    else => "{hours}:{end}"
+  }
+}
+
+test "given the true direction, nor does it move the minutes or seconds of any other clock" {
+  (dial, direction) = (each(Dial.all), each(Direction.all))
+  for hour in 1..=49 {
+    for seconds in hour * 3600 - 2..=hour * 3600 + 1 {
+      var display = Display(dial.text(seconds), Options { duration: 1s })
+      display.set(dial.text(seconds + direction.sign), 0s, direction)
+      for column in display.frame(1s).columns.last_items(5) {
+        expect_one_step_at_most(display, column.id)
+      }
     }
-
-    expect sketch(display.frame(250ms)) == sketch(display.frame(750ms))
   }
 }
 
