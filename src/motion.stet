@@ -18,8 +18,9 @@ pub type Fraction = Int where 0 <= it <= unit
 // Nothing has further to go than two laps of a wheel.
 pub type Distance = Int where -20 * unit <= it <= 20 * unit
 
-// The speed at which a journey begins.
-type Launch = Int where 0 <= it <= top_speed
+// The speed at which a journey begins. It's narrow to keep a Motion small, as each column has
+// three.
+type Launch = u16 where it <= top_speed
 
 pub type Motion {
   pub readonly duration: Period,
@@ -53,8 +54,8 @@ pub fn Motion.remaining(self, now: Duration) -> Distance {
 pub fn Motion.redirect(edit self, distance: Distance, now: Duration) {
   claim @distance == distance and @start == now and @duration == old @duration
 
-  left = @remaining(now)
-  is_rocked = left.sign() * distance.sign() < 0 and left.abs() + distance.abs() == unit
+  turns_back = @distance.sign() * distance.sign() < 0
+  is_rocked = turns_back and distance.abs() < unit and (distance - @remaining(now)).abs() == unit
   @launch = if is_rocked { @rocking_launch(now) } else { @smooth_launch(distance, now) }
   @is_rocked = is_rocked
   @distance = distance
@@ -64,21 +65,21 @@ pub fn Motion.redirect(edit self, distance: Distance, now: Duration) {
 // It keeps the speed that it had, unless it has to turn back or would overshoot, so that a stream
 // of redirections doesn't stall it.
 fn Motion.smooth_launch(self, distance: Distance, now: Duration) -> Launch {
-  if distance == 0 { 0 } else { (@speed(now) / distance).clamp(0, top_speed) }
+  if distance == 0 { 0 } else { u16((@speed(now) / distance).clamp(0, top_speed)) }
 }
 
 // Wheels that are each rocked on one step come together only as fast as they move, and from rest
 // they hardly would. So they set off at speed. That has to fall to nothing as the last journey
 // ends, or a wheel that had just stopped would part from one that hadn't quite.
 fn Motion.rocking_launch(self, now: Duration) -> Launch {
-  top_speed * (unit - progress(now - @start, @duration)) / unit
+  u16(top_speed * (unit - progress(now - @start, @duration)) / unit)
 }
 
 // The distance that it would cover in one duration at this rate, times `average_speed`. The slope
 // is that of `share_left`.
 fn Motion.speed(self, now: Duration) -> Int {
   time = progress(now - @start, @duration)
-  slope = (unit - time) * (6 * average_speed * time + @launch * (unit - 3 * time)) / unit
+  slope = (unit - time) * (6 * average_speed * time + Int(@launch) * (unit - 3 * time)) / unit
   @distance * slope / unit
 }
 
@@ -96,7 +97,7 @@ pub fn progress(elapsed: Duration, period: Period) -> Fraction {
 // blend of the curves for the slowest and the fastest launch.
 fn share_left(time: Fraction, launch: Launch) -> Fraction {
   time_left = unit - time
-  blend = (top_speed - launch) * ease_in_out(time_left) + launch * ease_out(time_left)
+  blend = (top_speed - Int(launch)) * ease_in_out(time_left) + Int(launch) * ease_out(time_left)
   blend / (top_speed * unit * unit)
 }
 
