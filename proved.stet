@@ -82,10 +82,12 @@ pub proof fn unchanged_digit_stays_still(
   slot_has_its_column(after, to, slot, later)
   prove earlier.cell() == digit and slot.cell() == new_digit
   prove identical(slot.face, earlier.face)
-  prove if earlier.pose(later) is some(pose) and pose.opacity != 0.0 {
-    slot.pose(later) is some(same)
-      and same.view == pose.view
-      and identical(same.opacity, pose.opacity)
+  change = from.change_to(to.number, start, direction, before.options)
+  slots.is_undisturbed(slot, earlier, change, later)
+  prove every one: Column, other: Column {
+    if earlier.is_drawn_as(one, later) and one.opacity != 0.0 {
+      slot.pose(later) is not none and if slot.is_drawn_as(other, later) { look_alike(other, one) }
+    }
   }
 
   if from.is_settled(now) and later >= now {
@@ -352,6 +354,7 @@ pub proof fn wheel_rolls_the_right_way(
   wheel_was_sent(before, after, options, start, chosen, id)
   wheel = wheel_in(after, id) else return
   wheel_leaves_rest(before, after, options, start, chosen, id)
+  rim_is_as_the_wheel_sees_it(before, after, options, id, start)
   lag_follows_steps(wheel, start)
   lag_only_shrinks(wheel, earlier, later)
   lag_only_shrinks(wheel, min(start, earlier), earlier)
@@ -681,6 +684,22 @@ proof fn wheel_was_sent(
   }
 }
 
+proof fn rim_is_as_the_wheel_sees_it(
+  before: Strip,
+  after: Strip,
+  options: Options,
+  id: Int,
+  start: Duration,
+) {
+  spec rim = if rolls_as_a_clock(before, after, options, id) { Rim.clock } else { Rim.decimal }
+  spec (from, to) = (digit_in(before, id), digit_in(after, id))
+
+  claim rises_off_its_rim(before, after, options, id, start)
+    == (wheel_in(before, id) is some(wheel)
+      and wheel.motion.remaining(start) > 0
+      and not wheel.window(start).is_on(rim, from, to))
+}
+
 proof fn wheel_leaves_rest(
   before: Strip,
   after: Strip,
@@ -758,6 +777,7 @@ proof fn wheel_takes_no_detour(
   prove route is :straight
   prove earlier.window(start) == was
     and earlier.lag(start) == (digits_to_pass(before, id, start) else 0)
+  rim_is_as_the_wheel_sees_it(before, after, options, id, start)
   unfold wheel.goes_far_enough(earlier, way, start, route, rim)
   lag_follows_steps(wheel, start)
 }

@@ -2,6 +2,7 @@
 part proofs/slot
 
 import ./face { Face }
+import ./flap { stops_in_one_turn }
 import ./frame { Column, Pose, shows }
 import ./motion
 import ./options { Options }
@@ -188,6 +189,11 @@ pub proof fn settle_in_time(slots: [Slot], options: Options, latest: Duration, n
   require slots.all(slot => slot.is_on_time(options, latest)), options.settles_in(now - latest)
 
   claim slots.all(slot => slot.is_settled(now))
+
+  // This shortens the search a lot, and each importer has to make it.
+  prove every slot in slots { slot.is_settled(now) } by {
+    if slot.face is :flap(flap) { stops_in_one_turn(flap, latest, now) }
+  }
 }
 
 pub proof fn stays_settled(slot: Slot, earlier: Duration, later: Duration) {
@@ -198,6 +204,17 @@ pub proof fn stays_settled(slot: Slot, earlier: Duration, later: Duration) {
   motion.never_slips_backward(slot.width.motion, earlier, later)
   motion.never_slips_backward(slot.opacity.motion, earlier, later)
   if slot.face is :wheel(_, wheel) { motion.never_slips_backward(wheel.motion, earlier, later) }
+}
+
+pub proof fn is_undisturbed(slot: Slot, earlier: Slot, change: Change, now: Duration) {
+  require slot.follows(earlier, change), identical(slot.face, earlier.face)
+  require not slot.is_leaving(), not earlier.is_leaving()
+
+  claim if earlier.pose(now) is some(pose) and pose.opacity != 0.0 {
+    slot.pose(now) is some(same)
+      and same.view == pose.view
+      and identical(same.opacity, pose.opacity)
+  }
 }
 
 pub spec fn poses(slots: [Slot], now: Duration) -> [Pose] {

@@ -60,7 +60,7 @@ pub spec fn is_on_rim(digit: Int, rim: Rim, from: Digit, to: Digit) -> Bool {
   rim is :decimal or digit.floor_mod(10) <= 5 or (digit - from) % 10 == 0 or (digit - to) % 10 == 0
 }
 
-fn Window.is_on(self, rim: Rim, from: Digit, to: Digit) -> Bool {
+pub fn Window.is_on(self, rim: Rim, from: Digit, to: Digit) -> Bool {
   claim never panics
   claim result == (is_on_rim(@low, rim, from, to) and is_on_rim(@high, rim, from, to))
 
