@@ -164,6 +164,22 @@ send a lagging wheel the long way round.
 While two values that are one apart take turns, such as `1999` and `2000`, the wheels that differ come
 into step and rock together, as an odometer's would between the two.
 
+## Limits
+
+- **A clock that's set back freezes the display.** A value takes effect no sooner than the last one did,
+  so after one that's dated an hour ahead, the display shows an old value for that hour. Use a monotonic
+  clock.
+- **Some times take a direction,** such as a timer's last day ending and a 12-hour clock at one
+  o'clock. See [Clocks](#clocks).
+- **A stopwatch's hundredths after a colon count as a clock's seconds.** From `0:01:20` to `0:01:90`,
+  a wheel goes from 5 straight to 9. Write `0:01.20` to have all ten digits.
+- **A small change that wavers across zero shows a larger one.** With `-0.2` and `0.1` in turn, the
+  tenths rock between 6 and 7, since crossing zero sends that wheel nine steps each way.
+- **Thousands of values a second delay catching up** by many seconds. It's only promised for up to a
+  hundred in a duration, so set just the latest value before each frame.
+- **Hebrew and Arabic words are drawn backward,** since columns always run from left to right. Draw
+  such words yourself, beside the display.
+
 ## What's proved
 
 These hold for every call that returns, however early a value arrives, and whether it's plain or in
@@ -240,5 +256,8 @@ tens. So "rising", "place" and "a clock's tens" are proved of the number as it w
 - That the display is smooth from frame to frame, and that a redirected wheel keeps its speed.
 - The layout from left to right, and how columns widen and fade as they arrive and leave.
 - That no text or time causes a panic.
+- That a program that imports the package can be proved and released. test/importer.sh tries the two
+  samples above, and a program that makes every call. An importer's first `stet prove` takes about half
+  a minute, since it proves the claims of what it calls.
 
 Widths and durations are checked at run time, and one that's out of range panics.

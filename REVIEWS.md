@@ -103,3 +103,8 @@ The rules as written allow these, or name the gap, but they could hurt a user.
   times a second. The tens are nearest to 5 at 1.8 s, 6 at 5 s and 8 at 20 s. A hundred such values on
   each frame's time, 60 times a second, leave them on 7 at 5 s. A thousand a second is fine.
 - **Hebrew and Arabic words are drawn backward.** `שלום 5` has its first letter in the leftmost column.
+
+## Since those reviews
+
+Both bugs are fixed, and so are the stranding by right directions and the wheels that caught up one by
+one. README.md gives each of the other gaps as a limit.
