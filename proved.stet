@@ -440,7 +440,6 @@ pub proof fn clock_turns_back_only_on_its_rim(
     not is_skipped(window.low, from, to) and not is_skipped(window.high, from, to)
   }
 
-  wheel_was_sent(before, after, options, start, chosen, id)
   wheel = wheel_in(after, id) else return
   earlier = wheel_in(before, id) else return
   direction = before.change_to(after.number, start, chosen, options).direction

@@ -99,8 +99,6 @@ pub proof fn stops_in_one_turn(flap: Flap, latest: Duration, now: Duration) {
   require flap.is_on_time(latest), flap.cycle.goes_round_in(now - latest)
 
   claim flap.is_settled(now)
-
-  prove flap.flips == 0 or flap.elapsed(now) >= now - latest
 }
 
 pub proof fn only_advances(flap: Flap, earlier: Duration, later: Duration) {

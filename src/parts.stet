@@ -114,6 +114,7 @@ pub fn read_parts(parts: [Part], options: Options) -> List<Reading> fails BadPar
 
   var readings = List<Reading>()
   for at, part in parts {
+    // Each reading so far is its own part's.
     invariant every done in 0..at {
       if read_part(parts[done], options) returns its { identical(readings[done], its) }
     }

@@ -129,6 +129,4 @@ proof fn skips_four_at_most(course: Course, shown: Int, short: Int) {
   require 0 <= shown < short <= 20, every passed in shown + 1..short { not course.shows(passed) }
 
   claim short - shown <= 5
-
-  prove course.shows(shown + 1) or course.shows(shown + 5)
 }

@@ -207,11 +207,16 @@ pub fn Wheel.roll_to(
   prove shift % 10 == 0
   proof starts_at(self, way, whole_steps, to_edge, now)
   prove @window(now) == Window { ..window, low: window.low + shift, high: window.high + shift }
+
+  // So nothing jumps.
   prove @window(now).looks_like(window)
   prove @motion.distance.abs() / unit == whole_steps
+
+  // From there on, it keeps to its rim.
   prove @track.follows(course, whole_steps)
   prove @motion.distance == 0 or (@motion.distance < 0) == (way is :down)
   prove @shows_its_rim(old self, direction, now, rim) by {
+    // This saves each importer a search.
     unfold @shows_its_rim(old self, direction, now, rim)
   }
 

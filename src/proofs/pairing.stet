@@ -161,6 +161,8 @@ proof fn digits_keep_columns(
     // Without these steps, the search is so long that it fails in a program that imports this.
     prove is_wanted(earlier, cell) and not earlier.is_gone(change.start)
     wanted_slot_stays(slots, cells, pairs, earlier, cell, change.start)
+
+    // The slot stays with that cell, so what its pair leads to is the column that's wanted.
     staying_slot_keeps_its_id(pairs, outcomes, first_id, change, options, earlier, cell)
   }
 }

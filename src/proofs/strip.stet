@@ -89,6 +89,8 @@ pub proof fn poses_are_of_slots(strips: [Strip], now: Duration) {
   last = strips.last() else return
   poses_are_of_slots(strips[..strips.size - 1], now)
   every_pose_is_named(last, now)
+
+  // The poses are those of the earlier strips, and then the last one's.
   prove identical(
     shown,
     strips[..strips.size - 1].flat_map(strip => strip.poses(now)) + last.poses(now),

@@ -97,7 +97,6 @@ pub proof fn window_is_on_rim(
       course_shows_its_rim(course, digit)
       prove near_span < way.sign * (to - digit) < far_span
       prove wheel.track.skips(way.sign * (to - digit))
-      prove not course.shows(way.sign * (to - digit))
     }
   }
 }
@@ -134,7 +133,6 @@ pub proof fn turns_back_on_its_rim(
 
   claim is_on_rim(window.low, rim, from, to) and is_on_rim(window.high, rim, from, to)
 
-  unfold wheel.goes_far_enough(earlier, direction, start, :straight, rim)
   lag_follows_steps(wheel, start)
   prove earlier.window(start).is_on(rim, from, to)
   window_is_on_rim(wheel, earlier, direction, start, rim, now)
@@ -159,6 +157,4 @@ pub proof fn goes_straight_from_rest(
   claim if rim is :clock and earlier.digit <= 5 and wheel.digit <= 5 and least == 0 {
     direction.sign * wheel.motion.remaining(now) == onward.floor_mod(6) * unit
   }
-
-  prove earlier.lag(now) == 0
 }
