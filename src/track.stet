@@ -93,14 +93,18 @@ pub fn Track.lay(course: Course, reach: Size, first_span: Size) -> (Track, Size)
   for short in 1..reach + 1 {
     invariant spans[spans.size - 1] < short and (short <= reach or spans[spans.size - 1] == reach)
 
-    // It has passed over only what the course skips, which is why no step covers more than five.
+    // No step covers more than five. An importer's search may not get that from the line below.
+    invariant short == spans[spans.size - 1] + 1
+      or (short <= spans[spans.size - 1] + 5 and not course.shows(spans[spans.size - 1] + 1))
+
+    // It has passed over only what the course skips.
     invariant every passed in spans[spans.size - 1] + 1..short { not course.shows(passed) }
     invariant every span in spans { span == reach or course.shows(span) }
     invariant if course.is_ordinary() and course.shows(reach) {
       spans.size - 1 == course.clock_steps(short - 1)
     }
 
-    proof skips_four_at_most(course, spans[spans.size - 1], short)
+    proof skips_four_at_most(course, spans[spans.size - 1])
     if short == reach or course.shows(short) { spans.push(short) }
   }
 
@@ -125,8 +129,9 @@ pub proof fn steps_cover_digits(track: Track, fewer: Steps, more: Steps) {
   claim more - fewer <= track.span(more) - track.span(fewer) <= 5 * (more - fewer)
 }
 
-proof fn skips_four_at_most(course: Course, shown: Int, short: Int) {
-  require 0 <= shown < short <= 20, every passed in shown + 1..short { not course.shows(passed) }
+// Two digits that are four apart can't both be above 5.
+proof fn skips_four_at_most(course: Course, shown: Int) {
+  require 0 <= shown <= 20
 
-  claim short - shown <= 5
+  claim course.shows(shown + 1) or course.shows(shown + 5)
 }
