@@ -115,6 +115,11 @@ test "a number with no clock's tens rolls through 6 to 9" {
   expect passages(rolling("Lap:50", "Lap:00", :up)) == "L a p : 567890↑ 0"
 }
 
+test "a stopwatch's hundredths skip after a colon, and not after a decimal mark" {
+  expect passages(rolling("0:01:20", "0:01:90")) == "0 : 0 1 : 23459↑ 0"
+  expect passages(rolling("0:01.20", "0:01.90")) == "0 : 0 1 . 23456789↑ 0"
+}
+
 fn match_clock(score: Str, time: Str) -> List<Part> {
   [Part.number("score", score), Part.label("gap", " "), Part.number("time", time)]
 }
@@ -123,6 +128,13 @@ test "only the part that's a clock skips" {
   var display = Display.of_parts(match_clock("59", "0:59"))
   display.set_parts(match_clock("100", "1:00"), 0s)
   expect passages(display) == "01↑ 567890↑ 90↑   01↑ : 50↑ 90↑"
+}
+
+test "a colon in a label makes no clock" {
+  colon = Part.label("colon", ":")
+  var display = Display.of_parts([Part.number("minutes", "1"), colon, Part.number("seconds", "59")])
+  display.set_parts([Part.number("minutes", "2"), colon, Part.number("seconds", "00", :up)], 0s)
+  expect passages(display) == "12↑ : 567890↑ 90↑"
 }
 
 test "full carrying still gears a clock by ten" {

@@ -1,7 +1,7 @@
 // The text around a number mustn't change how the number is read.
 import odometer { Cycle, Display, Options }
 import unicode
-import ./helpers { changing, sketch, wheel_position }
+import ./helpers { changing, digit_columns, sketch, steps_taken, wheel_position }
 
 test "a row of dots or a label's full stop isn't a decimal mark" {
   label = each("Loading...", "Loading..", "S/.", "Total (net).")
@@ -17,6 +17,13 @@ test "a hyphen or a bracketed word in a label isn't a minus sign" {
   )
 
   expect sketch(changing(from, to).frame(50ms)).ends_with(early)
+}
+
+test "an open parenthesis is a minus, but a trailing or a full-width minus isn't" {
+  (from, to, steps) = each(("Inbox 7", "Inbox (8)", -9.0), ("7", "8-", 1.0), ("7", "－8", 1.0))
+  display = changing(from, to, Options {})
+  frames = List.filled_by(61, tick => display.frame(tick * 10ms))
+  expect digit_columns(display).values().map(column => steps_taken(frames, column.id)) == [steps]
 }
 
 test "the last digit rolls even if a Persian half space follows it" {

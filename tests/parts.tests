@@ -187,6 +187,15 @@ test "a refused list names a part at fault, and changes no part" {
   expect display.is_settled(600ms) and sketch(display.frame(600ms)) == "22 G7"
 }
 
+test "a repeated name is refused before a missing digit, and that before a change of order" {
+  (a, b, bad_b) = (Part.number("a", "1"), Part.number("b", "2"), Part.number("b", "7"))
+  var display = Display.of_parts([a, b], flaps(" 012345"))
+  expect display.set_parts([bad_b, a, a], 0s) fails BadPart { name: "a", fault: :repeated }
+  expect display.set_parts([bad_b, a], 0s) fails BadPart { name: "b", fault: :not_in_cycle("7") }
+  expect display.set_parts([b, a], 0s) fails BadPart { name: "b", fault: :reordered }
+  expect display.value == "12"
+}
+
 test "a display can't be made from a bad list" {
   expect Display.of_parts([Part.number("", ""), Part.number("", "")]) fails BadPart {
     name: "",

@@ -126,6 +126,17 @@ test "a value that's dated before the last one starts when that one did" {
   expect [-1s, 0s, 500ms, 1s].map(now => sketch(display.frame(now))) == ["0", "0", "2", "4"]
 }
 
+test "a value that's dated far ahead holds up the ones after it" {
+  var display = Display("1")
+  display.set("2", 1h)
+  display.set("3", 2s)
+  for now in [3s, 1h] {
+    expect sketch(display.frame(now)) == "1" and not display.is_settled(now)
+  }
+
+  expect sketch(display.frame(1h + 600ms)) == "3" and display.is_settled(1h + 600ms)
+}
+
 test "a counter that's set on every frame keeps up" {
   var display = Display("9,990")
   for tick in 1..=60 { display.set((9990 + tick).with_commas(), tick * 16ms) }

@@ -1,5 +1,5 @@
 // Values that waver, and falls that arrive while a wheel is still on its way upward.
-import odometer { Direction, Display, Mode, Options }
+import odometer { Direction, Display, Frame, Mode, Options }
 import ./helpers {
   changing, column_in, digit_columns, geared_steps, opposite, rolled, sketch, spread, steps_taken,
   track, wheel_position,
@@ -120,6 +120,33 @@ test "wheels come into step, as on an odometer that's between 1999 and 2000" {
     shown = positions(display, ms * 1ms)
     expect spread(List.filled_by(4, at => rolled([1.0, 9.0, 9.0, 9.0][at], shown[at]))) <= 0.1
   }
+}
+
+// How far below its resting place each column has its character of this value.
+fn offsets(frame: Frame, value: Str) -> List<F64> {
+  characters = value.char_list()
+  List.filled_by(characters.size, at => {
+    glyph = frame.columns[at].glyphs.first_where(its => its.character == "{characters[at]}")
+    glyph?.y else panic("it isn't in the window")
+  })
+}
+
+test "wheels that are turned back within their last step set off at speed" {
+  var display = changing("1999", "2000", Options {})
+  display.set("1999", 300ms)
+  expect offsets(display.frame(600ms), "1999") == [-0.15625, -0.15625, -0.15625, -0.15625]
+}
+
+test "a wheel that isn't on its last step turns back from rest" {
+  var display = changing("1", "4", Options {})
+  display.set("2", 300ms)
+  expect offsets(display.frame(600ms), "2") == [-0.25]
+}
+
+test "a small change that wavers across zero shows a larger one" {
+  var display = Display("0.1")
+  for tick in 0..=100 { display.set(["-0.2", "0.1"][tick % 2], tick * 100ms) }
+  expect sketch(display.frame(10s)).ends_with(".[67]")
 }
 
 // The steps that each wheel takes upward, to one decimal place, in the 600ms after `start`. None of
