@@ -27,7 +27,7 @@ pub type Motion {
   pub readonly start: Duration = 0s,
   pub readonly distance: Distance = 0,
   launch: Launch = 0,
-  is_rocked: Bool = false,  // Whether it was turned back to the other end of its last step.
+  is_brisk: Bool = false,  // Whether `redirect_briskly` began this journey.
 }
 
 pub fn Motion.at_rest(duration: Period) -> Motion { Motion { duration } }
@@ -46,33 +46,26 @@ pub fn Motion.remaining(self, now: Duration) -> Distance {
   share = share_left(progress(now - @start, @duration), @launch)
   left = @distance * share / unit
 
-  // If rounding stopped a rocked wheel early, it would set off from rest each time, and stay there.
-  if @is_rocked and left == 0 and share > 0 { @distance.sign() } else { left }
+  // Rounding doesn't end a brisk journey early, since the next one would then begin from rest.
+  if @is_brisk and left == 0 and share > 0 { @distance.sign() } else { left }
 }
 
-// Begins a new journey.
+// Begins a new journey. It keeps the speed that it had, unless it has to turn back or would
+// overshoot, so that a stream of redirections doesn't stall it.
 pub fn Motion.redirect(edit self, distance: Distance, now: Duration) {
   claim @distance == distance and @start == now and @duration == old @duration
 
-  turns_back = @distance.sign() * distance.sign() < 0
-  is_rocked = turns_back and distance.abs() < unit and (distance - @remaining(now)).abs() == unit
-  @launch = if is_rocked { @rocking_launch(now) } else { @smooth_launch(distance, now) }
-  @is_rocked = is_rocked
-  @distance = distance
-  @start = now
+  launch = if distance == 0 { 0 } else { (@speed(now) / distance).clamp(0, top_speed) }
+  self = Motion { duration: @duration, start: now, distance, launch: u16(launch) }
 }
 
-// It keeps the speed that it had, unless it has to turn back or would overshoot, so that a stream
-// of redirections doesn't stall it.
-fn Motion.smooth_launch(self, distance: Distance, now: Duration) -> Launch {
-  if distance == 0 { 0 } else { u16((@speed(now) / distance).clamp(0, top_speed)) }
-}
+// Begins a new journey at speed, whichever way it was going. That speed falls to nothing as the
+// last journey ends, or a motion that had just stopped would part from one that hadn't quite.
+pub fn Motion.redirect_briskly(edit self, distance: Distance, now: Duration) {
+  claim @distance == distance and @start == now and @duration == old @duration
 
-// Wheels that are each rocked on one step come together only as fast as they move, and from rest
-// they hardly would. So they set off at speed. That has to fall to nothing as the last journey
-// ends, or a wheel that had just stopped would part from one that hadn't quite.
-fn Motion.rocking_launch(self, now: Duration) -> Launch {
-  u16(top_speed * (unit - progress(now - @start, @duration)) / unit)
+  launch = top_speed * (unit - progress(now - @start, @duration)) / unit
+  self = Motion { duration: @duration, start: now, distance, launch: u16(launch), is_brisk: true }
 }
 
 // The distance that it would cover in one duration at this rate, times `average_speed`. The slope

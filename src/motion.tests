@@ -37,10 +37,10 @@ test "turning back starts from rest" {
   expect motion.remaining(750ms) == -2700
 }
 
-test "turning back to the other end of its last step is brisker, the sooner it comes" {
+test "a brisk journey is brisker, the sooner it comes after the last one" {
   (now, left) = each((250ms, -2240), (500ms, -10_240), (750ms, -22_464), (1s, -32_768))
   var motion = journey(unit)
-  motion.redirect(motion.remaining(now) - unit, now)
+  motion.redirect_briskly(motion.remaining(now) - unit, now)
   expect motion.remaining(now + 500ms) == left
 }
 

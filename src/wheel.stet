@@ -1,7 +1,7 @@
 // A wheel with the ten digits around its rim.
 part proofs/wheel
 
-import ./motion { Motion, Period, never_slips_backward, unit }
+import ./motion { Distance, Motion, Period, never_slips_backward, unit }
 import ./track { Course, Rim, Track, steps_cover_digits }
 
 pub const lap = 10 * unit
@@ -198,7 +198,13 @@ pub fn Wheel.roll_to(
   reach = direct + if laps { 10 } else { 0 }
   course = Course { from: @digit, to: digit, way, rim }
   (track, whole_steps) = Track.lay(course, reach, window.high - window.low)
-  @motion.redirect(way.sign * (to_edge + whole_steps * unit), now)
+  distance = way.sign * (to_edge + whole_steps * unit)
+  if @is_rocked_by(distance, now) {
+    @motion.redirect_briskly(distance, now)
+  } else {
+    @motion.redirect(distance, now)
+  }
+
   @digit = digit
   @track = track
 
@@ -230,4 +236,16 @@ pub fn Wheel.roll_to(
   } by {
     clock_counts_by_six(course)
   }
+}
+
+// Whether going this far turns it back from the middle of its last step, to the other end of that
+// step. Wheels that are each rocked on one step come together only as fast as they move, and from
+// rest they hardly would, so a rocked wheel sets off briskly.
+fn Wheel.is_rocked_by(self, distance: Distance, now: Duration) -> Bool {
+  turns_back = @motion.distance.sign() * distance.sign() < 0
+  if not turns_back { return false }
+
+  // It's between the two stops, and they're one step apart.
+  (to_old_stop, to_new_stop) = (@motion.remaining(now).abs(), distance.abs())
+  to_old_stop > 0 and to_old_stop + to_new_stop == unit
 }

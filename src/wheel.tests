@@ -36,6 +36,14 @@ test "a spinning wheel doesn't turn back from a digit that's ahead of it" {
   expect wheel.motion.distance == 2 * unit
 }
 
+test "turning back to the other end of its last step is brisker, the sooner it comes" {
+  (now, left) = each((250ms, -2240), (500ms, -10_240), (750ms, -22_464), (1s, -32_768))
+  var wheel = Wheel(0, 1s)
+  wheel.roll_to(1, :up, 0s)
+  wheel.roll_to(0, :down, now)
+  expect wheel.motion.remaining(now + 500ms) == left
+}
+
 test "a burst of digits doesn't pile up laps" {
   var wheel = Wheel(0, 1s)
   for count in 1..=1003 { wheel.roll_to(count % 10, :up, 0s) }
