@@ -2,6 +2,7 @@
 part proofs/wheel
 
 import ./motion { Distance, Motion, Period, never_slips_backward, unit }
+import ./steering { Request }
 import ./track { Course, Rim, Track, steps_cover_digits }
 
 pub const lap = 10 * unit
@@ -71,9 +72,13 @@ pub spec fn Window.looks_like(self, other: Window) -> Bool {
   @risen == other.risen and (@low - other.low) % 10 == 0 and (@high - other.high) % 10 == 0
 }
 
-// The digit that a wheel comes to first if it goes this way, and how many parts away that is.
-fn Window.edge(self, way: Direction) -> (Int, Int) {
-  if way is :up { (@high, (unit - @risen) % unit) } else { (@low, @risen) }
+// The digit that a wheel comes to first if it goes this way.
+pub fn Window.next_digit(self, way: Direction) -> Int {
+  if way is :up { @high } else { @low }
+}
+
+fn Window.parts_to_next_digit(self, way: Direction) -> Int {
+  if way is :up { (unit - @risen) % unit } else { @risen }
 }
 
 pub fn Wheel.is_settled(self, now: Duration) -> Bool {
@@ -170,82 +175,39 @@ pub fn Wheel.roll_to(
   claim @window(now).looks_like((old self).window(now))
   claim @obeys(old self, direction, now, route, rim)
 
-  must_lap = route is :with_lap
-  if digit == @digit and not must_lap { return }
+  if digit == @digit and route is :straight { return }
 
+  request = Request { from: @digit, to: digit, direction, route, rim }
   window = @window(now)
-  onward = steps(@digit, digit, direction)
-  goal = @digit + direction.sign * onward
+  course = request.course(window)
+  @set_off(window, course, request.reach(window, course.way), now)
+  proof request_is_obeyed(self, old self, request, now)
+}
 
-  // A wheel on its way upward isn't turned back if it has the digit ahead, or is showing one that
-  // it should skip. Otherwise a wavering number would rock it where it is for good.
-  is_ahead = goal >= window.high and goal > window.low
-  rises_off_rim = window.low < @digit and not window.is_on(rim, @digit, digit)
-  carries_on = not must_lap and direction is :down and (is_ahead or rises_off_rim)
-  way = if carries_on { Direction.up } else { direction }
-  (edge, to_edge) = window.edge(way)
+// Lays a track from the step that's in its window to a stop `reach` digits beyond that step, and
+// starts along it.
+fn Wheel.set_off(edit self, window: Window, course: Course, reach: Size, now: Duration) {
+  proved require reach < 20, 0 <= window.risen < unit, 0 <= window.high - window.low <= 5
 
-  // This is negative if the wheel is going the other way, and will pass the digit before it stops.
-  ahead = way.sign * (goal - edge)
-  direct = ahead.floor_mod(10)
+  claim @has_set_off(window, course, reach, now)
 
-  // If it's skipping the old digit right now, it goes round by way of that digit. Otherwise a value
-  // that kept falling back would rock it on this step for good.
-  misses_old_digit = direction is :up and window.low < edge + direct - onward < window.high
-
-  // A wheel that has fallen behind owes one whole lap at most, or a busy counter would be a blur.
-  laps = must_lap or misses_old_digit or (ahead >= 10 and not carries_on)
-  reach = direct + if laps { 10 } else { 0 }
-  course = Course { from: @digit, to: digit, way, rim }
   (track, whole_steps) = Track.lay(course, reach, window.high - window.low)
-  distance = way.sign * (to_edge + whole_steps * unit)
-  if @is_rocked_by(distance, now) {
+  distance = course.way.sign * (window.parts_to_next_digit(course.way) + whole_steps * unit)
+  if @is_rocked_by(window, distance) {
     @motion.redirect_briskly(distance, now)
   } else {
     @motion.redirect(distance, now)
   }
 
-  @digit = digit
+  @digit = course.to
   @track = track
-
-  // The new track starts with the same window, a whole number of laps away.
-  spec shift = digit - way.sign * reach - edge
-  prove shift % 10 == 0
-  proof starts_at(self, way, whole_steps, to_edge, now)
-  prove @window(now) == Window { ..window, low: window.low + shift, high: window.high + shift }
-
-  // So nothing jumps.
-  prove @window(now).looks_like(window)
-  prove @motion.distance.abs() / unit == whole_steps
-
-  // From there on, it keeps to its rim.
-  prove @track.follows(course, whole_steps)
-  prove @motion.distance == 0 or (@motion.distance < 0) == (way is :down)
-  prove @shows_its_rim(old self, direction, now, rim) by {
-    // This saves each importer a search.
-    unfold @shows_its_rim(old self, direction, now, rim)
-  }
-
-  prove @lag(now) == (old self).lag(now) + (digit - old @digit - shift) * unit
-  prove if carries_on {
-    @lag(now) == ((old self).lag(now) - onward * unit).floor_mod(lap)
-  }
-
-  prove if course.is_ordinary() and reach == onward and not carries_on {
-    whole_steps == (direction.sign * (digit - old @digit)).floor_mod(6)
-  } by {
-    clock_counts_by_six(course)
-  }
 }
 
 // Whether going this far turns it back from the middle of its last step, to the other end of that
 // step. Wheels that are each rocked on one step come together only as fast as they move, and from
 // rest they hardly would, so a rocked wheel sets off briskly.
-fn Wheel.is_rocked_by(self, distance: Distance, now: Duration) -> Bool {
+fn Wheel.is_rocked_by(self, window: Window, distance: Distance) -> Bool {
+  is_on_last_step = window.risen > 0 and (window.low == @digit or window.high == @digit)
   turns_back = @motion.distance.sign() * distance.sign() < 0
-  if not turns_back { return false }
-
-  // It's between the two stops, and they're one step apart.
-  (to_old_stop, to_new_stop) = (@motion.remaining(now).abs(), distance.abs())
-  to_old_stop > 0 and to_old_stop + to_new_stop == unit
+  is_on_last_step and turns_back and distance.abs() < unit
 }

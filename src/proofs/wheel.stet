@@ -1,5 +1,68 @@
 part of wheel
 
+// What `set_off` leaves. The facts about its track are those that `Track.lay` claims.
+spec fn Wheel.has_set_off(self, window: Window, course: Course, reach: Int, now: Duration) -> Bool {
+  whole_steps = @motion.distance.abs() / unit
+  first_span = window.high - window.low
+  to_next = window.parts_to_next_digit(course.way)
+  @digit == course.to
+    and @motion.start == now
+    and @motion.distance == course.way.sign * (to_next + whole_steps * unit)
+    and whole_steps <= reach < 20
+    and @track.span(whole_steps) == reach
+    and @track.span(whole_steps + 1) == reach + max(first_span, 1)
+    and @track.follows(course, whole_steps)
+    and (every short: Int {
+      if @track.skips(short) { 0 < short < reach or reach < short < reach + first_span }
+    })
+    and (course.rim is :clock or (whole_steps == reach and (first_span > 1 or @track.is_plain())))
+    and if course.is_ordinary() and course.shows(reach) { whole_steps == course.clock_steps(reach) }
+}
+
+// A wheel that has set off as it was steered has done what `roll_to` claims.
+proof fn request_is_obeyed(wheel: Wheel, earlier: Wheel, request: Request, now: Duration) {
+  spec window = earlier.window(now)
+  spec course = request.course(window)
+  spec reach = request.reach(window, course.way)
+
+  require request.from == earlier.digit, request.to != request.from or request.route is :with_lap
+  require wheel.has_set_off(window, course, reach, now)
+
+  claim wheel.window(now).looks_like(window)
+  claim wheel.obeys(earlier, request.direction, now, request.route, request.rim)
+
+  Request { from, to, direction, route, rim } = request
+  way = course.way
+  whole_steps = wheel.motion.distance.abs() / unit
+  onward = steps(from, to, direction)
+
+  // The new track starts with the same window, a whole number of laps away, so nothing jumps.
+  shift = to - way.sign * reach - window.next_digit(way)
+  prove shift % 10 == 0
+  starts_at(wheel, way, whole_steps, window.parts_to_next_digit(way), now)
+  prove wheel.window(now) == Window { ..window, low: window.low + shift, high: window.high + shift }
+  prove wheel.window(now).looks_like(window)
+
+  // From there on, it keeps to its rim.
+  prove wheel.motion.distance == 0 or (wheel.motion.distance < 0) == (way is :down)
+  prove wheel.shows_its_rim(earlier, direction, now, rim) by {
+    // This saves each importer a search.
+    unfold wheel.shows_its_rim(earlier, direction, now, rim)
+  }
+
+  // And it goes just as far as it should.
+  prove wheel.lag(now) == earlier.lag(now) + (to - from - shift) * unit
+  prove if way != direction {
+    wheel.lag(now) == (earlier.lag(now) - onward * unit).floor_mod(lap)
+  }
+
+  prove if course.is_ordinary() and reach == onward and way == direction {
+    whole_steps == (direction.sign * (to - from)).floor_mod(6)
+  } by {
+    clock_counts_by_six(course)
+  }
+}
+
 proof fn starts_at(wheel: Wheel, way: Direction, whole_steps: Int, to_edge: Int, now: Duration) {
   require 0 <= whole_steps < 20, 0 <= to_edge < unit, wheel.motion.start == now
   require wheel.motion.distance == way.sign * (to_edge + whole_steps * unit)
