@@ -7,12 +7,13 @@ import ./src/flap { are_consecutive, skips_nothing }
 import ./src/frame { reads }
 import ./src/motion { to_float, unit }
 import ./src/number { geared_steps, highest_lap, last_power, lower_wheels_turn_further }
+import ./src/promises { Sending }
 import ./src/reading { Cell, Symbol }
 import ./src/slot as slots { Slot }
 import ./src/strip as runs { Strip }
 import ./src/track { Rim }
 import ./src/wheel {
-  Digit, Wheel, Window, goes_straight_from_rest, lag_follows_steps, lag_only_shrinks, lap,
+  Digit, Wheel, Window, lag_follows_steps, lag_only_shrinks, lap, leaves_rest_as_promised,
   turns_back_on_its_rim, window_is_on_rim,
 }
 
@@ -403,14 +404,8 @@ pub proof fn only_a_clock_skips(
   direction = before.change_to(after.number, start, chosen, options).direction
   lag_follows_steps(wheel, start)
   if from != to {
-    window_is_on_rim(
-      wheel,
-      earlier,
-      direction,
-      start,
-      if is_clock { :clock } else { :decimal },
-      now,
-    )
+    rim = if is_clock { Rim.clock } else { Rim.decimal }
+    window_is_on_rim(Sending { earlier, wheel, direction, start, route: :straight, rim }, now)
   }
 }
 
@@ -444,7 +439,8 @@ pub proof fn clock_turns_back_only_on_its_rim(
   earlier = wheel_in(before, id) else return
   direction = before.change_to(after.number, start, chosen, options).direction
   if earlier.motion.remaining(start) > 0 and wheel.motion.remaining(start) < 0 {
-    turns_back_on_its_rim(wheel, earlier, direction, start, :clock, now)
+    sending = Sending { earlier, wheel, direction, start, route: :straight, rim: :clock }
+    turns_back_on_its_rim(sending, now)
   }
 }
 
@@ -731,7 +727,8 @@ proof fn wheel_leaves_rest(
   earlier = wheel_in(before, id) else Wheel(0, wheel.motion.duration)
   rim = if is_clock { Rim.clock } else { Rim.decimal }
   if earlier.is_settled(start) {
-    goes_straight_from_rest(wheel, earlier, change.direction, start, change.route(slot.place), rim)
+    (direction, route) = (change.direction, change.route(slot.place))
+    leaves_rest_as_promised(Sending { earlier, wheel, direction, start, route, rim })
   }
 }
 
@@ -777,7 +774,7 @@ proof fn wheel_takes_no_detour(
   prove earlier.window(start) == was
     and earlier.lag(start) == (digits_to_pass(before, id, start) else 0)
   rim_is_as_the_wheel_sees_it(before, after, options, id, start)
-  unfold wheel.goes_far_enough(earlier, way, start, route, rim)
+  unfold Sending { earlier, wheel, direction: way, start, route, rim }.goes_the_right_distance()
   lag_follows_steps(wheel, start)
 }
 

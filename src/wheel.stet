@@ -2,6 +2,7 @@
 part proofs/wheel
 
 import ./motion { Distance, Motion, Period, never_slips_backward, unit }
+import ./promises { Sending }
 import ./steering { Request }
 import ./track { Course, Rim, Track, steps_cover_digits }
 
@@ -103,63 +104,7 @@ pub spec fn Wheel.obeys(
   route: Route,
   rim: Rim,
 ) -> Bool {
-  if @digit == earlier.digit and route is not :with_lap { return identical(self, earlier) }
-  @motion.start == now
-    and @goes_far_enough(earlier, direction, now, route, rim)
-    and @shows_its_rim(earlier, direction, now, rim)
-}
-
-pub spec fn Wheel.goes_far_enough(
-  self,
-  earlier: Wheel,
-  direction: Direction,
-  now: Duration,
-  route: Route,
-  rim: Rim,
-) -> Bool {
-  opaque
-
-  must_lap = route is :with_lap
-  onward = steps(earlier.digit, @digit, direction)
-  travel = direction.sign * @motion.distance
-  least = if must_lap { lap } else { 0 }
-  owed = direction.sign * earlier.lag(now) + onward * unit
-  was = earlier.window(now)
-  was_off_rim = was.low < earlier.digit and not was.is_on(rim, earlier.digit, @digit)
-  if not must_lap and direction is :down and (owed < 0 or was_off_rim) {
-    return @lag(now) == (-owed).floor_mod(lap)
-  }
-
-  was_skipping_it = direction is :down and was.low < earlier.digit - onward < was.high
-  (if rim is :decimal { least } else { 0 }) <= travel < 2 * lap
-    and (must_lap or owed < 0 or was_skipping_it or direction.sign * @lag(now) <= owed)
-    and (not earlier.is_settled(now)
-      or (direction.sign * @lag(now) == least + onward * unit
-        and (rim is :clock or travel == least + onward * unit)
-        and if rim is :clock and earlier.digit <= 5 and @digit <= 5 and not must_lap {
-          travel == (direction.sign * (@digit - earlier.digit)).floor_mod(6) * unit
-        }))
-}
-
-// Whether it leaves the step that the earlier wheel was on, and then follows this rim for less than
-// two laps.
-pub spec fn Wheel.shows_its_rim(
-  self,
-  earlier: Wheel,
-  direction: Direction,
-  now: Duration,
-  rim: Rim,
-) -> Bool {
-  opaque
-
-  was = earlier.window(now)
-  way = if @motion.distance < 0 { Direction.down } else { Direction.up }
-  whole_steps = @motion.distance.abs() / unit
-  @window(now).looks_like(was)
-    and @track.follows(Course { from: earlier.digit, to: @digit, way, rim }, whole_steps)
-    and @track.span(whole_steps) < 20
-    and (direction is :down or not @track.skips(steps(earlier.digit, @digit, :up)))
-    and (rim is :clock or was.high - was.low > 1 or @track.is_plain())
+  Sending { earlier, wheel: self, direction, start: now, route, rim }.keeps_its_promises()
 }
 
 // Sends the wheel to a digit, from wherever it is now.

@@ -45,9 +45,10 @@ proof fn request_is_obeyed(wheel: Wheel, earlier: Wheel, request: Request, now: 
 
   // From there on, it keeps to its rim.
   prove wheel.motion.distance == 0 or (wheel.motion.distance < 0) == (way is :down)
-  prove wheel.shows_its_rim(earlier, direction, now, rim) by {
+  sending = Sending { earlier, wheel, direction, start: now, route, rim }
+  prove sending.shows_its_rim() by {
     // This saves each importer a search.
-    unfold wheel.shows_its_rim(earlier, direction, now, rim)
+    unfold sending.shows_its_rim()
   }
 
   // And it goes just as far as it should.
@@ -60,6 +61,11 @@ proof fn request_is_obeyed(wheel: Wheel, earlier: Wheel, request: Request, now: 
     whole_steps == (direction.sign * (to - from)).floor_mod(6)
   } by {
     clock_counts_by_six(course)
+  }
+
+  prove sending.goes_the_right_distance() by {
+    // So does this.
+    unfold sending.goes_the_right_distance()
   }
 }
 
@@ -109,15 +115,10 @@ pub proof fn lag_only_shrinks(wheel: Wheel, earlier: Duration, later: Duration) 
 }
 
 // A window is the one that the wheel set off from, or else it's on the rim.
-pub proof fn window_is_on_rim(
-  wheel: Wheel,
-  earlier: Wheel,
-  direction: Direction,
-  start: Duration,
-  rim: Rim,
-  now: Duration,
-) {
-  require wheel.motion.start == start, wheel.shows_its_rim(earlier, direction, start, rim)
+pub proof fn window_is_on_rim(sending: Sending, now: Duration) {
+  spec (earlier, wheel, start, rim) = (sending.earlier, sending.wheel, sending.start, sending.rim)
+
+  require wheel.motion.start == start, sending.shows_its_rim()
   require wheel.motion.distance.abs() < 2 * lap
 
   spec window = wheel.window(now)
@@ -130,7 +131,7 @@ pub proof fn window_is_on_rim(
   claim first.has(window.high) or is_on_rim(window.high, rim, from, to)
   claim (first.has(window.low) and first.has(window.high))
     or every digit in window.low + 1..window.high { not is_on_rim(digit, rim, from, to) }
-  claim direction is :down
+  claim sending.direction is :down
     or wheel.motion.distance < 0
     or not (window.low < to - steps(from, to, :up) < window.high)
 
@@ -180,15 +181,10 @@ proof fn clock_counts_by_six(course: Course) {
   claim course.clock_steps(onward) == (course.way.sign * (course.to - course.from)).floor_mod(6)
 }
 
-pub proof fn turns_back_on_its_rim(
-  wheel: Wheel,
-  earlier: Wheel,
-  direction: Direction,
-  start: Duration,
-  rim: Rim,
-  now: Duration,
-) {
-  require wheel.obeys(earlier, direction, start, :straight, rim)
+pub proof fn turns_back_on_its_rim(sending: Sending, now: Duration) {
+  spec (earlier, wheel, start, rim) = (sending.earlier, sending.wheel, sending.start, sending.rim)
+
+  require sending.keeps_its_promises(), sending.route is :straight
   require earlier.motion.remaining(start) > 0, wheel.motion.remaining(start) < 0
 
   spec window = wheel.window(now)
@@ -198,26 +194,24 @@ pub proof fn turns_back_on_its_rim(
 
   lag_follows_steps(wheel, start)
   prove earlier.window(start).is_on(rim, from, to)
-  window_is_on_rim(wheel, earlier, direction, start, rim, now)
+  window_is_on_rim(sending, now)
   prove wheel.window(start).is_on(rim, from, to)
 }
 
-pub proof fn goes_straight_from_rest(
-  wheel: Wheel,
-  earlier: Wheel,
-  direction: Direction,
-  now: Duration,
-  route: Route,
-  rim: Rim,
-) {
-  require wheel.obeys(earlier, direction, now, route, rim), earlier.is_settled(now)
+pub proof fn leaves_rest_as_promised(sending: Sending) {
+  spec (earlier, wheel, start, rim) = (sending.earlier, sending.wheel, sending.start, sending.rim)
 
-  spec onward = direction.sign * (wheel.digit - earlier.digit)
-  spec least = if route is :with_lap { lap } else { 0 }
+  require sending.keeps_its_promises(), earlier.is_settled(start)
 
-  claim direction.sign * wheel.lag(now) == least + onward.floor_mod(10) * unit
-  claim rim is :clock or wheel.motion.remaining(now) == wheel.lag(now)
-  claim if rim is :clock and earlier.digit <= 5 and wheel.digit <= 5 and least == 0 {
-    direction.sign * wheel.motion.remaining(now) == onward.floor_mod(6) * unit
+  spec sign = sending.direction.sign
+  spec onward = sign * (wheel.digit - earlier.digit)
+
+  claim sign * wheel.lag(start) == sending.extra_lap() + onward.floor_mod(10) * unit
+  claim rim is :clock or wheel.motion.remaining(start) == wheel.lag(start)
+  claim if rim is :clock
+      and earlier.digit <= 5
+      and wheel.digit <= 5
+      and sending.route is :straight {
+    sign * wheel.motion.remaining(start) == onward.floor_mod(6) * unit
   }
 }
