@@ -1,7 +1,13 @@
-// The rules that take several calls to state. Each is proved of the real `set` and `frame`, since
-// `set` claims `was_set_from` of every strip that it changes.
+// The rules that take several calls to state, under README.md's names for them and in its order.
+// The rest of its list are claims in odometer.stet. Each rule is proved of the real `set` and
+// `frame`, since `set` claims `was_set_from` of every strip that it changes.
+//
+// A rule is its `require` and `claim` lines, in the words that proved/terms.stet defines. The lines
+// after those only guide the prover, with the help of proved/lemmas.stet.
 //
 // This file has no `pub module` line, so the package's users can't import it.
+part proved/terms, proved/lemmas
+
 import ./odometer { Column, Cycle, Direction, Display, Frame, Options }
 import ./src/flap { are_consecutive, skips_nothing }
 import ./src/frame { reads }
@@ -16,6 +22,8 @@ import ./src/wheel {
   Digit, Wheel, Window, lag_follows_steps, lag_only_shrinks, lap, leaves_rest_as_promised,
   turns_back_on_its_rim, window_is_on_rim,
 }
+
+// ---- It settles on the latest value ----
 
 // Once a display has settled, there's nothing more to draw.
 pub proof fn stays_settled(display: Display, earlier: Duration, later: Duration) {
@@ -33,15 +41,7 @@ pub proof fn stays_settled(display: Display, earlier: Duration, later: Duration)
   }
 }
 
-// Whether the two have the same glyphs, at the same heights and opacities.
-spec fn look_alike(a: Column, b: Column) -> Bool {
-  a.glyphs.size == b.glyphs.size and every at, glyph in a.glyphs {
-    other = b.glyphs[at]
-    glyph.character == other.character
-      and identical(glyph.y, other.y)
-      and identical(glyph.opacity, other.opacity)
-  }
-}
+// ---- An unchanged digit stays still ----
 
 // Without full carrying, a column whose digit is unchanged stays still. `set` claims that such a
 // digit keeps its column.
@@ -98,190 +98,7 @@ pub proof fn unchanged_digit_stays_still(
   }
 }
 
-// The digit that a column is headed for. One that isn't written counts as zero.
-spec fn digit_in(strip: Strip, id: Int) -> Digit {
-  slot = strip.slots.first_where(each => each.id == id) else return 0
-  if slot.cell()?.symbol is some(:digit(_, digit)) { digit } else { 0 }
-}
-
-spec fn wheel_in(strip: Strip, id: Int) -> Wheel? {
-  slot = try strip.slots.first_where(each => each.id == id)
-  if slot.face is :wheel(_, wheel) { wheel } else { none }
-}
-
-// How far a column's wheel has still to roll upward, in parts of a step. It's none for any other
-// kind of column. `wheel_is_drawn_short_of_its_digit` ties this and the next three to the frames.
-spec fn still_to_roll(strip: Strip, id: Int, now: Duration) -> Int? {
-  (try wheel_in(strip, id)).motion.remaining(now)
-}
-
-// The same, but each digit that it skips counts as a step.
-spec fn digits_to_pass(strip: Strip, id: Int, now: Duration) -> Int? {
-  (try wheel_in(strip, id)).lag(now)
-}
-
-spec fn window_in(strip: Strip, id: Int, now: Duration) -> Window {
-  wheel = wheel_in(strip, id) else return Window { low: 0, high: 0, risen: 0 }
-  wheel.window(now)
-}
-
-spec fn skips_no_digit(strip: Strip, id: Int) -> Bool {
-  wheel = wheel_in(strip, id) else return true
-  wheel.track.is_plain()
-}
-
-// Whether the column is a clock's tens in either value, in the mode where that counts.
-spec fn rolls_as_a_clock(before: Strip, after: Strip, options: Options, id: Int) -> Bool {
-  options.mode is :roll and (is_clock_tens(before, id) or is_clock_tens(after, id))
-}
-
-spec fn is_clock_tens(strip: Strip, id: Int) -> Bool {
-  slot = strip.slots.first_where(each => each.id == id) else return false
-  slot.cell() is some(cell) and cell.is_clock_tens
-}
-
-// Whether the column looks like a wheel that has turned this far from its zero: one digit has
-// risen by part of a line, and the next is a line below it.
-spec fn stands_at(column: Column, zero: Char, position: Int) -> Bool {
-  digit = position.floor_div(unit)
-  risen = position.floor_mod(unit)
-  column.glyphs.size == (if risen == 0 { 1 } else { 2 }) and every at, glyph in column.glyphs {
-    glyph.character == Symbol.digit(zero, (digit + at).floor_mod(10)).spelling()
-      and glyph.y == F64(at * unit - risen) / F64(unit)
-  }
-}
-
-// The same, for a wheel whose next digit may not be one more.
-spec fn stands_between(column: Column, zero: Char, window: Window) -> Bool {
-  column.glyphs.size == (if window.risen == 0 { 1 } else { 2 })
-    and every at, glyph in column.glyphs {
-      digit = if at == 0 { window.low } else { window.high }
-      glyph.character == Symbol.digit(zero, digit.floor_mod(10)).spelling()
-        and glyph.y == F64(at * unit - window.risen) / F64(unit)
-    }
-}
-
-spec fn has_column(frame: Frame, column: Column) -> Bool {
-  frame.columns.any(each => identical(each, column))
-}
-
-// A frame draws each wheel short of its digit by just what it has still to roll.
-pub proof fn wheel_is_drawn_short_of_its_digit(
-  display: Display,
-  strip: Strip,
-  now: Duration,
-  column: Column,
-) {
-  require display.has(strip)
-
-  spec window = window_in(strip, column.id, now)
-
-  claim if display.frame(now) returns frame
-      and has_column(frame, column)
-      and still_to_roll(strip, column.id, now) is some(rest)
-      and skips_no_digit(strip, column.id) {
-    any zero: Char {
-      stands_at(column, zero, digit_in(strip, column.id) * unit - rest)
-    }
-  }
-
-  claim if skips_no_digit(strip, column.id) {
-    digits_to_pass(strip, column.id, now) == still_to_roll(strip, column.id, now)
-  }
-
-  // Only the default mode has wheels that skip. One of those is drawn part way through its step,
-  // and the digit that's coming in is where it would be if it had all the skipped ones to pass.
-  claim display.options.mode is :roll or skips_no_digit(strip, column.id)
-  claim if display.frame(now) returns frame
-      and has_column(frame, column)
-      and still_to_roll(strip, column.id, now) is some(rest)
-      and digits_to_pass(strip, column.id, now) is some(lag) {
-    (any zero: Char { stands_between(column, zero, window) })
-      and window.risen == (-rest).floor_mod(unit)
-      and window.high == (digit_in(strip, column.id) * unit - lag).ceil_div(unit)
-  }
-
-  slot = strip.slots.first_where(each => each.id == column.id) else return
-  :wheel(zero, wheel) = slot.face else return
-  prove every other in strip.slots { other.id != column.id or identical(other, slot) }
-  prove digit_in(strip, column.id) == wheel.digit
-  prove slot.is_on_time(display.options, max(now, display.changed_at else now))
-  lag_follows_steps(wheel, now)
-  slot_has_its_column(display, strip, slot, now)
-  if slot.is_drawn_as(column, now) { prove stands_between(column, zero, window) }
-  if slot.is_drawn_as(column, now) and wheel.track.is_plain() {
-    position = wheel.digit * unit - wheel.motion.remaining(now)
-    prove wheel.window(now).low == position.floor_div(unit)
-    prove wheel.window(now).risen == position.floor_mod(unit)
-    prove stands_at(column, zero, position)
-  }
-}
-
-// Outside flap mode, every digit of a number is on a wheel, and counts in the number as its place
-// says.
-pub proof fn digit_is_on_a_wheel(
-  display: Display,
-  strip: Strip,
-  id: Int,
-  cell: Cell,
-  now: Duration,
-) {
-  require display.has(strip), strip.part.kind is :number, strip.settles_on(id, cell)
-  require display.options.mode is not :flap(_)
-
-  claim if cell.symbol is :digit(_, digit) {
-    digit_in(strip, id) == digit
-      and still_to_roll(strip, id, now) is not none
-      and cell.place is :digit(power)
-      and strip.number.digit(power) == digit
-  }
-}
-
-// The way that the rules send the wheels. They don't say for a number that's never positive.
-spec fn required_way(before: Strip, after: Strip, chosen: Direction?) -> Direction? {
-  from = before.number.scaled_with(after.number)
-  to = after.number.scaled_with(before.number)
-  if chosen is not none { return chosen }
-  if to > 0 and to > from { return :up }
-  if from > 0 and to < from { :down } else { none }
-}
-
-// How far upward a wheel had still to go to its new digit, the last time that it would have come to
-// it before its old stop. It isn't positive unless that digit was still ahead.
-spec fn way_to_new_digit(before: Strip, after: Strip, id: Int, start: Duration) -> Int {
-  short_of_stop = (digit_in(before, id) - digit_in(after, id)).floor_mod(10) * unit
-  (digits_to_pass(before, id, start) else 0) - short_of_stop
-}
-
-// Whether a clock's tens is on its way upward, and shows a digit above 5 that neither value has.
-spec fn rises_off_its_rim(
-  before: Strip,
-  after: Strip,
-  options: Options,
-  id: Int,
-  start: Duration,
-) -> Bool {
-  (from, to) = (digit_in(before, id), digit_in(after, id))
-  was = window_in(before, id, start)
-  rolls_as_a_clock(before, after, options, id)
-    and (still_to_roll(before, id, start) else 0) > 0
-    and (is_skipped(was.low, from, to) or is_skipped(was.high, from, to))
-}
-
-// Whether full carrying sends the column on a lap. `highest_lap` claims which places those are.
-spec fn is_sent_on_a_lap(
-  before: Strip,
-  after: Strip,
-  options: Options,
-  id: Int,
-  way: Direction,
-) -> Bool {
-  slot = after.slots.first_where(each => each.id == id) else return false
-  options.mode is :full_carry
-    and slot.place is :digit(power)
-    and highest_lap(before.number, after.number, way) is some(highest)
-    and power <= highest
-}
+// ---- A rising positive number rolls upward ----
 
 // A rising positive number rolls upward, a falling one downward, and a chosen direction is obeyed.
 // The exceptions are a wheel that's sent downward while it's on its way up to the new digit, and a
@@ -361,6 +178,8 @@ pub proof fn wheel_rolls_the_right_way(
   lag_only_shrinks(wheel, min(start, earlier), earlier)
 }
 
+// ---- Only a clock's tens skips ----
+
 // A clock's tens skips 6 to 9, apart from either value's digit, and no other wheel skips anything.
 // That holds once the wheel has left the step that the new value found it on.
 pub proof fn only_a_clock_skips(
@@ -409,10 +228,6 @@ pub proof fn only_a_clock_skips(
   }
 }
 
-spec fn is_skipped(digit: Int, from: Digit, to: Digit) -> Bool {
-  digit.floor_mod(10) > 5 and digit.floor_mod(10) != from and digit.floor_mod(10) != to
-}
-
 // A clock's tens that's turned back on its way up shows no digit that it should skip, even on the
 // step that it was on. So two values that take turns can't rock it on such a digit.
 pub proof fn clock_turns_back_only_on_its_rim(
@@ -444,12 +259,7 @@ pub proof fn clock_turns_back_only_on_its_rim(
   }
 }
 
-spec fn never_shows_above_five(strip: Strip, id: Int) -> Bool {
-  digit_in(strip, id) <= 5 and every now: Duration {
-    window = window_in(strip, id, now)
-    window.low.floor_mod(10) <= 5 and window.high.floor_mod(10) <= 5
-  }
-}
+// ---- A timer's tens never shows a digit above 5 ----
 
 // Ordinary times never bring a digit above 5 into a clock's tens, however early they arrive.
 pub proof fn ordinary_times_show_only_times(
@@ -475,6 +285,8 @@ pub proof fn ordinary_times_show_only_times(
     prove window_in(before, id, now).low.floor_mod(10) <= 5
   }
 }
+
+// ---- A number that rises and falls back leaves no wheel further behind ----
 
 // A rise that's taken back never costs a wheel ground, however soon that happens. One that was on
 // its way up has no further to go than it had, or else it's on the stretch between the two digits.
@@ -516,6 +328,8 @@ pub proof fn wavering_loses_no_ground(
   lag_only_shrinks(wheel, min(rise, fall), fall)
   rise_never_skips_old_digit(low, high, options, rise, given_up, id, fall)
 }
+
+// ---- Full carrying is geared ----
 
 // With full carrying, each wheel turns as a geared odometer's would, but for one lap at most.
 pub proof fn full_carrying_is_geared(
@@ -563,8 +377,10 @@ pub proof fn full_carrying_is_geared(
   difference = digit_in(after, id) - digit_in(before, id)
   prove geared == 10 * geared_steps(before.number, after.number, power + 1) + difference
   prove (way.sign * difference).floor_mod(10) == geared.abs() % 10
-  wheel_obeys_change(before, after, options, start, id, power)
+  wheel_turns_with_full_carrying(before, after, options, start, id, power)
 }
+
+// ---- A flap only advances ----
 
 // Between two frames that are less than a flip apart, a column in flap mode has only fallen
 // further, or else gone on to the next symbol of the cycle. `set` claims that it moves nothing at
@@ -612,221 +428,76 @@ pub proof fn flap_only_advances(
   }
 }
 
-proof fn offsets_keep_their_order(less: Int, more: Int) {
-  require 0 <= less <= unit, 0 <= more <= unit
+// ---- What's proved of a wheel is what's drawn ----
 
-  claim if less <= more { to_float(less) <= to_float(more) }
-}
-
-proof fn strip_stays_settled(strip: Strip, earlier: Duration, later: Duration) {
-  require strip.is_settled(earlier), earlier <= later
-
-  claim strip.is_settled(later) and identical(strip.poses(later), strip.poses(earlier))
-
-  prove every slot in strip.slots {
-    slot.is_settled(later) and identical(slot.pose(later), slot.pose(earlier))
-  } by {
-    slots.stays_settled(slot, earlier, later)
-  }
-}
-
-// A slot that can be seen has a column, and no other part draws one with its id.
-proof fn slot_has_its_column(display: Display, strip: Strip, slot: Slot, now: Duration) {
-  require display.has(strip), strip.slots.any(each => identical(each, slot))
-
-  claim if display.frame(now) returns frame {
-    (slot.pose(now) is none or frame.columns.any(column => slot.is_drawn_as(column, now)))
-      and frame.columns.all(column => column.id != slot.id or slot.is_drawn_as(column, now))
-  }
-}
-
-proof fn resting_slot_is_read(
+// Outside flap mode, every digit of a number is on a wheel, and counts in the number as its place
+// says.
+pub proof fn digit_is_on_a_wheel(
   display: Display,
   strip: Strip,
-  slot: Slot,
-  symbol: Symbol,
+  id: Int,
+  cell: Cell,
   now: Duration,
 ) {
-  require display.has(strip), strip.slots.any(each => identical(each, slot))
-  require slot.pose(now) is some(pose) and pose.rests_on(symbol)
+  require display.has(strip), strip.part.kind is :number, strip.settles_on(id, cell)
+  require display.options.mode is not :flap(_)
 
-  claim if display.frame(now) returns frame {
-    frame.columns.any(column => column.id == slot.id and reads(column, symbol.spelling()))
-  }
-
-  slot_has_its_column(display, strip, slot, now)
-}
-
-proof fn wheel_was_sent(
-  before: Strip,
-  after: Strip,
-  options: Options,
-  start: Duration,
-  chosen: Direction?,
-  id: Int,
-) {
-  require after.was_set_from(before, start, chosen, options)
-
-  spec change = before.change_to(after.number, start, chosen, options)
-
-  claim if after.slots.first_where(each => each.id == id) is some(slot)
-      and slot.face is :wheel(_, wheel) {
-    earlier = wheel_in(before, id) else Wheel(0, wheel.motion.duration)
-    rim = if rolls_as_a_clock(before, after, options, id) { Rim.clock } else { Rim.decimal }
-    wheel.digit == digit_in(after, id)
-      and earlier.digit == digit_in(before, id)
-      and wheel.obeys(earlier, change.direction, start, change.route(slot.place), rim)
+  claim if cell.symbol is :digit(_, digit) {
+    digit_in(strip, id) == digit
+      and still_to_roll(strip, id, now) is not none
+      and cell.place is :digit(power)
+      and strip.number.digit(power) == digit
   }
 }
 
-proof fn rim_is_as_the_wheel_sees_it(
-  before: Strip,
-  after: Strip,
-  options: Options,
-  id: Int,
-  start: Duration,
-) {
-  spec rim = if rolls_as_a_clock(before, after, options, id) { Rim.clock } else { Rim.decimal }
-  spec (from, to) = (digit_in(before, id), digit_in(after, id))
-
-  claim rises_off_its_rim(before, after, options, id, start)
-    == (wheel_in(before, id) is some(wheel)
-      and wheel.motion.remaining(start) > 0
-      and not wheel.window(start).is_on(rim, from, to))
-}
-
-proof fn wheel_leaves_rest(
-  before: Strip,
-  after: Strip,
-  options: Options,
-  start: Duration,
-  chosen: Direction?,
-  id: Int,
-) {
-  require after.was_set_from(before, start, chosen, options)
-
-  spec change = before.change_to(after.number, start, chosen, options)
-  spec sign = change.direction.sign
-  spec (from, to) = (digit_in(before, id), digit_in(after, id))
-  spec is_clock = rolls_as_a_clock(before, after, options, id)
-
-  claim if after.slots.first_where(each => each.id == id) is some(slot)
-      and slot.face is :wheel(_, wheel)
-      and (still_to_roll(before, id, start) else 0) == 0 {
-    least = if change.route(slot.place) is :with_lap { lap } else { 0 }
-    sign * wheel.lag(start) == least + (sign * (to - from)).floor_mod(10) * unit
-      and (is_clock or wheel.motion.remaining(start) == wheel.lag(start))
-      and if is_clock and from <= 5 and to <= 5 {
-        sign * wheel.motion.remaining(start) == (sign * (to - from)).floor_mod(6) * unit
-      }
-  }
-
-  wheel_was_sent(before, after, options, start, chosen, id)
-  slot = after.slots.first_where(each => each.id == id) else return
-  :wheel(_, wheel) = slot.face else return
-  earlier = wheel_in(before, id) else Wheel(0, wheel.motion.duration)
-  rim = if is_clock { Rim.clock } else { Rim.decimal }
-  if earlier.is_settled(start) {
-    (direction, route) = (change.direction, change.route(slot.place))
-    leaves_rest_as_promised(Sending { earlier, wheel, direction, start, route, rim })
-  }
-}
-
-proof fn wheel_takes_no_detour(
-  before: Strip,
-  after: Strip,
-  options: Options,
-  start: Duration,
-  chosen: Direction?,
-  way: Direction,
-  id: Int,
-) {
-  require after.was_set_from(before, start, chosen, options),
-    required_way(before, after, chosen) == way
-  require options.mode is :roll, digit_in(after, id) != digit_in(before, id)
-
-  spec steps = (way.sign * (digit_in(after, id) - digit_in(before, id))).floor_mod(10)
-  spec owed = way.sign * (digits_to_pass(before, id, start) else 0) + steps * unit
-  spec was = window_in(before, id, start)
-  spec is_skipping_it = way == :down and was.low < digit_in(before, id) - steps < was.high
-  spec goes_round = way == :down and rises_off_its_rim(before, after, options, id, start)
-
-  claim if digits_to_pass(after, id, start) is some(rest)
-      and owed >= 0
-      and not is_skipping_it
-      and not goes_round {
-    0 <= way.sign * rest <= owed
-  }
-
-  claim if digits_to_pass(after, id, start) is some(rest) and owed < 0 and way == :down {
-    0 <= rest <= -owed
-  }
-
-  wheel_was_sent(before, after, options, start, chosen, id)
-  slot = after.slots.first_where(each => each.id == id) else return
-  :wheel(_, wheel) = slot.face else return
-  earlier = wheel_in(before, id) else Wheel(0, wheel.motion.duration)
-  rim = if rolls_as_a_clock(before, after, options, id) { Rim.clock } else { Rim.decimal }
-  change = before.change_to(after.number, start, chosen, options)
-  prove change.direction == way
-  route = change.route(slot.place)
-  prove route is :straight
-  prove earlier.window(start) == was
-    and earlier.lag(start) == (digits_to_pass(before, id, start) else 0)
-  rim_is_as_the_wheel_sees_it(before, after, options, id, start)
-  unfold Sending { earlier, wheel, direction: way, start, route, rim }.goes_the_right_distance()
-  lag_follows_steps(wheel, start)
-}
-
-proof fn rise_never_skips_old_digit(
-  before: Strip,
-  after: Strip,
-  options: Options,
-  start: Duration,
-  chosen: Direction?,
-  id: Int,
+// A frame draws each wheel short of its digit by just what it has still to roll.
+pub proof fn wheel_is_drawn_short_of_its_digit(
+  display: Display,
+  strip: Strip,
   now: Duration,
+  column: Column,
 ) {
-  require after.was_set_from(before, start, chosen, options),
-    required_way(before, after, chosen) == :up
-  require digit_in(after, id) != digit_in(before, id)
+  require display.has(strip)
 
-  spec old_digit = digit_in(after, id) - (digit_in(after, id) - digit_in(before, id)).floor_mod(10)
+  spec window = window_in(strip, column.id, now)
 
-  claim not (window_in(after, id, now).low < old_digit < window_in(after, id, now).high)
-
-  wheel_was_sent(before, after, options, start, chosen, id)
-}
-
-proof fn wheel_obeys_change(
-  before: Strip,
-  after: Strip,
-  options: Options,
-  start: Duration,
-  id: Int,
-  power: Int,
-) {
-  require after.was_set_from(before, start, none, options)
-  require after.slots.any(slot => slot.id == id and slot.place == :digit(power))
-  require options.mode is :full_carry
-
-  spec change = before.change_to(after.number, start, none, options)
-  spec sign = change.direction.sign
-  spec least = if change.highest_lap is some(highest) and power <= highest { lap } else { 0 }
-  spec difference = digit_in(after, id) - digit_in(before, id)
-
-  claim if still_to_roll(after, id, start) is some(rest) and least > 0 { sign * rest >= lap }
-  claim if still_to_roll(after, id, start) is some(rest)
-      and (still_to_roll(before, id, start) else 0) == 0 {
-    sign * rest == least + (sign * difference).floor_mod(10) * unit
-  }
-
-  claim every later: Duration {
-    if still_to_roll(after, id, later) is some(rest) and least == 0 and difference == 0 {
-      rest == (still_to_roll(before, id, later) else 0)
+  claim if display.frame(now) returns frame
+      and has_column(frame, column)
+      and still_to_roll(strip, column.id, now) is some(rest)
+      and skips_no_digit(strip, column.id) {
+    any zero: Char {
+      stands_at(column, zero, digit_in(strip, column.id) * unit - rest)
     }
   }
 
-  wheel_was_sent(before, after, options, start, none, id)
-  wheel_leaves_rest(before, after, options, start, none, id)
+  claim if skips_no_digit(strip, column.id) {
+    digits_to_pass(strip, column.id, now) == still_to_roll(strip, column.id, now)
+  }
+
+  // Only the default mode has wheels that skip. One of those is drawn part way through its step,
+  // and the digit that's coming in is where it would be if it had all the skipped ones to pass.
+  claim display.options.mode is :roll or skips_no_digit(strip, column.id)
+  claim if display.frame(now) returns frame
+      and has_column(frame, column)
+      and still_to_roll(strip, column.id, now) is some(rest)
+      and digits_to_pass(strip, column.id, now) is some(lag) {
+    (any zero: Char { stands_between(column, zero, window) })
+      and window.risen == (-rest).floor_mod(unit)
+      and window.high == (digit_in(strip, column.id) * unit - lag).ceil_div(unit)
+  }
+
+  slot = strip.slots.first_where(each => each.id == column.id) else return
+  :wheel(zero, wheel) = slot.face else return
+  prove every other in strip.slots { other.id != column.id or identical(other, slot) }
+  prove digit_in(strip, column.id) == wheel.digit
+  prove slot.is_on_time(display.options, max(now, display.changed_at else now))
+  lag_follows_steps(wheel, now)
+  slot_has_its_column(display, strip, slot, now)
+  if slot.is_drawn_as(column, now) { prove stands_between(column, zero, window) }
+  if slot.is_drawn_as(column, now) and wheel.track.is_plain() {
+    position = wheel.digit * unit - wheel.motion.remaining(now)
+    prove wheel.window(now).low == position.floor_div(unit)
+    prove wheel.window(now).risen == position.floor_mod(unit)
+    prove stands_at(column, zero, position)
+  }
 }
