@@ -15,12 +15,12 @@ import ./src/motion { to_float, unit }
 import ./src/number { geared_steps, highest_lap, last_power, lower_wheels_turn_further }
 import ./src/promises { Sending }
 import ./src/reading { Cell, Symbol }
-import ./src/slot as slots { Slot }
+import ./src/slot as slots { Change, Slot }
 import ./src/strip as runs { Strip }
 import ./src/track { Rim }
 import ./src/wheel {
-  Digit, Wheel, Window, lag_follows_steps, lag_only_shrinks, lap, leaves_rest_as_promised,
-  turns_back_on_its_rim, window_is_on_rim,
+  Digit, Wheel, Window, goes_no_further_than_it_owes, lag_follows_steps, lag_only_shrinks, lap,
+  leaves_rest_as_promised, turns_back_on_its_rim, window_is_on_rim,
 }
 
 // ---- It settles on the latest value ----
@@ -34,11 +34,7 @@ pub proof fn stays_settled(display: Display, earlier: Duration, later: Duration)
     identical(second, first)
   }
 
-  prove every strip in display.strips {
-    strip.is_settled(later) and identical(strip.poses(later), strip.poses(earlier))
-  } by {
-    strip_stays_settled(strip, earlier, later)
-  }
+  strips_stay_settled(display.strips, earlier, later)
 }
 
 // ---- An unchanged digit stays still ----
@@ -48,18 +44,16 @@ pub proof fn stays_settled(display: Display, earlier: Duration, later: Duration)
 pub proof fn unchanged_digit_stays_still(
   before: Display,
   after: Display,
-  from: Strip,
-  to: Strip,
-  now: Duration,
-  start: Duration,
-  direction: Direction?,
-  id: Int,
+  update: Update,
   digit: Cell,
   new_digit: Cell,
+  now: Duration,
   later: Duration,
 ) {
-  require before.has(from), after.has(to), before.options.mode is not :full_carry
-  require to.was_set_from(from, start, direction, before.options)
+  spec (from, to, id) = (update.before, update.after, update.id)
+
+  require before.has(from), after.has(to)
+  require update.is_made_by_set(), update.options.mode is not :full_carry
   require from.settles_on(id, digit), to.settles_on(id, new_digit), new_digit.symbol == digit.symbol
 
   // It looks just as it would have without the new value, even if it was spinning.
@@ -76,71 +70,48 @@ pub proof fn unchanged_digit_stays_still(
     frame.columns.any(column => column.id == id and reads(column, digit.symbol.spelling()))
   }
 
-  earlier = from.slots.first_where(slot => slot.id == id) else never
-  slot = to.slots.first_where(slot => slot.id == id) else never
-  prove every other in from.slots { other.id != id or identical(other, earlier) }
+  unchanged_digit_keeps_its_face(update, digit, new_digit)
+  earlier = slot_in(from, id) else never
+  slot = slot_in(to, id) else never
   slot_has_its_column(before, from, earlier, later)
   slot_has_its_column(after, to, slot, later)
-  prove earlier.cell() == digit and slot.cell() == new_digit
-  prove identical(slot.face, earlier.face)
-  change = from.change_to(to.number, start, direction, before.options)
-  slots.is_undisturbed(slot, earlier, change, later)
-  prove every one: Column, other: Column {
-    if earlier.is_drawn_as(one, later) and one.opacity != 0.0 {
-      slot.pose(later) is not none and if slot.is_drawn_as(other, later) { look_alike(other, one) }
-    }
-  }
-
+  undisturbed_slot_looks_alike(slot, earlier, update.change(), later)
   if from.is_settled(now) and later >= now {
     slots.stays_settled(earlier, now, later)
-    prove slot.pose(later) is some(pose) and pose.rests_on(digit.symbol)
     resting_slot_is_read(after, to, slot, digit.symbol, later)
   }
 }
 
 // ---- A rising positive number rolls upward ----
 
-// A rising positive number rolls upward, a falling one downward, and a chosen direction is obeyed.
-// The exceptions are a wheel that's sent downward while it's on its way up to the new digit, and a
-// clock's tens that's sent downward while it rises off its rim.
+// A rising positive number rolls upward, a falling one downward, and a chosen direction is obeyed,
+// except by a wheel that carries on.
 pub proof fn wheel_rolls_the_right_way(
-  before: Strip,
-  after: Strip,
-  options: Options,
-  start: Duration,
-  chosen: Direction?,
+  update: Update,
   way: Direction,
-  id: Int,
   earlier: Duration,
   later: Duration,
 ) {
-  require after.was_set_from(before, start, chosen, options),
-    required_way(before, after, chosen) == way
-  require earlier <= later
+  require update.is_made_by_set(), update.required_way() == way, earlier <= later
 
-  spec from = digit_in(before, id)
-  spec to = digit_in(after, id)
-  spec is_clock = rolls_as_a_clock(before, after, options, id)
-  spec onward = way_to_new_digit(before, after, id, start)
-  spec carries_on = way == :down
-    and from != to
-    and (onward > 0 or rises_off_its_rim(before, after, options, id, start))
-    and not is_sent_on_a_lap(before, after, options, id, way)
+  spec (before, after, id, start) = (update.before, update.after, update.id, update.start)
+  spec (from, to) = (update.from(), update.to())
+  spec first_chance = update.way_to_new_digit().floor_mod(lap)
 
-  // Such a wheel only moves upward, and stops the first time that it comes to the digit.
-  claim if carries_on and digits_to_pass(after, id, start) is some(lag) {
-    lag == onward.floor_mod(lap)
+  // One that carries on only moves upward, and stops the first time that it comes to the digit.
+  claim if update.carries_on(way) and digits_to_pass(after, id, start) is some(lag) {
+    lag == first_chance
   }
 
-  claim if carries_on
+  claim if update.carries_on(way)
       and still_to_roll(after, id, earlier) is some(first)
       and still_to_roll(after, id, later) is some(second) {
-    0 <= second <= first <= onward.floor_mod(lap)
+    0 <= second <= first <= first_chance
   }
 
   // Any other never slips back or overshoots, unless its digit is unchanged and it's left as it
   // was.
-  claim if not carries_on
+  claim if not update.carries_on(way)
       and still_to_roll(after, id, earlier) is some(first)
       and still_to_roll(after, id, later) is some(second) {
     0 <= way.sign * second <= way.sign * first < 2 * lap
@@ -158,21 +129,20 @@ pub proof fn wheel_rolls_the_right_way(
 
   // From rest, it goes straight to its digit, so from nine to zero is one step up, and so is a
   // clock's five to zero.
-  claim if options.mode is :roll
-      and (still_to_roll(before, id, start) else 0) == 0
+  claim if update.options.mode is :roll
+      and update.was_at_rest()
       and still_to_roll(after, id, start) is some(rest)
       and digits_to_pass(after, id, start) is some(lag) {
     way.sign * lag == (way.sign * (to - from)).floor_mod(10) * unit
-      and (is_clock or rest == lag)
-      and if is_clock and from <= 5 and to <= 5 {
+      and (update.rolls_as_a_clock() or rest == lag)
+      and if update.rolls_as_a_clock() and from <= 5 and to <= 5 {
         way.sign * rest == (way.sign * (to - from)).floor_mod(6) * unit
       }
   }
 
-  wheel_was_sent(before, after, options, start, chosen, id)
   wheel = wheel_in(after, id) else return
-  wheel_leaves_rest(before, after, options, start, chosen, id)
-  rim_is_as_the_wheel_sees_it(before, after, options, id, start)
+  wheel_sets_off_the_right_way(update, way)
+  wheel_leaves_rest(update)
   lag_follows_steps(wheel, start)
   lag_only_shrinks(wheel, earlier, later)
   lag_only_shrinks(wheel, min(start, earlier), earlier)
@@ -182,31 +152,24 @@ pub proof fn wheel_rolls_the_right_way(
 
 // A clock's tens skips 6 to 9, apart from either value's digit, and no other wheel skips anything.
 // That holds once the wheel has left the step that the new value found it on.
-pub proof fn only_a_clock_skips(
-  before: Strip,
-  after: Strip,
-  options: Options,
-  start: Duration,
-  chosen: Direction?,
-  id: Int,
-  now: Duration,
-) {
-  require after.was_set_from(before, start, chosen, options), wheel_in(after, id) is not none
+pub proof fn only_a_clock_skips(update: Update, now: Duration) {
+  require update.is_made_by_set(), wheel_in(update.after, update.id) is not none
 
-  spec (from, to) = (digit_in(before, id), digit_in(after, id))
-  spec is_clock = rolls_as_a_clock(before, after, options, id)
-  spec was = window_in(before, id, start)
-  spec first = window_in(after, id, start)
+  spec (before, after, id) = (update.before, update.after, update.id)
+  spec (from, to) = (update.from(), update.to())
+  spec is_clock = update.rolls_as_a_clock()
+  spec was = update.old_window()
+  spec first = window_in(after, id, update.start)
   spec window = window_in(after, id, now)
 
   claim first.looks_like(was)
   claim if from != to and is_clock {
-    (first.has(window.low) or not is_skipped(window.low, from, to))
-      and (first.has(window.high) or not is_skipped(window.high, from, to))
+    (first.has(window.low) or not update.clock_skips(window.low))
+      and (first.has(window.high) or not update.clock_skips(window.high))
   }
 
   claim if from != to and not (first.has(window.low) and first.has(window.high)) {
-    every digit in window.low + 1..window.high { is_clock and is_skipped(digit, from, to) }
+    every digit in window.low + 1..window.high { is_clock and update.clock_skips(digit) }
   }
 
   // It has less than two laps of its own to go.
@@ -217,72 +180,42 @@ pub proof fn only_a_clock_skips(
     skips_no_digit(after, id)
   }
 
-  wheel_was_sent(before, after, options, start, chosen, id)
-  wheel = wheel_in(after, id) else return
-  earlier = wheel_in(before, id) else Wheel(0, wheel.motion.duration)
-  direction = before.change_to(after.number, start, chosen, options).direction
-  lag_follows_steps(wheel, start)
-  if from != to {
-    rim = if is_clock { Rim.clock } else { Rim.decimal }
-    window_is_on_rim(Sending { earlier, wheel, direction, start, route: :straight, rim }, now)
-  }
+  wheel_was_sent(update)
+  sending = update.sending() else return
+  lag_follows_steps(sending.wheel, update.start)
+  if from != to { window_is_on_rim(sending, now) }
 }
 
 // A clock's tens that's turned back on its way up shows no digit that it should skip, even on the
 // step that it was on. So two values that take turns can't rock it on such a digit.
-pub proof fn clock_turns_back_only_on_its_rim(
-  before: Strip,
-  after: Strip,
-  options: Options,
-  start: Duration,
-  chosen: Direction?,
-  id: Int,
-  now: Duration,
-) {
-  require after.was_set_from(before, start, chosen, options), wheel_in(after, id) is not none
-  require rolls_as_a_clock(before, after, options, id)
+pub proof fn clock_turns_back_only_on_its_rim(update: Update, now: Duration) {
+  require update.is_made_by_set(), wheel_in(update.after, update.id) is not none
+  require update.rolls_as_a_clock()
 
-  spec (from, to) = (digit_in(before, id), digit_in(after, id))
-  spec window = window_in(after, id, now)
+  spec is_falling = (still_to_roll(update.after, update.id, update.start) else 0) < 0
+  spec window = window_in(update.after, update.id, now)
 
-  claim if (still_to_roll(before, id, start) else 0) > 0
-      and (still_to_roll(after, id, start) else 0) < 0 {
-    not is_skipped(window.low, from, to) and not is_skipped(window.high, from, to)
+  claim if update.was_rising() and is_falling {
+    not update.clock_skips(window.low) and not update.clock_skips(window.high)
   }
 
-  wheel = wheel_in(after, id) else return
-  earlier = wheel_in(before, id) else return
-  direction = before.change_to(after.number, start, chosen, options).direction
-  if earlier.motion.remaining(start) > 0 and wheel.motion.remaining(start) < 0 {
-    sending = Sending { earlier, wheel, direction, start, route: :straight, rim: :clock }
-    turns_back_on_its_rim(sending, now)
-  }
+  wheel_was_sent(update)
+  sending = update.sending() else return
+  if update.was_rising() and is_falling { turns_back_on_its_rim(sending, now) }
 }
 
 // ---- A timer's tens never shows a digit above 5 ----
 
 // Ordinary times never bring a digit above 5 into a clock's tens, however early they arrive.
-pub proof fn ordinary_times_show_only_times(
-  before: Strip,
-  after: Strip,
-  options: Options,
-  start: Duration,
-  chosen: Direction?,
-  id: Int,
-) {
-  require after.was_set_from(before, start, chosen, options), options.mode is :roll
-  require never_shows_above_five(before, id), is_clock_tens(after, id), digit_in(after, id) <= 5
+pub proof fn ordinary_times_show_only_times(update: Update) {
+  require update.is_made_by_set(), update.options.mode is :roll
+  require never_shows_above_five(update.before, update.id)
+  require is_clock_tens(update.after, update.id), update.to() <= 5
 
-  claim never_shows_above_five(after, id)
+  claim never_shows_above_five(update.after, update.id)
 
-  wheel_was_sent(before, after, options, start, chosen, id)
-  if wheel_in(after, id) is none { return }
-  prove every now: Duration {
-    window = window_in(after, id, now)
-    window.low.floor_mod(10) <= 5 and window.high.floor_mod(10) <= 5
-  } by {
-    only_a_clock_skips(before, after, options, start, chosen, id, now)
-    prove window_in(before, id, now).low.floor_mod(10) <= 5
+  prove every now: Duration { shows_five_at_most(update.after, update.id, now) } by {
+    ordinary_time_keeps_window_low(update, now)
   }
 }
 
@@ -292,68 +225,48 @@ pub proof fn ordinary_times_show_only_times(
 // its way up has no further to go than it had, or else it's on the stretch between the two digits.
 // One that was on that stretch is still on it. That's so whether or not the directions are given.
 // A clock's tens that's off its rim isn't on the stretch, and has to go round to reach it.
-pub proof fn wavering_loses_no_ground(
-  low: Strip,
-  high: Strip,
-  low_again: Strip,
-  options: Options,
-  rise: Duration,
-  fall: Duration,
-  given_up: Direction?,
-  given_down: Direction?,
-  id: Int,
-) {
-  require high.was_set_from(low, rise, given_up, options), required_way(low, high, given_up) == :up
-  require low_again.was_set_from(high, fall, given_down, options),
-    required_way(high, low_again, given_down) == :down
-  require options.mode is :roll
-  require digit_in(low_again, id) == digit_in(low, id), digit_in(high, id) != digit_in(low, id)
+pub proof fn wavering_loses_no_ground(rise: Update, fall: Update) {
+  require rise.is_made_by_set(), rise.required_way() == :up, rise.options.mode is :roll
+  require fall.is_made_by_set(), fall.required_way() == :down, fall.options.mode is :roll
+  require identical(fall.before, rise.after), fall.id == rise.id
+  require fall.to() == rise.from(), rise.to() != rise.from()
 
-  spec stretch = (digit_in(high, id) - digit_in(low, id)).floor_mod(10) * unit
-  spec lag = digits_to_pass(low, id, rise) else 0
-  spec goes_round = rises_off_its_rim(high, low_again, options, id, fall)
-    and way_to_new_digit(high, low_again, id, fall) <= 0
+  spec stretch = (rise.to() - rise.from()).floor_mod(10) * unit
+  spec goes_round = fall.rises_off_its_rim() and fall.way_to_new_digit() <= 0
 
-  claim if lag >= -stretch
+  claim if rise.old_lag() >= -stretch
       and not goes_round
-      and still_to_roll(high, id, fall) is not none
-      and digits_to_pass(low_again, id, fall) is some(rest) {
-    -stretch <= rest <= max(lag, 0)
+      and still_to_roll(fall.before, fall.id, fall.start) is not none
+      and digits_to_pass(fall.after, fall.id, fall.start) is some(rest) {
+    -stretch <= rest <= max(rise.old_lag(), 0)
   }
 
-  wheel_takes_no_detour(low, high, options, rise, given_up, :up, id)
-  wheel_takes_no_detour(high, low_again, options, fall, given_down, :down, id)
-  wheel = wheel_in(high, id) else return
-  lag_follows_steps(wheel, rise)
-  lag_only_shrinks(wheel, min(rise, fall), fall)
-  rise_never_skips_old_digit(low, high, options, rise, given_up, id, fall)
+  wheel = wheel_in(rise.after, rise.id) else return
+  wheel_takes_no_detour(rise, :up)
+  wheel_takes_no_detour(fall, :down)
+  lag_follows_steps(wheel, rise.start)
+  lag_only_shrinks(wheel, min(rise.start, fall.start), fall.start)
+  rise_never_skips_old_digit(rise, fall.start)
 }
 
 // ---- Full carrying is geared ----
 
 // With full carrying, each wheel turns as a geared odometer's would, but for one lap at most.
-pub proof fn full_carrying_is_geared(
-  before: Strip,
-  after: Strip,
-  options: Options,
-  start: Duration,
-  id: Int,
-  power: Int,
-) {
-  require after.was_set_from(before, start, none, options), options.mode is :full_carry
+pub proof fn full_carrying_is_geared(update: Update, power: Int) {
+  spec (before, after, id, start) = (update.before, update.after, update.id, update.start)
+
+  require update.is_made_by_set(), update.options.mode is :full_carry, update.chosen is none
   require not before.number.is_negative, not after.number.is_negative
 
   // The column is for a place that either value has, and its script hasn't changed.
   require after.slots.any(slot => slot.id == id and slot.place == :digit(power))
   require power >= last_power(before.number, after.number)
-  require digit_in(before, id) == before.number.digit(power),
-    digit_in(after, id) == after.number.digit(power)
+  require update.from() == before.number.digit(power), update.to() == after.number.digit(power)
 
   spec geared = geared_steps(before.number, after.number, power)
   spec steps = if geared.abs() < 10 { geared.abs() } else { 10 + geared.abs() % 10 }
 
-  claim if still_to_roll(after, id, start) is some(rest)
-      and (still_to_roll(before, id, start) else 0) == 0 {
+  claim if still_to_roll(after, id, start) is some(rest) and update.was_at_rest() {
     rest == geared.sign() * steps * unit
   }
 
@@ -369,15 +282,8 @@ pub proof fn full_carrying_is_geared(
     }
   }
 
-  change = before.change_to(after.number, start, none, options)
-  way = change.direction
-  low = last_power(before.number, after.number)
-  prove way.sign * geared_steps(before.number, after.number, low) >= 0
-  lower_wheels_turn_further(before.number, after.number, way, low, power)
-  difference = digit_in(after, id) - digit_in(before, id)
-  prove geared == 10 * geared_steps(before.number, after.number, power + 1) + difference
-  prove (way.sign * difference).floor_mod(10) == geared.abs() % 10
-  wheel_turns_with_full_carrying(before, after, options, start, id, power)
+  change_follows_gears(update, power)
+  wheel_turns_with_full_carrying(update, power)
 }
 
 // ---- A flap only advances ----
@@ -402,29 +308,16 @@ pub proof fn flap_only_advances(
       and display.frame(later) returns after
       and has_column(before, first)
       and has_column(after, second) {
-    first.glyphs is [from, ..]
-      and second.glyphs is [to, ..]
-      and ((to.character == from.character and to.y >= from.y) or any symbol: Symbol, next: Symbol {
-        are_consecutive(cycle, symbol, next)
-          and from.character == symbol.spelling()
-          and to.character == next.spelling()
-      })
+    has_advanced(first, second, cycle)
   }
 
   strip = display.strips.first_where(its => its.slots.any(each => each.id == first.id)) else return
-  slot = strip.slots.first_where(each => each.id == first.id) else return
+  slot = slot_in(strip, first.id) else return
   slot_has_its_column(display, strip, slot, earlier)
   slot_has_its_column(display, strip, slot, later)
-  prove slot.is_on_time(display.options, max(earlier, display.changed_at else earlier))
-  :flap(flap) = slot.face else return
-  skips_nothing(flap, earlier, later)
-  (one, two) = (flap.view(earlier), flap.view(later))
-  prove are_consecutive(cycle, one.current, one.next)
+  slot_is_on_time(display, strip, slot, earlier)
   if slot.is_drawn_as(first, earlier) and slot.is_drawn_as(second, later) {
-    prove first.glyphs[0].character == one.current.spelling()
-      and second.glyphs[0].character == two.current.spelling()
-    offsets_keep_their_order(one.offset, two.offset)
-    prove if two.offset >= one.offset { second.glyphs[0].y >= first.glyphs[0].y }
+    flap_is_drawn_advancing(slot, cycle, earlier, later, first, second)
   }
 }
 
@@ -486,18 +379,11 @@ pub proof fn wheel_is_drawn_short_of_its_digit(
       and window.high == (digit_in(strip, column.id) * unit - lag).ceil_div(unit)
   }
 
-  slot = strip.slots.first_where(each => each.id == column.id) else return
+  slot = slot_in(strip, column.id) else return
   :wheel(zero, wheel) = slot.face else return
-  prove every other in strip.slots { other.id != column.id or identical(other, slot) }
-  prove digit_in(strip, column.id) == wheel.digit
-  prove slot.is_on_time(display.options, max(now, display.changed_at else now))
-  lag_follows_steps(wheel, now)
+  wheel_is_headed_for_its_digit(strip, column.id)
+  slot_is_on_time(display, strip, slot, now)
   slot_has_its_column(display, strip, slot, now)
-  if slot.is_drawn_as(column, now) { prove stands_between(column, zero, window) }
-  if slot.is_drawn_as(column, now) and wheel.track.is_plain() {
-    position = wheel.digit * unit - wheel.motion.remaining(now)
-    prove wheel.window(now).low == position.floor_div(unit)
-    prove wheel.window(now).risen == position.floor_mod(unit)
-    prove stands_at(column, zero, position)
-  }
+  lag_follows_steps(wheel, now)
+  if slot.is_drawn_as(column, now) { wheel_is_drawn_at_its_window(slot, zero, wheel, column, now) }
 }

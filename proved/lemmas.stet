@@ -1,23 +1,7 @@
 // Steps toward the rules in proved.stet. Nothing here is a promise to a user.
 part of proved
 
-proof fn offsets_keep_their_order(less: Int, more: Int) {
-  require 0 <= less <= unit, 0 <= more <= unit
-
-  claim if less <= more { to_float(less) <= to_float(more) }
-}
-
-proof fn strip_stays_settled(strip: Strip, earlier: Duration, later: Duration) {
-  require strip.is_settled(earlier), earlier <= later
-
-  claim strip.is_settled(later) and identical(strip.poses(later), strip.poses(earlier))
-
-  prove every slot in strip.slots {
-    slot.is_settled(later) and identical(slot.pose(later), slot.pose(earlier))
-  } by {
-    slots.stays_settled(slot, earlier, later)
-  }
-}
+// ---- From slots to frames ----
 
 // A slot that can be seen has a column, and no other part draws one with its id.
 proof fn slot_has_its_column(display: Display, strip: Strip, slot: Slot, now: Duration) {
@@ -46,167 +30,298 @@ proof fn resting_slot_is_read(
   slot_has_its_column(display, strip, slot, now)
 }
 
-proof fn wheel_was_sent(
-  before: Strip,
-  after: Strip,
-  options: Options,
-  start: Duration,
-  chosen: Direction?,
-  id: Int,
+proof fn slot_is_on_time(display: Display, strip: Strip, slot: Slot, now: Duration) {
+  require display.has(strip), strip.slots.any(each => identical(each, slot))
+
+  claim slot.is_on_time(display.options, max(now, display.changed_at else now))
+}
+
+proof fn wheel_is_drawn_at_its_window(
+  slot: Slot,
+  zero: Char,
+  wheel: Wheel,
+  column: Column,
+  now: Duration,
 ) {
-  require after.was_set_from(before, start, chosen, options)
+  require identical(slot.face, :wheel(zero, wheel)), slot.is_drawn_as(column, now)
 
-  spec change = before.change_to(after.number, start, chosen, options)
+  spec position = wheel.digit * unit - wheel.motion.remaining(now)
 
-  claim if after.slots.first_where(each => each.id == id) is some(slot)
-      and slot.face is :wheel(_, wheel) {
-    earlier = wheel_in(before, id) else Wheel(0, wheel.motion.duration)
-    rim = if rolls_as_a_clock(before, after, options, id) { Rim.clock } else { Rim.decimal }
-    wheel.digit == digit_in(after, id)
-      and earlier.digit == digit_in(before, id)
-      and wheel.obeys(earlier, change.direction, start, change.route(slot.place), rim)
+  claim stands_between(column, zero, wheel.window(now))
+  claim if wheel.track.is_plain() { stands_at(column, zero, position) }
+
+  if wheel.track.is_plain() {
+    prove wheel.window(now).low == position.floor_div(unit)
+    prove wheel.window(now).risen == position.floor_mod(unit)
   }
 }
 
-proof fn rim_is_as_the_wheel_sees_it(
-  before: Strip,
-  after: Strip,
-  options: Options,
-  id: Int,
-  start: Duration,
+proof fn flap_is_drawn_advancing(
+  slot: Slot,
+  cycle: Cycle,
+  earlier: Duration,
+  later: Duration,
+  first: Column,
+  second: Column,
 ) {
-  spec rim = if rolls_as_a_clock(before, after, options, id) { Rim.clock } else { Rim.decimal }
-  spec (from, to) = (digit_in(before, id), digit_in(after, id))
+  require slot.face is not :wheel(_, _), if slot.face is :flap(flap) { flap.cycle == cycle }
+  require earlier <= later, cycle.flip_outlasts(later - earlier)
+  require slot.is_drawn_as(first, earlier), slot.is_drawn_as(second, later)
 
-  claim rises_off_its_rim(before, after, options, id, start)
-    == (wheel_in(before, id) is some(wheel)
-      and wheel.motion.remaining(start) > 0
-      and not wheel.window(start).is_on(rim, from, to))
+  claim has_advanced(first, second, cycle)
+
+  :flap(flap) = slot.face else return
+  skips_nothing(flap, earlier, later)
+  (one, two) = (flap.view(earlier), flap.view(later))
+  prove are_consecutive(cycle, one.current, one.next)
+  prove first.glyphs[0].character == one.current.spelling()
+    and second.glyphs[0].character == two.current.spelling()
+  offsets_keep_their_order(one.offset, two.offset)
+  prove if two.offset >= one.offset { second.glyphs[0].y >= first.glyphs[0].y }
 }
 
-proof fn wheel_leaves_rest(
-  before: Strip,
-  after: Strip,
-  options: Options,
-  start: Duration,
-  chosen: Direction?,
-  id: Int,
-) {
-  require after.was_set_from(before, start, chosen, options)
+proof fn offsets_keep_their_order(less: Int, more: Int) {
+  require 0 <= less <= unit, 0 <= more <= unit
 
-  spec change = before.change_to(after.number, start, chosen, options)
-  spec sign = change.direction.sign
-  spec (from, to) = (digit_in(before, id), digit_in(after, id))
-  spec is_clock = rolls_as_a_clock(before, after, options, id)
+  claim if less <= more { to_float(less) <= to_float(more) }
+}
 
-  claim if after.slots.first_where(each => each.id == id) is some(slot)
-      and slot.face is :wheel(_, wheel)
-      and (still_to_roll(before, id, start) else 0) == 0 {
-    least = if change.route(slot.place) is :with_lap { lap } else { 0 }
-    sign * wheel.lag(start) == least + (sign * (to - from)).floor_mod(10) * unit
-      and (is_clock or wheel.motion.remaining(start) == wheel.lag(start))
-      and if is_clock and from <= 5 and to <= 5 {
+// ---- Columns that stay still ----
+
+proof fn strips_stay_settled(strips: [Strip], earlier: Duration, later: Duration) {
+  require strips.all(strip => strip.is_settled(earlier)), earlier <= later
+
+  claim every strip in strips {
+    strip.is_settled(later) and identical(strip.poses(later), strip.poses(earlier))
+  } by {
+    strip_stays_settled(strip, earlier, later)
+  }
+}
+
+proof fn strip_stays_settled(strip: Strip, earlier: Duration, later: Duration) {
+  require strip.is_settled(earlier), earlier <= later
+
+  claim strip.is_settled(later) and identical(strip.poses(later), strip.poses(earlier))
+
+  prove every slot in strip.slots {
+    slot.is_settled(later) and identical(slot.pose(later), slot.pose(earlier))
+  } by {
+    slots.stays_settled(slot, earlier, later)
+  }
+}
+
+proof fn unchanged_digit_keeps_its_face(update: Update, digit: Cell, new_digit: Cell) {
+  spec (before, after, id) = (update.before, update.after, update.id)
+
+  require update.is_made_by_set(), update.options.mode is not :full_carry
+  require before.settles_on(id, digit), after.settles_on(id, new_digit)
+  require new_digit.symbol == digit.symbol
+
+  claim slot_in(before, id) is some(earlier)
+    and slot_in(after, id) is some(slot)
+    and earlier.cell() == digit
+    and slot.cell() == new_digit
+    and slot.follows(earlier, update.change())
+    and identical(slot.face, earlier.face)
+
+  earlier = slot_in(before, id) else never
+  prove every other in before.slots { other.id != id or identical(other, earlier) }
+}
+
+proof fn undisturbed_slot_looks_alike(slot: Slot, earlier: Slot, change: Change, now: Duration) {
+  require slot.follows(earlier, change), identical(slot.face, earlier.face)
+  require not slot.is_leaving(), not earlier.is_leaving()
+
+  claim every one: Column, other: Column {
+    if earlier.is_drawn_as(one, now) and one.opacity != 0.0 {
+      slot.pose(now) is not none and if slot.is_drawn_as(other, now) { look_alike(other, one) }
+    }
+  }
+
+  claim if earlier.is_settled(now) {
+    slot.pose(now) is some(pose) and pose.rests_on(earlier.face.target())
+  }
+
+  slots.is_undisturbed(slot, earlier, change, now)
+}
+
+// ---- From an update to its wheel's promises ----
+
+spec fn Update.change(self) -> Change {
+  @before.change_to(@after.number, @start, @chosen, @options)
+}
+
+// The update as its wheel saw it, if the column has one. A new column's wheel was at rest on zero.
+spec fn Update.sending(self) -> Sending? {
+  slot = try slot_in(@after, @id)
+  wheel = try wheel_in(@after, @id)
+  Sending {
+    earlier: wheel_in(@before, @id) else Wheel(0, wheel.motion.duration),
+    wheel,
+    direction: @change().direction,
+    start: @start,
+    route: @change().route(slot.place),
+    rim: if @rolls_as_a_clock() { Rim.clock } else { Rim.decimal },
+  }
+}
+
+proof fn wheel_is_headed_for_its_digit(strip: Strip, id: Int) {
+  claim if wheel_in(strip, id) is some(wheel) { wheel.digit == digit_in(strip, id) }
+}
+
+proof fn wheel_was_sent(update: Update) {
+  require update.is_made_by_set()
+
+  claim if update.sending() is some(sending) {
+    sending.earlier.digit == update.from()
+      and sending.wheel.digit == update.to()
+      and sending.keeps_its_promises()
+  }
+}
+
+// The rules' terms for what the wheel was doing agree with its own.
+proof fn wheel_was_found_as_described(update: Update) {
+  claim if update.sending() is some(sending) {
+    was = sending.earlier.window(update.start)
+    is_on_rim = was.is_on(sending.rim, update.from(), update.to())
+    was == update.old_window()
+      and sending.earlier.lag(update.start) == update.old_lag()
+      and update.rises_off_its_rim() == (was.low < sending.earlier.digit and not is_on_rim)
+  }
+}
+
+proof fn wheel_sets_off_the_right_way(update: Update, way: Direction) {
+  require update.is_made_by_set(), update.required_way() == way
+
+  claim update.change().direction == way
+  claim if update.sending() is some(sending) {
+    wheel = sending.wheel
+    if update.carries_on(way) {
+      wheel.motion.start == update.start
+        and wheel.lag(update.start) == update.way_to_new_digit().floor_mod(lap)
+    } else {
+      (wheel.motion.start == update.start and 0 <= way.sign * wheel.motion.distance < 2 * lap)
+        or (update.from() == update.to() and identical(wheel, sending.earlier))
+    }
+  }
+
+  prove update.change().direction == way
+
+  sending = update.sending() else return
+  wheel_was_sent(update)
+  wheel_was_found_as_described(update)
+  prove (sending.route is :with_lap) == update.is_sent_on_a_lap(way)
+  unfold sending.goes_the_right_distance()
+}
+
+proof fn wheel_leaves_rest(update: Update) {
+  require update.is_made_by_set()
+
+  spec sign = update.change().direction.sign
+  spec (from, to, start) = (update.from(), update.to(), update.start)
+
+  claim if update.sending() is some(sending) and update.was_at_rest() {
+    wheel = sending.wheel
+    sign * wheel.lag(start) == sending.extra_lap() + (sign * (to - from)).floor_mod(10) * unit
+      and (update.rolls_as_a_clock() or wheel.motion.remaining(start) == wheel.lag(start))
+      and if update.rolls_as_a_clock() and from <= 5 and to <= 5 {
         sign * wheel.motion.remaining(start) == (sign * (to - from)).floor_mod(6) * unit
       }
   }
 
-  wheel_was_sent(before, after, options, start, chosen, id)
-  slot = after.slots.first_where(each => each.id == id) else return
-  :wheel(_, wheel) = slot.face else return
-  earlier = wheel_in(before, id) else Wheel(0, wheel.motion.duration)
-  rim = if is_clock { Rim.clock } else { Rim.decimal }
-  if earlier.is_settled(start) {
-    (direction, route) = (change.direction, change.route(slot.place))
-    leaves_rest_as_promised(Sending { earlier, wheel, direction, start, route, rim })
-  }
+  wheel_was_sent(update)
+  sending = update.sending() else return
+  if sending.earlier.is_settled(start) { leaves_rest_as_promised(sending) }
 }
 
-proof fn wheel_takes_no_detour(
-  before: Strip,
-  after: Strip,
-  options: Options,
-  start: Duration,
-  chosen: Direction?,
-  way: Direction,
-  id: Int,
-) {
-  require after.was_set_from(before, start, chosen, options),
-    required_way(before, after, chosen) == way
-  require options.mode is :roll, digit_in(after, id) != digit_in(before, id)
+proof fn wheel_takes_no_detour(update: Update, way: Direction) {
+  require update.is_made_by_set(), update.required_way() == way
+  require update.options.mode is :roll, update.to() != update.from()
 
-  spec steps = (way.sign * (digit_in(after, id) - digit_in(before, id))).floor_mod(10)
-  spec owed = way.sign * (digits_to_pass(before, id, start) else 0) + steps * unit
-  spec was = window_in(before, id, start)
-  spec is_skipping_it = way == :down and was.low < digit_in(before, id) - steps < was.high
-  spec goes_round = way == :down and rises_off_its_rim(before, after, options, id, start)
+  spec steps = (way.sign * (update.to() - update.from())).floor_mod(10)
+  spec owed = way.sign * update.old_lag() + steps * unit
+  spec was = update.old_window()
+  spec is_skipping_it = way == :down and was.low < update.from() - steps < was.high
+  spec goes_round = way == :down and update.rises_off_its_rim()
+  spec lag = digits_to_pass(update.after, update.id, update.start)
 
-  claim if digits_to_pass(after, id, start) is some(rest)
-      and owed >= 0
-      and not is_skipping_it
-      and not goes_round {
+  claim if lag is some(rest) and owed >= 0 and not is_skipping_it and not goes_round {
     0 <= way.sign * rest <= owed
   }
 
-  claim if digits_to_pass(after, id, start) is some(rest) and owed < 0 and way == :down {
-    0 <= rest <= -owed
-  }
+  claim if lag is some(rest) and owed < 0 and way == :down { 0 <= rest <= -owed }
 
-  wheel_was_sent(before, after, options, start, chosen, id)
-  slot = after.slots.first_where(each => each.id == id) else return
-  :wheel(_, wheel) = slot.face else return
-  earlier = wheel_in(before, id) else Wheel(0, wheel.motion.duration)
-  rim = if rolls_as_a_clock(before, after, options, id) { Rim.clock } else { Rim.decimal }
-  change = before.change_to(after.number, start, chosen, options)
-  prove change.direction == way
-  route = change.route(slot.place)
-  prove route is :straight
-  prove earlier.window(start) == was
-    and earlier.lag(start) == (digits_to_pass(before, id, start) else 0)
-  rim_is_as_the_wheel_sees_it(before, after, options, id, start)
-  unfold Sending { earlier, wheel, direction: way, start, route, rim }.goes_the_right_distance()
-  lag_follows_steps(wheel, start)
+  sending = update.sending() else return
+  wheel_was_sent(update)
+  wheel_was_found_as_described(update)
+  prove sending.direction == way and sending.route is :straight
+  prove sending.goes_the_right_distance()
+  goes_no_further_than_it_owes(sending)
 }
 
-proof fn rise_never_skips_old_digit(
-  before: Strip,
-  after: Strip,
-  options: Options,
-  start: Duration,
-  chosen: Direction?,
-  id: Int,
-  now: Duration,
-) {
-  require after.was_set_from(before, start, chosen, options),
-    required_way(before, after, chosen) == :up
-  require digit_in(after, id) != digit_in(before, id)
+proof fn rise_never_skips_old_digit(update: Update, now: Duration) {
+  require update.is_made_by_set(), update.required_way() == :up, update.to() != update.from()
 
-  spec old_digit = digit_in(after, id) - (digit_in(after, id) - digit_in(before, id)).floor_mod(10)
+  spec old_digit = update.to() - (update.to() - update.from()).floor_mod(10)
+  spec window = window_in(update.after, update.id, now)
 
-  claim not (window_in(after, id, now).low < old_digit < window_in(after, id, now).high)
+  claim not (window.low < old_digit < window.high)
 
-  wheel_was_sent(before, after, options, start, chosen, id)
+  wheel_was_sent(update)
+  sending = update.sending() else return
+  window_is_on_rim(sending, now)
 }
 
-proof fn wheel_turns_with_full_carrying(
-  before: Strip,
-  after: Strip,
-  options: Options,
-  start: Duration,
-  id: Int,
-  power: Int,
-) {
-  require after.was_set_from(before, start, none, options)
+proof fn ordinary_time_keeps_window_low(update: Update, now: Duration) {
+  require update.is_made_by_set(), update.options.mode is :roll
+  require never_shows_above_five(update.before, update.id)
+  require is_clock_tens(update.after, update.id), update.to() <= 5
+
+  claim shows_five_at_most(update.after, update.id, now)
+
+  if wheel_in(update.after, update.id) is none { return }
+  wheel_was_sent(update)
+  only_a_clock_skips(update, now)
+  prove shows_five_at_most(update.before, update.id, now)
+  prove shows_five_at_most(update.before, update.id, update.start)
+}
+
+// ---- Full carrying ----
+
+// The wheels are sent the way that the gears turn, and lap just where those would go right round.
+proof fn change_follows_gears(update: Update, power: Int) {
+  spec (from, to) = (update.before.number, update.after.number)
+
+  require update.options.mode is :full_carry, update.chosen is none
+  require not from.is_negative, not to.is_negative, power >= last_power(from, to)
+  require update.after.slots.any(slot => slot.place == :digit(power))
+
+  spec way = update.change().direction
+  spec geared = geared_steps(from, to, power)
+  spec difference = to.digit(power) - from.digit(power)
+
+  claim way.sign * geared >= 0
+  claim (way.sign * difference).floor_mod(10) == geared.abs() % 10
+  claim (update.change().route(:digit(power)) is :with_lap) == (geared.abs() >= 10)
+
+  low = last_power(from, to)
+  prove way.sign * geared_steps(from, to, low) >= 0
+  lower_wheels_turn_further(from, to, way, low, power)
+  prove geared == 10 * geared_steps(from, to, power + 1) + difference
+}
+
+proof fn wheel_turns_with_full_carrying(update: Update, power: Int) {
+  spec (before, after, id, start) = (update.before, update.after, update.id, update.start)
+
+  require update.is_made_by_set(), update.options.mode is :full_carry
   require after.slots.any(slot => slot.id == id and slot.place == :digit(power))
-  require options.mode is :full_carry
 
-  spec change = before.change_to(after.number, start, none, options)
-  spec sign = change.direction.sign
-  spec least = if change.highest_lap is some(highest) and power <= highest { lap } else { 0 }
-  spec difference = digit_in(after, id) - digit_in(before, id)
+  spec sign = update.change().direction.sign
+  spec least = if update.change().route(:digit(power)) is :with_lap { lap } else { 0 }
+  spec difference = update.to() - update.from()
 
   claim if still_to_roll(after, id, start) is some(rest) and least > 0 { sign * rest >= lap }
-  claim if still_to_roll(after, id, start) is some(rest)
-      and (still_to_roll(before, id, start) else 0) == 0 {
+  claim if still_to_roll(after, id, start) is some(rest) and update.was_at_rest() {
     sign * rest == least + (sign * difference).floor_mod(10) * unit
   }
 
@@ -216,6 +331,8 @@ proof fn wheel_turns_with_full_carrying(
     }
   }
 
-  wheel_was_sent(before, after, options, start, none, id)
-  wheel_leaves_rest(before, after, options, start, none, id)
+  sending = update.sending() else return
+  wheel_was_sent(update)
+  wheel_leaves_rest(update)
+  unfold sending.goes_the_right_distance()
 }

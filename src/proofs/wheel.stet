@@ -215,3 +215,22 @@ pub proof fn leaves_rest_as_promised(sending: Sending) {
     sign * wheel.motion.remaining(start) == onward.floor_mod(6) * unit
   }
 }
+
+pub proof fn goes_no_further_than_it_owes(sending: Sending) {
+  spec (earlier, wheel, start, rim) = (sending.earlier, sending.wheel, sending.start, sending.rim)
+
+  require sending.goes_the_right_distance(), sending.route is :straight, wheel.motion.start == start
+
+  spec (sign, is_down) = (sending.direction.sign, sending.direction is :down)
+  spec onward = (sign * (wheel.digit - earlier.digit)).floor_mod(10)
+  spec owed = sign * earlier.lag(start) + onward * unit
+  spec was = earlier.window(start)
+  spec goes_round = was.low < earlier.digit - onward < was.high
+    or (was.low < earlier.digit and not was.is_on(rim, earlier.digit, wheel.digit))
+
+  claim if owed >= 0 and not (is_down and goes_round) { 0 <= sign * wheel.lag(start) <= owed }
+  claim if owed < 0 and is_down { 0 <= wheel.lag(start) <= -owed }
+
+  unfold sending.goes_the_right_distance()
+  lag_follows_steps(wheel, start)
+}
