@@ -1,13 +1,13 @@
 import odometer { Direction, Display, Mode, Options }
-import ./helpers { digit_columns, film, geared_steps, roll_frames, steps_taken }
+import ./helpers { Pace, digit_columns, film, geared_steps, steps_taken }
 
 // The steps that each wheel is seen to take upward, for every place of either value.
 fn steps_seen(from: Str, to: Str, mode: Mode, direction: Direction? = none) -> List<F64> {
-  var display = Display(from, Options { mode, duration: roll_frames * 1ms })
+  var display = Display(from, Options { mode, duration: Pace.brisk.duration })
   var columns = digit_columns(display)
   display.set(to, 0s, direction)
   for power, column in digit_columns(display) { columns[power] = column }
-  frames = film(display, 0s)
+  frames = film(display, 0s, :brisk)
   columns.entry_list()
     .sorted_by(entry => -entry.key)
     .map(entry => steps_taken(frames, entry.value.id))

@@ -1,10 +1,6 @@
 // A clock's tens, which skips 6 to 9.
 import odometer { Cycle, Direction, Display, Frame, Options, Part }
-import ./helpers { changing, column_in, sketch }
-
-fn frames_after(display: Display, start: Duration) -> List<Frame> {
-  List.filled_by(121, tick => display.frame(start + tick * 5ms))
-}
+import ./helpers { changing, column_in, film, sketch }
 
 // The characters that pass through a column's window, with ↑ or ↓ for the way that they move.
 fn passage(frames: [Frame], id: Int) -> Text {
@@ -32,53 +28,47 @@ fn passage(frames: [Frame], id: Int) -> Text {
 // Each column's passage in the 600ms after `start`, by when the display has to have settled.
 fn passages(display: Display, start: Duration = 0s) -> Text {
   expect display.is_settled(start + 600ms) and sketch(display.frame(start + 600ms)) == display.value
-  frames = frames_after(display, start)
+  frames = film(display, start)
   frames[60].columns.map(column => passage(frames, column.id)).join(" ")
 }
 
-fn rolling(from: Str, to: Str, direction: Direction? = none) -> Display {
-  var display = Display(from)
-  display.set(to, 0s, direction)
-  display
-}
-
 test "from 2:00 to 1:59, each wheel rolls down one step" {
-  display = rolling("2:00", "1:59")
+  display = changing("2:00", "1:59")
   expect passages(display) == "21↓ : 05↓ 09↓"
   glyphs = display.frame(300ms).columns[2].glyphs
   expect glyphs.map(glyph => (glyph.character, glyph.y)) == [("5", -0.5), ("0", 0.5)]
 }
 
 test "an hour turns with one step of each wheel, and each keeps its column" {
-  display = rolling("9:59:59", "10:00:00")
+  display = changing("9:59:59", "10:00:00")
   expect passages(display) == "01↑ 90↑ : 50↑ 90↑ : 50↑ 90↑"
   ids = Display("9:59:59").frame(0s).columns.map(column => column.id)
   expect display.frame(600ms).columns[1..].map(column => column.id) == ids
 }
 
 test "a clock in another script skips too" {
-  expect passages(rolling("١:٥٩", "٢:٠٠")) == "١٢↑ : ٥٠↑ ٩٠↑"
+  expect passages(changing("١:٥٩", "٢:٠٠")) == "١٢↑ : ٥٠↑ ٩٠↑"
 }
 
 test "a clock's tens shows each digit up to 5 on its way" {
-  expect passages(rolling("1:40", "2:10")) == "12↑ : 4501↑ 0"
-  expect passages(rolling("1:10", "1:40")) == "1 : 1234↑ 0"
+  expect passages(changing("1:40", "2:10")) == "12↑ : 4501↑ 0"
+  expect passages(changing("1:10", "1:40")) == "1 : 1234↑ 0"
 }
 
 test "it's enough to be a clock's tens in the last value or in the new one" {
-  var display = rolling("1:00.0", "59.9")
+  var display = changing("1:00.0", "59.9")
   expect passages(display) == "10↓ : 05↓ 09↓ . 09↓"
   display.set("1:00.0", 600ms)
   expect passages(display, 600ms) == "01↑ : 50↑ 90↑ . 90↑"
 }
 
 test "the hours' wheels have all ten digits" {
-  expect passages(rolling("23:59", "00:00", :up)) == "234567890↑ 34567890↑ : 50↑ 90↑"
+  expect passages(changing("23:59", "00:00", direction: :up)) == "234567890↑ 34567890↑ : 50↑ 90↑"
 }
 
 // The passages of the last four digits, and of the colon between them.
 fn minutes_and_seconds(display: Display) -> Text {
-  frames = frames_after(display, 0s)
+  frames = film(display)
   frames[120].columns.last_items(5).map(column => passage(frames, column.id)).join(" ")
 }
 
@@ -100,24 +90,24 @@ test "a timer whose digits go against the time takes a direction" {
     ),
   )
 
-  expect minutes_and_seconds(rolling(from, to, direction)) == directed
-  expect minutes_and_seconds(rolling(from, to)) == guessed
+  expect minutes_and_seconds(changing(from, to, direction: direction)) == directed
+  expect minutes_and_seconds(changing(from, to)) == guessed
 }
 
 test "below zero the digits grow as the time falls, so a timer there takes no direction" {
-  expect passages(rolling("-0:05", "-0:06")) == "- 0 : 0 56↑"
-  expect passages(rolling("-0:05", "-0:06", :down)) == "- 0 : 0 5432109876↓"
+  expect passages(changing("-0:05", "-0:06")) == "- 0 : 0 56↑"
+  expect passages(changing("-0:05", "-0:06", direction: :down)) == "- 0 : 0 5432109876↓"
 }
 
 test "a number with no clock's tens rolls through 6 to 9" {
-  expect passages(rolling("159", "200")) == "12↑ 567890↑ 90↑"
-  expect passages(rolling("1:500", "2:000")) == "12↑ : 567890↑ 0 0"
-  expect passages(rolling("Lap:50", "Lap:00", :up)) == "L a p : 567890↑ 0"
+  expect passages(changing("159", "200")) == "12↑ 567890↑ 90↑"
+  expect passages(changing("1:500", "2:000")) == "12↑ : 567890↑ 0 0"
+  expect passages(changing("Lap:50", "Lap:00", direction: :up)) == "L a p : 567890↑ 0"
 }
 
 test "a stopwatch's hundredths skip after a colon, and not after a decimal mark" {
-  expect passages(rolling("0:01:20", "0:01:90")) == "0 : 0 1 : 23459↑ 0"
-  expect passages(rolling("0:01.20", "0:01.90")) == "0 : 0 1 . 23456789↑ 0"
+  expect passages(changing("0:01:20", "0:01:90")) == "0 : 0 1 : 23459↑ 0"
+  expect passages(changing("0:01.20", "0:01.90")) == "0 : 0 1 . 23456789↑ 0"
 }
 
 fn match_clock(score: Str, time: Str) -> List<Part> {
@@ -148,23 +138,23 @@ test "a clock's flaps keep their cycle" {
 }
 
 test "a clock's tens that's given a digit above 5 skips the others" {
-  expect passages(rolling("0:59", "0:60")) == "0 : 56↑ 90↑"
-  expect passages(rolling("0:60", "1:00")) == "01↑ : 60↑ 0"
-  expect passages(rolling("1:15", "75")) == "10↓ : 107↓ 5"
-  expect passages(rolling("0:40", "0:90")) == "0 : 459↑ 0"
+  expect passages(changing("0:59", "0:60")) == "0 : 56↑ 90↑"
+  expect passages(changing("0:60", "1:00")) == "01↑ : 60↑ 0"
+  expect passages(changing("1:15", "75")) == "10↓ : 107↓ 5"
+  expect passages(changing("0:40", "0:90")) == "0 : 459↑ 0"
 }
 
 test "a clock's tens skips as it arrives and as it leaves" {
-  expect passages(rolling("9", "0:49", :down)) == "0 : 054↓ 9"
-  expect passages(rolling("0:49", "9", :up)) == "0 : 450↑ 9"
+  expect passages(changing("9", "0:49", direction: :down)) == "0 : 054↓ 9"
+  expect passages(changing("0:49", "9", direction: :up)) == "0 : 450↑ 9"
 }
 
 test "a column in another script doesn't skip for the one whose place it takes" {
-  expect passages(rolling("0:50", "٠٤٠", :down)) == "٠ 0 : ٠٩٨٧٦٥٤↓ 543210↓ ٠ 0"
+  expect passages(changing("0:50", "٠٤٠", direction: :down)) == "٠ 0 : ٠٩٨٧٦٥٤↓ 543210↓ ٠ 0"
 }
 
 test "once neither value is a clock, the wheel has all ten digits again" {
-  var display = rolling("1:00", "50")
+  var display = changing("1:00", "50")
   display.set("100", 600ms)
   expect passages(display, 600ms) == "01↑ 567890↑ 0"
 }
@@ -176,7 +166,7 @@ test "a wheel that becomes a clock's tens in the middle of a roll skips from the
     ("1:90", 100ms, "123456789↑"),  // Its digit is unchanged, so it's left as it was.
   )
 
-  var display = rolling("10", "90")
+  var display = changing("10", "90")
   before = display.frame(now)
   display.set(value, now)
   expect display.frame(now) == before
@@ -191,16 +181,16 @@ test "a clock's tens that's rising past a digit that it should skip carries on a
     ("0:50", 600ms, "95↓"),   // It's at rest on the last value's digit.
   )
 
-  var display = rolling("10", "90")
+  var display = changing("10", "90")
   display.set(value, now)
   expect passages(display, now) == "0 : {passed} 0"
 }
 
 test "a wheel between 5 and 0 stays there when its colon has gone" {
-  var display = rolling("1:00", "50")
+  var display = changing("1:00", "50")
   before = display.frame(300ms)
   display.set("90", 300ms)
   display.set("80", 300ms)
   expect display.frame(300ms) == before
-  expect passage(frames_after(display, 300ms), before.columns[2].id) == "5012345678↑"
+  expect passage(film(display, 300ms), before.columns[2].id) == "5012345678↑"
 }

@@ -4,7 +4,7 @@ import ./helpers { changing, sketch }
 fn flaps(cycle: Str = " 0123456789") -> Options { Options { mode: :flap(Cycle(cycle, flip: 1s)) } }
 
 // What's on show at each whole second, from the given one until it has settled.
-fn film(display: Display, from: Duration = 0s) -> Text {
+fn each_second(display: Display, from: Duration = 0s) -> Text {
   var now = from, sketches = sketch(display.frame(from))
   while not display.is_settled(now) {
     now += 1s
@@ -15,14 +15,15 @@ fn film(display: Display, from: Duration = 0s) -> Text {
 }
 
 test "a flap goes the long way round to a lower digit" {
-  expect film(changing("73", "72", flaps())) == "73|74|75|76|77|78|79|7 |70|71|72"
+  expect each_second(changing("73", "72", flaps())) == "73|74|75|76|77|78|79|7 |70|71|72"
 }
 
 test "every symbol of a cycle is on the flap, which takes no more flips than it needs" {
   symbols: List<Text> = [" ", "7", "A", "-", "$", ",", ".", "(", "٣", "🇯🇵"]
   (from, flips) = (each(0..symbols.size), each(0..symbols.size))
   passed = (symbols + symbols)[from..=from + flips]
-  expect film(changing(passed[0], passed[flips], flaps(symbols.join("")))) == passed.join("|")
+  expect each_second(changing(passed[0], passed[flips], flaps(symbols.join(""))))
+    == passed.join("|")
 }
 
 test "values with no digits are matched from the right, back to the last label" {
@@ -31,7 +32,7 @@ test "values with no digits are matched from the right, back to the last label" 
 }
 
 test "each flap stops when it reaches its own symbol" {
-  expect film(changing("AB ", "BAC", flaps(" ABC"))) == "AB |BCA|B B|BAC"
+  expect each_second(changing("AB ", "BAC", flaps(" ABC"))) == "AB |BCA|B B|BAC"
 }
 
 test "the next symbol falls in from above" {
@@ -42,23 +43,23 @@ test "the next symbol falls in from above" {
 test "an early value stops a flap sooner" {
   var display = changing("0", "9", flaps())
   display.set("3", 1500ms)
-  expect film(display, 2s) == "2|3"
+  expect each_second(display, 2s) == "2|3"
 }
 
 test "a flap that has begun to leave a symbol has to go all the way round" {
   var display = changing("A", "C", flaps("ABC"))
   display.set("A", 1ms)
-  expect film(display, 1s) == "B|C|A"
+  expect each_second(display, 1s) == "B|C|A"
 }
 
 test "a flap that's squarely on the new symbol stops there" {
   var display = changing("A", "C", flaps("ABC"))
   display.set("B", 1s)
-  expect film(display, 1s) == "B"
+  expect each_second(display, 1s) == "B"
 }
 
 test "padding turns into a leading digit" {
-  expect film(changing("$  9", "$ 10", flaps())) == "$  9|$ 0 |$ 10"
+  expect each_second(changing("$  9", "$ 10", flaps())) == "$  9|$ 0 |$ 10"
 }
 
 test "padding of any length holds places, back to the first label" {
@@ -68,8 +69,8 @@ test "padding of any length holds places, back to the first label" {
 
 test "a leaving flap turns toward the first symbol, but doesn't keep the display waiting" {
   display = changing("15", "5", Options { ..flaps(), duration: 2s })
-  expect film(display) == "15|25|5"
-  expect film(changing("", "2", flaps())) == "|0|1|2"
+  expect each_second(display) == "15|25|5"
+  expect each_second(changing("", "2", flaps())) == "|0|1|2"
 }
 
 test "a flip takes 80ms unless the caller says otherwise" {
@@ -78,14 +79,14 @@ test "a flip takes 80ms unless the caller says otherwise" {
 }
 
 test "a new flap starts on the first symbol, and a symbol outside the cycle is a label" {
-  expect film(changing("00", "2:00", flaps())) == "00|0:00|1:00|2:00"
+  expect each_second(changing("00", "2:00", flaps())) == "00|0:00|1:00|2:00"
 }
 
 test "a digit outside the cycle is refused, and changes nothing" {
   expect Display("2", flaps("01")) fails NotInCycle { digit: "2" }
   var display = changing("00", "01", flaps("01"))
   expect display.set("12", 500ms) fails NotInCycle { digit: "2" }
-  expect display.value == "01" and film(display) == "00|01"
+  expect display.value == "01" and each_second(display) == "00|01"
 }
 
 test "a cycle needs symbols, each of them once" {

@@ -1,7 +1,32 @@
-import odometer { Column, Direction, Display, Frame, Options }
+import odometer { Column, Cycle, Direction, Display, Frame, Mode, Options, Part, Period, Widths }
 
-// In a film, a roll lasts this many frames, a millisecond apart.
-pub const roll_frames = 20
+// How long a display's rolls take, and how far apart the frames of a film of one are.
+pub table Pace | duration: Period | frame_time: Duration {
+  usual        | 600ms            | 5ms
+  quick        | 100ms            | 1ms
+  brisk        | 20ms             | 1ms
+}
+
+// For tests that name a share of a roll by its time.
+pub const one_second_rolls = Options { duration: 1s }
+
+// A mode that a test can have generated.
+pub type Kind = roll | full_carry | flap
+
+pub const uneven_widths = Widths {
+  usual: 0.6,
+  exceptions: Map.of_pairs([("1", 0.4), ("-", 0.4), (",", 0.3), ("$", 0.0)]),
+}
+
+pub fn options_for(kind: Kind, cycle: Cycle, duration: Period = Pace.brisk.duration) -> Options {
+  mode: Mode = match kind {
+    :roll => :roll
+    :full_carry => :full_carry
+    :flap => :flap(cycle)
+  }
+
+  Options { mode, widths: uneven_widths, duration }
+}
 
 // Writes a column that's between two characters as both, in brackets.
 pub fn sketch(frame: Frame) -> Text { frame.columns.map(sketch_column).join("") }
@@ -11,10 +36,22 @@ fn sketch_column(column: Column) -> Text {
   if column.glyphs.size == 1 { characters } else { "[{characters}]" }
 }
 
-// A display whose value changed at time zero.
-pub fn changing(from: Str, to: Str, options: Options = Options { duration: 1s }) -> Display {
+// A display that had settled on one value, and got another at time zero.
+pub fn changing(
+  from: Str,
+  to: Str,
+  options: Options = Options {},
+  direction: Direction? = none,
+) -> Display {
   var display = Display(from, options)
-  display.set(to, 0s)
+  display.set(to, 0s, direction)
+  display
+}
+
+// The same, by the calls that take parts.
+pub fn changing_parts(from: [Part], to: [Part], options: Options = Options {}) -> Display {
+  var display = Display.of_parts(from, options)
+  display.set_parts(to, 0s)
   display
 }
 
@@ -26,6 +63,8 @@ pub fn opposite(direction: Direction) -> Direction {
 pub fn wheel_position(column: Column) -> F64? {
   (try column.glyphs[0].character.to_float()) - column.glyphs[0].y
 }
+
+pub fn wheel_positions(frame: Frame) -> List<F64> { frame.columns.filter_map(wheel_position) }
 
 // How far a wheel has rolled upward, given that it's less than half a lap either way.
 pub fn rolled(from: F64, to: F64) -> F64 { to - from - 10.0 * ((to - from) / 10.0).round() }
@@ -44,15 +83,18 @@ pub fn digit_columns(display: Display) -> Map<Int, Column> {
   Map.of_pairs(List.filled_by(digits.size, at => (highest - at, digits[at])))
 }
 
-pub fn film(display: Display, now: Duration) -> List<Frame> {
-  List.filled_by(roll_frames + 1, tick => display.frame(now + tick * 1ms))
+// The frames of one duration, from `start` to its end.
+pub fn film(display: Display, start: Duration = 0s, pace: Pace = :usual) -> List<Frame> {
+  count = pace.duration / pace.frame_time + 1
+  List.filled_by(count, tick => display.frame(start + tick * pace.frame_time))
 }
 
 pub fn column_in(frame: Frame, id: Int) -> Column? {
   frame.columns.first_where(each => each.id == id)
 }
 
-pub fn track(frames: [Frame], id: Int) -> List<F64> {
+// Where one wheel is in each frame that shows it.
+pub fn positions_of(frames: [Frame], id: Int) -> List<F64> {
   frames.filter_map(frame => wheel_position(try column_in(frame, id)))
 }
 

@@ -1,7 +1,7 @@
 // The text around a number mustn't change how the number is read.
 import odometer { Cycle, Display, Options }
 import unicode
-import ./helpers { changing, digit_columns, sketch, steps_taken, wheel_position }
+import ./helpers { changing, digit_columns, film, sketch, steps_taken, wheel_positions }
 
 test "a row of dots or a label's full stop isn't a decimal mark" {
   label = each("Loading...", "Loading..", "S/.", "Total (net).")
@@ -21,8 +21,8 @@ test "a hyphen or a bracketed word in a label isn't a minus sign" {
 
 test "an open parenthesis is a minus, but a trailing or a full-width minus isn't" {
   (from, to, steps) = each(("Inbox 7", "Inbox (8)", -9.0), ("7", "8-", 1.0), ("7", "－8", 1.0))
-  display = changing(from, to, Options {})
-  frames = List.filled_by(61, tick => display.frame(tick * 10ms))
+  display = changing(from, to)
+  frames = film(display)
   expect digit_columns(display).values().map(column => steps_taken(frames, column.id)) == [steps]
 }
 
@@ -121,7 +121,7 @@ fn Labeled.amount(self) -> Text {
 fn Labeled.value(self) -> Text { "{phrase(@before)}{@amount()}{phrase(@after)}" }
 
 // Where each wheel stands early in its roll, when its place and its direction both show.
-fn wheels(display: Display) -> List<F64> { display.frame(100ms).columns.filter_map(wheel_position) }
+fn wheels(display: Display) -> List<F64> { wheel_positions(display.frame(100ms)) }
 
 test "a number rolls the same with words around it as it does alone" (from: Labeled, to: Labeled) {
   options = Options { mode: each(:roll, :full_carry) }

@@ -1,20 +1,9 @@
 // The rules for a value in parts, over generated runs of lists.
-import odometer { BadPart, Cycle, Direction, Display, Frame, Mode, Options, Part, Widths }
-import ./helpers { column_in, roll_frames, sketch }
+import odometer { BadPart, Cycle, Direction, Display, Frame, Part }
+import ./helpers { Kind, Pace, column_in, film, options_for, sketch }
 
-type Kind = roll | full_carry | flap
-
-// The cycle has no 9.
-fn options_for(kind: Kind, cycle: Str = " 012345678-A") -> Options {
-  mode: Mode = match kind {
-    :roll => :roll
-    :full_carry => :full_carry
-    :flap => :flap(Cycle(cycle, 2ms))
-  }
-
-  widths = Widths { usual: 0.6, exceptions: Map.of_pairs([("-", 0.4), ("$", 0.0)]) }
-  Options { mode, widths, duration: roll_frames * 1ms }
-}
+// Unless a test gives other symbols, it has no 9.
+fn cycle(symbols: Str = " 012345678-A") -> Cycle { Cycle(symbols, 2ms) }
 
 table Sample | text: Str {
   empty      | ""
@@ -66,7 +55,7 @@ test "numbers that come and go are each drawn as a display of their own" (
   kind: Kind,
   updates: List<(Wait, [Entry?; 3])>,
 ) {
-  options = options_for(kind, " 0123456789-A")
+  options = options_for(kind, cycle(" 0123456789-A"))
   var display = Display.of_parts([], options), now = 0s
   var alone = List.filled(3, Display("", options))
   for (wait, entries) in updates {
@@ -134,7 +123,7 @@ data Scene { before: Display, after: Display, parts: List<Part>, start: Duration
 
 // This checks each refusal as it goes.
 fn scenes(kind: Kind, updates: [Update]) -> List<Scene> {
-  var display = Display.of_parts([], options_for(kind)), now = 0s, played = List<Scene>()
+  var display = Display.of_parts([], options_for(kind, cycle())), now = 0s, played = List<Scene>()
   for update in updates {
     now += update.wait * 1ms
     (before, parts) = (display, update.parts())
@@ -159,26 +148,26 @@ fn scenes(kind: Kind, updates: [Update]) -> List<Scene> {
 
 test "once settled, it reads the latest parts in order" (kind: Kind, updates: List<Update>) {
   for scene in scenes(kind, updates) {
-    now = scene.start + if kind is :flap { 24ms } else { roll_frames * 1ms }
+    now = scene.start + if kind is :flap { 24ms } else { Pace.brisk.duration }
     frame = scene.after.frame(now)
     expect scene.after.is_settled(now) and frame == scene.after.frame(1h)
     expect scene.after.value == scene.parts.map(part => part.text).join("")
     expect sketch(frame) == scene.after.value
     expect frame.columns.map(column => column.part)
       == scene.parts.flat_map(part => List.filled(part.text.size, part.name))
-    fresh = Display.of_parts(scene.parts, options_for(kind)).frame(0s)
+    fresh = Display.of_parts(scene.parts, options_for(kind, cycle())).frame(0s)
     expect frame.columns.map(column => column.glyphs) == fresh.columns.map(column => column.glyphs)
   }
 }
 
 test "no list makes a column jump, or pass another" (kind: Kind, updates: List<Update>) {
   // The fastest ease is three times as fast as its average.
-  limit = 3.0 / F64(roll_frames)
+  limit = 3.0 / F64(Pace.brisk.duration / Pace.brisk.frame_time)
   for scene in scenes(kind, updates) {
     var last = scene.before.frame(scene.start)
-    expect scene.after.frame(scene.start) == last
-    for tick in 1..=roll_frames {
-      frame = scene.after.frame(scene.start + tick * 1ms)
+    frames = film(scene.after, scene.start, :brisk)
+    expect frames[0] == last
+    for frame in frames[1..] {
       expect shared_ids(frame, last) == shared_ids(last, frame)
       for (one, other) in [(frame, last), (last, frame)] {
         for column in one.columns {
@@ -218,8 +207,8 @@ test "a number is drawn as a display of its own, whatever the parts around it do
   kind: Kind,
   updates: List<(Update, Entry)>,
 ) {
-  var display = Display.of_parts([Part.number("watched", "5")], options_for(kind))
-  var alone = Display("5", options_for(kind)), now = 0s
+  var display = Display.of_parts([Part.number("watched", "5")], options_for(kind, cycle()))
+  var alone = Display("5", options_for(kind, cycle())), now = 0s
   for (update, entry) in updates {
     now += update.wait * 1ms
     var parts = update.parts()
@@ -234,7 +223,7 @@ table Mark | in_label: Str | in_prefix: Str {
   blank    | " "           | " "
   dash     | "-"           | "-"
   dollar   | "$"           | "$"
-  on_flap  | "1"           | "I"
+  on_flap  | "2"           | "I"
   printed  | "9"           | "P"
 }
 
@@ -243,8 +232,8 @@ test "a label's characters stay, arrive and leave as a prefix's do" (
   kind: Kind,
   updates: List<(Wait, List<Mark>)>,
 ) {
-  var display = Display.of_parts([Part.label("", "|")], options_for(kind, " -1A"))
-  var alone = Display("|", options_for(kind, " -IA")), now = 0s
+  var display = Display.of_parts([Part.label("", "|")], options_for(kind, cycle(" -2A")))
+  var alone = Display("|", options_for(kind, cycle(" -IA"))), now = 0s
   for (wait, marks) in updates {
     now += wait * 1ms
     display.set_parts([Part.label("", marks.map(mark => mark.in_label).join("") + "|")], now)
@@ -252,7 +241,7 @@ test "a label's characters stay, arrive and leave as a prefix's do" (
     var expected = alone.frame(now + 3ms)
     for edit column in expected.columns {
       for edit glyph in column.glyphs {
-        glyph.character = glyph.character.replace("I", "1").replace("P", "9")
+        glyph.character = glyph.character.replace("I", "2").replace("P", "9")
       }
     }
 
@@ -264,7 +253,7 @@ test "any parts at any time are reached without a jump" (
   kind: Kind,
   updates: List<(List<(Text, Text, Bool)>, Duration)>,
 ) {
-  var display = Display("", options_for(kind)), latest: Duration? = none
+  var display = Display("", options_for(kind, cycle())), latest: Duration? = none
   for (entries, now) in updates {
     parts = entries.map(((name, text, is_label)) => {
       if is_label { Part.label(name, text) } else { Part.number(name, text) }

@@ -1,29 +1,20 @@
 // Several numbers and their labels on one display.
 import odometer { BadPart, Cycle, Display, Frame, Options, Part }
-import ./helpers { changing, column_in, sketch, steps_taken }
+import ./helpers {
+  changing, changing_parts, column_in, film, one_second_rolls, sketch, steps_taken,
+}
 
 fn score(home: Str, away: Str) -> List<Part> {
   [Part.number("home", home), Part.number("away", away)]
 }
 
-fn changing_parts(from: [Part], to: [Part], options: Options = Options {}) -> Display {
-  var display = Display.of_parts(from, options)
-  display.set_parts(to, 0s)
-  display
-}
-
 fn ids(frame: Frame) -> List<Int> { frame.columns.map(column => column.id) }
 fn names(frame: Frame) -> Text { frame.columns.map(column => column.part).join(" ") }
 
-// The 600ms from time zero.
-fn first_roll(display: Display) -> List<Frame> {
-  List.filled_by(61, tick => display.frame(tick * 10ms))
-}
-
-// How far each of a part's wheels rolls upward in that time.
+// How far each of a part's wheels rolls upward in the 600ms from time zero.
 fn steps(display: Display, name: Str) -> List<F64> {
   wheels = display.frame(300ms).columns.filter(column => column.part == name)
-  wheels.map(column => steps_taken(first_roll(display), column.id))
+  wheels.map(column => steps_taken(film(display), column.id))
 }
 
 test "a display that's made from parts has settled on their texts" {
@@ -41,7 +32,7 @@ test "no character spans two parts" {
 test "with full carrying, only the number that changes makes laps" {
   display = changing_parts(score("100", "100"), score("200", "100"), Options { mode: :full_carry })
   expect steps(display, "home") == [1.0, 10.0, 10.0]
-  for frame in first_roll(display) { expect frame.columns[3..] == display.frame(0s).columns[3..] }
+  for frame in film(display) { expect frame.columns[3..] == display.frame(0s).columns[3..] }
 }
 
 test "each number has its own direction, sign and decimal mark" {
@@ -72,8 +63,7 @@ test "a part whose name is gone leaves where it stands, and its columns still na
   expect sketch(display.frame(100ms)) == "[01]h [90][90]m" and sketch(halfway) == "[01]h [78][90]m"
   expect names(halfway) == "hours hours hours minutes minutes minutes"
   expect halfway.columns.map(column => column.opacity) == [0.5, 0.5, 0.5, 0.5, 1.0, 1.0]
-  expect [0, 3, 4].map(at => steps_taken(first_roll(display), ids(halfway)[at]))
-    == [-1.0, -5.0, -1.0]
+  expect [0, 3, 4].map(at => steps_taken(film(display), ids(halfway)[at])) == [-1.0, -5.0, -1.0]
   expect display.is_settled(600ms) and sketch(display.frame(600ms)) == "59m"
 }
 
@@ -153,7 +143,7 @@ test "an empty part doesn't keep another from being called back" {
 }
 
 test "a plain value is one number with the empty name" {
-  expect names(changing("9", "10").frame(500ms)) == " "
+  expect names(changing("9", "10", one_second_rolls).frame(500ms)) == " "
   var display = Display.of_parts([Part.number("away", "2"), Part.number("", "4")])
   id = ids(display.frame(0s))[1]
   display.set("6", 0s)
@@ -180,7 +170,7 @@ test "a refused list names a part at fault, and changes no part" {
   var display = copy untouched
   expect display.set_parts(parts, 1h) fails BadPart { .. }
   display.set_parts(parts, 1h) catch e { expect e == refusal }
-  expect display.value == "12" and first_roll(display) == first_roll(untouched)
+  expect display.value == "12" and film(display) == film(untouched)
 
   // The refused list's time doesn't count either.
   display.set_parts(score("2", "2") + [Part.label("gate", " G7")], 0s)
@@ -235,7 +225,7 @@ test "one side of a score rolls, and the other side and the dash don't move at a
   )
 
   before = Display.of_parts(with_label(score("98", "99"), "dash", " - ")).frame(0s)
-  for frame in first_roll(display) { expect frame.columns[..5] == before.columns[..5] }
+  for frame in film(display) { expect frame.columns[..5] == before.columns[..5] }
   expect steps(display, "away") == [1.0, 1.0, 2.0]
   last = display.frame(600ms)
   expect display.is_settled(600ms) and sketch(last) == "98 - 101" and last.width == 8.0
@@ -267,7 +257,7 @@ test "a label's digits fade, and neither roll nor hold a number's places" {
 
   before = Display.of_parts(area("Q1 ", "9"), options).frame(0s)
   expect ids(before).filter(id => not ids(display.frame(600ms)).has(id)) == [ids(before)[1]]
-  for frame in first_roll(display) {
+  for frame in film(display) {
     for column in frame.columns {
       expect column.id == ids(halfway)[6] or (column.glyphs is [glyph] and glyph.y == 0.0)
     }

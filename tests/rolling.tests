@@ -1,5 +1,5 @@
 import odometer { Cycle, Direction, Display, Mode, Options, Widths }
-import ./helpers { changing, sketch }
+import ./helpers { changing, one_second_rolls, sketch }
 
 test "a new display is settled, and laid out by the caller's widths" {
   widths = Widths { usual: 10.0, exceptions: Map.of_pairs([("1", 7.0), (".", 3.0)]) }
@@ -11,7 +11,7 @@ test "a new display is settled, and laid out by the caller's widths" {
 }
 
 test "nine rolls up to zero, and the unchanged digit stays still" {
-  display = changing("519", "520")
+  display = changing("519", "520", one_second_rolls)
   expect sketch(display.frame(0s)) == "519"
   expect sketch(display.frame(250ms)) == "5[12][90]"
   expect display.frame(250ms).columns[2].glyphs.map(glyph => glyph.y) == [-0.15625, 0.84375]
@@ -20,13 +20,13 @@ test "nine rolls up to zero, and the unchanged digit stays still" {
 }
 
 test "a falling number rolls down from zero to nine" {
-  glyphs = changing("20", "19").frame(250ms).columns[1].glyphs
+  glyphs = changing("20", "19", one_second_rolls).frame(250ms).columns[1].glyphs
   expect glyphs.map(glyph => (glyph.character, glyph.y)) == [("9", -0.84375), ("0", 0.15625)]
 }
 
 test "new digits and separators widen and fade in, and leave the same way" {
   (from, to) = each(("999", "1,000"), ("1,000", "999"))
-  display = changing(from, to)
+  display = changing(from, to, one_second_rolls)
   halfway = display.frame(500ms)
   expect sketch(halfway) == "[01],[90][90][90]"
   expect halfway.columns.map(column => column.width) == [0.5, 0.5, 1.0, 1.0, 1.0]
@@ -35,19 +35,19 @@ test "new digits and separators widen and fade in, and leave the same way" {
 }
 
 test "an early value redirects a spinning column" {
-  var display = changing("10", "18")
+  var display = changing("10", "18", one_second_rolls)
   display.set("12", 500ms)
   expect [500ms, 1s, 1500ms].map(now => sketch(display.frame(now))) == ["14", "13", "12"]
 }
 
 test "a spinning column whose digit is unchanged finishes its roll" {
-  var display = changing("18", "58")
+  var display = changing("18", "58", one_second_rolls)
   display.set("56", 500ms)
   expect [500ms, 1s, 1500ms].map(now => sketch(display.frame(now))) == ["38", "57", "56"]
 }
 
 test "a column that's leaving is called back" {
-  var display = changing("10", "9")
+  var display = changing("10", "9", one_second_rolls)
   ids = display.frame(0s).columns.map(column => column.id)
   display.set("11", 500ms)
   expect display.frame(2s).columns.map(column => column.id) == ids
@@ -67,12 +67,13 @@ test "signs and units keep their columns while they keep their order" (
   all = marks.map(((mark, _)) => mark.text).join("")
   kept = marks.filter(((_, is_kept)) => is_kept).map(((mark, _)) => mark.text).join("")
   (short, long) = if is_unit { ("5{kept}", "5{all}") } else { ("{kept}5", "{all}5") }
-  display = if grows { changing(short, long) } else { changing(long, short) }
+  (from, to) = if grows { (short, long) } else { (long, short) }
+  display = changing(from, to, one_second_rolls)
   expect sketch(display.frame(500ms)) == long
 }
 
 test "a sign that's leaving isn't called back at the cost of the currency" {
-  var display = changing("$-5", "$5")
+  var display = changing("$-5", "$5", one_second_rolls)
   display.set("-$5", 500ms)
   expect sketch(display.frame(750ms)) == "-$-5" and display.frame(750ms).columns[1].opacity == 1.0
 }
@@ -96,7 +97,7 @@ test "a chosen direction wins over the digits, either way" {
 }
 
 test "a chosen direction is only for that value" {
-  var display = Display("1", Options { duration: 1s })
+  var display = Display("1", one_second_rolls)
   display.set("3", 0s, direction: :down)
   display.set("5", 1s)
   expect sketch(display.frame(1500ms)) == "4"
@@ -121,7 +122,7 @@ test "rolling, arriving and leaving all take the duration, which is 600ms by def
 }
 
 test "a value that's dated before the last one starts when that one did" {
-  var display = changing("0", "2")
+  var display = changing("0", "2", one_second_rolls)
   display.set("4", -1h)
   expect [-1s, 0s, 500ms, 1s].map(now => sketch(display.frame(now))) == ["0", "0", "2", "4"]
 }

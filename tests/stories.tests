@@ -1,13 +1,13 @@
 // The rules, checked on what a caller would draw, over generated runs of early and late values.
-import odometer { Column, Cycle, Direction, Display, Frame, Mode, Options, Period, Widths }
+import odometer { Column, Cycle, Direction, Display, Frame, Period }
 import ./helpers {
-  column_in, digit_columns, film, geared_steps, roll_frames, rolled, sketch, steps_taken, track,
+  Kind, Pace, column_in, digit_columns, film, geared_steps, options_for, positions_of, rolled,
+  sketch, steps_taken, uneven_widths,
 }
 
 const cycle = " 0123456789-"
-const widths = Widths { usual: 0.6, exceptions: Map.of_pairs([("1", 0.4), (",", 0.3), ("$", 0.0)]) }
+const flip = 3ms
 
-type Kind = roll | full_carry | flap
 type Format = plain | dollars | padded | percent
 type Scaled = Int where -20_000 <= it <= 2_000_000
 type Decimals = Int where 0 <= it <= 4
@@ -30,16 +30,6 @@ fn Update.value(self) -> Text {
     :padded => "{sign}{digits}".pad_start(6)
     :percent => "{sign}{digits} %"
   }
-}
-
-fn options_for(kind: Kind, duration: Period = roll_frames * 1ms, flip: Period = 3ms) -> Options {
-  mode: Mode = match kind {
-    :roll => :roll
-    :full_carry => :full_carry
-    :flap => :flap(Cycle(cycle, flip))
-  }
-
-  Options { mode, widths, duration }
 }
 
 // A display just before and just after it was given a value. The numbers are in millionths.
@@ -67,7 +57,7 @@ fn Scene.steps_left(self) -> Map<Int, F64> {
   var display = copy @before
   digits = @from.abs().zero_pad(13)
   display.set("{digits[..7]}.{digits[7..]}", @now)
-  frames = film(display, @now)
+  frames = film(display, @now, :brisk)
   Map.of_pairs(
     digit_columns(display).map((power, column) => (power, steps_taken(frames, column.id)))
   )
@@ -82,7 +72,10 @@ fn Scene.steps_carried_on(self, left: F64, short: Int) -> F64? {
 }
 
 fn scenes(kind: Kind, updates: [Update]) -> List<Scene> {
-  var display = Display("0", options_for(kind)), now = 0s, from = 0, played = List<Scene>()
+  var display = Display("0", options_for(kind, Cycle(cycle, flip)))
+  var now = 0s
+  var from = 0
+  var played = List<Scene>()
   for update in updates {
     now += update.wait * 1ms
     before = display
@@ -100,7 +93,7 @@ fn expect_to_read(frame: Frame, value: Str) {
   var x = 0.0
   for column in frame.columns {
     expect column.glyphs is [glyph] and (glyph.x, glyph.y, glyph.opacity) == (x, 0.0, 1.0)
-    x += widths.exceptions.get(column.glyphs[0].character) else widths.usual
+    x += uneven_widths.exceptions.get(column.glyphs[0].character) else uneven_widths.usual
   }
 
   expect frame.width == x
@@ -110,7 +103,7 @@ test "once settled, it reads the latest value" (kind: Kind, updates: List<Update
   for scene in scenes(kind, updates) {
     var now = scene.now
     while not scene.after.is_settled(now) { now += 1ms }
-    expect now - scene.now <= if kind is :flap { cycle.size * 3ms } else { roll_frames * 1ms }
+    expect now - scene.now <= if kind is :flap { cycle.size * flip } else { Pace.brisk.duration }
     expect_to_read(scene.after.frame(now), scene.after.value)
     expect scene.after.frame(1h) == scene.after.frame(now)
   }
@@ -118,9 +111,9 @@ test "once settled, it reads the latest value" (kind: Kind, updates: List<Update
 
 test "nothing jumps when a value arrives, or afterward" (kind: Kind, updates: List<Update>) {
   // The fastest ease is three times as fast as its average.
-  limit = 3.0 / F64(roll_frames)
+  limit = 3.0 / F64(Pace.brisk.duration / Pace.brisk.frame_time)
   for scene in scenes(kind, updates) {
-    frames = film(scene.after, scene.now)
+    frames = film(scene.after, scene.now, :brisk)
     expect frames[0] == scene.before.frame(scene.now)
     for tick, frame in frames {
       expect Set.of(frame.columns.map(column => column.id)).size == frame.columns.size
@@ -129,7 +122,7 @@ test "nothing jumps when a value arrives, or afterward" (kind: Kind, updates: Li
         for neighbor in frames[max(tick - 1, 0)..].first_items(if tick == 0 { 2 } else { 3 }) {
           same = column_in(neighbor, column.id)
           expect (column.opacity - (same?.opacity else 0.0)).abs() <= limit
-          expect (column.width - (same?.width else 0.0)).abs() <= limit * widths.usual
+          expect (column.width - (same?.width else 0.0)).abs() <= limit * uneven_widths.usual
         }
       }
     }
@@ -141,12 +134,12 @@ test "in every frame, columns stand side by side around their glyphs" (
   updates: List<Update>,
 ) {
   for scene in scenes(kind, updates) {
-    for frame in film(scene.after, scene.now) {
+    for frame in film(scene.after, scene.now, :brisk) {
       var x = 0.0
       for column in frame.columns {
         expect column.x == x and column.width >= 0.0
         for glyph in column.glyphs {
-          width = widths.exceptions.get(glyph.character) else widths.usual
+          width = uneven_widths.exceptions.get(glyph.character) else uneven_widths.usual
           expect (glyph.x + width / 2.0 - (x + column.width / 2.0)).abs() < 1e-9
         }
 
@@ -189,12 +182,12 @@ test "a place keeps its column" (kind: Kind, updates: List<Update>) {
 test "an unchanged digit isn't disturbed" (is_flap: Bool, updates: List<Update>) {
   for scene in scenes(if is_flap { :flap } else { :roll }, updates) {
     before = digit_columns(scene.before)
-    undisturbed = film(scene.before, scene.now)
-    frames = film(scene.after, scene.now)
+    undisturbed = film(scene.before, scene.now, :brisk)
+    frames = film(scene.after, scene.now, :brisk)
     for power, column in digit_columns(scene.after) {
       earlier = before.get(power) else continue
       if earlier.glyphs[0].character != column.glyphs[0].character { continue }
-      expect track(frames, column.id) == track(undisturbed, column.id)
+      expect positions_of(frames, column.id) == positions_of(undisturbed, column.id)
     }
   }
 }
@@ -203,7 +196,7 @@ fn expect_changed_digits_to_roll_the_right_way(carries: Bool, updates: [Update])
   for scene in scenes(if carries { :full_carry } else { :roll }, updates) {
     before = digit_columns(scene.before)
     left = scene.steps_left()
-    frames = film(scene.after, scene.now)
+    frames = film(scene.after, scene.now, :brisk)
     for power, column in digit_columns(scene.after) {
       earlier = if before.get(power) is some(shown) { shown.glyphs[0].character } else { "0" }
       if earlier == column.glyphs[0].character { continue }
@@ -216,7 +209,7 @@ fn expect_changed_digits_to_roll_the_right_way(carries: Bool, updates: [Update])
 
       if onward is some(steps) { expect steps_taken(frames, column.id) == steps }
       way = if onward is none { F64(scene.way()) } else { 1.0 }
-      positions = track(frames, column.id)
+      positions = positions_of(frames, column.id)
       for at in 1..positions.size {
         // Two laps at the fastest ease come to three steps in a frame.
         expect 0.0 <= way * rolled(positions[at - 1], positions[at]) <= 3.0
@@ -248,13 +241,13 @@ test "full carrying laps as gears would, however early a value is" (updates: Lis
   for scene in scenes(:full_carry, updates) {
     way = scene.way()
     before = digit_columns(scene.before)
-    undisturbed = film(scene.before, scene.now)
-    frames = film(scene.after, scene.now)
+    undisturbed = film(scene.before, scene.now, :brisk)
+    frames = film(scene.after, scene.now, :brisk)
     for power, column in digit_columns(scene.after) {
       if not before.has(power) { continue }
       geared = way * geared_steps(scene.from.abs(), scene.to.abs(), way, power + 6)
       if geared == 0 {
-        expect track(frames, column.id) == track(undisturbed, column.id)
+        expect positions_of(frames, column.id) == positions_of(undisturbed, column.id)
         continue
       }
 
@@ -275,7 +268,7 @@ test "full carrying laps as gears would, however early a value is" (updates: Lis
 
 test "a flap only advances, and skips nothing" (updates: List<Update>) {
   for scene in scenes(:flap, updates) {
-    frames = film(scene.after, scene.now)
+    frames = film(scene.after, scene.now, :brisk)
     for tick in 1..frames.size {
       for column in frames[tick].columns {
         earlier = column_in(frames[tick - 1], column.id) else continue
@@ -293,10 +286,11 @@ test "a flap only advances, and skips nothing" (updates: List<Update>) {
 test "any text at any time is reached without a jump" (
   kind: Kind,
   duration: Period,
-  flip: Period,
+  any_flip: Period,
   updates: List<(Text, Bool, Duration)>,
 ) {
-  var display = Display("", options_for(kind, duration, flip)), latest: Duration? = none
+  options = options_for(kind, Cycle(cycle, any_flip), duration)
+  var display = Display("", options), latest: Duration? = none
   for (text, has_arabic_digit, now) in updates {
     value = if has_arabic_digit { "{text}٣" } else { text }
     before = display

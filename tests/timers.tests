@@ -1,7 +1,8 @@
 // The rules for a clock's tens, over every second of an hour and over generated runs of times.
 import odometer { Column, Direction, Display, Options }
 import ./helpers {
-  changing, column_in, digit_columns, film, opposite, roll_frames, sketch, wheel_position,
+  Pace, changing, column_in, digit_columns, film, one_second_rolls, opposite, sketch,
+  wheel_position,
 }
 
 // With `tenths`, the time is half a second more.
@@ -27,7 +28,7 @@ fn digits_in(column: Column) -> List<Int> {
 test "a second more or less moves no wheel of a settled timer more than one step" {
   (format, change) = (each(Format.all), each(1, -1))
   for seconds in -70..=3670 {
-    display = changing(timer(seconds, format), timer(seconds + change, format))
+    display = changing(timer(seconds, format), timer(seconds + change, format), one_second_rolls)
     for column in display.frame(250ms).columns { expect_one_step_at_most(display, column.id) }
   }
 }
@@ -60,8 +61,8 @@ test "given the true direction, nor does it move the minutes or seconds of any o
   (dial, direction) = (each(Dial.all), each(Direction.all))
   for hour in 1..=49 {
     for seconds in hour * 3600 - 2..=hour * 3600 + 1 {
-      var display = Display(dial.text(seconds), Options { duration: 1s })
-      display.set(dial.text(seconds + direction.sign), 0s, direction)
+      (from, to) = (dial.text(seconds), dial.text(seconds + direction.sign))
+      display = changing(from, to, one_second_rolls, direction)
       for column in display.frame(1s).columns.last_items(5) {
         expect_one_step_at_most(display, column.id)
       }
@@ -79,7 +80,8 @@ fn position_on(rim: Int, column: Column) -> F64 {
 
 // How far the tens of seconds roll upward from `now` on. They may not turn round on the way.
 fn clock_steps(display: Display, now: Duration) -> F64 {
-  seen = film(display, now).map(frame => position_on(6, frame.columns[frame.columns.size - 2]))
+  seen =
+    film(display, now, :brisk).map(frame => position_on(6, frame.columns[frame.columns.size - 2]))
   moves = List.filled_by(seen.size - 1, at => {
     move = seen[at + 1] - seen[at]
     move - 6.0 * (move / 6.0).round()
@@ -92,7 +94,7 @@ fn clock_steps(display: Display, now: Duration) -> F64 {
 type Seconds = Int where 0 <= it < 3600
 type Wait = Int where 0 <= it <= 25
 
-const brisk = Options { duration: roll_frames * 1ms }
+const brisk = Options { duration: Pace.brisk.duration }
 
 test "given only ordinary times, the tens of seconds move as a wheel of six digits would" (
   first: Seconds,
@@ -136,6 +138,11 @@ fn tens_column(display: Display, now: Duration) -> Column {
   column_in(display.frame(now), settled.id) else panic("the tens have left")
 }
 
+fn tens_in_roll(display: Display, start: Duration) -> List<Column> {
+  settled = digit_columns(display).get(1) else panic("no tens")
+  film(display, start, :quick).map(frame => column_in(frame, settled.id) else panic("they've left"))
+}
+
 fn is_skipped(digit: Int, from: Value, to: Value) -> Bool {
   (from.has_colon or to.has_colon) and digit > 5 and digit != from.tens and digit != to.tens
 }
@@ -164,7 +171,9 @@ test "as colons come and go, the tens never jump, and skip just what they should
   first: Value,
   updates: List<(Value, Wait, Direction?)>,
 ) {
-  var display = Display(first.text(), Options { duration: 100ms }), last = first, now = 0s
+  var display = Display(first.text(), Options { duration: Pace.quick.duration })
+  var last = first
+  var now = 0s
   for (value, wait, chosen) in updates.first_items(12) {
     now += wait * 5ms
     before = display
@@ -174,8 +183,8 @@ test "as colons come and go, the tens never jump, and skip just what they should
 
     from = last
     last = value
-    columns = List.filled_by(101, ms => tens_column(display, now + ms * 1ms))
-    undisturbed = List.filled_by(101, ms => tens_column(before, now + ms * 1ms))
+    columns = tens_in_roll(display, now)
+    undisturbed = tens_in_roll(before, now)
     if value.tens == from.tens {
       expect columns.map(digits_in) == undisturbed.map(digits_in)
       continue

@@ -1,18 +1,14 @@
 // Values that waver, and falls that arrive while a wheel is still on its way upward.
 import odometer { Direction, Display, Frame, Mode, Options }
 import ./helpers {
-  changing, column_in, digit_columns, geared_steps, opposite, rolled, sketch, spread, steps_taken,
-  track, wheel_position,
+  changing, column_in, digit_columns, film, geared_steps, opposite, positions_of, rolled, sketch,
+  spread, steps_taken, wheel_position, wheel_positions,
 }
 
 // Whether a wheel is within half a step of the stretch that goes `steps` upward from `digit`.
 fn is_near(position: F64, digit: Int, steps: Int) -> Bool {
   past = position - (F64(digit) - 0.5)
   past - 10.0 * (past / 10.0).floor() <= F64(steps) + 1.0
-}
-
-fn positions(display: Display, now: Duration) -> List<F64> {
-  display.frame(now).columns.filter_map(wheel_position)
 }
 
 test "wheels catch up with two values that take turns" {
@@ -30,7 +26,7 @@ test "wheels catch up with two values that take turns" {
   for ms in 0..=10_000 by 2 {
     if ms % period == 0 { display.set(turns[ms / period % 2], ms * 1ms) }
     if ms < 1800 { continue }
-    shown = positions(display, ms * 1ms)
+    shown = wheel_positions(display.frame(ms * 1ms))
     expect shown.size == lower.size
     for at, digit in lower { expect is_near(shown[at], digit, 1) }
   }
@@ -55,7 +51,7 @@ test "wheels catch up with two values whose digits mislead, given their true dir
     if ms % 200 == 0 { display.set("999K", ms * 1ms, :down) }
     if ms % 200 == 100 { display.set("1.0M", ms * 1ms, :up) }
     if ms < 1800 { continue }
-    shown = positions(display, ms * 1ms)
+    shown = wheel_positions(display.frame(ms * 1ms))
     expect is_near(shown[0], 9, 1) and is_near(shown[1], 9, 1) and is_near(shown[2], 9, 2)
   }
 }
@@ -117,7 +113,7 @@ test "wheels come into step, as on an odometer that's between 1999 and 2000" {
   for ms in 0..=10_000 by 2 {
     if ms % period == 0 { display.set(["2000", "1999"][ms / period % 2], ms * 1ms) }
     if ms < 3000 { continue }
-    shown = positions(display, ms * 1ms)
+    shown = wheel_positions(display.frame(ms * 1ms))
     expect spread(List.filled_by(4, at => rolled([1.0, 9.0, 9.0, 9.0][at], shown[at]))) <= 0.1
   }
 }
@@ -132,13 +128,13 @@ fn offsets(frame: Frame, value: Str) -> List<F64> {
 }
 
 test "wheels that are turned back within their last step set off at speed" {
-  var display = changing("1999", "2000", Options {})
+  var display = changing("1999", "2000")
   display.set("1999", 300ms)
   expect offsets(display.frame(600ms), "1999") == [-0.15625, -0.15625, -0.15625, -0.15625]
 }
 
 test "a wheel that isn't on its last step turns back from rest" {
-  var display = changing("1", "4", Options {})
+  var display = changing("1", "4")
   display.set("2", 300ms)
   expect offsets(display.frame(600ms), "2") == [-0.25]
 }
@@ -153,11 +149,11 @@ test "a small change that wavers across zero shows a larger one" {
 // them may turn round on the way.
 fn steps_after(display: Display, start: Duration) -> Text {
   expect display.is_settled(start + 600ms) and sketch(display.frame(start + 600ms)) == display.value
-  frames = List.filled_by(61, tick => display.frame(start + tick * 10ms))
+  frames = film(display, start)
   var totals = List<Text>()
   for column in frames[1].columns {
     if wheel_position(column) is none { continue }
-    seen = track(frames, column.id)
+    seen = positions_of(frames, column.id)
     moves = List.filled_by(seen.size - 1, at => rolled(seen[at], seen[at + 1]))
     expect moves.all(move => move >= 0.0) or moves.all(move => move <= 0.0)
     totals.push(steps_taken(frames, column.id).to_fixed(1))
@@ -176,7 +172,7 @@ test "a fall or a given down lets a wheel carry on upward to a digit that's stil
     ("1.5", "2.3", "2", 100ms, "0.9 4.4"),  // The tenths leave on their way to zero.
   )
 
-  var display = changing(settled, first, Options {})
+  var display = changing(settled, first)
   display.set(second, now, each<Direction?>(none, :down))
   expect steps_after(display, now) == steps
 }
@@ -194,7 +190,7 @@ test "any other wheel goes the way that it's sent" {
     ("0", "9", "8", 100ms, :up, "17.3"),
   )
 
-  var display = changing(settled, first, Options {})
+  var display = changing(settled, first)
   display.set(second, now, chosen)
   expect steps_after(display, now) == steps
 }
@@ -214,11 +210,11 @@ test "a wheel that owes a lap stops the first time that it comes to the new digi
 
 test "a wheel that carries on keeps its speed" {
   now = each(100ms, 200ms, 250ms)  // By 300ms it's too fast to stop on 8 without slowing.
-  before = changing("0", "9", Options {})
+  before = changing("0", "9")
   var after = copy before
   after.set("8", now)
   expect after.frame(now) == before.frame(now)
-  position = positions(before, now)[0]
-  step = position - positions(before, now - 1ms)[0]
-  expect (positions(after, now + 1ms)[0] - position - step).abs() <= step / 20.0
+  position = wheel_positions(before.frame(now))[0]
+  step = position - wheel_positions(before.frame(now - 1ms))[0]
+  expect (wheel_positions(after.frame(now + 1ms))[0] - position - step).abs() <= step / 20.0
 }
