@@ -1,6 +1,7 @@
 // Two values that are one apart take turns, and the wheels that step between them come into step.
 import odometer { Direction, Display, Frame, Mode, Options }
 import ./helpers { column_in, digit_columns, opposite, spread }
+import ./turn_helpers { Gap, Turn, Wavering, within_rate_limit }
 
 // A price has no trailing zeros, and a timer drops its minutes, so columns come and go.
 type Format = count | carried_count | price | timer
@@ -30,36 +31,32 @@ fn share_of_step(frame: Frame, id: Int, low: Str, high: Str) -> F64 {
 
 type Count = Int where 1 <= it <= 30_000
 
-// In milliseconds, of which a duration has 600.
-type Gap = Int where 0 <= it <= 660
+// The values `high - 1` and `high` take turns. `high` lasts for the first gap.
+data Neighbors { high: Int, starts_high: Bool, is_directed: Bool, gaps: (Duration, Duration) }
 
-// The values `high - 1` and `high` take turns, and each lasts for its gap.
-data Turns { high: Int, starts_high: Bool, is_directed: Bool, gaps: (Duration, Duration) }
+fn Neighbors.turns(self, format: Format) -> [Turn; 2] {
+  way = if @is_directed { Direction.up } else { none }
+  rise = Turn { value: format.text(@high), lasts: @gaps.0, direction: way }
+  fall = Turn { value: format.text(@high - 1), lasts: @gaps.1, direction: way.map(opposite) }
+  if @starts_high { [rise, fall] } else { [fall, rise] }
+}
 
-fn expect_to_come_into_step(format: Format, history: [(Count, Direction?, Gap)], turns: Turns) {
+fn expect_to_come_into_step(format: Format, history: [(Count, Direction?, Gap)], pair: Neighbors) {
   mode = if format is :carried_count { Mode.full_carry } else { Mode.roll }
-  var display = Display("0", Options { mode }), start = 0s
-  for (count, chosen, gap) in history {
-    display.set(format.text(count), start, chosen)
-    start += gap * 1ms
-  }
+  var wavering = Wavering(
+    Display("0", Options { mode }),
+    pair.turns(format),
+    history.map(((count, direction, gap)) => Turn {
+      value: format.text(count),
+      lasts: gap * 1ms,
+      direction,
+    }),
+  )
 
-  (low, high) = (format.text(turns.high - 1), format.text(turns.high))
-  (from, to) = (digits_of(low), digits_of(high))
-  var ids = Map<Int, Int>(), due = start
-  var way = if turns.starts_high { Direction.up } else { Direction.down }
+  (from, to) = (digits_of(format.text(pair.high - 1)), digits_of(format.text(pair.high)))
   for ms in 3000..=4500 by 10 {
-    now = start + ms * 1ms
-    while due <= now {
-      chosen = if turns.is_directed { way } else { none }
-      display.set(if way is :up { high } else { low }, due, chosen)
-      for power, column in digit_columns(display) { ids[power] = column.id }
-      due += if way is :up { turns.gaps.0 } else { turns.gaps.1 }
-      way = opposite(way)
-    }
-
-    frame = display.frame(now)
-    shares = ids.filter_map((power, id) => {
+    frame = wavering.frame_after(ms * 1ms)
+    shares = wavering.ids.filter_map((power, id) => {
       (lower, higher) = (from.get(power) else "0", to.get(power) else "0")
       if lower == higher { none } else { share_of_step(frame, id, lower, higher) }
     })
@@ -82,22 +79,25 @@ test "from five durations on, the wheels that step are within a tenth of a step 
   is_hurried: Bool,
 ) {
   high = lead * 10.pow(zeros) * if format is :timer { 6 } else { 1 }
-
-  // The two waits come to 12ms at least, which is a hundred values in a duration.
   tick = if is_hurried { 25us } else { 1ms }
-  waits = (gaps.0 * tick, max(gaps.1 * tick, 12ms - gaps.0 * tick))
-  expect_to_come_into_step(format, history, Turns { high, starts_high, is_directed, gaps: waits })
+  waits = within_rate_limit(gaps.0 * tick, gaps.1 * tick)
+  expect_to_come_into_step(format, history, Neighbors {
+    high,
+    starts_high,
+    is_directed,
+    gaps: waits,
+  })
 }
 
 // Rounding brings one wheel to rest a moment before another, and that mustn't part them.
 test "they come into step when each value arrives just as the wheels are stopping" {
   (settled, gap) = (each(2990, 1000, 5555), each(570..=600) * 1ms)
-  turns = Turns { high: 2000, starts_high: true, is_directed: false, gaps: (gap, gap) }
-  expect_to_come_into_step(:count, [(settled, none, 600)], turns)
+  pair = Neighbors { high: 2000, starts_high: true, is_directed: false, gaps: (gap, gap) }
+  expect_to_come_into_step(:count, [(settled, none, 600)], pair)
 }
 
 test "they come into step when a value is too brief to move a resting wheel by more than rounding" {
   gaps = each((10_650us, 1350us), (1350us, 10_650us), (1ms, 1ms))
-  turns = Turns { high: 2000, starts_high: true, is_directed: false, gaps }
-  expect_to_come_into_step(:count, [(each(2990, 1000), none, 600)], turns)
+  pair = Neighbors { high: 2000, starts_high: true, is_directed: false, gaps }
+  expect_to_come_into_step(:count, [(each(2990, 1000), none, 600)], pair)
 }

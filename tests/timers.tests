@@ -1,9 +1,9 @@
 // The rules for a clock's tens, over every second of an hour and over generated runs of times.
 import odometer { Column, Direction, Display, Options }
 import ./helpers {
-  Pace, changing, column_in, digit_columns, film, one_second_rolls, opposite, sketch,
-  wheel_position,
+  Pace, changing, column_in, digit_columns, film, one_second_rolls, sketch, wheel_position,
 }
+import ./turn_helpers { Gap, Rhythm, Turn, Wavering, even_turns }
 
 // With `tenths`, the time is half a second more.
 type Format = plain | padded | bare_seconds | tenths
@@ -133,11 +133,6 @@ data Value { minutes: Minutes, has_colon: Bool, tens: Tens }
 fn Value.text(self) -> Text { "{@minutes}{if @has_colon { ":" } else { "" }}{@tens}1" }
 fn Value.count(self) -> Int { 10 * @minutes + @tens }
 
-fn tens_column(display: Display, now: Duration) -> Column {
-  settled = digit_columns(display).get(1) else panic("no tens")
-  column_in(display.frame(now), settled.id) else panic("the tens have left")
-}
-
 fn tens_in_roll(display: Display, start: Duration) -> List<Column> {
   settled = digit_columns(display).get(1) else panic("no tens")
   film(display, start, :quick).map(frame => column_in(frame, settled.id) else panic("they've left"))
@@ -227,36 +222,28 @@ fn is_by_stretch(column: Column, from: Value, to: Value) -> Bool {
   })
 }
 
-type Gap = Int where 0 <= it <= 110
-
 fn expect_to_catch_up(
   history: [(Value, Direction?, Gap)],
   first: Value,
   second: Value,
-  gaps: (Gap, Gap),
-  first_way: Direction? = none,
+  rhythm: Rhythm,
 ) {
-  var display = Display("001", Options { duration: 100ms }), start = 0s
-  for (value, chosen, gap) in history {
-    display.set(value.text(), start, chosen)
-    start += gap * 1ms
-  }
+  var wavering = Wavering(
+    Display("001"),
+    rhythm.turns(first.text(), second.text()),
+    history.map(((value, direction, gap)) => Turn {
+      value: value.text(),
+      lasts: gap * 1ms,
+      direction,
+    }),
+  )
 
-  // The two waits come to 2ms at least, which is a hundred values in a duration.
-  turns = [(first, first_way, gaps.0), (second, first_way.map(opposite), max(gaps.1, 2 - gaps.0))]
-  is_first_higher = if first_way is some(way) { way is :up } else { first.count() > second.count() }
-  (low, high) = if is_first_higher { (second, first) } else { (first, second) }
-  var count = 0, due = 0
-  for ms in 0..=450 {
-    now = start + ms * 1ms
-    while due == ms {
-      (value, chosen, wait) = turns[count % 2]
-      display.set(value.text(), now, chosen)
-      count += 1
-      due += wait
-    }
-
-    if ms >= 300 { expect is_by_stretch(tens_column(display, now), low, high) }
+  starts_high = rhythm.starts_high(first.count(), second.count())
+  (low, high) = if starts_high { (second, first) } else { (first, second) }
+  for ms in 1800..=2700 by 6 {
+    frame = wavering.frame_after(ms * 1ms)
+    tens = column_in(frame, wavering.ids[1]) else panic("the tens have left")
+    expect is_by_stretch(tens, low, high)
   }
 }
 
@@ -264,59 +251,46 @@ test "a clock's tens catches up with two values that take turns, whatever its di
   history: List<(Value, Direction?, Gap)>,
   first: Value,
   second: Value,
-  first_way: Direction?,
-  gaps: (Gap, Gap),
-  is_hurried: Bool,
+  rhythm: Rhythm,
 ) {
-  expect_to_catch_up(
-    history,
-    first,
-    second,
-    if is_hurried { (gaps.0 % 4, gaps.1 % 4) } else { gaps },
-    first_way,
-  )
+  expect_to_catch_up(history, first, second, rhythm)
 }
 
 test "a clock's tens catches up from any digit, with any two that take turns" {
   (settled, low, high) = (each(0..10), each(0..10), each(0..10))
   first = Value { minutes: 1, has_colon: true, tens: low }
   second = Value { minutes: 2, has_colon: true, tens: high }
-  expect_to_catch_up([(Value { ..first, tens: settled }, none, 100)], first, second, (3, 3))
+  start = Value { ..first, tens: settled }
+  expect_to_catch_up([(start, none, 600)], first, second, Rhythm { gaps: (18, 18) })
 }
 
 test "a wheel that's caught skipping the lower value's digit catches up too" {
   clock = Value { minutes: 1, has_colon: true, tens: 1 }
   high = Value { minutes: 1, has_colon: false, tens: 0 }
   low = Value { minutes: 0, has_colon: false, tens: 6 }
-  expect_to_catch_up([(clock, :down, 0)], high, low, (1, 0))
+  expect_to_catch_up([(clock, :down, 0)], high, low, Rhythm { gaps: (6, 6) })
 }
 
-// From `start`, two values take turns for ten seconds. From three durations later, the last tens
-// have to be by the step from 5 to 0, with no higher digit in their window.
-fn expect_tens_by_five_and_zero(display: Display, start: Duration, turns: [Str], period: Int) {
-  var clock = copy display
-  for ms in 0..=10_000 by 2 {
-    now = start + ms * 1ms
-    if ms % period == 0 { clock.set(turns[ms / period % 2], now) }
-    if ms < 1800 { continue }
-    columns = clock.frame(now).columns
+// From three durations on, the last tens have to be by the step from 5 to 0, with no higher digit
+// in their window.
+fn expect_tens_by_five_and_zero(take wavering: Wavering) {
+  for ms in 1800..=10_000 by 2 {
+    columns = wavering.frame_after(ms * 1ms).columns
     position = position_on(6, columns[columns.size - 2])
     expect position >= 4.5 or position <= 0.5
   }
 }
 
 test "a clock's tens that starts above 5 leaves that digit while two times take turns" {
-  display = Display(each("75", "99", "0:60"))
-  expect_tens_by_five_and_zero(display, 0s, ["0:59", "1:00"], each(16, 100, 400))
+  turns = even_turns("0:59", "1:00", each(16ms, 100ms, 400ms))
+  expect_tens_by_five_and_zero(Wavering(Display(each("75", "99", "0:60")), turns))
 }
 
 test "so do the tens of a timer that drops its minutes" {
-  var display = Display("1:10")
-  display.set("30", 0s)
-  display.set("10", 100ms)
-  expect_tens_by_five_and_zero(display, 300ms, ["1:00", "59"], 100)
+  history = [Turn { value: "30", lasts: 100ms }, Turn { value: "10", lasts: 200ms }]
+  expect_tens_by_five_and_zero(Wavering(Display("1:10"), even_turns("1:00", "59", 100ms), history))
 }
 
 test "so do a stopwatch's tenths" {
-  expect_tens_by_five_and_zero(Display("0:02:87"), 0s, ["0:02:00", "0:01:59"], 50)
+  expect_tens_by_five_and_zero(Wavering(Display("0:02:87"), even_turns("0:02:00", "0:01:59", 50ms)))
 }

@@ -1,9 +1,10 @@
 // Values that waver, and falls that arrive while a wheel is still on its way upward.
 import odometer { Direction, Display, Frame, Mode, Options }
 import ./helpers {
-  changing, column_in, digit_columns, film, geared_steps, opposite, positions_of, rolled, sketch,
-  spread, steps_taken, wheel_position, wheel_positions,
+  changing, column_in, film, geared_steps, positions_of, rolled, sketch, spread, steps_taken,
+  wheel_position, wheel_positions,
 }
+import ./turn_helpers { Gap, Rhythm, Turn, Wavering, even_turns }
 
 // Whether a wheel is within half a step of the stretch that goes `steps` upward from `digit`.
 fn is_near(position: F64, digit: Int, steps: Int) -> Bool {
@@ -13,51 +14,48 @@ fn is_near(position: F64, digit: Int, steps: Int) -> Bool {
 
 test "wheels catch up with two values that take turns" {
   // Each wheel ends up rocking on the step that begins at its digit in `lower`.
-  (settled, turns, period, lower) = each(
-    ("2", ["7", "8"], 100, [7]),
-    ("30", ["59", "60"], 16, [5, 9]),
-    ("150", ["200", "199"], 16, [1, 9, 9]),
-    ("150", ["200", "199"], 250, [1, 9, 9]),
-    ("250", ["200", "199"], 16, [1, 9, 9]),
-    ("250", ["200", "199"], 250, [1, 9, 9]),
+  (settled, first, second, period, lower) = each<(Str, Str, Str, Duration, List<Int>)>(
+    ("2", "7", "8", 100ms, [7]),
+    ("30", "59", "60", 16ms, [5, 9]),
+    ("150", "200", "199", 16ms, [1, 9, 9]),
+    ("150", "200", "199", 250ms, [1, 9, 9]),
+    ("250", "200", "199", 16ms, [1, 9, 9]),
+    ("250", "200", "199", 250ms, [1, 9, 9]),
   )
 
-  var display = Display(settled)
-  for ms in 0..=10_000 by 2 {
-    if ms % period == 0 { display.set(turns[ms / period % 2], ms * 1ms) }
-    if ms < 1800 { continue }
-    shown = wheel_positions(display.frame(ms * 1ms))
+  var wavering = Wavering(Display(settled), even_turns(first, second, period))
+  for ms in 1800..=10_000 by 2 {
+    shown = wheel_positions(wavering.frame_after(ms * 1ms))
     expect shown.size == lower.size
     for at, digit in lower { expect is_near(shown[at], digit, 1) }
   }
 }
 
 test "giving two values their true directions changes no frame" {
-  var plain = Display("150"), directed = Display("150")
-  for ms in 0..=10_000 by 10 {
-    if ms % 100 == 0 {
-      (value, direction) = if ms % 200 == 0 { ("200", Direction.up) } else { ("199", :down) }
-      plain.set(value, ms * 1ms)
-      directed.set(value, ms * 1ms, direction)
-    }
+  var plain = Wavering(Display("150"), even_turns("200", "199", 100ms))
+  var directed = Wavering(Display("150"), [
+    Turn { value: "200", lasts: 100ms, direction: :up },
+    Turn { value: "199", lasts: 100ms, direction: :down },
+  ])
 
-    expect directed.frame(ms * 1ms) == plain.frame(ms * 1ms)
+  for ms in 0..=10_000 by 10 {
+    expect directed.frame_after(ms * 1ms) == plain.frame_after(ms * 1ms)
   }
 }
 
 test "wheels catch up with two values whose digits mislead, given their true directions" {
-  var display = Display("500K")
-  for ms in 0..=10_000 by 2 {
-    if ms % 200 == 0 { display.set("999K", ms * 1ms, :down) }
-    if ms % 200 == 100 { display.set("1.0M", ms * 1ms, :up) }
-    if ms < 1800 { continue }
-    shown = wheel_positions(display.frame(ms * 1ms))
+  var wavering = Wavering(Display("500K"), [
+    Turn { value: "999K", lasts: 100ms, direction: :down },
+    Turn { value: "1.0M", lasts: 100ms, direction: :up },
+  ])
+
+  for ms in 1800..=10_000 by 2 {
+    shown = wheel_positions(wavering.frame_after(ms * 1ms))
     expect is_near(shown[0], 9, 1) and is_near(shown[1], 9, 1) and is_near(shown[2], 9, 2)
   }
 }
 
 type Cents = Int where 1 <= it <= 120_000
-type Gap = Int where 0 <= it <= 110
 
 // With no trailing zeros, so that columns come and go at both ends.
 fn price(cents: Int) -> Text { "{F64(cents) / 100.0}" }
@@ -67,38 +65,23 @@ test "from three durations on, wheels stay by the stretch between two values tha
   history: List<(Cents, Direction?, Gap)>,
   first: Cents,
   second: Cents,
-  first_way: Direction?,
-  gaps: (Gap, Gap),
-  is_hurried: Bool,
+  rhythm: Rhythm,
 ) {
   mode = if carries { Mode.full_carry } else { Mode.roll }
-  var display = Display("0", Options { mode, duration: 100ms }), start = 0s
-  for (cents, chosen, gap) in history {
-    display.set(price(cents), start, chosen)
-    start += gap * 1ms
-  }
+  var wavering = Wavering(
+    Display("0", Options { mode }),
+    rhythm.turns(price(first), price(second)),
+    history.map(((cents, direction, gap)) => Turn {
+      value: price(cents),
+      lasts: gap * 1ms,
+      direction,
+    }),
+  )
 
-  // The two waits come to 2ms at least, which is a hundred values in a duration.
-  (one, other) = if is_hurried { (gaps.0 % 4, gaps.1 % 4) } else { gaps }
-  turns = [(first, first_way, one), (second, first_way.map(opposite), max(other, 2 - one))]
-
-  // The digits may mislead, as those of 999K and 1.0M do, so either direction can be the true one.
-  is_first_higher = if first_way is some(way) { way is :up } else { first > second }
-  (low, high) = if is_first_higher { (second, first) } else { (first, second) }
-  var ids = Map<Int, Int>(), count = 0, due = 0
-  for ms in 0..=450 {
-    now = start + ms * 1ms
-    while due == ms {
-      (cents, chosen, wait) = turns[count % 2]
-      display.set(price(cents), now, chosen)
-      for power, column in digit_columns(display) { ids[power] = column.id }
-      count += 1
-      due += wait
-    }
-
-    if ms < 300 { continue }
-    frame = display.frame(now)
-    for power, id in ids {
+  (low, high) = if rhythm.starts_high(first, second) { (second, first) } else { (first, second) }
+  for ms in 1800..=2700 by 6 {
+    frame = wavering.frame_after(ms * 1ms)
+    for power, id in wavering.ids {
       position = wheel_position(column_in(frame, id) else continue) else panic("not a wheel")
       geared = geared_steps(low, high, 1, power + 2)
       digit = low / 10.pow(power + 2) % 10
@@ -108,12 +91,10 @@ test "from three durations on, wheels stay by the stretch between two values tha
 }
 
 test "wheels come into step, as on an odometer that's between 1999 and 2000" {
-  (settled, period) = (each("2990", "1000"), each(16, 100))
-  var display = Display(settled)
-  for ms in 0..=10_000 by 2 {
-    if ms % period == 0 { display.set(["2000", "1999"][ms / period % 2], ms * 1ms) }
-    if ms < 3000 { continue }
-    shown = wheel_positions(display.frame(ms * 1ms))
+  (settled, period) = (each("2990", "1000"), each(16ms, 100ms))
+  var wavering = Wavering(Display(settled), even_turns("2000", "1999", period))
+  for ms in 3000..=10_000 by 2 {
+    shown = wheel_positions(wavering.frame_after(ms * 1ms))
     expect spread(List.filled_by(4, at => rolled([1.0, 9.0, 9.0, 9.0][at], shown[at]))) <= 0.1
   }
 }
@@ -140,9 +121,8 @@ test "a wheel that isn't on its last step turns back from rest" {
 }
 
 test "a small change that wavers across zero shows a larger one" {
-  var display = Display("0.1")
-  for tick in 0..=100 { display.set(["-0.2", "0.1"][tick % 2], tick * 100ms) }
-  expect sketch(display.frame(10s)).ends_with(".[67]")
+  var wavering = Wavering(Display("0.1"), even_turns("-0.2", "0.1", 100ms))
+  expect sketch(wavering.frame_after(10s)).ends_with(".[67]")
 }
 
 // The steps that each wheel takes upward, to one decimal place, in the 600ms after `start`. None of
