@@ -1,3 +1,4 @@
+// Flap mode, by example.
 import odometer { BadCycle, Cycle, Display, NotInCycle, Options }
 import ./helpers { changing, sketch }
 

@@ -1,3 +1,4 @@
+// Plain values in the default mode, by example.
 import odometer { Cycle, Direction, Display, Mode, Options, Widths }
 import ./helpers { changing, one_second_rolls, sketch }
 

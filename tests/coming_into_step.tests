@@ -1,7 +1,37 @@
 // Two values that are one apart take turns, and the wheels that step between them come into step.
 import odometer { Direction, Display, Frame, Mode, Options }
-import ./helpers { column_in, digit_columns, opposite, spread }
-import ./turn_helpers { Gap, Turn, Wavering, within_rate_limit }
+import ./helpers { changing, column_in, digit_columns, opposite, rolled, spread, wheel_positions }
+import ./turn_helpers { Gap, Turn, Wavering, even_turns, within_rate_limit }
+
+test "wheels come into step, as on an odometer that's between 1999 and 2000" {
+  (settled, period) = (each("2990", "1000"), each(16ms, 100ms))
+  var wavering = Wavering(Display(settled), even_turns("2000", "1999", period))
+  for ms in 3000..=10_000 by 2 {
+    shown = wheel_positions(wavering.frame_after(ms * 1ms))
+    expect spread(List.filled_by(4, at => rolled([1.0, 9.0, 9.0, 9.0][at], shown[at]))) <= 0.1
+  }
+}
+
+// How far below its resting place each column has its character of this value.
+fn offsets(frame: Frame, value: Str) -> List<F64> {
+  characters = value.char_list()
+  List.filled_by(characters.size, at => {
+    glyph = frame.columns[at].glyphs.first_where(its => its.character == "{characters[at]}")
+    glyph?.y else panic("it isn't in the window")
+  })
+}
+
+test "wheels that are turned back within their last step set off at speed" {
+  var display = changing("1999", "2000")
+  display.set("1999", 300ms)
+  expect offsets(display.frame(600ms), "1999") == [-0.15625, -0.15625, -0.15625, -0.15625]
+}
+
+test "a wheel that isn't on its last step turns back from rest" {
+  var display = changing("1", "4")
+  display.set("2", 300ms)
+  expect offsets(display.frame(600ms), "2") == [-0.25]
+}
 
 // A price has no trailing zeros, and a timer drops its minutes, so columns come and go.
 type Format = count | carried_count | price | timer

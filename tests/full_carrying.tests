@@ -1,3 +1,4 @@
+// Full carrying, which turns the wheels as gears would.
 import odometer { Direction, Display, Mode, Options }
 import ./helpers { Pace, digit_columns, film, geared_steps, steps_taken }
 
