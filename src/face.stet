@@ -6,15 +6,15 @@ import ./reading { Symbol }
 import ./track { Rim }
 import ./wheel { Direction, Route, Wheel, Window }
 
-// A wheel comes with the zero of its script. A label is one printed character, in any kind of part,
-// and never changes it.
-pub type Face = wheel(Char, Wheel) | flap(Flap) | label(Text)
+// A wheel comes with the zero of its script. A printed face has one character, and never changes
+// it.
+pub type Face = wheel(Char, Wheel) | flap(Flap) | printed(Text)
 
 pub fn Face.resting_on(symbol: Symbol, options: Options) -> Face {
   if options.mode is :flap(cycle) and cycle.has(symbol) { return :flap(Flap(cycle, symbol)) }
   match symbol {
     :digit(zero, digit) => :wheel(zero, Wheel(digit, options.duration))
-    :other(character) => :label(character)
+    :other(character) => :printed(character)
   }
 }
 
@@ -23,7 +23,7 @@ pub fn Face.target(self) -> Symbol {
   match self {
     :wheel(zero, wheel) => :digit(zero, wheel.digit)
     :flap(flap) => flap.target()
-    :label(character) => :other(character)
+    :printed(character) => :other(character)
   }
 }
 
@@ -32,7 +32,7 @@ pub fn Face.home(self) -> Symbol {
   match self {
     :wheel(zero, _) => :digit(zero, 0)
     :flap(flap) => flap.home()
-    :label(character) => :other(character)
+    :printed(character) => :other(character)
   }
 }
 
@@ -40,7 +40,7 @@ pub fn Face.resting_at_home(self) -> Face {
   match self {
     :wheel(zero, wheel) => :wheel(zero, Wheel(0, wheel.motion.duration))
     :flap(flap) => :flap(Flap(flap.cycle, flap.home()))
-    :label(_) => self
+    :printed(_) => self
   }
 }
 
@@ -48,7 +48,7 @@ pub fn Face.can_show(self, symbol: Symbol) -> Bool {
   match self {
     :wheel(zero, _) => symbol is :digit(its_zero, _) and its_zero == zero
     :flap(flap) => flap.cycle.has(symbol)
-    :label(character) => symbol is :other(its_character) and its_character == character
+    :printed(character) => symbol is :other(its_character) and its_character == character
   }
 }
 
@@ -57,14 +57,14 @@ pub spec fn Face.is_like(self, other: Face) -> Bool {
   match self {
     :wheel(zero, _) => other is :wheel(its_zero, _) and its_zero == zero
     :flap(_) => other is :flap(_)
-    :label(_) => other is :label(_)
+    :printed(_) => other is :printed(_)
   }
 }
 
 // Whether the two might both be able to show some digit.
 pub spec fn Face.competes_with(self, other: Face) -> Bool {
   if self is :wheel(zero, _) and other is :wheel(its_zero, _) { return zero == its_zero }
-  self is not :label(_) and other is not :label(_)
+  self is not :printed(_) and other is not :printed(_)
 }
 
 // Whether this is what the earlier face should have become, when it was sent to this one's target.
@@ -104,7 +104,7 @@ pub fn Face.turn_to(
       wheel.roll_to(digit, direction, now, route, rim)
     }
     :flap(flap) => flap.flip_to(symbol, now)
-    :label(_) => {}
+    :printed(_) => {}
   }
 }
 
@@ -118,7 +118,7 @@ pub fn Face.view(self, now: Duration) -> View {
       View { current: :digit(zero, low.floor_mod(10)), next, offset: -risen }
     }
     :flap(flap) => flap.view(now)
-    :label(_) => View { current: @target(), next: @target(), offset: 0 }
+    :printed(_) => View { current: @target(), next: @target(), offset: 0 }
   }
 }
 
@@ -126,7 +126,7 @@ pub fn Face.is_settled(self, now: Duration) -> Bool {
   match self {
     :wheel(_, wheel) => wheel.is_settled(now)
     :flap(flap) => flap.is_settled(now)
-    :label(_) => true
+    :printed(_) => true
   }
 }
 
@@ -138,6 +138,6 @@ pub spec fn Face.is_on_time(self, options: Options, latest: Duration) -> Bool {
       and (options.mode is :roll or wheel.track.is_plain())
       and wheel.motion.is_on_time(options.duration, latest)
     :flap(flap) => options.mode == :flap(flap.cycle) and flap.is_on_time(latest)
-    :label(_) => true
+    :printed(_) => true
   }
 }

@@ -192,7 +192,7 @@ fn Move.outcome(
 fn choose_roles(strips: [Strip], parts: [Part], now: Duration) -> List<Role> {
   proved require have_own_names(parts), list_each_name_once(strips), keeps_order(strips, parts)
 
-  claim are_well_chosen(result, strips, parts, now) and keep_order(result)
+  claim are_well_chosen(result, strips, parts, now) and have_rising_positions(result)
 
   positions = positions_in(parts)
   var roles = strips.map(strip => role_by_name(strip, parts, positions, now))
@@ -218,7 +218,8 @@ fn choose_roles(strips: [Strip], parts: [Part], now: Duration) -> List<Role> {
   // It has to come after every strip that's shown on its left.
   var next = 0
   for at in 0..strips.size {
-    invariant keep_order(roles[..at]) and every left in 0..at { roles[left].precedes(next) }
+    invariant have_rising_positions(roles[..at])
+      and every left in 0..at { roles[left].precedes(next) }
     invariant every right in at..strips.size {
       if strips[right].is_listed() and roles[right] is :shows(its) {
         next <= its and every left in at..right { roles[left].precedes(its) }
@@ -241,7 +242,7 @@ fn role_by_name(strip: Strip, parts: [Part], positions: Map<Text, Size>, now: Du
 
 // Puts in an empty strip for each part that has none, and drops those that are forgotten.
 fn line_up(take strips: List<Strip>, roles: [Role], parts: [Part]) -> List<Move> {
-  proved require roles.size == strips.size, keep_order(roles), have_own_ids(strips)
+  proved require roles.size == strips.size, have_rising_positions(roles), have_own_ids(strips)
   proved require every at, strip in strips { roles[at].suits(strip, parts) }
 
   claim is_lined_up_to(result, old strips, roles, roles.size, parts, parts.size)

@@ -199,7 +199,7 @@ pub fn Reading.place_padding(edit self, is_padding: fn(Symbol) -> Bool) {
   }
 }
 
-// A decimal mark has a digit after it, and isn't the end of a label such as Rs., S/. or Loading...
+// A decimal mark has a digit after it, and isn't the end of a word such as Rs., S/. or Loading...
 fn find_point(symbols: [Symbol], decimal_mark: Char) -> Size? {
   mark = Symbol.other("{decimal_mark}")
   for at in reverse 0..symbols.size - 1 {

@@ -27,7 +27,7 @@ test "every symbol of a cycle is on the flap, which takes no more flips than it 
     == passed.join("|")
 }
 
-test "values with no digits are matched from the right, back to the last label" {
+test "values with no digits are matched from the right, back to the last printed character" {
   expect sketch(changing("BC", "ABC", flaps(" ABC")).frame(300ms)) == "[ A]BC"
   expect sketch(changing("A:C", "AB:BC", flaps(" ABC")).frame(300ms)) == "A[ A]:[ A]C"
 }
@@ -63,7 +63,7 @@ test "padding turns into a leading digit" {
   expect each_second(changing("$  9", "$ 10", flaps())) == "$  9|$ 0 |$ 10"
 }
 
-test "padding of any length holds places, back to the first label" {
+test "padding of any length holds places, back to the first printed character" {
   expect sketch(changing("   1", "1001", flaps()).frame(300ms)) == "[ 0][ 0][ 0]1"
   expect sketch(changing(" $ 1", "1001", flaps()).frame(300ms)) == " $[ 0][ 0][ 0]1"
 }
@@ -79,7 +79,7 @@ test "a flip takes 80ms unless the caller says otherwise" {
   expect not display.is_settled(79ms) and display.is_settled(80ms)
 }
 
-test "a new flap starts on the first symbol, and a symbol outside the cycle is a label" {
+test "a new flap starts on the first symbol, and a symbol outside the cycle is printed" {
   expect each_second(changing("00", "2:00", flaps())) == "00|0:00|1:00|2:00"
 }
 

@@ -12,7 +12,8 @@ spec fn Role.may_precede(self, other: Role) -> Bool {
   if other is :shows(position) { @precedes(position) } else { true }
 }
 
-spec fn keep_order(roles: [Role]) -> Bool {
+// Whether the parts that these roles show come in the order of the new list.
+spec fn have_rising_positions(roles: [Role]) -> Bool {
   every right in 0..roles.size {
     every left in 0..right { roles[left].may_precede(roles[right]) }
   }
@@ -158,7 +159,7 @@ proof fn strip_joins(
   next: Int,
 ) {
   require 0 <= at < strips.size, roles.size == strips.size, 0 <= next <= parts.size
-  require keep_order(roles), have_own_ids(strips), roles[at].suits(strips[at], parts)
+  require have_rising_positions(roles), have_own_ids(strips), roles[at].suits(strips[at], parts)
   require is_lined_up_to(moves, strips, roles, at, parts, next)
   require if roles[at] is :shows(position) { position == next }
 
@@ -292,7 +293,9 @@ proof fn outcomes_follow_strips(
   first_id: Int,
   options: Options,
 ) {
-  require are_well_chosen(roles, strips, parts, start), keep_order(roles), have_own_names(parts)
+  require are_well_chosen(roles, strips, parts, start),
+    have_rising_positions(roles),
+    have_own_names(parts)
   require is_lined_up_to(moves, strips, roles, roles.size, parts, parts.size)
   require lead_to(moves, outcomes, parts, readings, start, first_id, options)
 

@@ -1,14 +1,14 @@
-// The text around a number mustn't change how the number is read.
+// The words around a number mustn't change how the number is read.
 import odometer { Cycle, Display, Options }
 import unicode
 import ./helpers { changing, digit_columns, film, sketch, steps_taken, wheel_positions }
 
-test "a row of dots or a label's full stop isn't a decimal mark" {
-  label = each("Loading...", "Loading..", "S/.", "Total (net).")
-  expect sketch(changing("{label}9", "{label}10").frame(50ms)) == "{label}[01][90]"
+test "a row of dots or a word's full stop isn't a decimal mark" {
+  words = each("Loading...", "Loading..", "S/.", "Total (net).")
+  expect sketch(changing("{words}9", "{words}10").frame(50ms)) == "{words}[01][90]"
 }
 
-test "a hyphen or a bracketed word in a label isn't a minus sign" {
+test "a hyphen or a bracketed word before a number isn't a minus sign" {
   (from, to, early) = each(
     ("Total 9", "Total (net) 10", "[01][90]"),
     ("Total 9", "Sub-total 10", "[01][90]"),
@@ -22,8 +22,7 @@ test "a hyphen or a bracketed word in a label isn't a minus sign" {
 test "an open parenthesis is a minus, but a trailing or a full-width minus isn't" {
   (from, to, steps) = each(("Inbox 7", "Inbox (8)", -9.0), ("7", "8-", 1.0), ("7", "－8", 1.0))
   display = changing(from, to)
-  frames = film(display)
-  expect digit_columns(display).values().map(column => steps_taken(frames, column.id)) == [steps]
+  expect steps_taken(film(display), digit_columns(display)[0].id) == steps
 }
 
 test "the last digit rolls even if a Persian half space follows it" {
@@ -72,7 +71,7 @@ type Decimals = Int where 0 <= it <= 3
 type Style = minus | before_currency | after_currency | accounting
 
 // The number `scaled / 10^decimals`, with words before and after it.
-data Labeled {
+data Worded {
   before: List<(Word, Shape, Ending)>,
   scaled: Scaled,
   decimals: Decimals,
@@ -95,7 +94,7 @@ fn phrase(words: [(Word, Shape, Ending)]) -> Text {
   words.map(((word, shape, ending)) => "{word.shaped(shape)}{ending.text}").join("")
 }
 
-fn Labeled.digits(self) -> Text {
+fn Worded.digits(self) -> Text {
   scale = 10.pow(@decimals)
   whole = @scaled.abs() / scale
   if @decimals == 0 { return "{whole}" }
@@ -104,11 +103,11 @@ fn Labeled.digits(self) -> Text {
   if is_omitted { ".{fraction}" } else { "{whole}.{fraction}" }
 }
 
-fn Labeled.bare(self) -> Text {
+fn Worded.bare(self) -> Text {
   if @scaled < 0 { "-{@digits()}" } else { @digits() }
 }
 
-fn Labeled.amount(self) -> Text {
+fn Worded.amount(self) -> Text {
   if @scaled >= 0 { return @digits() }
   match @style {
     :minus => "−{@digits()}"
@@ -118,12 +117,12 @@ fn Labeled.amount(self) -> Text {
   }
 }
 
-fn Labeled.value(self) -> Text { "{phrase(@before)}{@amount()}{phrase(@after)}" }
+fn Worded.value(self) -> Text { "{phrase(@before)}{@amount()}{phrase(@after)}" }
 
 // Where each wheel stands early in its roll, when its place and its direction both show.
 fn wheels(display: Display) -> List<F64> { wheel_positions(display.frame(100ms)) }
 
-test "a number rolls the same with words around it as it does alone" (from: Labeled, to: Labeled) {
+test "a number rolls the same with words around it as it does alone" (from: Worded, to: Worded) {
   options = Options { mode: each(:roll, :full_carry) }
   expect wheels(changing(from.value(), to.value(), options))
     == wheels(changing(from.bare(), to.bare(), options))
