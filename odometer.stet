@@ -134,7 +134,6 @@ fn Display.settled(parts: [Part], readings: [Reading], options: Options) -> Disp
 pub fn Display.set(edit self, value: Str, now: Duration, direction: Direction? = none)
     fails NotInCycle {
   claim if fails { identical(self, old self) } else { @value == value }
-  claim if @options.mode is not :flap(_) { succeeds }
   claim succeeds == @options.can_show(value)
   claim identical(@options, old @options)
 

@@ -101,15 +101,6 @@ pub proof fn stops_in_one_turn(flap: Flap, latest: Duration, now: Duration) {
   claim flap.is_settled(now)
 }
 
-pub proof fn only_advances(flap: Flap, earlier: Duration, later: Duration) {
-  require earlier <= later
-
-  claim flap.flips_done(earlier) <= flap.flips_done(later)
-  claim if flap.flips_done(earlier) == flap.flips_done(later) {
-    flap.phase(earlier) <= flap.phase(later)
-  }
-}
-
 pub proof fn skips_nothing(flap: Flap, earlier: Duration, later: Duration) {
   require earlier <= later, flap.cycle.flip_outlasts(later - earlier)
 

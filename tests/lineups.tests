@@ -96,7 +96,7 @@ fn Update.parts(self) -> List<Part> {
   parts
 }
 
-// Everything that the ticket lets a refusal say about this list.
+// Everything that a refusal may truly say about this list.
 fn faults(kind: Kind, latest: [Part], parts: [Part]) -> List<BadPart> {
   var found = List<BadPart>()
   for at, part in parts {
