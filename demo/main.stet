@@ -20,63 +20,16 @@ const widths = Widths {
 }
 
 // It ends on the value that it starts from, so that the picture can loop.
-data Scene { title: Str, options: Options, first: Str, updates: List<(Duration, Str)> }
-
-fn scenes() -> List<Scene> {
-  [
-    Scene {
-      title: "Price",
-      options: Options { widths },
-      first: "$998.50",
-      updates: [(500ms, "$999.99"), (2s, "$1,000.49"), (3500ms, "$1,240.49"), (5s, "$998.50")],
-    },
-    Scene {
-      title: "Early values",
-      options: Options { widths },
-      first: "95",
-      updates: [
-        (500ms, "99"),
-        (700ms, "104"),
-        (900ms, "131"),
-        (3s, "87"),
-        (3300ms, "112"),
-        (5s, "95"),
-      ],
-    },
-    Scene {
-      title: "Full carrying",
-      options: Options { widths, mode: :full_carry, duration: 1500ms },
-      first: "41,000",
-      updates: [(500ms, "42,000"), (3s, "42,100"), (5s, "41,000")],
-    },
-    Scene {
-      title: "Flaps",
-      options: Options { widths, mode: :flap(Cycle(" 0123456789")) },
-      first: " 9:58",
-      updates: [(500ms, " 9:59"), (2s, "10:00"), (3500ms, "10:47"), (5s, " 9:58")],
-    },
-    Scene {
-      title: "Countdown",
-      options: Options { widths },
-      first: "2:02",
-      updates: [(1s, "2:01"), (2s, "2:00"), (3s, "1:59"), (4s, "1:58"), (5s, "1:57"), (6s, "2:02")],
-    },
-  ]
+data Scene {
+  title: Str,
+  options: Options,
+  first: List<Part>,
+  updates: List<(Duration, List<Part>)>,
 }
 
-fn play(scene: Scene) -> List<Html> {
-  var display = Display(scene.first, scene.options), pictures = List<Html>()
-  for tick in 0..frame_count {
-    now = tick * frame_time
-    for (due, value) in scene.updates {
-      if now - frame_time < due <= now { display.set(value, now) }
-    }
-
-    pictures.push(on_film(tick, draw(display.frame(now))))
-  }
-
-  pictures
-}
+// This is what `Display(text)` and `set(text, now)` make of a text. If you only show plain values,
+// call those.
+fn plain(text: Str) -> List<Part> { [Part.number("", text)] }
 
 fn score(quarter: Int, home: Int, away: Int) -> List<Part> {
   [
@@ -87,19 +40,82 @@ fn score(quarter: Int, home: Int, away: Int) -> List<Part> {
   ]
 }
 
-fn play_scoreboard() -> List<Html> {
-  updates = [
-    (500ms, score(3, 98, 101)),
-    (2s, score(4, 98, 101)),
-    (3s, score(4, 100, 101)),
-    (3300ms, score(4, 100, 104)),
-    (5s, score(3, 98, 99)),
+fn scenes() -> List<Scene> {
+  [
+    Scene {
+      title: "Price",
+      options: Options { widths },
+      first: plain("$998.50"),
+      updates: [
+        (500ms, plain("$999.99")),
+        (2s, plain("$1,000.49")),
+        (3500ms, plain("$1,240.49")),
+        (5s, plain("$998.50")),
+      ],
+    },
+    Scene {
+      title: "Early values",
+      options: Options { widths },
+      first: plain("95"),
+      updates: [
+        (500ms, plain("99")),
+        (700ms, plain("104")),
+        (900ms, plain("131")),
+        (3s, plain("87")),
+        (3300ms, plain("112")),
+        (5s, plain("95")),
+      ],
+    },
+    Scene {
+      title: "Full carrying",
+      options: Options { widths, mode: :full_carry, duration: 1500ms },
+      first: plain("41,000"),
+      updates: [(500ms, plain("42,000")), (3s, plain("42,100")), (5s, plain("41,000"))],
+    },
+    Scene {
+      title: "Flaps",
+      options: Options { widths, mode: :flap(Cycle(" 0123456789")) },
+      first: plain(" 9:58"),
+      updates: [
+        (500ms, plain(" 9:59")),
+        (2s, plain("10:00")),
+        (3500ms, plain("10:47")),
+        (5s, plain(" 9:58")),
+      ],
+    },
+    Scene {
+      title: "Countdown",
+      options: Options { widths },
+      first: plain("2:02"),
+      updates: [
+        (1s, plain("2:01")),
+        (2s, plain("2:00")),
+        (3s, plain("1:59")),
+        (4s, plain("1:58")),
+        (5s, plain("1:57")),
+        (6s, plain("2:02")),
+      ],
+    },
+    Scene {
+      title: "Scoreboard",
+      options: Options { widths },
+      first: score(3, 98, 99),
+      updates: [
+        (500ms, score(3, 98, 101)),
+        (2s, score(4, 98, 101)),
+        (3s, score(4, 100, 101)),
+        (3300ms, score(4, 100, 104)),
+        (5s, score(3, 98, 99)),
+      ],
+    },
   ]
+}
 
-  var display = Display.of_parts(score(3, 98, 99), Options { widths }), pictures = List<Html>()
+fn play(scene: Scene) -> List<Html> {
+  var display = Display.of_parts(scene.first, scene.options), pictures = List<Html>()
   for tick in 0..frame_count {
     now = tick * frame_time
-    for (due, parts) in updates {
+    for (due, parts) in scene.updates {
       if now - frame_time < due <= now { display.set_parts(parts, now) }
     }
 
@@ -138,14 +154,13 @@ fn draw(frame: Frame) -> List<Html> {
 }
 
 fn main() {
-  var films = scenes().map(scene => (scene.title, play(scene))), rows = List<Html>()
-  films.push(("Scoreboard", play_scoreboard()))
-  for row, (title, pictures) in films {
+  var rows = List<Html>()
+  for row, scene in scenes() {
     // The inner svg clips the glyphs to one line.
     rows.push("""
       <svg y='{22 + 72 * row}' height='{line_height}'>
-      <text x='20' y='28' font-size='16' fill='#9aa5b1'>{title}</text>
-      <g class='film'>{pictures}</g></svg>
+      <text x='20' y='28' font-size='16' fill='#9aa5b1'>{scene.title}</text>
+      <g class='film'>{play(scene)}</g></svg>
       """)
   }
 

@@ -13,14 +13,18 @@ test "the projector matches the film" {
   expect projector.text().contains("-{frame_count * frame_pitch}px")
 }
 
+fn picture_at(title: Str, now: Duration) -> Text {
+  scene = scenes().first_where(its => its.title == title) else panic("no such scene")
+  play(scene)[now / frame_time].text()
+}
+
 test "the scoreboard gives each side its color" {
-  settled = play_scoreboard()[1500ms / frame_time].text()
+  settled = picture_at("Scoreboard", 1500ms)
   expect settled.count(color_of("home")) == 2 and settled.count(color_of("away")) == 3
 }
 
 test "the countdown passes a whole minute with one step of each wheel" {
-  countdown = scenes().first_where(scene => scene.title == "Countdown") else panic("no countdown")
-  halfway = play(countdown)[3300ms / frame_time].text()
+  halfway = picture_at("Countdown", 3300ms)
   glyphs = halfway.split_text("</text>").list().map(glyph => glyph.last_bytes(1))
   expect glyphs.join("") == "12:5090>"
 }
