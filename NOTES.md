@@ -57,8 +57,8 @@ for each number.
   nine down. From negative to positive is up, and from positive to negative is down. So a countdown
   rolls down to 0, and then up to -1.
 - A redirected wheel takes a whole duration again. Sent the way that it's going, it carries on past its
-  old stop, and keeps its speed unless it would overshoot. With thousands of redirections in one
-  duration, rounding slows it, even to a halt.
+  old stop, and keeps its speed unless it would overshoot. It always has less than two laps to go. With
+  thousands of redirections in one duration, rounding slows it, even to a halt.
 - A wheel turns back from rest, unless it's on its last step and is sent to the other end of that step.
   Then it's *rocked*: it sets off at once, and the sooner after its last change, the faster (rule 8).
 - A wheel that carries on upward against a fall (README.md) drops any lap that it owed. If it has passed
@@ -87,9 +87,8 @@ for each number.
 
 ### Parts
 - A part that arrives where others are leaving stands to the right of them.
-- A name that returns arrives anew if it would have to cross the columns of a part that stays, even one
-  that came after it left. If two names that return together would have to cross, the one that stands
-  on the left is called back.
+- A name that returns can't cross a part that stays, even one that came after it left. If two names
+  that return together would have to cross, the one that stands on the left is called back.
 - Once a name has arrived anew, or changed between number and label, its earlier columns are never
   called back. So for a moment two runs of columns can give the same name.
 - A part whose name is gone has no direction, whatever it was last given.

@@ -84,8 +84,7 @@ pub proof fn unchanged_digit_stays_still(
 
 // ---- A rising positive number rolls upward ----
 
-// A rising positive number rolls upward, a falling one downward, and a chosen direction is obeyed,
-// except by a wheel that carries on.
+// Each wheel goes the way that its number or a chosen direction requires, unless it carries on.
 pub proof fn wheel_rolls_the_right_way(
   update: Update,
   way: Direction,
@@ -221,10 +220,10 @@ pub proof fn ordinary_times_show_only_times(update: Update) {
 
 // ---- A number that rises and falls back leaves no wheel further behind ----
 
-// A rise that's taken back never costs a wheel ground, however soon that happens. One that was on
-// its way up has no further to go than it had, or else it's on the stretch between the two digits.
-// One that was on that stretch is still on it. That's so whether or not the directions are given.
-// A clock's tens that's off its rim isn't on the stretch, and has to go round to reach it.
+// The stretch is the digits from the lower value's up to the higher one's. However soon the fall
+// comes, a wheel that was on that stretch is still on it. One that was on its way up to the stretch
+// has no further to go than it had, or else it's on it now. That leaves out a clock's tens that's
+// off its rim, and has to go round.
 pub proof fn wavering_loses_no_ground(rise: Update, fall: Update) {
   require rise.is_made_by_set(), rise.required_way() == :up, rise.options.mode is :roll
   require fall.is_made_by_set(), fall.required_way() == :down, fall.options.mode is :roll

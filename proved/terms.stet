@@ -115,7 +115,7 @@ spec fn Update.is_sent_on_a_lap(self, way: Direction) -> Bool {
     and power <= highest
 }
 
-// Whether the wheel keeps rising though it's sent downward. These are README.md's two exceptions.
+// Whether the wheel keeps rising though it's sent downward. README.md calls that carrying on.
 spec fn Update.carries_on(self, way: Direction) -> Bool {
   way == :down
     and @from() != @to()

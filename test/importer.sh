@@ -1,5 +1,5 @@
 #!/bin/sh
-# Follows README.md's "Start" in a new project, and proves and releases some programs there. An
+# Adds the package to a new project as README.md says, and proves and releases programs there. An
 # importer searches afresh for the package's proofs, since proofs/found isn't copied to it.
 set -eu
 
@@ -20,9 +20,10 @@ release() {
   test -s printed.txt
 }
 
-readme_sample() {
-  awk -v wanted="$1" '
-    /^```/ { is_inside = ($0 == "```stet" && ++seen == wanted); next }
+# Prints README.md's nth block in this language.
+readme_block() {
+  awk -v fence="\`\`\`$1" -v wanted="$2" '
+    /^```/ { is_inside = ($0 == fence && ++seen == wanted); next }
     is_inside
   ' "$package/README.md"
 }
@@ -43,5 +44,6 @@ fn main() {
 }
 END
 
-readme_sample 1 | release
-readme_sample 2 | release
+readme_block stet 1 | release
+readme_block text 1 | diff - printed.txt
+readme_block stet 2 | release
