@@ -144,7 +144,6 @@ pub proof fn wheel_rolls_the_right_way(
   wheel_leaves_rest(update)
   lag_follows_steps(wheel, start)
   lag_only_shrinks(wheel, earlier, later)
-  lag_only_shrinks(wheel, min(start, earlier), earlier)
 }
 
 // ---- Only a clock's tens skips ----
@@ -181,7 +180,6 @@ pub proof fn only_a_clock_skips(update: Update, now: Duration) {
 
   wheel_was_sent(update)
   sending = update.sending() else return
-  lag_follows_steps(sending.wheel, update.start)
   if from != to { window_is_on_rim(sending, now) }
 }
 
@@ -243,7 +241,6 @@ pub proof fn wavering_loses_no_ground(rise: Update, fall: Update) {
   wheel = wheel_in(rise.after, rise.id) else return
   wheel_takes_no_detour(rise, :up)
   wheel_takes_no_detour(fall, :down)
-  lag_follows_steps(wheel, rise.start)
   lag_only_shrinks(wheel, min(rise.start, fall.start), fall.start)
   rise_never_skips_old_digit(rise, fall.start)
 }
@@ -381,8 +378,6 @@ pub proof fn wheel_is_drawn_short_of_its_digit(
   slot = slot_in(strip, column.id) else return
   :wheel(zero, wheel) = slot.face else return
   wheel_is_headed_for_its_digit(strip, column.id)
-  slot_is_on_time(display, strip, slot, now)
   slot_has_its_column(display, strip, slot, now)
-  lag_follows_steps(wheel, now)
   if slot.is_drawn_as(column, now) { wheel_is_drawn_at_its_window(slot, zero, wheel, column, now) }
 }

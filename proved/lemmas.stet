@@ -50,10 +50,7 @@ proof fn wheel_is_drawn_at_its_window(
   claim stands_between(column, zero, wheel.window(now))
   claim if wheel.track.is_plain() { stands_at(column, zero, position) }
 
-  if wheel.track.is_plain() {
-    prove wheel.window(now).low == position.floor_div(unit)
-    prove wheel.window(now).risen == position.floor_mod(unit)
-  }
+  if wheel.track.is_plain() { prove wheel.window(now).low == position.floor_div(unit) }
 }
 
 proof fn flap_is_drawn_advancing(
@@ -73,9 +70,6 @@ proof fn flap_is_drawn_advancing(
   :flap(flap) = slot.face else return
   skips_nothing(flap, earlier, later)
   (one, two) = (flap.view(earlier), flap.view(later))
-  prove are_consecutive(cycle, one.current, one.next)
-  prove first.glyphs[0].character == one.current.spelling()
-    and second.glyphs[0].character == two.current.spelling()
   offsets_keep_their_order(one.offset, two.offset)
   prove if two.offset >= one.offset { second.glyphs[0].y >= first.glyphs[0].y }
 }
@@ -142,6 +136,7 @@ proof fn undisturbed_slot_looks_alike(slot: Slot, earlier: Slot, change: Change,
     slot.pose(now) is some(pose) and pose.rests_on(earlier.face.target())
   }
 
+  // The two have the same view and opacity, which is all that their glyphs come from.
   slots.is_undisturbed(slot, earlier, change, now)
 }
 
@@ -205,13 +200,10 @@ proof fn wheel_sets_off_the_right_way(update: Update, way: Direction) {
     }
   }
 
-  prove update.change().direction == way
-
   sending = update.sending() else return
   wheel_was_sent(update)
   wheel_was_found_as_described(update)
   prove (sending.route is :with_lap) == update.is_sent_on_a_lap(way)
-  unfold sending.goes_the_right_distance()
 }
 
 proof fn wheel_leaves_rest(update: Update) {
@@ -254,8 +246,6 @@ proof fn wheel_takes_no_detour(update: Update, way: Direction) {
   sending = update.sending() else return
   wheel_was_sent(update)
   wheel_was_found_as_described(update)
-  prove sending.direction == way and sending.route is :straight
-  prove sending.goes_the_right_distance()
   goes_no_further_than_it_owes(sending)
 }
 
@@ -268,8 +258,6 @@ proof fn rise_never_skips_old_digit(update: Update, now: Duration) {
   claim not (window.low < old_digit < window.high)
 
   wheel_was_sent(update)
-  sending = update.sending() else return
-  window_is_on_rim(sending, now)
 }
 
 proof fn ordinary_time_keeps_window_low(update: Update, now: Duration) {
@@ -305,8 +293,9 @@ proof fn change_follows_gears(update: Update, power: Int) {
   claim (update.change().route(:digit(power)) is :with_lap) == (geared.abs() >= 10)
 
   low = last_power(from, to)
-  prove way.sign * geared_steps(from, to, low) >= 0
   lower_wheels_turn_further(from, to, way, low, power)
+
+  // A wheel turns ten steps for each step of the one above it, and then on to its own digit.
   prove geared == 10 * geared_steps(from, to, power + 1) + difference
 }
 
